@@ -1,0 +1,30 @@
+# Notes
+
+## Open questions
+The spec doesn't settle these. Each has the answer that the program gives today.
+
+- **Should a search know that `+` and `*` commute and associate?** It doesn't. `a + 1` doesn't find
+  `1 + a`, and `a + b + c` is `(a + b) + c`, so `b + c` isn't one of its parts.
+- **Which names are variables?** Single letters and the names of Greek letters, even `e`, `i` and
+  the `f` of `f(x)`. Only `pi` is fixed. An author fixes any other by writing it as `%e`.
+- **Is `x_1` one variable?** No, it's `x` with a subscript, so that `x_?n` can find it. `x1` is one.
+- **Are bound variables special?** No. The `k` of `sum(k, 1, n, k^2)` is the same variable as any
+  other `k` in that formula.
+
+## Rules that always hold
+1. A search finds every part of every formula that has the query's shape, and nothing else.
+2. A blank that I use twice stands for the same expression both times, letter for letter.
+3. Renaming variables consistently, in my query or in a formula, never changes what's found or the
+   order that it comes in.
+4. Two different variables never stand in for one, in either direction.
+5. Whole-formula matches come before matches inside larger formulas.
+6. Each distinct subexpression is stored once, however often the journal uses it.
+7. A damaged index is refused, and a run that fails never spoils the index that I had.
+
+## Other rules
+- Two different blanks may stand for the same expression, and a blank may stand for an expression
+  that has the query's own variables in it. `x + ?a` finds `y + y`.
+- Numbers are compared as they're written, so `2`, `2.0` and `02` all differ.
+- `alpha` and `α` are two variables, but `pi`, `π` and `%pi` are one constant.
+- A chain of relations groups to the left, so `a < b < c` is `(a < b) < c`.
+- Each heading starts a new article, even if an earlier one had the same title.
