@@ -60,3 +60,10 @@ pub fn Tree.text(self) -> Text {
     else => "({parts[0]}) {@head} ({parts[1]})"
   }
 }
+
+// Lists the tree and all that's inside it, outermost first and then from left to right.
+pub fn Tree.parts(self) -> List<Tree> {
+  var parts: List<Tree> = [self]
+  for operand in @operands { parts.append(operand.parts()) }
+  parts
+}

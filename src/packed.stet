@@ -1,0 +1,58 @@
+// The two things that an index is made of: sizes, which are LEB128 varints, and blocks, which are a
+// size and then that many bytes.
+must not panic
+
+import leb128
+
+// The bytes aren't something that this program wrote.
+pub data Damaged {}
+
+pub inline fn put_size(edit out: List<u8>, size: Size) { leb128.put(edit out, u64(size)) }
+
+pub fn put_block(edit out: List<u8>, block: [u8]) {
+  put_size(edit out, block.size)
+  out.extend(block)
+}
+
+// Reads from the front of `rest`.
+pub data Reader { rest: [u8] }
+
+// Returns a reader of what's at an offset that came from the index.
+pub inline fn reader_at(bytes: [u8], offset: Size) -> Reader {
+  if offset > bytes.size { fail Damaged {} }
+  Reader { rest: bytes[offset..] }
+}
+
+pub inline fn Reader.is_done(self) -> Bool { @rest.is_empty() }
+
+pub inline fn Reader.size(edit self) -> Size {
+  var at = 0
+  number = leb128.read(@rest, edit at) else fail Damaged {}
+  @rest = @rest[at..]
+  Size.of(number) else fail Damaged {}
+}
+
+pub inline fn Reader.bytes(edit self, count: Size) -> [u8] {
+  if count > @rest.size { fail Damaged {} }
+  bytes = @rest[..count]
+  @rest = @rest[count..]
+  bytes
+}
+
+pub inline fn Reader.block(edit self) -> [u8] { @bytes(@size()) }
+
+test "what's written reads back" (size: Size, block: List<u8>) {
+  var out = List<u8>()
+  put_size(edit out, size)
+  put_block(edit out, block)
+  var reader = Reader { rest: out }
+  expect reader.size() == size
+  expect reader.block() == block
+  expect reader.is_done()
+}
+
+test "bytes that end too soon are damaged" {
+  bytes: List<u8> = each([], [0x80], [3, 1, 2])
+  var reader = Reader { rest: bytes }
+  expect reader.block() fails Damaged {}
+}
