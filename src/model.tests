@@ -67,3 +67,76 @@ pub fn Tree.parts(self) -> List<Tree> {
   for operand in @operands { parts.append(operand.parts()) }
   parts
 }
+
+// A query that's made by editing a formula is likely to match it, or nearly to.
+pub data Edit { position: u8, replacement: Replacement }
+
+pub table Replacement | text: Str {
+  a                   | "?a"
+  b                   | "?b"
+  c                   | "?c"
+  x                   | "x"
+  w                   | "w"
+}
+
+pub fn Tree.edited(self, edits: [Edit]) -> Tree {
+  var tree = self
+  for change in edits.first_items(4) {
+    // The root is replaced only if it's all that there is, since little would be left to match.
+    size = tree.parts().size
+    tree = tree.replacing(
+      if size == 1 { 0 } else { 1 + Int(change.position) % (size - 1) },
+      change.replacement.text,
+    )
+  }
+
+  tree
+}
+
+fn Tree.replacing(self, position: Int, leaf: Str) -> Tree {
+  if position == 0 { return Tree { head: leaf } }
+  var start = 1, operands = List<Tree>()
+  for operand in @operands {
+    operands.push(operand.replacing(position - start, leaf))
+    start += operand.parts().size
+  }
+
+  Tree { head: @head, operands }
+}
+
+pub fn Tree.is_variable(self) -> Bool { @head is "w" | "x" | "y" | "z" }
+
+fn Tree.is_blank(self) -> Bool { @head.starts_with("?") }
+
+// The spec's rules for a match. Returns what each blank stands for, in order of first use.
+pub fn bindings(query: Tree, tree: Tree) -> List<(Text, Tree)>? {
+  pairs = try paired(query, tree)
+  for (name, part) in pairs {
+    for (other_name, other_part) in pairs {
+      if name == other_name and part != other_part { return none }
+      if name.is_variable() and other_name.is_variable() and name != other_name {
+        if part == other_part { return none }
+      }
+    }
+  }
+
+  var blanks = List<(Text, Tree)>()
+  for (name, part) in pairs {
+    if name.is_blank() { blanks.push_unique((name.head, part)) }
+  }
+
+  blanks
+}
+
+// Pairs each use of a blank or a variable with what's in its place, if all else is the same.
+fn paired(query: Tree, tree: Tree) -> List<(Tree, Tree)>? {
+  var pairs = List<(Tree, Tree)>()
+  if query.is_blank() or (query.is_variable() and tree.is_variable()) {
+    pairs.push((query, tree))
+    return pairs
+  }
+
+  if query.head != tree.head or query.operands.size != tree.operands.size { return none }
+  for at, operand in query.operands { pairs.append(try paired(operand, tree.operands[at])) }
+  pairs
+}

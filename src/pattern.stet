@@ -1,0 +1,102 @@
+// Decides whether a stored term has a query's shape.
+import ./codes { Code }
+import ./notation { Symbol }
+import ./terms { Term }
+
+// What one of a query's symbols asks for. A variable or a blank has the position of its first use.
+pub type Step = fixed(Code) | variable(first: Size) | blank(first: Size)
+
+pub type Pattern { pub readonly query: [Symbol], pub readonly steps: List<Step> }
+
+pub data Binding { blank: Str, term: Term }
+
+// Returns none if the query has a constant that's not among the names, and so can't match anything.
+pub fn compile(query: [Symbol], names: [Text]) -> Pattern? {
+  var steps = List<Step>()
+  for at, symbol in query {
+    steps.push(match symbol {
+      :operator(operator) => :fixed(codes.of_operator(operator))
+      :call(arguments) => :fixed(codes.of_call(arguments))
+      :constant(name) => :fixed(codes.of_constant(try names.find_where(known => known == name)))
+      :variable(_) => :variable(query[..at].find(symbol) else at)
+      :blank(_) => :blank(query[..at].find(symbol) else at)
+    })
+  }
+
+  Pattern { query, steps }
+}
+
+// Holds the working memory for matching, so that trying a term doesn't allocate.
+pub type Matcher {
+  found: List<Term> = [],  // the subexpression that lies under each of the query's symbols
+  stack: List<Term> = [],
+}
+
+pub fn Matcher.new() -> Matcher { Matcher {} }
+
+pub fn Matcher.matches(edit self, pattern: Pattern, store: [u8], term: Term) -> Bool {
+  @line_up(pattern, store, term) and pattern.is_consistent(@found)
+}
+
+// Returns what each blank stands for, in order of first use, or none if the term doesn't match.
+pub fn Matcher.bindings(edit self, pattern: Pattern, store: [u8], term: Term) -> List<Binding>? {
+  if not @matches(pattern, store, term) { return none }
+  var bindings = List<Binding>()
+  for at, symbol in pattern.query {
+    if symbol is :blank(blank) and pattern.steps[at] == :blank(at) {
+      bindings.push(Binding { blank, term: @found[at] })
+    }
+  }
+
+  bindings
+}
+
+// Fills in `found`. Returns false unless the term has the query's operators and constants, and a
+// variable wherever the query has one.
+fn Matcher.line_up(edit self, pattern: Pattern, store: [u8], term: Term) -> Bool {
+  @found.clear()
+  @stack.clear()
+  @stack.push(term)
+  for step in pattern.steps {
+    next = @stack.pop() else panic("a query is one whole expression")
+    @found.push(next)
+    fits = match step {
+      :fixed(code) => terms.open(store, next, edit @stack) == code
+      :variable(_) => codes.is_variable(terms.open(store, next, edit @stack))
+      :blank(_) => true
+    }
+
+    if not fits { return false }
+  }
+
+  true
+}
+
+// Whether each name stands for one term throughout, and no two variables for the same one.
+fn Pattern.is_consistent(self, found: [Term]) -> Bool {
+  require found.size == @steps.size
+
+  for at, step in @steps {
+    match step {
+      :fixed(_) => {}
+      :blank(first) => if found[at] != found[first] { return false }
+      :variable(first) => {
+        if found[at] != found[first] { return false }
+        if first == at and @is_taken(found[..at], found[at]) { return false }
+      }
+    }
+  }
+
+  true
+}
+
+// Whether one of the query's variables lies over `term`, among the first few steps.
+fn Pattern.is_taken(self, found: [Term], term: Term) -> Bool {
+  require found.size <= @steps.size
+
+  for at, other in found {
+    if other == term and @steps[at] is :variable(_) { return true }
+  }
+
+  false
+}
