@@ -1,0 +1,53 @@
+// Reads a journal file, in which a line such as "[Title]" starts an article, and each line after it
+// is a formula. Blank lines are skipped, and so are those that start with "#".
+import ./index
+import ./parser
+
+// Lines and columns count from 1.
+pub data Mistake { line: Int, column: Int, message: Text }
+
+// Adds the file's articles to an index. Returns the first mistake in each line that has one.
+pub fn add_to(edit builder: index.Builder, file: [u8]) -> List<Mistake> {
+  var mistakes = List<Mistake>(), is_in_article = false
+  for at, line in (file.strip_prefix("\u{feff}") else file).lines() {
+    add_line(edit builder, line, at + 1, edit is_in_article) catch mistake {
+      mistakes.push(mistake)
+    }
+  }
+
+  mistakes
+}
+
+fn add_line(edit builder: index.Builder, bytes: [u8], line: Int, edit is_in_article: Bool) {
+  text = bytes.utf8() else fail in_whole(line, "this line isn't UTF-8")
+  trimmed = text.trim()
+  if trimmed.is_empty() or trimmed.starts_with("#") { return }
+
+  if trimmed.strip_prefix("[") is some(heading) {
+    // The article starts even if its heading is wrong, so that its formulas aren't blamed too.
+    is_in_article = true
+    builder.begin_article(heading.trim_suffix("]").trim())
+    if heading_mistake(heading) is some(message) { fail in_whole(line, message) }
+    return
+  }
+
+  if not is_in_article {
+    fail in_whole(line, "expected an article's [title] before this formula")
+  }
+
+  symbols = parser.parse_formula(text) catch e {
+    fail Mistake { line, column: e.column, message: e.message }
+  }
+
+  builder.add_formula(symbols)
+}
+
+// `heading` is what follows the "[".
+fn heading_mistake(heading: Str) -> Str? {
+  title = heading.strip_suffix("]") else return "expected \"]\" at the end of the title"
+  if title.is_blank() { return "the title is empty" }
+  if not index.is_printable(title.trim()) { return "the title has a control character" }
+  none
+}
+
+fn in_whole(line: Int, message: Str) -> Mistake { Mistake { line, column: 1, message } }
