@@ -27,6 +27,8 @@ pub data NotAnIndex {}
 // formula has rank 0.
 pub data Use { formula: Size, rank: Size, term: Term }
 
+pub fn Use.is_whole(self) -> Bool { @rank == 0 }
+
 pub data Formula { title: Str, number: Size, term: Term }
 
 pub data Totals { articles: Size, formulas: Size, terms: Size }

@@ -140,3 +140,29 @@ fn paired(query: Tree, tree: Tree) -> List<(Tree, Tree)>? {
   for at, operand in query.operands { pairs.append(try paired(operand, tree.operands[at])) }
   pairs
 }
+
+// Renames the variables in one of the 24 ways that keep them distinct.
+pub fn Tree.renamed(self, way: u8) -> Tree {
+  var unused: List<Text> = ["w", "x", "y", "z"], rest = Int(way), head = @head
+  for name in ["w", "x", "y", "z"] {
+    count = unused.size
+    new_name = unused.remove(rest % count)
+    rest /= count
+    if @head == name { head = new_name }
+  }
+
+  Tree { head, operands: @operands.map(operand => operand.renamed(way)) }
+}
+
+// The spec's search: the number of each formula that matches, and the part of it that does.
+pub fn search(formulas: [Tree], query: Tree) -> List<(Int, Tree)> {
+  var whole = List<(Int, Tree)>(), inside = List<(Int, Tree)>()
+  for at, formula in formulas {
+    for part in formula.parts() {
+      if bindings(query, part) is none { continue }
+      if part == formula { whole.push((at + 1, part)) } else { inside.push_unique((at + 1, part)) }
+    }
+  }
+
+  whole + inside
+}
