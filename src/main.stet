@@ -4,12 +4,20 @@ import io
 import system
 import ./index
 import ./journal
+import ./notation { Symbol }
+import ./packed
+import ./parser
+import ./pattern
+import ./report
+import ./search
 
+const nothing_found: u8 = 1
 const failed: u8 = 2
 
 // Finds a journal's formulas by their shape, whatever letters they use.
 type Command =
   | index(journals: Journals, IndexOptions)  // build an index of some journal files
+  | search(index: cli.File, query: cli.AnyText, SearchOptions)  // find a shape, such as '?a^2 + x'
 
 type Journals = List<cli.File> where it.size > 0
 
@@ -17,13 +25,19 @@ data IndexOptions {
   out: cli.File,  // where to save the index
 }
 
+data SearchOptions {
+  limit: Size?,  // show only the first N matches
+}
+
 Command is cli.Cli
 IndexOptions is cli.Cli { out as "-o --out INDEX" }
+SearchOptions is cli.Cli { limit as "-n --limit N" }
 
 fn main() -> u8 {
   command = cli.read<Command>("shapes") catch e { return cli.report(e) }
   match command {
     :index(journals, options) => build_index(journals, options.out.path())
+    :search(file, query, options) => search_index(file, query.text(), options.limit)
   } catch e {
     complain(e.unquoted())
   }
@@ -55,6 +69,36 @@ fn build_index(journals: [cli.File], out: Path) -> u8 {
 
   Console.print(counts.join(", "))
   0
+}
+
+fn search_index(file: cli.File, query: Str, limit: Size?) -> u8 {
+  symbols = parser.parse_query(query) catch e {
+    return complain("column {e.column} of the query: {e.message}")
+  }
+
+  saved = io.read(file.path())
+  print_matches(saved, symbols, limit) catch e {
+    complain(match e {
+      index.NotAnIndex(_) => "{file.text()} isn't an index that this version can read"
+      packed.Damaged(_) => "{file.text()} is damaged, so build it again"
+      io.Error(reason) => "the output is incomplete: {reason.unquoted()}"
+    })
+  }
+}
+
+fn print_matches(saved: [u8], symbols: [Symbol], limit: Size?) -> u8 {
+  source = index.open(saved)
+  query = pattern.compile(symbols, source.names) else return summarize([], 0)
+  uses = search.find(source, query)
+  shown = uses.first_items(limit else uses.size)
+  io.with_stdout(add => report.write(source, query, shown, add))
+  summarize(uses, shown.size)
+}
+
+// The summary goes to standard error, so that standard output has only matches.
+fn summarize(uses: [index.Use], shown: Size) -> u8 {
+  io.print_error(report.summary(uses, shown))
+  if uses.is_empty() { nothing_found } else { 0 }
 }
 
 fn complain(message: Str) -> u8 { io.report(failed, "shapes: {system.unquoted_line(message)}") }

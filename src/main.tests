@@ -1,4 +1,5 @@
 // These tests run the real main on a simulated machine.
+import crc
 import server/scenarios { CommandResult, check_all_or_nothing, check_concurrent, run_command }
 
 const first_volume = """
@@ -14,9 +15,9 @@ const first_volume = """
 
 const second_volume = "[Waves]\n-f'(θ) = %e^(pi θ_0)/2.5!"
 
-// Runs a test's commands on a machine that has two journal files, and an index of the first.
+// Runs a test's commands on a machine that has some journal files, and an index of the first.
 fn with_tool(scene: fn()) {
-  files = [("one", first_volume.bytes), ("two", second_volume.bytes)]
+  files = [("one", first_volume.bytes), ("two", second_volume.bytes), ("empty", "".bytes)]
   scenarios.run(main, autostart: false, files: files, () => {
     expect run_command("index one -o saved").exit_code == 0
     scene()
@@ -55,11 +56,12 @@ test "an index run that's refused changes no file" with scenarios {
 }
 
 test "whatever fails, the index is the old one or the new one" with scenarios {
-  with_tool(() => check_all_or_nothing("index one two -o saved"))
+  with_tool(() => check_all_or_nothing("index one two -o saved", reads: ["search saved ?a"]))
 }
 
 table Concurrent | arguments: Str {
   index_two      | "index two -o saved"
+  search         | "search saved ?a"
   index_both     | "index one two -o saved"
 }
 
@@ -68,4 +70,96 @@ test "two commands at once act as if one ran after the other" (
   second: Concurrent,
 ) with scenarios {
   with_tool(() => check_concurrent(first.arguments, second.arguments))
+}
+
+test "search shows articles, parts and blanks, with whole formulas first" with scenarios {
+  with_tool(() => {
+    expected = """
+      Right triangles, formula 1: a^2 + b^2
+        whole formula
+          ?u := a
+          ?v := b
+      Circles, formula 1: r = sqrt(x^2 + y^2)
+        part: x^2 + y^2
+          ?u := x
+          ?v := y
+      Circles, formula 2: sin(t)^2 + cos(t)^2 = 1
+        part: sin(t)^2 + cos(t)^2
+          ?u := sin(t)
+          ?v := cos(t)
+      Right triangles, formula 2: d^2 = a^2 + a^2
+        part: a^2 + a^2
+          ?u := a
+          ?v := a
+
+      """
+
+    expect run_command("search saved ?u^2+?v^2") == CommandResult {
+      stdout: expected,
+      stderr: "4 matches: 1 whole, 3 inside larger formulas\n",
+    }
+  })
+}
+
+test "one formula's parts share a heading, and a limit keeps the first matches" with scenarios {
+  with_tool(() => {
+    expect run_command("search saved q^2 --limit 3") == CommandResult {
+      stdout: "Circles, formula 1: r = sqrt(x^2 + y^2)\n  part: x^2\n  part: y^2\n"
+        + "Right triangles, formula 1: a^2 + b^2\n  part: a^2\n",
+      stderr: "6 matches: 0 whole, 6 inside larger formulas (3 shown)\n",
+    }
+  })
+}
+
+test "a query may start with a minus sign" with scenarios {
+  with_tool(() => {
+    expect run_command("index two -o saved").exit_code == 0
+    expect run_command("search saved -?a").stdout
+      == "Waves, formula 1: -f'(θ) = %e^(pi*θ_0)/2.5!\n  part: -f'(θ)\n    ?a := f'(θ)\n"
+  })
+}
+
+test "finding nothing exits with 1" with scenarios {
+  with_tool(() => {
+    nothing = CommandResult { exit_code: 1, stderr: "no matches\n" }
+    expect run_command("search saved x+x") == nothing
+    expect run_command("search saved tan(x)") == nothing
+    expect run_command("index empty -o saved").exit_code == 0
+    expect run_command("search saved ?a") == nothing
+  })
+}
+
+test "a search that can't be done exits with 2" with scenarios {
+  with_tool(() => {
+    expect run_command("search saved x+")
+      == refusal("column 3 of the query: expected an expression")
+    expect run_command("search gone x") == refusal("gone: no such file or folder")
+    expect run_command("search one x") == refusal("one isn't an index that this version can read")
+    saved = scenarios.read_file_bytes("saved") else panic("no index was saved")
+    scenarios.write_file("cut", saved[..saved.size - 1])
+    expect run_command("search cut x") == refusal("cut is damaged, so build it again")
+  })
+}
+
+// Such a file may give wrong answers, since nothing can tell it from another journal's index.
+test "a changed index with a correct checksum never panics or hangs" {
+  set_time_limit(120s)
+  var builder = index.Builder.new()
+  expect journal.add_to(edit builder, "{first_volume}\n{second_volume}").is_empty()
+  saved = builder.finish()
+  symbols = parser.parse_query(each("?a", "?a + ?a", "?f(x)^2 + ?g(x)^2", "x^2 + y^2"))
+  for at in 0..saved.size - 4 {
+    for byte in [u8(0), 1, 2, 32, 0x7f, 0xff, saved[at] +% 1, saved[at] -% 1] {
+      var file = copy saved[..saved.size - 4]
+      file[at] = byte
+      file.put_le32(crc.crc32c(0, file))
+      search_quietly(file, symbols) catch _ {}
+    }
+  }
+}
+
+fn search_quietly(file: [u8], symbols: [Symbol]) {
+  source = index.open(file)
+  query = pattern.compile(symbols, source.names) else return
+  report.write(source, query, search.find(source, query), _ => {})
 }

@@ -22,6 +22,11 @@ printf '[Circles]\nr = sqrt(x^2 + y^2)\n' > journal
 expect_exit 0 "$PROGRAM" index journal -o saved
 expect_text out '1 article, 1 formula, 10 distinct subexpressions'
 
+expect_exit 0 "$PROGRAM" search saved '?a^2 + t^2'
+printf 'Circles, formula 1: r = sqrt(x^2 + y^2)\n  part: x^2 + y^2\n    ?a := x\n' | diff - out
+expect_exit 1 "$PROGRAM" search saved '?a^2 + ?a^2'
+expect_exit 2 "$PROGRAM" search journal x
+
 expect_exit 2 "$PROGRAM" index missing -o saved
 expect_text err 'no such file or folder'
 

@@ -1,0 +1,51 @@
+// Writes a search's results for a person to read.
+import ./index { Index, Use }
+import ./notation { Symbol }
+import ./packed { Damaged }
+import ./pattern { Matcher, Pattern }
+import ./printer
+
+// Passes `add` the text for each use in turn. The parts of one formula share a heading.
+pub fn write<E>(source: Index, query: Pattern, uses: [Use], add: fn([u8]) fails E | Damaged) {
+  var text = "", matcher = Matcher.new()
+  for at, use in uses {
+    text.clear()
+    if at == 0 or not shares_heading(uses[at - 1], use) {
+      formula = source.formula(use.formula)
+      text.add("{formula.title}, formula {formula.number}: ")
+      add_expression(edit text, source.symbols(formula.term))
+    }
+
+    if use.is_whole() {
+      text.add("  whole formula\n")
+    } else {
+      text.add("  part: ")
+      add_expression(edit text, source.symbols(use.term))
+    }
+
+    bindings = matcher.bindings(query, source.store, use.term) else panic("it matched before")
+    for binding in bindings {
+      text.add("    ?{binding.blank} := ")
+      add_expression(edit text, source.symbols(binding.term))
+    }
+
+    add(text)
+  }
+}
+
+fn shares_heading(previous: Use, use: Use) -> Bool {
+  previous.formula == use.formula and not previous.is_whole()
+}
+
+fn add_expression(edit text: Text, symbols: [Symbol]) {
+  printer.write(edit text, symbols)
+  text.push('\n')
+}
+
+pub fn summary(uses: [Use], shown: Size) -> Text {
+  if uses.is_empty() { return "no matches" }
+  whole = uses.count(use => use.is_whole())
+  line = "{uses.size.with_noun("match", "matches")}: {whole.with_commas()} whole, "
+    + "{(uses.size - whole).with_commas()} inside larger formulas"
+  if shown < uses.size { "{line} ({shown.with_commas()} shown)" } else { line }
+}
