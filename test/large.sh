@@ -1,0 +1,58 @@
+#!/bin/sh
+# Runs the built program, $PROGRAM, on a large journal and on very large formulas. Set FORMULAS to
+# try another size.
+set -e
+formulas=${FORMULAS:-200000}
+
+# Checks how many matches a query has: expect_matches INDEX QUERY WHOLE INSIDE
+expect_matches() {
+  "$PROGRAM" search "$1" "$2" --limit 1 2>&1 > /dev/null | tr -d , > summary
+  grep -qF ": $3 whole $4 inside" summary || { echo "$2: got $(cat summary)"; exit 1; }
+}
+
+# Random formulas never use hypot, so only the ones that are planted among them can match.
+awk -v formulas="$formulas" '
+  function pick(words,   list) { return list[1 + int(rand() * split(words, list, " "))] }
+  function letter() { return substr("abcfgknrtxyz", 1 + int(rand() * 12), 1) }
+  function expression(size,   left) {
+    if (size <= 1) return rand() < 0.7 ? letter() : int(rand() ^ 8 * 1000)
+    if (rand() < 0.15) return pick("sin cos log sqrt f g") "(" expression(size - 1) ")"
+    left = 1 + int(rand() * (size - 1))
+    return "(" expression(left) pick("+ + - * * / ^") expression(size - left) ")"
+  }
+  BEGIN {
+    srand(1)
+    for (n = 0; n < formulas; n++) {
+      if (n % 100 == 0) print "[Article " n / 100 "]"
+      twice = expression(5)
+      if (n % 1000 == 1) print "hypot(" twice ", " twice ")"
+      else if (n % 1000 == 2) print "1 + hypot(" twice ", " twice ")"
+      else if (n % 1000 == 3) print "hypot(" twice ", " twice " + 1)"
+      else print expression(1 + rand() * 4) " = " expression(2 + rand() * 14)
+    }
+  }' > journal
+"$PROGRAM" index journal -o saved
+planted=$((formulas / 1000))
+expect_matches saved 'hypot(?a, ?a)' "$planted" "$planted"
+expect_matches saved 'hypot(?a, ?b)' $((2 * planted)) "$planted"
+expect_matches saved '?a = ?b' $((formulas - 3 * planted)) 0
+
+# A sum of 200,000 terms, and calls that are nested as deeply. Full keys for all of their parts
+# would have some 10^11 symbols.
+awk 'BEGIN {
+  print "[Long]"
+  for (n = 1; n < 200000; n++) printf "x%d + ", n
+  print "1"
+  for (n = 0; n < 200000; n++) printf "f("
+  printf "x"
+  for (n = 0; n < 200000; n++) printf ")"
+  print ""
+}' > long
+"$PROGRAM" index long -o long.saved
+expect_matches long.saved '?a + 1' 1 0
+expect_matches long.saved '?a + y' 0 199998
+expect_matches long.saved 'g(g(?a))' 1 199998
+
+# This query is longer than a key, so the tree offers nearly every call, and just one matches.
+query=$(awk 'BEGIN { for (n = 0; n < 100; n++) { opens = opens "g("; closes = closes ")" }; print opens "t" closes }')
+expect_matches long.saved "$query" 0 1
