@@ -7,27 +7,20 @@
 //   store     every distinct subexpression (terms.stet)
 //   tree      the discrimination tree (tree.stet)
 //
-// The tree has an item for each term: the term's offset, and then a block of its uses. A use is two
-// sizes: how far its formula's record is past that of the use before it, and its rank.
+// The tree has an item for each term: the term's offset, and then a block of its uses (uses.stet).
 import crc
 import ./codes
 import ./notation { Symbol }
 import ./packed { Damaged, Reader }
-import ./terms { Serial, Term }
+import ./terms { Term }
 import ./tree
+import ./uses { Use }
 
 // The last byte is the format's version.
 const magic = "SHAPES\n1"
 const checksum_size = 4
 
 pub data NotAnIndex {}
-
-// A term's appearance in a formula, where `formula` is the offset of that formula's record. A
-// formula's distinct parts are ranked by where they begin in operator-first order, so the whole
-// formula has rank 0.
-pub data Use { formula: Size, rank: Size, term: Term }
-
-pub fn Use.is_whole(self) -> Bool { @rank == 0 }
 
 pub data Formula { title: Str, number: Size, term: Term }
 
@@ -36,8 +29,7 @@ pub data Totals { articles: Size, formulas: Size, terms: Size }
 pub type Builder {
   encoder: codes.Encoder,
   store: terms.Builder,
-  tree: tree.Builder,
-  log: UseLog,
+  uses: uses.Builder,
   titles: List<u8> = [],
   formulas: List<u8> = [],
   article_count: Size = 0,
@@ -45,13 +37,8 @@ pub type Builder {
   formulas_in_article: Size = 0,
 }
 
-pub fn Builder.new(key_length: Size = tree.usual_key_length) -> Builder {
-  Builder {
-    encoder: codes.Encoder.new(),
-    store: terms.Builder.new(),
-    tree: tree.Builder.new(key_length),
-    log: UseLog {},
-  }
+pub fn Builder.new() -> Builder {
+  Builder { encoder: codes.Encoder.new(), store: terms.Builder.new(), uses: uses.Builder.new() }
 }
 
 pub fn Builder.totals(self) -> Totals {
@@ -69,43 +56,26 @@ pub fn Builder.add_formula(edit self, symbols: [Symbol]) {
   expression = symbols.map(symbol => @encoder.encode(symbol))
   serials = @store.add(expression)
 
-  formula = @formulas.size
+  @uses.add(@formulas.size, serials)
   @formula_count += 1
   @formulas_in_article += 1
   packed.put_size(edit @formulas, @article_count - 1)
   packed.put_size(edit @formulas, @formulas_in_article)
   packed.put_size(edit @formulas, @store.term(serials[0]))
-
-  @log.latest.grow_to(@store.count(), 0)
-  formula_start = @log.entries.size
-  var rank = 0
-  for at, serial in serials {
-    latest = @log.latest[serial]
-    if latest >= formula_start { continue }  // It appeared earlier in this formula.
-    if latest == 0 { @tree.add(expression[at..], serial) }
-    @log.add(serial, formula, rank)
-    rank += 1
-  }
 }
 
 // Returns the bytes of the index file.
-pub fn Builder.finish(take self) -> List<u8> {
-  Builder { encoder, store, tree: unpacked, log, titles, formulas, .. } = take self
-  var uses = List<(Size, Size)>(), block = List<u8>()
-  packed_tree = unpacked.pack((serial, edit out) => {
-    log.list_newest_first(serial, edit uses)
-    block.clear()
-    var previous = 0
-    for (formula, rank) in reverse uses {
-      packed.put_size(edit block, formula - previous)
-      packed.put_size(edit block, rank)
-      previous = formula
-    }
-
-    packed.put_size(edit out, store.term(serial))
-    packed.put_block(edit out, block)
+pub fn Builder.finish(take self, key_length: Size = tree.usual_key_length) -> List<u8> {
+  Builder { encoder, store, uses: all_uses, titles, formulas, .. } = take self
+  var unpacked = tree.Builder.new(key_length), item = List<u8>()
+  all_uses.pack((serial, block) => {
+    item.clear()
+    packed.put_size(edit item, store.term(serial))
+    packed.put_block(edit item, block)
+    unpacked.add(store.store, store.term(serial), item)
   })
 
+  packed_tree = unpacked.pack()
   var names = List<u8>()
   for name in encoder.names() { packed.put_block(edit names, name) }
 
@@ -116,33 +86,6 @@ pub fn Builder.finish(take self) -> List<u8> {
 
   file.put_le32(crc.crc32c(0, file))
   file
-}
-
-// Every use so far, in a few bytes each. An entry is three sizes: how far back the same term's
-// previous entry is, the formula, and the rank. Offset 0 stands for no entry.
-type UseLog {
-  entries: List<u8> = [0],
-  latest: List<Size> = [],  // by serial number
-}
-
-fn UseLog.add(edit self, serial: Serial, formula: Size, rank: Size) {
-  at = @entries.size
-  for size in [at - @latest[serial], formula, rank] { packed.put_size(edit @entries, size) }
-  @latest[serial] = at
-}
-
-fn UseLog.list_newest_first(self, serial: Serial, edit uses: List<(Size, Size)>) {
-  uses.clear()
-  var at = @latest[serial]
-  {
-    while at != 0 {
-      var entry = packed.reader_at(@entries, at)
-      at -= entry.size()
-      uses.push((entry.size(), entry.size()))
-    }
-  } catch _ {
-    panic("the log has only what `add` wrote")
-  }
 }
 
 // An index that's read in place. Only its names and titles are unpacked.
@@ -205,17 +148,11 @@ pub fn Index.symbols(self, term: Term) -> List<Symbol> {
 }
 
 // Appends the uses of those of a leaf's terms that are wanted.
-pub fn read_uses(items: [u8], edit uses: List<Use>, is_wanted: fn(Term) -> Bool fails Damaged) {
+pub fn read_uses(items: [u8], edit found: List<Use>, is_wanted: fn(Term) -> Bool fails Damaged) {
   var reader = Reader { rest: items }
   while not reader.is_done() {
     term = reader.size()
-    var block = Reader { rest: reader.block() }
-    if not is_wanted(term) { continue }
-
-    var formula: Size = 0
-    while not block.is_done() {
-      formula = Size.of(formula + block.size()) else fail Damaged {}
-      uses.push(Use { formula, rank: block.size(), term })
-    }
+    block = reader.block()
+    if is_wanted(term) { uses.unpack(block, term, edit found) }
   }
 }

@@ -16,10 +16,10 @@ fn sample() -> List<u8> {
 test "each distinct part of each formula is filed once" {
   file = sample()
   index = open(file)
-  var uses = List<Use>()
-  tree.search(index.tree, [:blank(0)], items => read_uses(items, edit uses, _ => true))
-  uses.sort_by(use => (use.formula, use.rank))
-  lines = uses.map(use => {
+  var found = List<Use>()
+  tree.search(index.tree, [:blank(0)], items => read_uses(items, edit found, _ => true))
+  found.sort_by(use => (use.formula, use.rank))
+  lines = found.map(use => {
     formula = index.formula(use.formula)
     var line = "{formula.title} {formula.number}, rank {use.rank}: "
     printer.write(edit line, index.symbols(use.term))

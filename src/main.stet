@@ -10,6 +10,7 @@ import ./parser
 import ./pattern
 import ./report
 import ./search
+import ./uses { Use }
 
 const nothing_found: u8 = 1
 const failed: u8 = 2
@@ -89,16 +90,16 @@ fn search_index(file: cli.File, query: Str, limit: Size?) -> u8 {
 fn print_matches(saved: [u8], symbols: [Symbol], limit: Size?) -> u8 {
   source = index.open(saved)
   query = pattern.compile(symbols, source.names) else return summarize([], 0)
-  uses = search.find(source, query)
-  shown = uses.first_items(limit else uses.size)
+  found = search.find(source, query)
+  shown = found.first_items(limit else found.size)
   io.with_stdout(add => report.write(source, query, shown, add))
-  summarize(uses, shown.size)
+  summarize(found, shown.size)
 }
 
 // The summary goes to standard error, so that standard output has only matches.
-fn summarize(uses: [index.Use], shown: Size) -> u8 {
-  io.print_error(report.summary(uses, shown))
-  if uses.is_empty() { nothing_found } else { 0 }
+fn summarize(found: [Use], shown: Size) -> u8 {
+  io.print_error(report.summary(found, shown))
+  if found.is_empty() { nothing_found } else { 0 }
 }
 
 fn complain(message: Str) -> u8 { io.report(failed, "shapes: {system.unquoted_line(message)}") }

@@ -1,13 +1,27 @@
 // The two things that an index is made of: sizes, which are LEB128 varints, and blocks, which are a
 // size and then that many bytes.
-must not panic
-
 import leb128
 
 // The bytes aren't something that this program wrote.
 pub data Damaged {}
 
 pub inline fn put_size(edit out: List<u8>, size: Size) { leb128.put(edit out, u64(size)) }
+
+// Returns how many bytes a size takes.
+pub inline fn length_of(size: Size) -> Size { u64(size | 1).bit_width().ceil_div(7) }
+
+// Writes a size into room that was left for it, and moves `at` past it.
+pub inline fn store_size(edit bytes: [u8], edit at: Size, size: Size) {
+  var rest = size
+  while rest >= 0x80 {
+    bytes[at] = u8.wrap(rest) | 0x80
+    at += 1
+    rest >>= 7
+  }
+
+  bytes[at] = u8(rest)
+  at += 1
+}
 
 pub fn put_block(edit out: List<u8>, block: [u8]) {
   put_size(edit out, block.size)
@@ -49,6 +63,14 @@ test "what's written reads back" (size: Size, block: List<u8>) {
   expect reader.size() == size
   expect reader.block() == block
   expect reader.is_done()
+}
+
+test "a size is the same whether it's stored or appended" {
+  size = (1 << each(0..56)) - each(0, 1)
+  var appended = List<u8>(), stored = List.filled(length_of(size), u8(0)), at: Size = 0
+  put_size(edit appended, size)
+  store_size(edit stored, edit at, size)
+  expect stored == appended and at == stored.size
 }
 
 test "bytes that end too soon are damaged" {

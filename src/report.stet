@@ -1,16 +1,17 @@
 // Writes a search's results for a person to read.
-import ./index { Index, Use }
+import ./index { Index }
 import ./notation { Symbol }
 import ./packed { Damaged }
 import ./pattern { Matcher, Pattern }
 import ./printer
+import ./uses { Use }
 
 // Passes `add` the text for each use in turn. The parts of one formula share a heading.
-pub fn write<E>(source: Index, query: Pattern, uses: [Use], add: fn([u8]) fails E | Damaged) {
+pub fn write<E>(source: Index, query: Pattern, found: [Use], add: fn([u8]) fails E | Damaged) {
   var text = "", matcher = Matcher.new()
-  for at, use in uses {
+  for at, use in found {
     text.clear()
-    if at == 0 or not shares_heading(uses[at - 1], use) {
+    if at == 0 or not shares_heading(found[at - 1], use) {
       formula = source.formula(use.formula)
       text.add("{formula.title}, formula {formula.number}: ")
       add_expression(edit text, source.symbols(formula.term))
@@ -42,10 +43,10 @@ fn add_expression(edit text: Text, symbols: [Symbol]) {
   text.push('\n')
 }
 
-pub fn summary(uses: [Use], shown: Size) -> Text {
-  if uses.is_empty() { return "no matches" }
-  whole = uses.count(use => use.is_whole())
-  line = "{uses.size.with_noun("match", "matches")}: {whole.with_commas()} whole, "
-    + "{(uses.size - whole).with_commas()} inside larger formulas"
-  if shown < uses.size { "{line} ({shown.with_commas()} shown)" } else { line }
+pub fn summary(found: [Use], shown: Size) -> Text {
+  if found.is_empty() { return "no matches" }
+  whole = found.count(use => use.is_whole())
+  line = "{found.size.with_noun("match", "matches")}: {whole.with_commas()} whole, "
+    + "{(found.size - whole).with_commas()} inside larger formulas"
+  if shown < found.size { "{line} ({shown.with_commas()} shown)" } else { line }
 }

@@ -1,23 +1,24 @@
 // Answers a query from an index. The tree proposes terms, and the matcher has the last word on
 // each.
-import ./index { Index, Use }
+import ./index { Index }
 import ./packed { Damaged }
 import ./pattern { Matcher, Pattern }
 import ./tree
+import ./uses { Use }
 
 // Returns each distinct matching part of each formula, in the order that they're shown.
 pub fn find(source: Index, query: Pattern) -> List<Use> fails Damaged {
-  var uses = List<Use>(), matcher = Matcher.new()
+  var found = List<Use>(), matcher = Matcher.new()
   tree.search(source.tree, query.steps, items => {
-    index.read_uses(items, edit uses, term => matcher.matches(query, source.store, term))
+    index.read_uses(items, edit found, term => matcher.matches(query, source.store, term))
   })
 
-  in_order(uses)
+  in_order(found)
 }
 
 // Puts whole formulas first, and otherwise follows the journal. The order mustn't depend on terms'
 // offsets, since renaming a variable can change those.
-fn in_order(take uses: List<Use>) -> List<Use> {
-  uses.sort_by(use => (not use.is_whole(), use.formula, use.rank))
-  uses
+fn in_order(take found: List<Use>) -> List<Use> {
+  found.sort_by(use => (not use.is_whole(), use.formula, use.rank))
+  found
 }

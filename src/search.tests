@@ -6,10 +6,10 @@ import ./printer
 type KeyLength = Int where 1 <= it <= tree.usual_key_length
 
 fn index_of(formulas: [Tree], key_length: KeyLength) -> List<u8> {
-  var builder = index.Builder.new(key_length)
+  var builder = index.Builder.new()
   builder.begin_article("Title")
   for formula in formulas { builder.add_formula(parser.parse_formula(formula.text())) }
-  builder.finish()
+  builder.finish(key_length)
 }
 
 fn printed(symbols: [Symbol]) -> Text {

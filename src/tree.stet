@@ -12,18 +12,23 @@
 import ./codes { Code }
 import ./packed { Damaged, Reader }
 import ./pattern { Step }
+import ./terms { Term }
 
 // A key is cut off after this many symbols. Otherwise the keys of all of a deeply nested formula's
 // parts would take space that's quadratic in its length. It changes no search's results.
 pub const usual_key_length = 48
 
-type Entry { key_start: Size, key_end: Size, item: Size }
+// Where a key and the item that follows it are, in a list of records.
+type Entry { start: Size, key_end: Size, end: Size }
+
+fn Entry.key(self, records: [u8]) -> [u8] { records[@start..@key_end] }
 
 pub type Builder {
   key_length: Size,
-  keys: List<u8> = [],
+  records: List<u8> = [],
   entries: List<Entry> = [],
   variables: List<Code> = [],  // working memory for `add`
+  stack: List<Term> = [],      // likewise
 }
 
 pub fn Builder.new(key_length: Size) -> Builder {
@@ -32,19 +37,22 @@ pub fn Builder.new(key_length: Size) -> Builder {
   Builder { key_length }
 }
 
-// Files an item under the key of the expression that `symbols` begins with.
-pub fn Builder.add(edit self, symbols: [Code], item: Size) {
-  key_start = @keys.size
+// Files an item under a term's key.
+pub fn Builder.add(edit self, store: [u8], term: Term, item: [u8]) {
+  start = @records.size
   @variables.clear()
-  var missing = 1
-  for code in symbols.first_items(@key_length) {
+  @stack.clear()
+  @stack.push(term)
+  for _ in 0..@key_length {
+    next = @stack.pop() else break
+    code = terms.open(store, next, edit @stack) catch _ { panic("the store was only just built") }
     numbered = if codes.is_variable(code) { codes.of_variable(@number_of(code)) } else { code }
-    packed.put_size(edit @keys, numbered)
-    missing += codes.known_arity(code) - 1
-    if missing == 0 { break }
+    packed.put_size(edit @records, numbered)
   }
 
-  @entries.push(Entry { key_start, key_end: @keys.size, item })
+  key_end = @records.size
+  @records.extend(item)
+  @entries.push(Entry { start, key_end, end: @records.size })
 }
 
 fn Builder.number_of(edit self, variable: Code) -> Size {
@@ -53,45 +61,53 @@ fn Builder.number_of(edit self, variable: Code) -> Size {
   @variables.size - 1
 }
 
-// Returns the tree. `put_item` appends the bytes that a leaf is to hold for an item.
-pub fn Builder.pack(take self, put_item: fn(Size, edit List<u8>)) -> List<u8> {
+// Returns the tree.
+pub fn Builder.pack(take self) -> List<u8> {
   var entries = take @entries
-  entries.sort_by(entry => entry.key(@keys))
+  entries.sort_by(entry => entry.key(@records))
+  records = gathered(take @records, edit entries)
 
   // A node's length is only known after its children's, so the tree is written back to front.
   var out = List<u8>()
-  put_row_reversed(edit out, @keys, entries, 0, put_item)
+  put_row_reversed(edit out, records, entries, 0)
   out.reverse()
   out
 }
 
-fn Entry.key(self, keys: [u8]) -> [u8] { keys[@key_start..@key_end] }
+// Puts the records in the order of their entries, so that each subtree's are together in the cache.
+fn gathered(take records: List<u8>, edit entries: [Entry]) -> List<u8> {
+  var out = List<u8>()
+  out.reserve(records.size)
+  for at in 0..entries.size {
+    if entries.get(at + 16) is some(later) { records.prefetch(later.start) }
+    entry = entries[at]
+    start = out.size
+    out.extend(records[entry.start..entry.end])
+    entries[at] = Entry { start, key_end: start + entry.key_end - entry.start, end: out.size }
+  }
+
+  out
+}
 
 // Writes a node for each symbol that follows the first `shared` bytes of some sorted entries' keys.
 // This recurses no deeper than a key is long.
-fn put_row_reversed(
-  edit out: List<u8>,
-  keys: [u8],
-  entries: [Entry],
-  shared: Size,
-  put_item: fn(Size, edit List<u8>),
-) {
+fn put_row_reversed(edit out: List<u8>, records: [u8], entries: [Entry], shared: Size) {
   var end = entries.size
   while end > 0 {
-    last_key = entries[end - 1].key(keys)[shared..]
+    last_key = entries[end - 1].key(records)[shared..]
     symbol = first_code(last_key)
-    start = entries[..end].partition_point(entry => entry.key(keys)[shared..] < symbol)
-    label = whole_codes(last_key.common_prefix(entries[start].key(keys)[shared..]))
+    start = entries[..end].partition_point(entry => entry.key(records)[shared..] < symbol)
+    label = whole_codes(last_key.common_prefix(entries[start].key(records)[shared..]))
 
     // No key is the start of a longer one, so if one ends here then they all do.
     is_leaf = label.size == last_key.size
     node_start = out.size
     if is_leaf {
       put_reversed(edit out, (edit bytes) => {
-        for entry in entries[start..end] { put_item(entry.item, edit bytes) }
+        for entry in entries[start..end] { bytes.extend(records[entry.key_end..entry.end]) }
       })
     } else {
-      put_row_reversed(edit out, keys, entries[start..end], shared + label.size, put_item)
+      put_row_reversed(edit out, records, entries[start..end], shared + label.size)
     }
 
     put_reversed(edit out, (edit bytes) => {

@@ -3,12 +3,15 @@ import ./parser
 
 // Files each formula under its position.
 fn packed_tree(formulas: [Text], key_length: Size, edit encoder: codes.Encoder) -> List<u8> {
-  var builder = Builder.new(key_length)
+  var builder = Builder.new(key_length), stored = terms.Builder.new()
   for at, formula in formulas {
-    builder.add(parser.parse_formula(formula).map(symbol => encoder.encode(symbol)), at)
+    serials = stored.add(parser.parse_formula(formula).map(symbol => encoder.encode(symbol)))
+    var item = List<u8>()
+    packed.put_size(edit item, at)
+    builder.add(stored.store, stored.term(serials[0]), item)
   }
 
-  builder.pack((item, edit out) => packed.put_size(edit out, item))
+  builder.pack()
 }
 
 fn items_found(tree: [u8], steps: [Step]) -> List<Size> {
