@@ -7,6 +7,36 @@ import ./terms { Term }
 pub type Step = fixed(Code) | variable(first: Size) | blank(first: Size)
 
 pub type Pattern { pub readonly query: [Symbol], pub readonly steps: List<Step> }
+  claim @steps.size == @query.size
+  claim every at in 0..@steps.size { is_step_for(@query, at, @steps[at]) }
+
+spec fn is_step_for(query: [Symbol], at: Int, step: Step) -> Bool {
+  match step {
+    :fixed(_) => not is_named(query[at])
+    :variable(first) => query[at] is :variable(_) and is_first_use(query, first, at)
+    :blank(first) => query[at] is :blank(_) and is_first_use(query, first, at)
+  }
+}
+
+spec fn is_named(symbol: Symbol) -> Bool { symbol is :variable(_) | :blank(_) }
+
+spec fn is_first_use(query: [Symbol], first: Int, at: Int) -> Bool {
+  0 <= first <= at and query[first] == query[at] and every i in 0..first { query[i] != query[at] }
+}
+
+// The spec's rules for names, where `found` has the term that lies under each symbol of the query.
+spec fn keeps_names(query: [Symbol], found: [Term]) -> Bool {
+  every i in 0..query.size {
+    every j in 0..query.size {
+      // A blank or a variable that's used twice stands for the same thing both times.
+      (if query[i] == query[j] and is_named(query[i]) { found[i] == found[j] })
+        // Two different variables never stand in for one.
+        and (if query[i] is :variable(_) and query[j] is :variable(_) and query[i] != query[j] {
+          found[i] != found[j]
+        })
+    }
+  }
+}
 
 pub data Binding { blank: Str, term: Term }
 
@@ -35,6 +65,10 @@ pub type Matcher {
 pub fn Matcher.new() -> Matcher { Matcher {} }
 
 pub fn Matcher.matches(edit self, pattern: Pattern, store: [u8], term: Term) -> Bool {
+  claim if succeeds and result {
+    @found.size == pattern.query.size and keeps_names(pattern.query, @found)
+  }
+
   @line_up(pattern, store, term) and pattern.is_consistent(@found)
 }
 
@@ -75,6 +109,7 @@ fn Matcher.line_up(edit self, pattern: Pattern, store: [u8], term: Term) -> Bool
 // Whether each name stands for one term throughout, and no two variables for the same one.
 fn Pattern.is_consistent(self, found: [Term]) -> Bool {
   require found.size == @steps.size
+  claim result == keeps_names(@query, found)
 
   for at, step in @steps {
     match step {

@@ -8,6 +8,15 @@ import ./uses { Use }
 
 // Returns each distinct matching part of each formula, in the order that they're shown.
 pub fn find(source: Index, query: Pattern) -> List<Use> fails Damaged {
+  // No match inside a larger formula comes before a whole-formula match.
+  claim if succeeds {
+    every i in 0..result.size {
+      every j in i..result.size {
+        if result[j].rank == 0 { result[i].rank == 0 }
+      }
+    }
+  }
+
   var found = List<Use>(), matcher = Matcher.new()
   tree.search(source.tree, query.steps, items => {
     index.read_uses(items, edit found, term => matcher.matches(query, source.store, term))
@@ -19,6 +28,8 @@ pub fn find(source: Index, query: Pattern) -> List<Use> fails Damaged {
 // Puts whole formulas first, and otherwise follows the journal. The order mustn't depend on terms'
 // offsets, since renaming a variable can change those.
 fn in_order(take found: List<Use>) -> List<Use> {
+  claim is_permutation(result, old found)
+
   found.sort_by(use => (not use.is_whole(), use.formula, use.rank))
   found
 }
