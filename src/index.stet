@@ -98,6 +98,9 @@ pub type Index {
 }
 
 pub fn open(file: [u8]) -> Index {
+  claim never panics
+  claim terminates
+
   if not file.starts_with(magic) { fail NotAnIndex {} }
   end = file.size - checksum_size
   if end < magic.size or file.le32(end) != crc.crc32c(0, file[..end]) { fail Damaged {} }
@@ -138,12 +141,17 @@ fn read_texts(section: [u8]) -> List<Text> {
 }
 
 pub fn Index.formula(self, offset: Size) -> Formula {
+  claim never panics
+  claim terminates
+
   var record = packed.reader_at(@formulas, offset)
   title = @titles.get(record.size()) else fail Damaged {}
   Formula { title, number: record.size(), term: record.size() }
 }
 
 pub fn Index.symbols(self, term: Term) -> List<Symbol> {
+  claim never panics
+
   terms.expand(@store, term).map(code => codes.decode(code, @names))
 }
 

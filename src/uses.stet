@@ -14,6 +14,9 @@ pub fn Use.is_whole(self) -> Bool { @rank == 0 }
 
 // Appends a term's uses to a list.
 pub fn unpack(block: [u8], term: Term, edit found: List<Use>) {
+  claim never panics
+  claim terminates
+
   var reader = Reader { rest: block }, formula: Size = 0
   while not reader.is_done() {
     formula = Size.of(formula + reader.size()) else fail packed.Damaged {}
