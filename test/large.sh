@@ -54,5 +54,6 @@ expect_matches long.saved '?a + y' 0 199998
 expect_matches long.saved 'g(g(?a))' 1 199998
 
 # This query is longer than a key, so the tree offers nearly every call, and just one matches.
-query=$(awk 'BEGIN { for (n = 0; n < 100; n++) { opens = opens "g("; closes = closes ")" }; print opens "t" closes }')
+query=t
+for _ in $(seq 100); do query="g($query)"; done
 expect_matches long.saved "$query" 0 1
