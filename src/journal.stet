@@ -1,6 +1,6 @@
 // Reads a journal file, in which a line such as "[Title]" starts an article, and each line after it
 // is a formula. Blank lines are skipped, and so are those that start with "#".
-import ./index
+import ./plain/index
 import ./parser
 
 // Lines and columns count from 1.

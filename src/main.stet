@@ -2,15 +2,15 @@
 import cli
 import io
 import system
-import ./index
+import ./plain/index
 import ./journal
 import ./notation { Symbol }
 import ./packed
 import ./parser
 import ./pattern
-import ./report
-import ./search
-import ./uses { Use }
+import ./plain/report
+import ./plain/search
+import ./plain/uses { Use }
 
 const nothing_found: u8 = 1
 const failed: u8 = 2

@@ -1,7 +1,7 @@
-// Decides whether a stored term has a query's shape.
+// What a query asks for, and the rules for its blanks and variables. A term is given as a number,
+// which is the same for two expressions just when they're the same, letter for letter.
 import ./codes { Code }
 import ./notation { Symbol }
-import ./terms { Term }
 
 // What one of a query's symbols asks for. A variable or a blank has the position of its first use.
 pub type Step = fixed(Code) | variable(first: Size) | blank(first: Size)
@@ -25,7 +25,7 @@ spec fn is_first_use(query: [Symbol], first: Int, at: Int) -> Bool {
 }
 
 // The spec's rules for names, where `found` has the term that lies under each symbol of the query.
-spec fn keeps_names(query: [Symbol], found: [Term]) -> Bool {
+pub spec fn keeps_names(query: [Symbol], found: [Size]) -> Bool {
   every i in 0..query.size {
     every j in 0..query.size {
       // A blank or a variable that's used twice stands for the same thing both times.
@@ -37,8 +37,6 @@ spec fn keeps_names(query: [Symbol], found: [Term]) -> Bool {
     }
   }
 }
-
-pub data Binding { blank: Str, term: Term }
 
 // Returns none if the query has a constant that's not among the names, and so can't match anything.
 pub fn compile(query: [Symbol], names: [Text]) -> Pattern? {
@@ -56,58 +54,8 @@ pub fn compile(query: [Symbol], names: [Text]) -> Pattern? {
   Pattern { query, steps }
 }
 
-// Holds the working memory for matching, so that trying a term doesn't allocate.
-pub type Matcher {
-  found: List<Term> = [],  // the subexpression that lies under each of the query's symbols
-  stack: List<Term> = [],
-}
-
-pub fn Matcher.new() -> Matcher { Matcher {} }
-
-pub fn Matcher.matches(edit self, pattern: Pattern, store: [u8], term: Term) -> Bool {
-  claim if succeeds and result {
-    @found.size == pattern.query.size and keeps_names(pattern.query, @found)
-  }
-
-  @line_up(pattern, store, term) and pattern.is_consistent(@found)
-}
-
-// Returns what each blank stands for, in order of first use, or none if the term doesn't match.
-pub fn Matcher.bindings(edit self, pattern: Pattern, store: [u8], term: Term) -> List<Binding>? {
-  if not @matches(pattern, store, term) { return none }
-  var bindings = List<Binding>()
-  for at, symbol in pattern.query {
-    if symbol is :blank(blank) and pattern.steps[at] == :blank(at) {
-      bindings.push(Binding { blank, term: @found[at] })
-    }
-  }
-
-  bindings
-}
-
-// Fills in `found`. Returns false unless the term has the query's operators and constants, and a
-// variable wherever the query has one.
-fn Matcher.line_up(edit self, pattern: Pattern, store: [u8], term: Term) -> Bool {
-  @found.clear()
-  @stack.clear()
-  @stack.push(term)
-  for step in pattern.steps {
-    next = @stack.pop() else panic("a query is one whole expression")
-    @found.push(next)
-    fits = match step {
-      :fixed(code) => terms.open(store, next, edit @stack) == code
-      :variable(_) => codes.is_variable(terms.open(store, next, edit @stack))
-      :blank(_) => true
-    }
-
-    if not fits { return false }
-  }
-
-  true
-}
-
 // Whether each name stands for one term throughout, and no two variables for the same one.
-fn Pattern.is_consistent(self, found: [Term]) -> Bool {
+pub fn Pattern.is_consistent(self, found: [Size]) -> Bool {
   require found.size == @steps.size
   claim result == keeps_names(@query, found)
 
@@ -126,7 +74,7 @@ fn Pattern.is_consistent(self, found: [Term]) -> Bool {
 }
 
 // Whether one of the query's variables lies over `term`, among the first few steps.
-fn Pattern.is_taken(self, found: [Term], term: Term) -> Bool {
+fn Pattern.is_taken(self, found: [Size], term: Size) -> Bool {
   require found.size <= @steps.size
 
   for at, other in found {

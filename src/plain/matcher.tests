@@ -1,15 +1,15 @@
-import ./model { Sketch }
-import ./parser
+import ../model { Sketch }
+import ../parser
 import ./printer
 
 // Returns what the blanks stand for, as in "a=x b=2", if the whole formula matches.
 fn bound(query: Str, formula: Str) -> Text? {
-  var builder = terms.Builder.new(), encoder = codes.Encoder.new(), matcher = Matcher.new()
+  var builder = terms.Builder.new(), encoder = codes.Encoder.new(), checker = Matcher.new()
   serials = builder.add(parser.parse_formula(formula).map(symbol => encoder.encode(symbol)))
   names = encoder.names()
   symbols = parser.parse_query(query)
-  pattern = try compile(symbols, names)
-  bindings = try matcher.bindings(pattern, builder.store, builder.term(serials[0]))
+  compiled = try pattern.compile(symbols, names)
+  bindings = try checker.bindings(compiled, builder.store, builder.term(serials[0]))
   bindings
     .map(binding => {
       var text = "{binding.blank}="

@@ -4,8 +4,8 @@
 // record, from the last operand to the first. Operands are stored before the terms that use them.
 // Two terms are the same expression, letter for letter, exactly when their offsets are equal.
 import xxh
-import ./codes { Code }
-import ./packed { Damaged }
+import ../codes { Code }
+import ../packed { Damaged }
 
 // The offset of a term's record.
 pub type Term = Size

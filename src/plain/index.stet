@@ -9,9 +9,9 @@
 //
 // The tree has an item for each term: the term's offset, and then a block of its uses (uses.stet).
 import crc
-import ./codes
-import ./notation { Symbol }
-import ./packed { Damaged, Reader }
+import ../codes
+import ../notation { Symbol }
+import ../packed { Damaged, Reader }
 import ./terms { Term }
 import ./tree
 import ./uses { Use }

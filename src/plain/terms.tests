@@ -1,5 +1,5 @@
-import ./model { Sketch, Tree }
-import ./parser
+import ../model { Sketch, Tree }
+import ../parser
 
 fn add_text(edit builder: Builder, edit encoder: codes.Encoder, text: Str) -> List<Serial> {
   builder.add(parser.parse_formula(text).map(symbol => encoder.encode(symbol)))

@@ -1,4 +1,4 @@
-import ./model { Sketch }
+import ../model { Sketch }
 
 fn reprinted(text: Str) -> Text {
   var out = ""

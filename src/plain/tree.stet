@@ -9,9 +9,9 @@
 //   the rest  a row of child nodes, or in a leaf, the items that have this key
 //
 // A block begins with its length, so a search steps over a whole subtree in one move.
-import ./codes { Code }
-import ./packed { Damaged, Reader }
-import ./pattern { Step }
+import ../codes { Code }
+import ../packed { Damaged, Reader }
+import ../pattern { Step }
 import ./terms { Term }
 
 // A key is cut off after this many symbols. Otherwise the keys of all of a deeply nested formula's

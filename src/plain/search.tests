@@ -1,6 +1,6 @@
-import ./model { Edit, Sketch, Tree }
-import ./notation { Symbol }
-import ./parser
+import ../model { Edit, Sketch, Tree }
+import ../notation { Symbol }
+import ../parser
 import ./printer
 
 type KeyLength = Int where 1 <= it <= tree.usual_key_length

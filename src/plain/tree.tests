@@ -1,5 +1,5 @@
-import ./model { Edit, Sketch }
-import ./parser
+import ../model { Edit, Sketch }
+import ../parser
 
 // Files each formula under its position.
 fn packed_tree(formulas: [Text], key_length: Size, edit encoder: codes.Encoder) -> List<u8> {

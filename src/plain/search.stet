@@ -1,8 +1,9 @@
 // Answers a query from an index. The tree proposes terms, and the matcher has the last word on
 // each.
 import ./index { Index }
-import ./packed { Damaged }
-import ./pattern { Matcher, Pattern }
+import ../packed { Damaged }
+import ./matcher { Matcher }
+import ../pattern { Pattern }
 import ./tree
 import ./uses { Use }
 
@@ -17,9 +18,9 @@ pub fn find(source: Index, query: Pattern) -> List<Use> fails Damaged {
     }
   }
 
-  var found = List<Use>(), matcher = Matcher.new()
+  var found = List<Use>(), checker = Matcher.new()
   tree.search(source.tree, query.steps, items => {
-    index.read_uses(items, edit found, term => matcher.matches(query, source.store, term))
+    index.read_uses(items, edit found, term => checker.matches(query, source.store, term))
   })
 
   in_order(found)

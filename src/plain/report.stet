@@ -1,14 +1,15 @@
 // Writes a search's results for a person to read.
 import ./index { Index }
-import ./notation { Symbol }
-import ./packed { Damaged }
-import ./pattern { Matcher, Pattern }
+import ../notation { Symbol }
+import ../packed { Damaged }
+import ./matcher { Matcher }
+import ../pattern { Pattern }
 import ./printer
 import ./uses { Use }
 
 // Passes `add` the text for each use in turn. The parts of one formula share a heading.
 pub fn write<E>(source: Index, query: Pattern, found: [Use], add: fn([u8]) fails E | Damaged) {
-  var text = "", matcher = Matcher.new()
+  var text = "", checker = Matcher.new()
   for at, use in found {
     text.clear()
     if at == 0 or not shares_heading(found[at - 1], use) {
@@ -24,7 +25,7 @@ pub fn write<E>(source: Index, query: Pattern, found: [Use], add: fn([u8]) fails
       add_expression(edit text, source.symbols(use.term))
     }
 
-    bindings = matcher.bindings(query, source.store, use.term) else panic("it matched before")
+    bindings = checker.bindings(query, source.store, use.term) else panic("it matched before")
     for binding in bindings {
       text.add("    ?{binding.blank} := ")
       add_expression(edit text, source.symbols(binding.term))

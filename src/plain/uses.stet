@@ -2,7 +2,7 @@
 //
 // A term's uses are packed in the journal's order, as two sizes each: how far the formula's offset
 // is past that of the use before it, and the rank.
-import ./packed { Reader }
+import ../packed { Reader }
 import ./terms { Serial, Term }
 
 // A term's appearance in a formula, where `formula` is the offset of that formula's record. A

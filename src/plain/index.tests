@@ -1,4 +1,4 @@
-import ./parser
+import ../parser
 import ./printer
 
 fn sample() -> List<u8> {

@@ -1,6 +1,6 @@
 // Writes an expression in the usual notation, with only the brackets that it needs.
-import ./notation { Level, Symbol }
-import ./parser
+import ../notation { Level, Symbol }
+import ../parser
 
 // A symbol whose operands are being written.
 type Frame { symbol: Symbol, operands_done: Size = 0, is_bracketed: Bool }
