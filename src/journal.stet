@@ -3,13 +3,15 @@
 import ./plain/index
 import ./parser
 
+pub const byte_order_mark = "\u{feff}"
+
 // Lines and columns count from 1.
 pub data Mistake { line: Int, column: Int, message: Text }
 
 // Adds the file's articles to an index. Returns the first mistake in each line that has one.
 pub fn add_to(edit builder: index.Builder, file: [u8]) -> List<Mistake> {
   var mistakes = List<Mistake>(), is_in_article = false
-  for at, line in (file.strip_prefix("\u{feff}") else file).lines() {
+  for at, line in (file.strip_prefix(byte_order_mark) else file).lines() {
     add_line(edit builder, line, at + 1, edit is_in_article) catch mistake {
       mistakes.push(mistake)
     }
@@ -26,7 +28,7 @@ fn add_line(edit builder: index.Builder, bytes: [u8], line: Int, edit is_in_arti
   if trimmed.strip_prefix("[") is some(heading) {
     // The article starts even if its heading is wrong, so that its formulas aren't blamed too.
     is_in_article = true
-    builder.begin_article(heading.trim_suffix("]").trim())
+    builder.begin_article(title_of(heading))
     if heading_mistake(heading) is some(message) { fail in_whole(line, message) }
     return
   }
@@ -42,8 +44,10 @@ fn add_line(edit builder: index.Builder, bytes: [u8], line: Int, edit is_in_arti
   builder.add_formula(symbols)
 }
 
-// `heading` is what follows the "[".
-fn heading_mistake(heading: Str) -> Str? {
+// In both of these, `heading` is what follows the "[".
+pub fn title_of(heading: Str) -> Str { heading.trim_suffix("]").trim() }
+
+pub fn heading_mistake(heading: Str) -> Str? {
   title = heading.strip_suffix("]") else return "expected \"]\" at the end of the title"
   if title.is_blank() { return "the title is empty" }
   if not index.is_printable(title.trim()) { return "the title has a control character" }
