@@ -28,6 +28,7 @@ pub type Chunk {
   pub headings: List<Heading> = [],
   pub small_terms: Numbering = Numbering.new(),  // packed nodes, from first_term on
   pub names: Map<Text, u32> = Map(),             // each with the number that its node has
+  pub counts: List<u32> = [],                    // how often each token appears
 }
 
 // What a name or a number means. A word such as "sin" may only be written before a "(".
@@ -47,7 +48,12 @@ pub type Parser {
 
 pub fn Parser.new() -> Parser { Parser {} }
 
-pub fn Parser.finish(take self) -> Chunk { take @chunk }
+pub fn Parser.finish(take self) -> Chunk {
+  var counts = List.filled(first_term + @chunk.small_terms.keys.size, u32(0))
+  for token in @chunk.tokens { counts[token] += 1 }
+  @chunk.counts = counts
+  take @chunk
+}
 
 // Adds some whole lines, each with its "\n".
 pub fn Parser.add(edit self, text: [u8], starts_file: Bool) {
