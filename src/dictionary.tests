@@ -1,16 +1,5 @@
+import ./fixtures { built }
 import ./model { Sketch, Tree }
-
-// Makes a chunk of each text.
-fn built(texts: [Text], bucket_size: Size) -> (Dictionary, List<Chunk>) {
-  var builder = Builder.new()
-  for text in texts {
-    var reader = chunk.Parser.new()
-    reader.add("{text}\n", starts_file: false)
-    builder.add(reader.finish())
-  }
-
-  builder.finish(bucket_size)
-}
 
 // Spells out each node of the dictionary, and then each that's left in a formula. Also returns the
 // formulas.

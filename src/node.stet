@@ -46,6 +46,11 @@ pub const term_bits = 29
 // A name has its number in `left`, and a unary operator its operand.
 pub data Node { head: Head, left: Term = 0, right: Term = 0 }
 
+// Returns the node with nothing but operands in `left` and `right`.
+pub inline fn Node.without_name(self) -> Node {
+  Node { head: @head, left: @left * u32(Int(not is_name(@head))), right: @right }
+}
+
 // Returns the node as one number, in which each operand takes `bits` bits.
 pub inline fn Node.packed(self, bits: Int = term_bits) -> u64 {
   require 0 <= bits <= term_bits

@@ -1,0 +1,49 @@
+import ./fixtures
+import ./model { Sketch }
+
+fn runs_of(text: Str, common_terms: Size = usual_common_terms) -> List<Run> {
+  (terms, chunks) = fixtures.built([copy text])
+  file(terms, chunks[0].tokens, 0, common_terms)
+}
+
+fn heads_of(entry: Entry) -> List<u8> {
+  List.filled_by(key.head_count, place => key.symbol(entry.key, place))
+}
+
+test "the keys of a formula's parts, worked by hand" {
+  run = runs_of("x^2 + y^2\ny")[0]
+  expect run.entries.map(entry => (heads_of(entry), entry.key & key.whole_formula, entry.parts))
+    == [
+      ([9, 13, 20, 21, 13, 20, 21], 1, 1),  // the sum
+      ([13, 20, 0, 0, 21, 0, 0], 0, 2),     // x^2 and y^2
+      ([20, 0, 0, 0, 0, 0, 0], 0, 2),       // x and y
+      ([20, 0, 0, 0, 0, 0, 0], 1, 1),       // y as a whole formula
+      ([21, 0, 0, 0, 0, 0, 0], 0, 1),       // 2
+    ]
+
+  expect run.formulas == [0, 0, 0, 1, 0]
+}
+
+test "a key tells which operands are the same, but not which letters they have" {
+  keys = ["x + y", "a + b", "x + x", "f(x)*f(x)", "g(y)*g(y)", "f(x)*f(y)"].map(formula => {
+    runs_of(formula)[0].entries[0].key
+  })
+
+  expect keys.map(one => keys.find(one) else -1) == [0, 0, 2, 3, 3, 5]
+}
+
+test "each distinct part of each formula is filed once" (sketches: List<Sketch>) {
+  trees = sketches.first_items(4).repeat(2).map(sketch => sketch.tree())
+  if trees.is_empty() { return }
+  text = trees.map(tree => tree.text()).join("\n")
+  run = runs_of(text)[0]
+  expect run.entries.sum(entry => Int(entry.parts))
+    == trees.sum(tree => Set.of(tree.parts().map(part => part.text())).size)
+  expect runs_of(text, first_term + each(0, 2)) == [run]
+}
+
+test "a chunk with many formulas has several runs" {
+  set_time_limit(120s)
+  runs = runs_of("x\n".repeat(run_size + 1) + "y")
+  expect runs.map(run => (run.first_formula, run.formulas.size)) == [(0, run_size), (run_size, 2)]
+}
