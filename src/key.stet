@@ -44,6 +44,11 @@ pub inline fn symbol(key: Key, place: Int) -> u8 {
   u8((key >> (head_bits * (length - 1 - place))) & ((1 << head_bits) - 1))
 }
 
+// Returns how many symbols two keys begin with in common.
+pub inline fn shared_length(one: Key, other: Key) -> Int {
+  length - (one ^ other).bit_width().ceil_div(head_bits)
+}
+
 // What a key needs to know about an operand.
 pub data Outline {
   term: Term = 0,

@@ -28,6 +28,24 @@ pub fn put_block(edit out: List<u8>, block: [u8]) {
   out.extend(block)
 }
 
+// Starts a block whose size isn't known yet. Returns where its contents start, for `end_block`.
+pub inline fn begin_block(edit out: List<u8>) -> Size {
+  out.push(0)
+  out.size
+}
+
+pub inline fn end_block(edit out: List<u8>, start: Size) {
+  size = out.size - start
+  if size >= 0x80 {
+    more = length_of(size) - 1
+    out.grow_by(more, 0)
+    out.copy_items(start, start + more, size)
+  }
+
+  var at: Size = start - 1
+  store_size(edit out, edit at, size)
+}
+
 // Reads from the front of `rest`.
 pub data Reader { rest: [u8] }
 
@@ -71,6 +89,16 @@ test "a size is the same whether it's stored or appended" {
   put_size(edit appended, size)
   store_size(edit stored, edit at, size)
   expect stored == appended and at == stored.size
+}
+
+test "a block is the same whether or not its size is known first" {
+  block = List.filled_by(each(0, 127, 128, 20_000), at => u8.wrap(at))
+  var whole: List<u8> = [7], gradual: List<u8> = [7]
+  put_block(edit whole, block)
+  start = begin_block(edit gradual)
+  gradual.extend(block)
+  end_block(edit gradual, start)
+  expect gradual == whole
 }
 
 test "bytes that end too soon are damaged" {

@@ -1,0 +1,105 @@
+// A list of formulas' positions in the journal, in Rice's code.
+//
+// Each is written as the number of formulas that it skips: the high bits of that in unary, as zeros
+// and then a one, and then its low bits. The list's length settles how many bits are low.
+import ./packed { Damaged }
+
+// A journal has no more formulas than bytes.
+pub type FormulaCount = Int where 0 <= it < 1 << 30
+
+type Width = Int where 0 <= it < 30
+
+inline fn low_width(count: Size, total: FormulaCount) -> Width {
+  require 0 < count <= total
+
+  u32(total / count).bit_width() - 1
+}
+
+// Appends a list of `count` of a journal's formulas, which `fill` passes on in rising order.
+pub inline fn put(edit out: List<u8>, count: Size, total: FormulaCount, fill: fn(fn(Size))) {
+  require 0 < count <= total
+
+  width = low_width(count, total)
+  var at = out.size, bits: u64 = 0, used = 0, next = 0
+  out.grow_by((count * (width + 1) + (total >> width)) / 8 + 9, 0)
+  fill(formula => {
+    skipped = formula - next
+    next = formula + 1
+
+    // The bytes that a long row of zeros covers are zero already.
+    used += skipped >> width
+    if used > 24 {
+      at += used / 8
+      (bits, used) = (0, used % 8)
+    }
+
+    bits |= u64(2 * (skipped & ((1 << width) - 1)) + 1) << used
+    used += width + 1
+    out.store_le64(at, bits)
+    at += used / 8
+    (bits, used) = (bits >> (used & ~7), used % 8)
+  })
+
+  out.truncate(at + Int(used > 0))
+}
+
+// Passes `visit` a list's formulas in order, until it returns false.
+pub inline fn read(bytes: [u8], count: Size, total: FormulaCount, visit: fn(Size) -> Bool) {
+  if not 0 < count <= total { fail Damaged {} }
+  width = low_width(count, total)
+  var position: Size = 0, next: Size = 0
+  for _ in 0..count {
+    var high = 0, bits = bits_at(bytes, position)
+    while bits & 0xff_ffff == 0 {
+      high += 24
+      bits = bits_at(bytes, position + high)
+    }
+
+    zeros = bits.trailing_zeros()
+    high += zeros
+    if high > total { fail Damaged {} }
+    formula = next + (high << width) + Int((bits >> (zeros + 1)) & ((u64(1) << width) - 1))
+    if formula >= total { fail Damaged {} }
+    if not visit(formula) { return }
+    position += high + 1 + width
+    next = formula + 1
+  }
+}
+
+// Returns the next 57 bits or more.
+inline fn bits_at(bytes: [u8], position: Size) -> u64 {
+  if position / 8 >= bytes.size { fail Damaged {} }
+  bytes[position / 8..].load_le64_padded() >> (position % 8)
+}
+
+fn written(formulas: [Int], total: FormulaCount) -> List<u8> {
+  var out = List<u8>()
+  put(edit out, formulas.size, total, add => for formula in formulas { add(formula) })
+  out
+}
+
+test "the format, worked by hand" {
+  // These skip 1, 0 and 9 formulas, and two bits of each are low.
+  expect written([1, 2, 12], 13) == [0b00_001_011, 0b011]
+}
+
+test "a list reads back, whether it's dense, sparse or both" (steps: List<u8>) {
+  (scale, run) = each((1, 0), (1, 300), (1000, 0), (1000, 300), (1 << 16, 1))
+  var formulas = List.filled_by(run, at => at), found = List<Int>()
+  for step in [u8(0)] + steps.first_items(40) {
+    formulas.push((formulas.last() else -1) + 1 + Int(step) * scale)
+  }
+
+  total = formulas[formulas.size - 1] + each(1, 1 << 28)
+  read(written(formulas, total), formulas.size, total, formula => {
+    found.push(formula)
+    true
+  })
+
+  expect found == formulas
+}
+
+test "a list that ends too soon, or goes past the last formula, is damaged" {
+  (count, total) = each((4, 17), (3, 12), (0, 13), (14, 13))
+  expect read(written([1, 2, 12], 13), count, total, _ => true) fails Damaged {}
+}

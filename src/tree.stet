@@ -1,0 +1,166 @@
+// The discrimination tree: a prefix tree over the keys of subexpressions (key.stet), in flat bytes.
+//
+// The tree is a row of nodes, and each node is a block (packed.stet) that holds:
+//
+//   a label   one or more symbols, which every key below the node has next. The last has 0x80 added
+//   the rest  a row of child nodes, or where the keys end, a leaf
+//
+// A block begins with its length, so a search steps over a whole subtree in one move. A leaf holds:
+//
+//   a size    twice the number of formulas that have a part with this key, plus 1 if any has several
+//   a size    in that case, how many more such parts there are than formulas
+//   the rest  those formulas (postings.stet)
+//
+// The top row is cut into pages, each for a range of keys, which are written and searched on all
+// cores. Where a range ends inside a subtree, the next page repeats the path to it.
+import parallel
+import ./filing { Run }
+import ./key { Key }
+import ./packed { Damaged, Reader }
+import ./postings { FormulaCount }
+
+const ends_label: u8 = 0x80
+
+// About how many of the runs' entries go into a page, which then takes some 100 KB.
+pub const usual_page_entries = 16_384
+
+// Returns the pages of a tree that has all the runs' keys.
+pub fn pack(
+  runs: [Run],
+  total: FormulaCount,
+  page_entries: Size = usual_page_entries,
+) -> List<List<u8>> {
+  firsts = first_keys(runs, page_entries)
+  parallel.filled_by(firsts.size, page => {
+    sources = sources_of(runs, firsts[page], firsts.get(page + 1) else u64.max_value())
+    var out = List<u8>()
+    put_row(edit out, runs, total, sources, 0)
+    out.shrink_to_fit()
+    out
+  })
+}
+
+// Chooses where each page starts, from a sample of the keys.
+fn first_keys(runs: [Run], page_entries: Size) -> List<Key> {
+  stride = max(page_entries / 64, 1)
+  var sample = List<Key>()
+  for number, run in runs {
+    for at in number % stride..run.entries.size by stride { sample.push(run.entries[at].key) }
+  }
+
+  sample.sort()
+  var firsts: List<Key> = [0]
+  for at in 0..sample.size by max(page_entries / stride, 1) {
+    if at > 0 { firsts.push(sample[at]) }
+  }
+
+  firsts.dedup()
+  firsts
+}
+
+// An entry of a run.
+type Source { key: Key, run: u32, entry: u32 }
+
+// Returns the entries for a range of keys, by key and then in the journal's order.
+fn sources_of(runs: [Run], first: Key, end: Key) -> List<Source> {
+  var sources = List<Source>()
+  for number, run in runs {
+    for at in run.entries.partition_point(entry => entry.key < first)..run.entries.size {
+      if run.entries[at].key >= end { break }
+      sources.push(Source { key: run.entries[at].key, run: u32(number), entry: u32(at) })
+    }
+  }
+
+  sources.sort_by_int(source => Int(source.key))
+  sources
+}
+
+// Writes a node for each symbol that follows the first `depth` of some sorted keys.
+fn put_row(edit out: List<u8>, runs: [Run], total: FormulaCount, sources: [Source], depth: Size) {
+  var rest = sources
+  while rest.first() is some(first) {
+    symbol = key.symbol(first.key, depth)
+    below =
+      rest[..rest.find_where(source => key.symbol(source.key, depth) != symbol) else rest.size]
+    shared = key.shared_length(first.key, below[below.size - 1].key)
+    start = packed.begin_block(edit out)
+    for place in depth..shared { out.push(key.symbol(first.key, place)) }
+    out[out.size - 1] |= ends_label
+    if shared == key.length {
+      put_leaf(edit out, runs, total, below)
+    } else {
+      put_row(edit out, runs, total, below, shared)
+    }
+
+    packed.end_block(edit out, start)
+    rest = rest[below.size..]
+  }
+}
+
+fn put_leaf(edit out: List<u8>, runs: [Run], total: FormulaCount, sources: [Source]) {
+  var count = 0, parts = 0
+  for source in sources {
+    count += runs[source.run].formulas_of(source.entry).size
+    parts += runs[source.run].entries[source.entry].parts
+  }
+
+  packed.put_size(edit out, 2 * count + Int(parts > count))
+  if parts > count { packed.put_size(edit out, parts - count) }
+  postings.put(edit out, count, total, add => {
+    for source in sources {
+      run = runs[source.run]
+      for formula in run.formulas_of(source.entry) { add(run.first_formula + formula) }
+    }
+  })
+}
+
+// For each place in a key, a bit for each symbol that may be there.
+pub type Filter = [u64; key.length]
+
+pub data Leaf { is_whole: Bool, parts: Size, count: Size, formulas: [u8] }
+
+// Passes `visit` each leaf of a page whose key gets through the filter.
+pub inline fn search(page: [u8], filter: Filter, visit: fn(Leaf) fails Damaged) {
+  // These have a row for each node that the search is inside: where it ends, and the depth above
+  // it.
+  var ends = [page.size; key.length + 1], depths = [0; key.length + 1]
+  var level = 0, depth = 0, at = 0
+  while at < page.size {
+    while at == ends[level] {
+      depth = depths[level]
+      level -= 1
+    }
+
+    var row = Reader { rest: page[at..ends[level]] }
+    block = row.block()
+    at = ends[level] - row.rest.size
+    label_size = passing_label(block, filter, depth) else continue
+    if depth + label_size == key.length {
+      visit(read_leaf(block[label_size..], block[label_size - 1]))
+    } else {
+      level += 1
+      (ends[level], depths[level]) = (at, depth)
+      depth += label_size
+      at -= block.size - label_size
+    }
+  }
+}
+
+// Returns the size of a node's label, or none if the filter stops it.
+inline fn passing_label(block: [u8], filter: Filter, depth: Size) -> Size? {
+  for at, byte in block.first_items(key.length - depth) {
+    if (filter[depth + at] >> Int(byte % 64)) & 1 == 0 { return none }
+    if byte >= ends_label { return at + 1 }
+  }
+
+  fail Damaged {}
+}
+
+inline fn read_leaf(bytes: [u8], last_symbol: u8) -> Leaf {
+  var reader = Reader { rest: bytes }
+  header = reader.size()
+  more = if header % 2 == 1 { reader.size() } else { 0 }
+  parts = u32.of(header / 2 + more) else fail Damaged {}
+  is_whole = u64(last_symbol) & key.whole_formula != 0
+  Leaf { is_whole, parts, count: header / 2, formulas: reader.rest }
+}
