@@ -2,6 +2,7 @@
 import ./chunk { Chunk }
 import ./dictionary { Builder, Dictionary }
 import ./sharing
+import ./store
 
 // Makes a chunk of each text.
 pub fn built(
@@ -16,4 +17,15 @@ pub fn built(
   }
 
   builder.finish(bucket_size)
+}
+
+// One formula, in the pages that an index would have.
+pub data Stored { terms: Dictionary, pages: List<List<u8>>, tokens: List<u8> }
+
+pub fn stored(formula: Str) -> Stored {
+  (terms, chunks) = built([copy formula])
+  article = store.Article { formula: 0, number: 1, title: "Title" }
+  page = store.formula_pages(chunks[0].tokens, [article]).remove(0)
+  var formulas = store.Formulas.new(page.bytes)
+  Stored { pages: store.term_pages(terms.nodes), terms, tokens: copy formulas.tokens(0) }
 }

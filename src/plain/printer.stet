@@ -73,21 +73,21 @@ fn level_needed(parent: Symbol, operand: Size) -> Level {
   if operand == 0 { left_level(operator.level) } else { right_level(operator.level) }
 }
 
-table left_level(level: Level) -> Level {
+pub table left_level(level: Level) -> Level {
   :relation             => :relation
   :sum                  => :sum
   :negation or :product => :product
   else                  => :postfix
 }
 
-table right_level(level: Level) -> Level {
+pub table right_level(level: Level) -> Level {
   :relation  => :sum
   :sum       => :product
   :subscript => :atom
   else       => :power
 }
 
-fn needs_percent(name: Str, is_called: Bool) -> Bool {
+pub fn needs_percent(name: Str, is_called: Bool) -> Bool {
   if name == "pi" or name.get(0) is some('0'..='9') { return false }
   not is_called or parser.is_variable(name)
 }
