@@ -19,6 +19,8 @@ pub fn of_variable(number: Size) -> Code { code_of(:variable, number) }
 
 pub fn of_constant(number: Size) -> Code { code_of(:constant, number) }
 
+pub fn number_of(code: Code) -> Size { code / 4 }
+
 pub fn is_variable(code: Code) -> Bool { kind_of(code) is :variable }
 
 pub inline fn arity(code: Code) -> Size {

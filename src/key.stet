@@ -44,6 +44,17 @@ pub inline fn symbol(key: Key, place: Int) -> u8 {
   u8((key >> (head_bits * (length - 1 - place))) & ((1 << head_bits) - 1))
 }
 
+// Returns the place of the symbol that has a pair's bit, and a bit for each value of that symbol
+// which says that the pair is the same, or that it isn't.
+pub fn symbols_where(pair: Size, is_same: Bool) -> (Int, u64) {
+  var symbols: u64 = 0
+  for value in 0..1 << head_bits {
+    if (value >> ((pair + 1) % head_bits)) & 1 == Int(is_same) { symbols |= u64(1) << value }
+  }
+
+  (length - 1 - (pair + 1) / head_bits, symbols)
+}
+
 // Returns how many symbols two keys begin with in common.
 pub inline fn shared_length(one: Key, other: Key) -> Int {
   length - (one ^ other).bit_width().ceil_div(head_bits)

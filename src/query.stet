@@ -1,0 +1,212 @@
+// A query, made ready for an index: a filter for the tree's keys, and a matcher for stored terms.
+import ./codes
+import ./key
+import ./node { Term, first_term }
+import ./pattern { Pattern, keeps_names }
+import ./store { Terms }
+import ./tree { Filter }
+
+// One node of the query. A matcher has a slot for the term under each: first those for the query's
+// symbols, in order, then one for missing operands, and then those for commas.
+type Place {
+  slot: Size,
+  heads: u64,  // a bit for each that may be there
+  constant: Term? = none,
+  left: Size,
+  right: Size,
+}
+
+const any_subexpression = ~((u64(1) << node.nothing) | (u64(1) << node.comma))
+
+pub type Query {
+  pub readonly pattern: read Pattern,
+  places: List<Place>,  // each before its operands. A blank that can't lie over a comma has none
+  slot_count: Size,
+  lowest_term: Term,  // no lower one is deep enough to be a match, or to have one in it
+  pub readonly is_settled_by_key: Bool,  // whether all that gets through the filter matches
+}
+
+// An operand of the query.
+type Part { slot: Size, depth: Size }
+
+// `tiers` are the dictionary's, and the pattern was compiled for its constants.
+pub fn Query.new(pattern: read Pattern, tiers: [Term]) -> Query {
+  missing = Part { slot: pattern.steps.size, depth: 0 }
+  var places = List<Place>(), parts = List<Part>(), slot_count = missing.slot + 1
+  for slot, symbol in reverse pattern.query {
+    var head = node.variable, constant: Term? = none, left = missing, right = missing
+    if symbol.arity() > 0 { left = parts.remove(parts.size - 1) }
+    if symbol.arity() > 1 { right = parts.remove(parts.size - 1) }
+    match symbol {
+      :operator(operator) => head = node.head_of(operator)
+      :call(arguments) => {
+        head = node.call
+        if pattern.query[right.slot] is :blank(_) {
+          places.push(Place {
+            slot: right.slot,
+            heads: any_subexpression,
+            left: missing.slot,
+            right: missing.slot,
+          })
+        }
+
+        for _ in 1..arguments {
+          next = parts.remove(parts.size - 1)
+          heads = u64(1) << node.comma
+          places.push(Place { slot: slot_count, heads, left: right.slot, right: next.slot })
+          right = Part { slot: slot_count, depth: max(right.depth, next.depth) + 1 }
+          slot_count += 1
+        }
+      }
+      :constant(_) => {
+        :fixed(code) = pattern.steps[slot] else panic("a constant has a fixed step")
+        head = node.head_of_constant(codes.number_of(code))
+        constant = u32(codes.number_of(code))
+      }
+      :variable(_) | :blank(_) => {}
+    }
+
+    if symbol is not :blank(_) {
+      places.push(Place {
+        slot,
+        heads: u64(1) << head,
+        constant,
+        left: left.slot,
+        right: right.slot,
+      })
+    }
+
+    depth = if symbol.arity() == 0 { 0 } else { max(left.depth, right.depth) + 1 }
+    parts.push(Part { slot, depth })
+  }
+
+  places.reverse()
+  depth = parts[0].depth
+  Query {
+    pattern,
+    slot_count,
+    lowest_term: if depth < 2 {
+      first_term
+    } else {
+      tiers.first_items(depth - 1).last() else first_term
+    },
+    is_settled_by_key: depth <= 2 and places.all(place => {
+      node.head_of_constant(place.constant else 0) < node.first_shared_head
+    }),
+    places,
+  }
+}
+
+// Returns a filter that lets through the key of every match.
+pub fn Query.filter(self) -> Filter {
+  var slots = [0; key.head_count]
+  (slots[key.left], slots[key.right]) = @operands_of(0)
+  (slots[key.left_left], slots[key.left_right]) = @operands_of(slots[key.left])
+  (slots[key.right_left], slots[key.right_right]) = @operands_of(slots[key.right])
+
+  var filter: Filter = [u64.max_value(); key.length]
+  for at, slot in slots {
+    if @places.first_where(place => place.slot == slot) is some(place) { filter[at] = place.heads }
+  }
+
+  for pair, (one, other) in key.pairs {
+    if @must_be_same(slots[one], slots[other]) is some(is_same) {
+      (at, symbols) = key.symbols_where(pair, is_same)
+      filter[at] &= symbols
+    }
+  }
+
+  filter
+}
+
+fn Query.operands_of(self, slot: Size) -> (Int, Int) {
+  missing = @pattern.steps.size
+  place = @places.first_where(one => one.slot == slot) else return (missing, missing)
+  (place.left, place.right)
+}
+
+// Returns whether two slots need the same term or different ones, or none if either will do.
+fn Query.must_be_same(self, one: Size, other: Size) -> Bool? {
+  match (try @pattern.steps.get(one), try @pattern.steps.get(other)) {
+    (:variable(first), :variable(second)) => first == second
+    (:blank(first), :blank(second)) if first == second => true
+    else => none
+  }
+}
+
+// Holds the working memory for matching, so that trying a term doesn't allocate.
+pub type Matcher {
+  pub readonly found: List<Size>,  // the term in each slot
+  stack: List<Term> = [],
+}
+
+pub fn Matcher.new(query: Query) -> Matcher {
+  Matcher { found: List<Size>.filled(query.slot_count, 0) }
+}
+
+pub inline fn Matcher.matches(edit self, query: Query, terms: Terms, term: Term) -> Bool {
+  tested claim if succeeds and result {
+    keeps_names(query.pattern.query, @found[..query.pattern.query.size])
+  }
+
+  @line_up(query, terms, term) and query.pattern.is_consistent(@found[..query.pattern.query.size])
+}
+
+// Fills in `found`. Returns false unless the term has the query's operators and constants, and a
+// variable wherever the query has one.
+inline fn Matcher.line_up(edit self, query: Query, terms: Terms, term: Term) -> Bool {
+  @found[0] = term
+  for place in query.places {
+    next = terms.node(u32(@found[place.slot]))
+    if (place.heads >> next.head) & 1 == 0 { return false }
+    if place.constant is some(number) and next.left != number { return false }
+    @found[place.left] = next.left
+    @found[place.right] = next.right
+  }
+
+  true
+}
+
+// Lists the distinct matches inside a formula, outermost first and then from left to right.
+pub fn Matcher.find_parts(
+  edit self,
+  query: Query,
+  terms: Terms,
+  whole: Term,
+  edit parts: List<Term>,
+) {
+  heads = query.places.first()?.heads else any_subexpression
+  parts.clear()
+  @stack.clear()
+  @stack.push(whole)
+  while @stack.pop() is some(term) {
+    next = terms.node(term).without_name()
+    if (heads >> next.head) & 1 == 1 and term != whole and @matches(query, terms, term) {
+      parts.push(term)
+    }
+
+    for operand in [next.right, next.left] {
+      size = @stack.size
+      @stack.push(operand)
+      @stack.truncate(size + Int(operand >= query.lowest_term))
+    }
+  }
+
+  if parts.size > 1 { drop_repeats(edit parts) }
+}
+
+fn drop_repeats(edit parts: List<Term>) {
+  if parts.size > 64 {
+    parts = Set.of(parts).keys()
+    return
+  }
+
+  var count = 1
+  for at in 1..parts.size {
+    if parts[..count].has(parts[at]) { continue }
+    parts[count] = parts[at]
+    count += 1
+  }
+
+  parts.truncate(count)
+}

@@ -1,0 +1,67 @@
+import ./filing
+import ./fixtures
+import ./model { Edit, Sketch }
+import ./parser
+
+data Verdict { matches: Bool, passes_filter: Bool, is_settled_by_key: Bool, parts: Size }
+
+// Tries a query on one formula. Returns none if that lacks one of the query's constants.
+fn verdict(text: Str, formula: Str) -> Verdict? {
+  stored = fixtures.stored(formula)
+  symbols = parser.parse_query(text)
+  compiled = try pattern.compile(symbols, stored.terms.constants)
+  query = Query.new(compiled, stored.terms.tiers)
+  var terms = Terms.new(stored.pages, u32(stored.terms.nodes.size))
+  var checker = Matcher.new(query), parts = List<Term>(), passes_filter = false
+  whole = terms.load(stored.tokens)
+  checker.find_parts(query, terms, whole, edit parts)
+
+  (_, chunks) = fixtures.built([copy formula])
+  page = tree.pack(filing.file(stored.terms, chunks[0].tokens, 0), 1).flatten()
+  tree.search(page, query.filter(), leaf => { passes_filter = passes_filter or leaf.is_whole })
+  Verdict {
+    matches: checker.matches(query, terms, whole),
+    passes_filter,
+    is_settled_by_key: query.is_settled_by_key,
+    parts: parts.size,
+  }
+}
+
+test "the matcher agrees with the model, and the filter loses nothing" (
+  formula: Sketch,
+  edits: List<Edit>,
+) {
+  whole = formula.tree()
+  query = whole.edited(edits)
+  found = verdict(query.text(), whole.text()) else panic("its constants are the formula's")
+  expect found.matches == (model.bindings(query, whole) is not none)
+  expect found.parts + Int(found.matches) == model.search([whole], query).size
+  if found.matches or found.is_settled_by_key { expect found.passes_filter == found.matches }
+}
+
+test "the key settles a query of three levels" {
+  (query, formula, matches) = each(
+    ("(?a + 1)/(?a - 1)", "(x^2 + 1)/(x^2 - 1)", true),
+    ("(?a + 1)/(?a - 1)", "(x^2 + 1)/(y^2 - 1)", false),
+    ("a^2 + b^2", "x^2 + x^2", false),
+    ("?a*(1 + ?a)", "sin(x)*(1 + sin(x))", true),
+    ("f(?a)", "g(x, y)", false),
+    ("f(?a, ?b)", "g(x, y, z)", false),
+    ("f(?a, ?a)", "g(x, x)", true),
+  )
+
+  expect verdict(query, formula)
+    == Verdict { matches, passes_filter: matches, is_settled_by_key: true, parts: 0 }
+}
+
+test "a rare constant shares its head, so the matcher has to tell it from the others" {
+  formula = List.filled_by(44, n => "{n}").join(" + ")
+  expect verdict("?a + 32", formula)
+    == Verdict { matches: false, passes_filter: true, is_settled_by_key: false, parts: 1 }
+}
+
+test "a part that appears twice is listed once, however many there are" {
+  count = each(2, 100)
+  formula = List.filled_by(2 * count, n => "x{n % count}").join(" + ")
+  expect verdict("x", formula)?.parts == count
+}
