@@ -1,6 +1,7 @@
 // Builds the parts of an index, for the tests of the steps that come after them.
 import ./chunk { Chunk }
 import ./dictionary { Builder, Dictionary }
+import ./index
 import ./sharing
 import ./store
 
@@ -28,4 +29,25 @@ pub fn stored(formula: Str) -> Stored {
   page = store.formula_pages(chunks[0].tokens, [article]).remove(0)
   var formulas = store.Formulas.new(page.bytes)
   Stored { pages: store.term_pages(terms.nodes), terms, tokens: copy formulas.tokens(0) }
+}
+
+// Builds an index of a journal file, with a chunk for each few lines.
+pub fn indexed(
+  journal: Str,
+  chunk_lines: Size = 1000,
+  sizes: index.Sizes = index.Sizes {},
+) -> index.Built {
+  var builder = Builder.new()
+  for at, lines in journal.lines().chunks(chunk_lines).list() {
+    var reader = chunk.Parser.new()
+    reader.add("{lines.join("\n")}\n", starts_file: at == 0)
+    builder.add(reader.finish())
+  }
+
+  index.build(builder, sizes)
+}
+
+pub fn contents_of(file: [u8]) -> index.Contents {
+  size = index.list_size(file, file.size)
+  index.contents(file, file[index.prefix_size..][..size], file.size)
 }

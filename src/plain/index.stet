@@ -129,7 +129,7 @@ pub fn is_printable(text: Str) -> Bool {
   true
 }
 
-fn read_texts(section: [u8]) -> List<Text> {
+pub fn read_texts(section: [u8]) -> List<Text> {
   var texts = List<Text>(), reader = Reader { rest: section }
   while not reader.is_done() {
     text = reader.block().utf8() else fail Damaged {}
