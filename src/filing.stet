@@ -58,6 +58,7 @@ pub fn file(
   var runs = List<Run>(), at = 1
   while at < tokens.size {
     var filer = Filer { common: List.filled(min(terms.tiers[0], common_terms), Common {}) }
+    filer.common[node.nothing].formula = never_filed
     at = filer.add_formulas(terms.nodes, tokens, at)
     runs.push(filer.sorted(first_formula + runs.size * run_size))
   }
@@ -157,7 +158,7 @@ fn Filer.meet(edit self, nodes: [u64], term: Term) {
   for part in [term, outline.left, outline.right] {
     if @common[part].formula != unmet { continue }
     stored = node.unpack(nodes[part])
-    is_filed = stored.head != node.nothing and stored.head != node.comma
+    is_filed = stored.head != node.comma
     @common[part] = Common {
       formula: if is_filed { not_yet } else { never_filed },
       key_number: if is_filed { @keys.number(key.of_stored(nodes, stored)) } else { 0 },

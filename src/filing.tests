@@ -42,6 +42,10 @@ test "each distinct part of each formula is filed once" (sketches: List<Sketch>)
   expect runs_of(text, first_term + each(0, 2)) == [run]
 }
 
+test "a name's missing operands aren't filed, even if it was first met inside a term" {
+  expect runs_of("x*y + x")[0].entries.map(entry => entry.parts) == [1, 1, 2]
+}
+
 test "a chunk with many formulas has several runs" {
   set_time_limit(120s)
   runs = runs_of("x\n".repeat(run_size + 1) + "y")
