@@ -55,8 +55,10 @@ pub fn Parser.finish(take self) -> Chunk {
   take @chunk
 }
 
-// Adds some whole lines, each with its "\n".
+// Adds some whole lines. The last "\n" stops every loop below, so none has to look for the end.
 pub fn Parser.add(edit self, text: [u8], starts_file: Bool) {
+  require text.is_empty() or text.ends_with("\n")
+
   var at = 0
   if starts_file {
     @chunk.headings.push(Heading { formula: @chunk.formula_count, title: none })

@@ -8,7 +8,8 @@ import ./notation { Symbol }
 import ./packed
 import ./parser
 import ./pattern
-import ./plain/report
+import ./plain/report as plain_report
+import ./report
 import ./plain/search
 import ./plain/uses { Use }
 
@@ -92,13 +93,14 @@ fn print_matches(saved: [u8], symbols: [Symbol], limit: Size?) -> u8 {
   query = pattern.compile(symbols, source.names) else return summarize([], 0)
   found = search.find(source, query)
   shown = found.first_items(limit else found.size)
-  io.with_stdout(add => report.write(source, query, shown, add))
+  io.with_stdout(add => plain_report.write(source, query, shown, add))
   summarize(found, shown.size)
 }
 
 // The summary goes to standard error, so that standard output has only matches.
 fn summarize(found: [Use], shown: Size) -> u8 {
-  io.print_error(report.summary(found, shown))
+  wholes = found.count(use => use.is_whole())
+  io.print_error(report.summary(report.Counts { wholes, parts: found.size - wholes }, shown))
   if found.is_empty() { nothing_found } else { 0 }
 }
 

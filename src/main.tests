@@ -161,5 +161,5 @@ test "a changed index with a correct checksum never panics or hangs" {
 fn search_quietly(file: [u8], symbols: [Symbol]) {
   source = index.open(file)
   query = pattern.compile(symbols, source.names) else return
-  report.write(source, query, search.find(source, query), _ => {})
+  plain_report.write(source, query, search.find(source, query), _ => {})
 }

@@ -20,6 +20,7 @@ const any_subexpression = ~((u64(1) << node.nothing) | (u64(1) << node.comma))
 
 pub type Query {
   pub readonly pattern: read Pattern,
+  pub readonly blanks: List<(Size, Str)>,  // each one's first slot, and its name
   places: List<Place>,  // each before its operands. A blank that can't lie over a comma has none
   slot_count: Size,
   lowest_term: Term,  // no lower one is deep enough to be a match, or to have one in it
@@ -80,10 +81,16 @@ pub fn Query.new(pattern: read Pattern, tiers: [Term]) -> Query {
     parts.push(Part { slot, depth })
   }
 
+  var blanks = List<(Size, Str)>()
+  for slot, symbol in pattern.query {
+    if symbol is :blank(name) and pattern.steps[slot] == :blank(slot) { blanks.push((slot, name)) }
+  }
+
   places.reverse()
   depth = parts[0].depth
   Query {
     pattern,
+    blanks,
     slot_count,
     lowest_term: if depth < 2 {
       first_term

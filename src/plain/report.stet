@@ -43,11 +43,3 @@ fn add_expression(edit text: Text, symbols: [Symbol]) {
   printer.write(edit text, symbols)
   text.push('\n')
 }
-
-pub fn summary(found: [Use], shown: Size) -> Text {
-  if found.is_empty() { return "no matches" }
-  whole = found.count(use => use.is_whole())
-  line = "{found.size.with_noun("match", "matches")}: {whole.with_commas()} whole, "
-    + "{(found.size - whole).with_commas()} inside larger formulas"
-  if shown < found.size { "{line} ({shown.with_commas()} shown)" } else { line }
-}

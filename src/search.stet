@@ -1,0 +1,195 @@
+// Answers a query from an index. The tree proposes formulas, and the matcher has the last word on
+// each that's shown.
+//
+// Nothing is shown until every page has been checked. So the pages are searched as they're checked,
+// and one is read a second time only if it has many matches to show.
+import cores
+import ./candidates { Candidates, Offer, Scope }
+import ./index { Contents, Page }
+import ./notation { Symbol }
+import ./packed { Damaged }
+import ./pattern
+import ./query { Query }
+import ./report { Batch, Context, Counts, Cursor }
+import ./source { Source }
+
+// How much text a page may give in its first reading, and in each later one.
+pub data Budgets { first: Size = 8192, later: Size = 1 << 22 }
+
+// Passes `write` the text of the first `limit` matches, and returns how many there are in all. The
+// file has to start with the index's magic.
+pub fn run<E: Copy>(
+  file: Source,
+  symbols: [Symbol],
+  limit: Size,
+  write: concurrent fn([u8]) fails E,
+  budgets: Budgets = Budgets {},
+) -> Counts {
+  contents = open(file)
+  compiled = pattern.compile(symbols, contents.names.constants) else {
+    _ = cores.map(contents.tree + contents.terms + contents.formulas, page => read(file, page).size)
+    return Counts {}
+  }
+
+  shape = Query.new(compiled, contents.tiers)
+  (wanted, term_pages) = read_tree(file, contents, shape, limit)
+  context = Context { contents, term_pages, query: shape, limit }
+  output =
+    show(file, context, wanted, first_batches(file, context, wanted, budgets), write, budgets)
+
+  // If the key settles it then the tree has counted the matches, and not all were looked at.
+  [wholes, parts] = if shape.is_settled_by_key {
+    [wanted[0].parts, wanted[1].parts]
+  } else {
+    output
+  }
+
+  Counts { wholes, parts }
+}
+
+fn open(file: Source) -> Contents {
+  prefix = file.read(0, index.prefix_size) else fail Damaged {}
+  list = file.read(index.prefix_size, index.list_size(prefix, file.size())) else fail Damaged {}
+  index.contents(prefix, list, file.size())
+}
+
+fn read(file: Source, page: Page) -> List<u8> { page.checked(file.read(page.at, page.size)) }
+
+type Reading = tree([Offer; 2]) | terms(List<u8>)
+
+// Returns the candidates for each scope, and the pages of terms.
+fn read_tree(
+  file: Source,
+  contents: Contents,
+  shape: Query,
+  limit: Size,
+) -> ([Candidates; 2], List<List<u8>>) {
+  filter = shape.filter()
+  needed = if shape.is_settled_by_key { limit } else { contents.formula_count }
+  pages = contents.terms.map(page => (page, false)) + contents.tree.map(page => (page, true))
+  var (wanted, term_pages) = cores.fold(
+    pages,
+    :in_order,
+    ([Candidates.new(:wholes), Candidates.new(:parts)], List<List<u8>>()),
+    ((page, is_tree)) => {
+      bytes = read(file, page)
+      if not is_tree { return Reading.terms(bytes) }
+      Reading.tree(candidates.offers(bytes, filter, contents.formula_count, needed))
+    },
+    (edit so_far, take reading) => match take reading {
+      :tree(offers) => for scope, offer in offers { so_far.0[scope].add(offer) }
+      :terms(bytes) => so_far.1.push(bytes)
+    },
+  )
+
+  if needed < contents.formula_count {
+    for edit scoped in wanted { scoped.keep_first(needed) }
+  }
+
+  (wanted, term_pages)
+}
+
+// A page's first batch in one scope.
+type Opening { scope: Scope, page: Page, batch: Batch }
+
+// Checks each page of formulas, and returns those that have matches, in the order that they're
+// shown.
+fn first_batches(
+  file: Source,
+  context: Context,
+  wanted: [Candidates; 2],
+  budgets: Budgets,
+) -> List<Opening> {
+  by_page = cores.map(context.contents.formulas, page => {
+    bytes = read(file, page)
+    wanted.filter_map(scoped => {
+      start = Cursor { formula: try scoped.first_in(page.first_formula, page.end_formula) }
+      batch = report.scan(context, page, bytes, scoped, start, budgets.first)
+      if batch.count > 0 { Opening { scope: scoped.scope, page, batch } } else { none }
+    })
+  })
+
+  var wholes = List<Opening>(), parts = List<Opening>()
+  for openings in take by_page {
+    for opening in take openings {
+      if opening.scope is :wholes { wholes.push(opening) } else { parts.push(opening) }
+    }
+  }
+
+  wholes.append(parts)
+  wholes
+}
+
+// Writes each page's first batch and the rest of its matches. Returns how many each scope has.
+fn show<E: Copy>(
+  file: Source,
+  context: Context,
+  wanted: [Candidates; 2],
+  openings: [Opening],
+  write: concurrent fn([u8]) fails E,
+  budgets: Budgets,
+) -> [Size; 2] {
+  var output = Output { room: context.limit }
+  if openings.all(opening => opening.batch.rest is none) {
+    for opening in openings { output.add(opening.scope, opening.batch, write) }
+  } else {
+    output = cores.fold(
+      List.filled_by(openings.size, at => at),
+      :in_order,
+      output,
+      at => (at, next_batch(file, context, wanted, openings[at], openings[at].batch.rest, budgets)),
+      (edit so_far, take result) => {
+        opening = openings[result.0]
+        so_far.add(opening.scope, opening.batch, write)
+        var batch = take result.1
+        loop {
+          so_far.add(opening.scope, batch, write)
+          if batch.rest is none { break }
+          batch = next_batch(
+            file,
+            Context { ..context, limit: so_far.room },
+            wanted,
+            opening,
+            batch.rest,
+            budgets,
+          )
+        }
+      },
+    )
+  }
+
+  output.flush(write)
+  output.counts
+}
+
+fn next_batch(
+  file: Source,
+  context: Context,
+  wanted: [Candidates; 2],
+  opening: Opening,
+  rest: Cursor?,
+  budgets: Budgets,
+) -> Batch {
+  start = rest else return Batch {}
+  bytes = read(file, opening.page)
+  report.scan(context, opening.page, bytes, wanted[Int(opening.scope)], start, budgets.later)
+}
+
+// Short texts are gathered, to save calls of the system.
+const smallest_write = 1 << 15
+
+type Output { room: Size, counts: [Size; 2] = [0, 0], waiting: List<u8> = [] }
+
+fn Output.add<E>(edit self, scope: Scope, batch: Batch, write: fn([u8]) fails E) {
+  @counts[Int(scope)] += batch.count
+  shown = batch.ends.first_items(@room)
+  @room -= shown.size
+  text = batch.text[..shown.last() else 0]
+  if @waiting.size + text.size >= smallest_write { @flush(write) }
+  if text.size >= smallest_write { write(text) } else { @waiting.extend(text) }
+}
+
+fn Output.flush<E>(edit self, write: fn([u8]) fails E) {
+  if not @waiting.is_empty() { write(@waiting) }
+  @waiting.clear()
+}

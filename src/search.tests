@@ -1,0 +1,241 @@
+// These compare all that a search writes with what the plain one does, which is tested against the
+// model.
+import crc
+import sim
+import ./fixtures
+import ./index { Sizes }
+import ./journal
+import ./model { Edit, Sketch, Tree }
+import ./parser
+import ./plain/index as plain_index
+import ./plain/report as plain_report
+import ./plain/search as plain_search
+
+type Written { bytes: List<u8> = [] }
+
+shared port Screen = Written { add, text }
+
+fn Written.add(edit self, text: [u8]) { @bytes.extend(text) }
+
+fn Written.text(self) -> Text { @bytes.utf8_lossy() }
+
+const no_limit: Size = 1 << 40
+
+fn answer(
+  file: [u8],
+  text: Str,
+  limit: Size = no_limit,
+  budgets: Budgets = Budgets {},
+) -> (Text, Counts) {
+  symbols = parser.parse_query(text)
+  with Screen = Written {} {
+    counts = run(:held(copy file), symbols, limit, bytes => Screen.add(bytes), budgets)
+    (Screen.text(), counts)
+  }
+}
+
+fn plain_file(text: Str) -> List<u8> {
+  var builder = plain_index.Builder.new()
+  expect journal.add_to(edit builder, text).is_empty()
+  builder.finish()
+}
+
+fn plain_answer(file: [u8], text: Str, limit: Size = no_limit) -> (Text, Counts) {
+  opened = plain_index.open(file)
+  symbols = parser.parse_query(text)
+  compiled = pattern.compile(symbols, opened.names) else return ("", Counts {})
+  found = plain_search.find(opened, compiled)
+  var out = List<u8>()
+  plain_report.write(opened, compiled, found.first_items(limit), bytes => out.extend(bytes))
+  wholes = found.count(use => use.is_whole())
+  (out.utf8_lossy(), Counts { wholes, parts: found.size - wholes })
+}
+
+const tiny_sizes = Sizes { bucket: 2, common_terms: 23, page_entries: 3, page_formulas: 2 }
+
+fn file_of(text: Str, is_cut_small: Bool = false) -> List<u8> {
+  built = if is_cut_small { fixtures.indexed(text, 3, tiny_sizes) } else { fixtures.indexed(text) }
+  built.pieces.flatten()
+}
+
+fn journal_of(formulas: [Tree]) -> Text { "[Title]\n{formulas.map(one => one.text()).join("\n")}" }
+
+// A journal in which one expression appears inside a formula, renamed, and as a formula by itself.
+data Case { common: Sketch, others: List<Sketch>, edits: List<Edit>, way: u8 }
+
+fn Case.formulas(self) -> List<Tree> {
+  common = @common.tree()
+  renamed = common.renamed(@way)
+  pair = Tree { head: "+", operands: [renamed, common] }
+  [pair] + @others.first_items(6).map(other => other.tree()) + [common, renamed]
+}
+
+fn Case.query(self) -> Tree { @common.tree().edited(@edits) }
+
+test "a search writes what the plain one does, however the work is cut up" (
+  case: Case,
+  is_cut_small: Bool,
+) {
+  text = journal_of(case.formulas())
+  (file, plain) = (file_of(text, is_cut_small), plain_file(text))
+  budgets = if is_cut_small { Budgets { first: 0, later: 40 } } else { Budgets {} }
+  for part in case.query().parts().first_items(3) {
+    for limit in [no_limit, Int(case.way % 5)] {
+      expect answer(file, part.text(), limit, budgets) == plain_answer(plain, part.text(), limit)
+    }
+  }
+}
+
+test "renaming the query's variables changes nothing" (case: Case, way: u8) {
+  file = file_of(journal_of(case.formulas()))
+  expect answer(file, case.query().renamed(way).text()) == answer(file, case.query().text())
+}
+
+// Each formula is renamed in a different way.
+test "renaming a formula's variables changes only those letters" (case: Case, way: u8) {
+  formulas = case.formulas()
+  renamed = List.filled_by(formulas.size, at => formulas[at].renamed(way +% u8.wrap(at)))
+  answers = [formulas, renamed].map(trees => {
+    (text, counts) = answer(file_of(journal_of(trees)), case.query().text())
+    (text.bytes.map(byte => if byte is 'w'..='z' { u8('x') } else { byte }), counts)
+  })
+
+  expect answers[0] == answers[1]
+}
+
+fn sums_of(leaves: [Str], depth: Int) -> List<Tree> {
+  var trees = leaves.map(leaf => Tree { head: leaf })
+  if depth == 0 { return trees }
+  operands = sums_of(leaves, depth - 1)
+  for left in operands {
+    for right in operands { trees.push(Tree { head: "+", operands: [left, right] }) }
+  }
+
+  trees
+}
+
+// The key settles all of these, so their counts come from the tree alone.
+test "every small query, on every small formula" {
+  set_time_limit(120s)
+  text = journal_of(sums_of(["x", "y", "2"], 2))
+  (file, plain) = (file_of(text), plain_file(text))
+  for small in sums_of(["x", "y", "?a", "?b"], 2) {
+    expect answer(file, small.text(), 3) == plain_answer(plain, small.text(), 3)
+  }
+}
+
+// Unlike a sketch, this has every operator, calls with many arguments, and many constants.
+fn any_expression(depth: Int, names: [Text]) -> Text {
+  if depth == 0 {
+    return if Sim.below(5) == 0 { "{Sim.below(Sim.below(90) + 1)}" } else { sim.one_of(names) }
+  }
+
+  operands = List.filled_by(Sim.below(4) + 1, _ => any_expression(Sim.below(depth), names))
+  signs: List<Text> = [
+    "+", "+", "+", "-", "*", "/", "^", "_", "=", "<", "<=", ">", ">=", "->", "!=", "+/-",
+  ]
+  match Sim.below(8) {
+    0 => "{sim.one_of(["f", "sin", "%f"])}({operands.join(", ")})"
+    1 => sim.one_of(["-({operands[0]})", "({operands[0]})!", "({operands[0]})'"])
+    else => "({operands[0]}) {sim.one_of(signs)} ({any_expression(depth - 1, names)})"
+  }
+}
+
+test "generated journals and queries" (is_cut_small: Bool) {
+  var lines: List<Text> = ["[First]", List.filled_by(Sim.below(60) + 1, n => "{n}").join("*")]
+  for n in 0..30 {
+    lines.push(match Sim.below(10) {
+      0 => "[Article {n}]"
+      1 => sim.one_of(lines)
+      else => any_expression(Sim.below(5), ["x", "y", "λ"])
+    })
+  }
+
+  text = lines.join("\n")
+  (file, plain) = (file_of(text, is_cut_small), plain_file(text))
+  for _ in 0..10 {
+    asked = any_expression(Sim.below(4), ["x", "y", "?a", "?a", "?b", "?c"])
+    limit = sim.one_of([no_limit, 0, 1, 7])
+    budgets = Budgets { first: sim.one_of([0, 100, 8192]), later: sim.one_of([0, 200]) }
+    expect answer(file, asked, limit, budgets) == plain_answer(plain, asked, limit)
+  }
+}
+
+// Returns whether it's refused, with nothing written.
+fn is_refused(file: [u8], text: Str) -> Bool {
+  symbols = parser.parse_query(text)
+  with Screen = Written {} {
+    _ = run(:held(copy file), symbols, no_limit, bytes => Screen.add(bytes)) catch e {
+      return e is Damaged(_) and Screen.text().is_empty()
+    }
+  }
+
+  false
+}
+
+// A change to the magic is caught before a search starts.
+test "an index that's cut short, extended or has any bit flipped is refused, whatever the query" {
+  set_time_limit(120s)
+  text = each("?a", "x/y", "tan(x)")
+  var file = file_of("[Squares]\nx^2 + x^2\n[Roots]\ny\nx^2", is_cut_small: true)
+  expect not is_refused(file, text)
+  expect is_refused(file + [0], text)
+  for at in index.magic.size..file.size {
+    expect is_refused(file[..at], text)
+    for bit in 0..8 {
+      file[at] ^= u8(1) << bit
+      expect is_refused(file, text)
+      file[at] ^= u8(1) << bit
+    }
+  }
+}
+
+// Gives a changed file the checksums that it should have, if its contents are still `listed`.
+fn forge(edit file: [u8], listed: Contents) {
+  list_end = listed.tree[0].at
+  for page in listed.tree + listed.terms + listed.formulas {
+    var old_sum = List<u8>(), new_sum = List<u8>()
+    packed.put_size(edit old_sum, page.checksum)
+    packed.put_size(edit new_sum, crc.crc32c(0, file[page.at..][..page.size]))
+    if old_sum != new_sum and file[..list_end].find_bytes(old_sum) is some(at) {
+      // A size may be written with more bytes than it needs.
+      while new_sum.size < old_sum.size {
+        new_sum[new_sum.size - 1] |= 0x80
+        new_sum.push(0)
+      }
+
+      if new_sum.size == old_sum.size { file[at..][..new_sum.size].copy_from(new_sum) }
+    }
+  }
+
+  file.store_le32(index.magic.size + 4, crc.crc32c(0, file[index.prefix_size..list_end]))
+}
+
+// Such a file may give wrong answers, since nothing can tell it from another journal's index.
+test "a changed index with correct checksums never panics or hangs" {
+  set_time_limit(120s)
+  saved =
+    file_of("[One]\nsin(t)^2 + f(t, 2)^2 = -1\nx^2 + y^2\n[Two]\nd! = (x^2 + y^2) + (x^2 + y^2)")
+  listed = fixtures.contents_of(saved)
+  text = each("?a", "?a + ?a", "?f(x)^2 + ?g(x, ?b)^2", "x^2 + y^2")
+  for at in index.prefix_size..saved.size {
+    for byte in [u8(0), 1, 2, 32, 0x7f, 0xff, saved[at] +% 1, saved[at] -% 1] {
+      var file = copy saved
+      file[at] = byte
+      forge(edit file, listed)
+      expect is_refused(file, text) succeeds
+    }
+  }
+}
+
+test "a title can't send commands to the terminal" {
+  var file = file_of("[Title]\nx")
+  listed = fixtures.contents_of(file)
+  at = file.find_bytes("Title") else panic("titles are stored as they are")
+  for (byte, is_safe) in [(u8('t'), true), (u8(0x1b), false)] {
+    var forged = copy file
+    forged[at] = byte
+    forge(edit forged, listed)
+    expect is_refused(forged, "x") != is_safe
+  }
+}

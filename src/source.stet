@@ -1,0 +1,45 @@
+// A file that several cores can read pieces of.
+import io
+
+// A small file is read whole, and so is anything that can only be read once, such as a pipe.
+pub type Source = opened(io.File, io.Stat) | held(List<u8>)
+
+pub const usual_largest_held = 1 << 18
+
+pub fn open(path: Path, largest_held: Size = usual_largest_held) -> Source {
+  // If this fails then so does the read, which says why.
+  found = io.stat(path) catch _ { none }
+  if found is some(stat) and stat.kind is :file and stat.size > largest_held {
+    file = io.open(path)
+    current = file.stat()
+    return :opened(file, current)
+  }
+
+  :held(io.read(path))
+}
+
+pub fn Source.size(self) -> Size {
+  match self {
+    :opened(_, stat) => stat.size
+    :held(bytes) => bytes.size
+  }
+}
+
+// Returns none if the file ends first.
+pub fn Source.read(self, at: Size, size: Size) -> List<u8>? {
+  match self {
+    :opened(file, _) => file.read_exact(at, size)
+    :held(bytes) => copy try bytes.slice(at, at + size)
+  }
+}
+
+// Returns whether pieces that were read at different times may not fit together.
+pub fn Source.has_changed(self) -> Bool { self is :opened(file, stat) and file.stat() != stat }
+
+// `path` is the one that it was opened by.
+pub fn Source.into_bytes(take self, path: Path) -> List<u8> {
+  match take self {
+    :opened(_, _) => io.read(path)
+    :held(bytes) => bytes
+  }
+}
