@@ -1,6 +1,7 @@
 // Reads a journal file, in which a line such as "[Title]" starts an article, and each line after it
 // is a formula. Blank lines are skipped, and so are those that start with "#".
 import ./plain/index
+import ./notation { Symbol }
 import ./parser
 
 pub const byte_order_mark = "\u{feff}"
@@ -8,19 +9,31 @@ pub const byte_order_mark = "\u{feff}"
 // Lines and columns count from 1.
 pub data Mistake { line: Int, column: Int, message: Text }
 
-// Adds the file's articles to an index. Returns the first mistake in each line that has one.
+type Line = heading(title: Str) | formula([Symbol])
+
+// Returns the first mistake in each line that has one.
+pub fn check(file: [u8]) -> List<Mistake> {
+  read(file, _ => {})
+}
+
+// The same, and adds the file's articles to a plain index.
 pub fn add_to(edit builder: index.Builder, file: [u8]) -> List<Mistake> {
+  read(file, line => match line {
+    :heading(title) => builder.begin_article(title)
+    :formula(symbols) => builder.add_formula(symbols)
+  })
+}
+
+fn read(file: [u8], visit: fn(Line)) -> List<Mistake> {
   var mistakes = List<Mistake>(), is_in_article = false
   for at, line in (file.strip_prefix(byte_order_mark) else file).lines() {
-    add_line(edit builder, line, at + 1, edit is_in_article) catch mistake {
-      mistakes.push(mistake)
-    }
+    read_line(line, at + 1, edit is_in_article, visit) catch mistake { mistakes.push(mistake) }
   }
 
   mistakes
 }
 
-fn add_line(edit builder: index.Builder, bytes: [u8], line: Int, edit is_in_article: Bool) {
+fn read_line(bytes: [u8], line: Int, edit is_in_article: Bool, visit: fn(Line)) {
   text = bytes.utf8() else fail in_whole(line, "this line isn't UTF-8")
   trimmed = text.trim()
   if trimmed.is_empty() or trimmed.starts_with("#") { return }
@@ -28,7 +41,7 @@ fn add_line(edit builder: index.Builder, bytes: [u8], line: Int, edit is_in_arti
   if trimmed.strip_prefix("[") is some(heading) {
     // The article starts even if its heading is wrong, so that its formulas aren't blamed too.
     is_in_article = true
-    builder.begin_article(title_of(heading))
+    visit(:heading(title_of(heading)))
     if heading_mistake(heading) is some(message) { fail in_whole(line, message) }
     return
   }
@@ -41,7 +54,7 @@ fn add_line(edit builder: index.Builder, bytes: [u8], line: Int, edit is_in_arti
     fail Mistake { line, column: e.column, message: e.message }
   }
 
-  builder.add_formula(symbols)
+  visit(:formula(symbols))
 }
 
 // In both of these, `heading` is what follows the "[".

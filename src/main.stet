@@ -1,20 +1,27 @@
-// The command line of `shapes`. This is the only module that reads or writes anything.
+// The command line of `shapes`. Only this module and source.stet read or write anything.
 import cli
+import cores
 import io
 import system
-import ./plain/index
+import ./chunk
+import ./index { Built }
 import ./journal
 import ./notation { Symbol }
 import ./packed
 import ./parser
 import ./pattern
+import ./plain/index as plain_index
 import ./plain/report as plain_report
-import ./report
-import ./plain/search
-import ./plain/uses { Use }
+import ./plain/search as plain_search
+import ./reading
+import ./report { Counts }
+import ./search
+import ./source { Source }
 
 const nothing_found: u8 = 1
 const failed: u8 = 2
+const no_limit: Size = 1 << 56
+const closed_pipe: u8 = 141  // what a shell reports for a program that SIGPIPE ends
 
 // Finds a journal's formulas by their shape, whatever letters they use.
 type Command =
@@ -39,69 +46,152 @@ fn main() -> u8 {
   command = cli.read<Command>("shapes") catch e { return cli.report(e) }
   match command {
     :index(journals, options) => build_index(journals, options.out.path())
-    :search(file, query, options) => search_index(file, query.text(), options.limit)
+    :search(file, query, options) => search_index(file, query.text(), options.limit else no_limit)
   } catch e {
     complain(e.unquoted())
   }
 }
 
 fn build_index(journals: [cli.File], out: Path) -> u8 {
-  var builder = index.Builder.new(), mistake_count = 0
-  for file in journals {
-    if io.is_same_file(file.path(), out) { return complain("--out is one of the journal files") }
-    for mistake in journal.add_to(edit builder, io.read(file.path())) {
-      io.print_error("{file.text()}:{mistake.line}:{mistake.column}: {mistake.message}")
-      mistake_count += 1
-    }
+  var files = List<Source>()
+  are_all_open = open_journals(journals, out, edit files) catch e {
+    _ = print_mistakes(journals, edit files)
+    fail e
   }
 
+  if not are_all_open {
+    _ = print_mistakes(journals, edit files)
+    return complain("--out is one of the journal files")
+  }
+
+  if paged_index(files) is some(built) { return save(built, out) }
+
+  // That's usually because of a mistake, but a file may have changed, or be too large.
+  mistake_count = print_mistakes(journals, edit files)
   if mistake_count > 0 {
     return complain("{mistake_count.with_noun("mistake", "mistakes")}, so no index was saved")
   }
 
+  save(paged_index(files) else plain_index_of(files), out)
+}
+
+// Stops and returns false if one of them is the output.
+fn open_journals(journals: [cli.File], out: Path, edit files: List<Source>) -> Bool {
+  var size = 0
+  for file in journals {
+    if io.is_same_file(file.path(), out) { return false }
+    var opened = source.open(file.path())
+    size += opened.size()
+    if size > index.most_journal_bytes { opened.hold(file.path()) }
+    files.push(opened)
+  }
+
+  true
+}
+
+// Returns how many there are. Afterward the files are all held, so they can't change.
+fn print_mistakes(journals: [cli.File], edit files: [Source]) -> Size {
+  var count = 0
+  for at, edit file in files {
+    file.hold(journals[at].path())
+    for mistake in journal.check(file.held_bytes()) {
+      io.print_error("{journals[at].text()}:{mistake.line}:{mistake.column}: {mistake.message}")
+      count += 1
+    }
+  }
+
+  count
+}
+
+fn paged_index(files: [Source]) -> Built? {
+  size = files.sum(file => file.size())
+  if size > index.most_journal_bytes { return none }
+  if size <= reading.usual_chunk_size / 16 { cores.at_most(1) }
+
+  gathered = reading.gather(files) catch chunk.Refused { return none }
+  if files.any(file => file.has_changed()) { return none }
+  index.build(gathered) catch chunk.Refused { return none }
+}
+
+fn plain_index_of(files: [Source]) -> Built {
+  var builder = plain_index.Builder.new()
+  for file in files {
+    if not journal.add_to(edit builder, file.held_bytes()).is_empty() { panic("it was checked") }
+  }
+
   totals = builder.totals()
-  saved = builder.finish()
-  io.save(out, saved)
+  Built { totals, pieces: [builder.finish()] }
+}
+
+fn save(built: Built, out: Path) -> u8 {
+  // A device such as /dev/stdout can only be saved to all at once.
+  io.save_with(
+    out,
+    add => for piece in built.pieces { add(piece) },
+  ) catch io.Error { reason: :invalid, .. } {
+    io.save(out, built.pieces.flatten())
+  }
+
   counts = [
-    totals.articles.with_noun("article", "articles"),
-    totals.formulas.with_noun("formula", "formulas"),
-    totals.terms.with_noun("distinct subexpression", "distinct subexpressions"),
-    saved.size.with_noun("byte", "bytes"),
+    built.totals.articles.with_noun("article", "articles"),
+    built.totals.formulas.with_noun("formula", "formulas"),
+    built.totals.terms.with_noun("distinct subexpression", "distinct subexpressions"),
+    built.pieces.sum(piece => piece.size).with_noun("byte", "bytes"),
   ]
 
   Console.print(counts.join(", "))
   0
 }
 
-fn search_index(file: cli.File, query: Str, limit: Size?) -> u8 {
+// Tells a failure to write the matches from a failure to read the index.
+data LostOutput { error: io.Error }
+
+fn search_index(file: cli.File, query: Str, limit: Size) -> u8 {
   symbols = parser.parse_query(query) catch e {
     return complain("column {e.column} of the query: {e.message}")
   }
 
-  saved = io.read(file.path())
-  print_matches(saved, symbols, limit) catch e {
-    complain(match e {
-      index.NotAnIndex(_) => "{file.text()} isn't an index that this version can read"
-      packed.Damaged(_) => "{file.text()} is damaged, so build it again"
-      io.Error(reason) => "the output is incomplete: {reason.unquoted()}"
+  counts = print_matches(file.path(), symbols, limit) catch e {
+    return match e {
+      plain_index.NotAnIndex(_) =>
+        complain("{file.text()} isn't an index that this version can read")
+      packed.Damaged(_) => complain("{file.text()} is damaged, so build it again")
+      LostOutput(lost) if lost.error.reason is :closed => closed_pipe
+      LostOutput(lost) => complain("the output is incomplete: {lost.error.unquoted()}")
+      io.Error(reason) => complain(reason.unquoted())
+    }
+  }
+
+  // The summary goes to standard error, so that standard output has only matches.
+  io.print_error(report.summary(counts, limit))
+  if counts == Counts {} { nothing_found } else { 0 }
+}
+
+fn print_matches(path: Path, symbols: [Symbol], limit: Size) -> Counts {
+  var file = source.open(path)
+  if file.read(0, index.magic.size) is some(magic) and magic == index.magic.bytes {
+    if file.size() <= source.usual_largest_held { cores.at_most(1) }
+    return search.run(file, symbols, limit, text => {
+      io.write_stdout(text) catch error { fail LostOutput { error } }
     })
   }
+
+  file.hold(path)
+  print_plain_matches(file.held_bytes(), symbols, limit)
 }
 
-fn print_matches(saved: [u8], symbols: [Symbol], limit: Size?) -> u8 {
-  source = index.open(saved)
-  query = pattern.compile(symbols, source.names) else return summarize([], 0)
-  found = search.find(source, query)
-  shown = found.first_items(limit else found.size)
-  io.with_stdout(add => plain_report.write(source, query, shown, add))
-  summarize(found, shown.size)
-}
+fn print_plain_matches(saved: [u8], symbols: [Symbol], limit: Size) -> Counts {
+  opened = plain_index.open(saved)
+  query = pattern.compile(symbols, opened.names) else return Counts {}
+  found = plain_search.find(opened, query)
+  io.with_stdout(
+    add => plain_report.write(opened, query, found.first_items(limit), add)
+  ) catch io.Error(error) {
+    fail LostOutput { error }
+  }
 
-// The summary goes to standard error, so that standard output has only matches.
-fn summarize(found: [Use], shown: Size) -> u8 {
   wholes = found.count(use => use.is_whole())
-  io.print_error(report.summary(report.Counts { wholes, parts: found.size - wholes }, shown))
-  if found.is_empty() { nothing_found } else { 0 }
+  Counts { wholes, parts: found.size - wholes }
 }
 
 fn complain(message: Str) -> u8 { io.report(failed, "shapes: {system.unquoted_line(message)}") }

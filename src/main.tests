@@ -1,4 +1,5 @@
 // These tests run the real main on a simulated machine.
+import codec
 import crc
 import server/scenarios { CommandResult, check_all_or_nothing, check_concurrent, run_command }
 
@@ -47,6 +48,8 @@ test "an index run that's refused changes no file" with scenarios {
         + "shapes: 2 mistakes, so no index was saved\n",
     }
 
+    expect run_command("index bad gone -o saved").stderr
+      == "bad:2:4: expected an expression\nbad:4:3: expected \")\"\nshapes: gone: no such file or folder\n"
     expect run_command("index two gone -o saved") == refusal("gone: no such file or folder")
     expect run_command("index two one -o one") == refusal("--out is one of the journal files")
     expect run_command("index -o saved").exit_code == 2
@@ -141,10 +144,48 @@ test "a search that can't be done exits with 2" with scenarios {
   })
 }
 
+// The first release saved this, for the journal "[Circles]\nr = sqrt(x^2 + y^2)\n".
+const first_format = "5348415045530a310d017204737172740178013201790807436972636c657303000111140f12"
+  + "3000010a3000052002060705090c02140d10570e03020102000905020006100200010e130507"
+  + "2030020f30060f0d0200020603070c02000306030f000200071017140205072030060f300a0f"
+  + "110200000c0f2030020f30060f090200040c0730020f02020008060200051a9051f2"
+
+test "an index in the first format still opens" with scenarios {
+  with_tool(() => {
+    saved = codec.from_hex(first_format) else panic("it's hexadecimal")
+    scenarios.write_file("old", saved)
+    expect run_command("search old ?a^2 --limit 1") == CommandResult {
+      stdout: "Circles, formula 1: r = sqrt(x^2 + y^2)\n  part: x^2\n    ?a := x\n",
+      stderr: "2 matches: 0 whole, 2 inside larger formulas (1 shown)\n",
+    }
+
+    scenarios.write_file("cut", saved[..saved.size - 1])
+    expect run_command("search cut x") == refusal("cut is damaged, so build it again")
+  })
+}
+
+test "a journal that's too large for pages gets the index that the first release saved" {
+  file = Source.held(copy "[Circles]\nr = sqrt(x^2 + y^2)\n".bytes)
+  expect codec.hex(plain_index_of([file]).pieces.flatten()) == first_format
+}
+
+test "an index with any bit of its magic flipped is refused" with scenarios {
+  with_tool(() => {
+    saved = scenarios.read_file_bytes("saved") else panic("no index was saved")
+    for bit in 0..8 * index.magic.size {
+      var changed = copy saved
+      changed[bit / 8] ^= u8(1) << (bit % 8)
+      scenarios.write_file("changed", changed)
+      expect run_command("search changed x")
+        == refusal("changed isn't an index that this version can read")
+    }
+  })
+}
+
 // Such a file may give wrong answers, since nothing can tell it from another journal's index.
-test "a changed index with a correct checksum never panics or hangs" {
+test "a changed plain index with a correct checksum never panics or hangs" {
   set_time_limit(120s)
-  var builder = index.Builder.new()
+  var builder = plain_index.Builder.new()
   expect journal.add_to(edit builder, "{first_volume}\n{second_volume}").is_empty()
   saved = builder.finish()
   symbols = parser.parse_query(each("?a", "?a + ?a", "?f(x)^2 + ?g(x)^2", "x^2 + y^2"))
@@ -159,7 +200,7 @@ test "a changed index with a correct checksum never panics or hangs" {
 }
 
 fn search_quietly(file: [u8], symbols: [Symbol]) {
-  source = index.open(file)
-  query = pattern.compile(symbols, source.names) else return
-  plain_report.write(source, query, search.find(source, query), _ => {})
+  opened = plain_index.open(file)
+  query = pattern.compile(symbols, opened.names) else return
+  plain_report.write(opened, query, plain_search.find(opened, query), _ => {})
 }

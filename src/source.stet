@@ -36,10 +36,14 @@ pub fn Source.read(self, at: Size, size: Size) -> List<u8>? {
 // Returns whether pieces that were read at different times may not fit together.
 pub fn Source.has_changed(self) -> Bool { self is :opened(file, stat) and file.stat() != stat }
 
-// `path` is the one that it was opened by.
-pub fn Source.into_bytes(take self, path: Path) -> List<u8> {
-  match take self {
-    :opened(_, _) => io.read(path)
-    :held(bytes) => bytes
-  }
+// Reads all of it into memory, if it isn't there yet. `path` is the one that it was opened by.
+pub fn Source.hold(edit self, path: Path) {
+  if self is :opened(_, _) { self = :held(io.read(path)) }
+}
+
+pub fn Source.held_bytes(self) -> [u8] {
+  require self is :held(_)
+
+  :held(bytes) = self else panic("it's required")
+  bytes
 }
