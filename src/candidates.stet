@@ -5,27 +5,34 @@ import ./tree { Filter }
 // Which matches are being looked for, in the order that they're shown.
 pub type Scope = wholes | parts
 
-// What one page of the tree offers in one scope. A formula may be listed more than once.
-pub data Offer { formulas: List<u32> = [], parts: Size = 0 }
+// What some pages of the tree offer in one scope. A formula may be listed more than once.
+pub data Offer {
+  formulas: List<u32> = [],
+  parts: Size = 0,
+  horizon: Size = 1 << 56,  // enough formulas come before this one
+}
 
-// Returns a page's offer for each scope. It counts all the parts, but may leave out any formula
-// that has `needed` others before it.
-pub fn offers(page: [u8], filter: Filter, total: FormulaCount, needed: Size) -> [Offer; 2] {
-  var found = [Offer {}, Offer {}], horizons: [Size; 2] = [total, total]
+// Adds a page's offer for each scope. It counts all the parts, but may leave out any formula that
+// has `needed` others before it.
+pub fn add_offers(
+  edit offers: [Offer; 2],
+  page: [u8],
+  filter: Filter,
+  total: FormulaCount,
+  needed: Size,
+) {
   tree.search(page, filter, leaf => {
-    scope = Int(if leaf.is_whole { Scope.wholes } else { Scope.parts })
-    found[scope].parts += leaf.parts
+    edit offer = offers[Int(if leaf.is_whole { Scope.wholes } else { Scope.parts })]
+    offer.parts += leaf.parts
     var taken = 0
     postings.read(leaf.formulas, leaf.count, total, formula => {
-      if taken == needed { horizons[scope] = min(horizons[scope], formula) }
-      if formula >= horizons[scope] { return false }
-      found[scope].formulas.push(u32(formula))
+      if taken == needed { offer.horizon = min(offer.horizon, formula) }
+      if formula >= offer.horizon { return false }
+      offer.formulas.push(u32(formula))
       taken += 1
       true
     })
   })
-
-  found
 }
 
 // All the offers for one scope.
@@ -42,6 +49,11 @@ pub fn Candidates.add(edit self, offer: Offer) {
   last = offer.formulas.max() else return
   @bits.grow_to(last / 64 + 1, 0)
   for formula in offer.formulas { @bits[formula / 64] |= u64(1) << (formula % 64) }
+}
+
+pub fn Candidates.keep_only(edit self, others: Candidates) {
+  @bits.truncate(others.bits.size)
+  for at, edit word in @bits { word &= others.bits[at] }
 }
 
 // Returns the first candidate in a range of formulas.

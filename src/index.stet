@@ -39,7 +39,7 @@ const most_tiers = 16
 pub data Sizes {
   bucket: Size = sharing.usual_bucket_size,
   common_terms: Size = filing.usual_common_terms,
-  page_entries: Size = tree.usual_page_entries,
+  page_postings: Size = tree.usual_page_postings,
   page_formulas: Size = store.usual_page_formulas,
 }
 
@@ -86,7 +86,7 @@ pub fn build(take gathered: dictionary.Builder, sizes: Sizes = Sizes {}) -> Buil
       + terms.nodes[first_term..].count(stored => node.unpack(stored).head != node.comma),
   }
 
-  tree_pages = tree.pack(runs, formula_count, sizes.page_entries)
+  tree_pages = tree.pack(runs, formula_count, sizes.page_postings)
   Built { totals, pieces: assemble(terms, tree_pages, formula_pages) }
 }
 
@@ -231,9 +231,6 @@ fn read_pages(section: [u8], edit last: Page) -> List<Page> {
 
 inline fn read_u32(edit reader: Reader) -> u32 { u32.of(reader.size()) else fail Damaged {} }
 
-// Returns a page's bytes if they're what was written. `bytes` is none if the file ended first.
-pub fn Page.checked(self, take bytes: List<u8>?) -> List<u8> {
-  page = bytes else fail Damaged {}
-  if crc.crc32c(0, page) != @checksum { fail Damaged {} }
-  page
+pub fn Page.check(self, bytes: [u8]) {
+  if crc.crc32c(0, bytes) != @checksum { fail Damaged {} }
 }

@@ -10,7 +10,8 @@ test "each formula is stored with its article, wherever chunks and pages are cut
   file = built.pieces.flatten()
   var places = List<Text>()
   for page in fixtures.contents_of(file).formulas {
-    bytes = page.checked(copy file[page.at..][..page.size])
+    bytes = file[page.at..][..page.size]
+    page.check(bytes)
     var formulas = store.Formulas.new(bytes)
     for formula in page.first_formula..page.end_formula {
       article = formulas.article(formula - page.first_formula)

@@ -4,6 +4,7 @@
 // that went deeper would make the index several times larger, and every search reads all of that.
 // All variables have one head, so renaming them can't change a key. Instead, two last symbols say
 // which of those operands are the same as each other, and whether this is a whole formula.
+import arrays
 import ./node { Head, Node, Term, head_bits }
 
 // Its symbols are as wide as heads, and the first is the highest.
@@ -68,8 +69,27 @@ pub data Outline {
   heads: u32 = 0,  // its own, and then its operands'
 }
 
+// The third level doesn't tell operators apart, or rare constants, which would make five times as
+// many keys. A deeper query makes up for that by looking up its parts too.
+fn blurred(head: Head) -> Head {
+  if node.nothing < head <= node.call { node.call } else { min(head, node.first_shared_head) }
+}
+
+const blurred_heads: [u8; 1 << head_bits] = arrays.filled_by(head => u8(blurred(head)))
+
+// Given a bit for each head that may be at a place, returns one for each symbol that a key may
+// have.
+pub fn symbols_for(heads: u64, place: Int) -> u64 {
+  if place == top or place == left or place == right { return heads }
+  var symbols: u64 = 0
+  for head, symbol in blurred_heads { symbols |= ((heads >> head) & 1) << Int(symbol) }
+  symbols
+}
+
 inline fn three_heads(first: Head, second: u32, third: u32) -> u32 {
-  (u32(first) << (2 * head_bits)) | (second << head_bits) | third
+  (u32(first) << (2 * head_bits))
+    | (u32(blurred_heads[second]) << head_bits)
+    | u32(blurred_heads[third])
 }
 
 pub inline fn outline(term: Term, head: Head, first: Outline, second: Outline) -> Outline {

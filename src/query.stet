@@ -105,15 +105,35 @@ pub fn Query.new(pattern: read Pattern, tiers: [Term]) -> Query {
 }
 
 // Returns a filter that lets through the key of every match.
-pub fn Query.filter(self) -> Filter {
-  var slots = [0; key.head_count]
-  (slots[key.left], slots[key.right]) = @operands_of(0)
+pub fn Query.filter(self) -> Filter { @filter_at(0) }
+
+// Returns filters for the most telling of the query's own parts. A formula that has a match also
+// has a part that gets through each of them.
+pub fn Query.part_filters(self) -> List<Filter> {
+  if @is_settled_by_key { return [] }
+  var filters = @places.first_items(64)
+    .filter(place => 0 < place.slot < @pattern.steps.size)
+    .map(place => @filter_at(place.slot))
+    .filter(filter => known_heads(filter) >= 3)
+  filters.sort_by(filter => -known_heads(filter))
+  filters.truncate(2)
+  filters
+}
+
+fn known_heads(filter: Filter) -> Int {
+  filter[..key.head_count].count(heads => heads.count_ones() == 1)
+}
+
+fn Query.filter_at(self, top: Size) -> Filter {
+  var slots = [top; key.head_count]
+  (slots[key.left], slots[key.right]) = @operands_of(top)
   (slots[key.left_left], slots[key.left_right]) = @operands_of(slots[key.left])
   (slots[key.right_left], slots[key.right_right]) = @operands_of(slots[key.right])
 
   var filter: Filter = [u64.max_value(); key.length]
   for at, slot in slots {
-    if @places.first_where(place => place.slot == slot) is some(place) { filter[at] = place.heads }
+    place = @places.first_where(one => one.slot == slot) else continue
+    filter[at] = key.symbols_for(place.heads, at)
   }
 
   for pair, (one, other) in key.pairs {

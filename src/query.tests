@@ -54,6 +54,17 @@ test "the key settles a query of three levels" {
     == Verdict { matches, passes_filter: matches, is_settled_by_key: true, parts: 0 }
 }
 
+test "a deep query is also looked up by its parts" {
+  stored = fixtures.stored("1 + 2")
+  counts = ["(?a + 1)/(?a - 1)", "-(-(-?a))", "?a = ?b*(?c + 1)^2"].map(text => {
+    symbols = parser.parse_query(text)
+    compiled = pattern.compile(symbols, stored.terms.constants) else panic("it has 1 and 2")
+    Query.new(compiled, stored.terms.tiers).part_filters().size
+  })
+
+  expect counts == [0, 0, 2]
+}
+
 test "a rare constant shares its head, so the matcher has to tell it from the others" {
   formula = List.filled_by(44, n => "{n}").join(" + ")
   expect verdict("?a + 32", formula)

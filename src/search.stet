@@ -27,7 +27,8 @@ pub fn run<E: Copy>(
 ) -> Counts {
   contents = open(file)
   compiled = pattern.compile(symbols, contents.names.constants) else {
-    _ = cores.map(contents.tree + contents.terms + contents.formulas, page => read(file, page).size)
+    pages = contents.tree + contents.terms + contents.formulas
+    _ = cores.map(pages.chunks(pages_per_job).list(), job => read_each(file, job, (_, _) => {}))
     return Counts {}
   }
 
@@ -53,9 +54,27 @@ fn open(file: Source) -> Contents {
   index.contents(prefix, list, file.size())
 }
 
-fn read(file: Source, page: Page) -> List<u8> { page.checked(file.read(page.at, page.size)) }
+fn read(file: Source, page: Page) -> List<u8> {
+  bytes = file.read(page.at, page.size) else fail Damaged {}
+  page.check(bytes)
+  bytes
+}
 
-type Reading = tree([Offer; 2]) | terms(List<u8>)
+// A core takes this many pages at a time, and reads them all into one buffer that stays in its
+// cache.
+const pages_per_job = 8
+
+inline fn read_each<E>(file: Source, pages: [Page], visit: fn(Page, [u8]) fails E) {
+  var buffer = List.filled((pages.map(page => page.size).max() else 0).round_up(1 << 17), u8(0))
+  for page in pages {
+    if not file.read_into(page.at, edit buffer[..page.size]) { fail Damaged {} }
+    page.check(buffer[..page.size])
+    visit(page, buffer[..page.size])
+  }
+}
+
+// What some pages of the tree offer, for each filter in turn, or else some pages of terms.
+type Reading = tree(List<[Offer; 2]>) | terms(List<List<u8>>)
 
 // Returns the candidates for each scope, and the pages of terms.
 fn read_tree(
@@ -64,26 +83,37 @@ fn read_tree(
   shape: Query,
   limit: Size,
 ) -> ([Candidates; 2], List<List<u8>>) {
-  filter = shape.filter()
+  filters = [shape.filter()] + shape.part_filters()
   needed = if shape.is_settled_by_key { limit } else { contents.formula_count }
-  pages = contents.terms.map(page => (page, false)) + contents.tree.map(page => (page, true))
-  var (wanted, term_pages) = cores.fold(
-    pages,
+  jobs = contents.terms.chunks(2).map(pages => (pages, false))
+    + contents.tree.chunks(pages_per_job).map(pages => (pages, true))
+  var (offered, term_pages) = cores.fold(
+    jobs,
     :in_order,
-    ([Candidates.new(:wholes), Candidates.new(:parts)], List<List<u8>>()),
-    ((page, is_tree)) => {
-      bytes = read(file, page)
-      if not is_tree { return Reading.terms(bytes) }
-      Reading.tree(candidates.offers(bytes, filter, contents.formula_count, needed))
+    (filters.map(_ => [Candidates.new(:wholes), Candidates.new(:parts)]), List<List<u8>>()),
+    ((pages, is_tree)) => {
+      if not is_tree { return Reading.terms(pages.map(page => read(file, page))) }
+      var offers = filters.map(_ => [Offer {}, Offer {}])
+      read_each(file, pages, (_, bytes) => {
+        for at, filter in filters {
+          candidates.add_offers(edit offers[at], bytes, filter, contents.formula_count, needed)
+        }
+      })
+
+      Reading.tree(offers)
     },
     (edit so_far, take reading) => match take reading {
-      :tree(offers) => for scope, offer in offers { so_far.0[scope].add(offer) }
-      :terms(bytes) => so_far.1.push(bytes)
+      :tree(offers) => for at, scoped in offers {
+        for scope, offer in scoped { so_far.0[at][scope].add(offer) }
+      }
+      :terms(pages) => so_far.1.append(pages)
     },
   )
 
-  if needed < contents.formula_count {
-    for edit scoped in wanted { scoped.keep_first(needed) }
+  var wanted = offered.remove(0)
+  for edit scoped in wanted {
+    for others in offered { scoped.keep_only(others[Int(Scope.parts)]) }
+    if needed < contents.formula_count { scoped.keep_first(needed) }
   }
 
   (wanted, term_pages)
@@ -100,17 +130,23 @@ fn first_batches(
   wanted: [Candidates; 2],
   budgets: Budgets,
 ) -> List<Opening> {
-  by_page = cores.map(context.contents.formulas, page => {
-    bytes = read(file, page)
-    wanted.filter_map(scoped => {
-      start = Cursor { formula: try scoped.first_in(page.first_formula, page.end_formula) }
-      batch = report.scan(context, page, bytes, scoped, start, budgets.first)
-      if batch.count > 0 { Opening { scope: scoped.scope, page, batch } } else { none }
-    })
+  by_job = cores.map(context.contents.formulas.chunks(pages_per_job).list(), pages => {
+    var openings = List<Opening>()
+    read_each(
+      file,
+      pages,
+      (page, bytes) => for scoped in wanted {
+        formula = scoped.first_in(page.first_formula, page.end_formula) else continue
+        batch = report.scan(context, page, bytes, scoped, Cursor { formula }, budgets.first)
+        if batch.count > 0 { openings.push(Opening { scope: scoped.scope, page, batch }) }
+      },
+    )
+
+    openings
   })
 
   var wholes = List<Opening>(), parts = List<Opening>()
-  for openings in take by_page {
+  for openings in take by_job {
     for opening in take openings {
       if opening.scope is :wholes { wholes.push(opening) } else { parts.push(opening) }
     }

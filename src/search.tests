@@ -51,7 +51,7 @@ fn plain_answer(file: [u8], text: Str, limit: Size = no_limit) -> (Text, Counts)
   (out.utf8_lossy(), Counts { wholes, parts: found.size - wholes })
 }
 
-const tiny_sizes = Sizes { bucket: 2, common_terms: 23, page_entries: 3, page_formulas: 2 }
+const tiny_sizes = Sizes { bucket: 2, common_terms: 23, page_postings: 3, page_formulas: 2 }
 
 fn file_of(text: Str, is_cut_small: Bool = false) -> List<u8> {
   built = if is_cut_small { fixtures.indexed(text, 3, tiny_sizes) } else { fixtures.indexed(text) }

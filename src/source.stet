@@ -33,6 +33,17 @@ pub fn Source.read(self, at: Size, size: Size) -> List<u8>? {
   }
 }
 
+// Returns false if the file ends first.
+pub fn Source.read_into(self, at: Size, edit buffer: [u8]) -> Bool {
+  match self {
+    :opened(file, _) => file.read_at(at, edit buffer) == buffer.size
+    :held(bytes) => {
+      buffer.copy_from(bytes.slice(at, at + buffer.size) else return false)
+      true
+    }
+  }
+}
+
 // Returns whether pieces that were read at different times may not fit together.
 pub fn Source.has_changed(self) -> Bool { self is :opened(file, stat) and file.stat() != stat }
 

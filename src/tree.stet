@@ -21,16 +21,16 @@ import ./postings { FormulaCount }
 
 const ends_label: u8 = 0x80
 
-// About how many of the runs' entries go into a page, which then takes some 100 KB.
-pub const usual_page_entries = 16_384
+// About how many formulas a page's leaves list in all, unless one of them has more.
+pub const usual_page_postings = 50_000
 
 // Returns the pages of a tree that has all the runs' keys.
 pub fn pack(
   runs: [Run],
   total: FormulaCount,
-  page_entries: Size = usual_page_entries,
+  page_postings: Size = usual_page_postings,
 ) -> List<List<u8>> {
-  firsts = first_keys(runs, page_entries)
+  firsts = first_keys(runs, page_postings)
   parallel.filled_by(firsts.size, page => {
     sources = sources_of(runs, firsts[page], firsts.get(page + 1) else u64.max_value())
     var out = List<u8>()
@@ -40,17 +40,19 @@ pub fn pack(
   })
 }
 
-// Chooses where each page starts, from a sample of the keys.
-fn first_keys(runs: [Run], page_entries: Size) -> List<Key> {
-  stride = max(page_entries / 64, 1)
+// Chooses where each page starts, from a sample of the keys in which each counts by its formulas.
+fn first_keys(runs: [Run], page_postings: Size) -> List<Key> {
+  stride = max(page_postings / 64, 1)
   var sample = List<Key>()
   for number, run in runs {
-    for at in number % stride..run.entries.size by stride { sample.push(run.entries[at].key) }
+    for at in number * 37 % stride..run.formulas.size by stride {
+      sample.push(run.entries[run.entries.partition_point(entry => entry.end <= at)].key)
+    }
   }
 
   sample.sort()
   var firsts: List<Key> = [0]
-  for at in 0..sample.size by max(page_entries / stride, 1) {
+  for at in 0..sample.size by max(page_postings / stride, 1) {
     if at > 0 { firsts.push(sample[at]) }
   }
 

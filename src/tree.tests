@@ -88,6 +88,6 @@ test "a search finds just the keys that get through its filter, however the page
     )
   })
 
-  pages = pack(runs_of(keys), keys.size, each(1, 5, usual_page_entries))
+  pages = pack(runs_of(keys), keys.size, each(1, 5, usual_page_postings))
   expect found(pages, filter, keys.size) == expected
 }
