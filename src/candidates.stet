@@ -51,6 +51,8 @@ pub fn Candidates.add(edit self, offer: Offer) {
   for formula in offer.formulas { @bits[formula / 64] |= u64(1) << (formula % 64) }
 }
 
+pub fn Candidates.count(self) -> Size { @bits.sum(word => word.count_ones()) }
+
 pub fn Candidates.keep_only(edit self, others: Candidates) {
   @bits.truncate(others.bits.size)
   for at, edit word in @bits { word &= others.bits[at] }

@@ -9,7 +9,7 @@ pub data Dictionary {
   nodes: List<u64>,  // packed, by term. Operands come before the terms that use them
   variables: List<Text>,
   constants: List<Text>,
-  tiers: List<Term>,  // the first term that's 2 operators deep, the first that's 3 deep, and so on
+  small_end: Term,  // the small terms come first, with the commonest of them first
 }
 
 // Collects chunks in the journal's order, and merges their small terms.
@@ -68,7 +68,7 @@ pub fn Builder.finish(
     nodes: List.filled(first_term, u64(0)),
     variables: [],
     constants: [],
-    tiers: [],
+    small_end: u32(@counts.size),
   }
 
   var numbers = unchanged_operators()
@@ -94,7 +94,7 @@ pub fn Builder.finish(
     for edit token in tokens { token = final[token] }
   })
 
-  dictionary.tiers = sharing.share(edit dictionary.nodes, edit token_lists, bucket_size)
+  sharing.share(edit dictionary.nodes, edit token_lists, bucket_size)
   for at, edit parsed in chunks { parsed.tokens = token_lists[at].take() }
   (dictionary, chunks)
 }

@@ -37,7 +37,7 @@ test "only small or recurring subexpressions are in the dictionary, with the com
   expect texts[..dictionary.nodes.size - first_term]
     == ["x", "%1", "(x 9 %1)", "y", "((x 9 %1) 11 x)"]
   expect chunks.map(parsed => copy parsed.tokens) == [[0, 24, 23, 10, 0], [0, 24, 15, 0]]
-  expect dictionary.tiers == [24, 25, 25]
+  expect dictionary.small_end == 24
 }
 
 test "each distinct subexpression is stored once, and no formula changes" (sketches: List<Sketch>) {

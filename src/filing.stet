@@ -57,7 +57,7 @@ pub fn file(
 
   var runs = List<Run>(), at = 1
   while at < tokens.size {
-    var filer = Filer { common: List.filled(min(terms.tiers[0], common_terms), Common {}) }
+    var filer = Filer { common: List.filled(min(terms.small_end, common_terms), Common {}) }
     filer.common[node.nothing].formula = never_filed
     at = filer.add_formulas(terms.nodes, tokens, at)
     runs.push(filer.sorted(first_formula + runs.size * run_size))

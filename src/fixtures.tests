@@ -21,14 +21,14 @@ pub fn built(
 }
 
 // One formula, in the pages that an index would have.
-pub data Stored { terms: Dictionary, pages: List<List<u8>>, tokens: List<u8> }
+pub data Stored { terms: Dictionary, pages: List<List<u8>>, bytes: List<u8> }
 
 pub fn stored(formula: Str) -> Stored {
   (terms, chunks) = built([copy formula])
   article = store.Article { formula: 0, number: 1, title: "Title" }
   page = store.formula_pages(chunks[0].tokens, [article]).remove(0)
   var formulas = store.Formulas.new(page.bytes)
-  Stored { pages: store.term_pages(terms.nodes), terms, tokens: copy formulas.tokens(0) }
+  Stored { pages: store.term_pages(terms.nodes), terms, bytes: copy formulas.bytes(0) }
 }
 
 // Builds an index of a journal file, with a chunk for each few lines.

@@ -1,8 +1,8 @@
 // The index file. It has 8 bytes of magic, the size and the CRC-32C of its contents list in four
 // bytes each, that list, and then the pages. The list is made of sizes and blocks (packed.stet):
 //
-//   terms      how many the dictionary has
-//   tiers      a block with the first few of the dictionary's tiers
+//   bits       how many an operand takes in a page of terms
+//   small      where the dictionary's small terms end
 //   variables  a block that has a block for each one's name
 //   constants  likewise
 //   pages      three blocks, for the pages of the tree (tree.stet), of terms and of formulas
@@ -31,9 +31,6 @@ pub const prefix_size = 16
 // A journal has no more distinct terms than bytes, give or take the alphabet, so up to this size
 // they all fit in a node. A larger one gets a plain index.
 pub const most_journal_bytes = 500_000_000
-
-// A query that's deeper than this uses the last of them.
-const most_tiers = 16
 
 // How the work is cut up, which changes no answer. Tests make these small.
 pub data Sizes {
@@ -128,10 +125,8 @@ fn assemble(
   }
 
   var list = List<u8>()
-  packed.put_size(edit list, terms.nodes.size)
-  tiers = packed.begin_block(edit list)
-  for tier in terms.tiers.first_items(most_tiers) { packed.put_size(edit list, tier) }
-  packed.end_block(edit list, tiers)
+  packed.put_size(edit list, store.bits_for(terms.nodes))
+  packed.put_size(edit list, terms.small_end)
   put_texts(edit list, terms.variables)
   put_texts(edit list, terms.constants)
 
@@ -168,8 +163,8 @@ pub data Page { at: Size, size: Size, checksum: u32, first_formula: Size, end_fo
 
 pub data Contents {
   formula_count: FormulaCount,
-  term_count: Term,
-  tiers: List<Term>,
+  bits: store.Bits,
+  small_end: Term,
   names: Names,
   tree: List<Page>,
   terms: List<Page>,
@@ -190,10 +185,9 @@ pub fn contents(prefix: [u8], list: [u8], file_size: Size) -> Contents {
   tested claim never panics
 
   if prefix.le32(magic.size + 4) != crc.crc32c(0, list) { fail Damaged {} }
-  var reader = Reader { rest: list }, tiers = List<Term>()
-  term_count = read_u32(edit reader)
-  var tier_list = Reader { rest: reader.block() }
-  while not tier_list.is_done() { tiers.push(read_u32(edit tier_list)) }
+  var reader = Reader { rest: list }
+  bits = store.Bits.of(reader.size()) else fail Damaged {}
+  small_end = read_u32(edit reader)
   names = Names {
     variables: plain.read_texts(reader.block()),
     constants: plain.read_texts(reader.block()),
@@ -209,7 +203,7 @@ pub fn contents(prefix: [u8], list: [u8], file_size: Size) -> Contents {
   // Every formula takes some bytes, so a short file can't ask for much memory.
   if last.end_formula > file_size { fail Damaged {} }
   formula_count = FormulaCount.of(last.end_formula) else fail Damaged {}
-  Contents { formula_count, term_count, tiers, names, tree: tree_pages, terms, formulas }
+  Contents { formula_count, bits, small_end, names, tree: tree_pages, terms, formulas }
 }
 
 fn read_pages(section: [u8], edit last: Page) -> List<Page> {

@@ -1,15 +1,18 @@
 import ./fixtures
+import ./formula
 import ./model { Sketch }
 import ./parser
 
 fn reprinted(text: Str) -> Text {
   stored = fixtures.stored(text)
   names = Names { variables: stored.terms.variables, constants: stored.terms.constants }
-  var terms = Terms.new(stored.pages, u32(stored.terms.nodes.size))
-  var out = List<u8>(), writer = Printer.new(names)
-  whole = terms.load(stored.tokens)
-  writer.write(edit out, terms, whole)
-  out.utf8_lossy()
+  terms = Terms { pages: stored.pages, bits: store.bits_for(stored.terms.nodes) }
+  count = min(Int(first_term) + each(0, 2, 1000), stored.terms.small_end)
+  font = Font.new(names, terms, count)
+  var current = formula.Formula.new(terms), out = Output {}, writer = Printer.new()
+  current.load(stored.bytes, formula.Guide { marks: [0] }, _ => {})
+  writer.write(edit out, font, current.token_list())
+  out.bytes[..out.size].utf8_lossy()
 }
 
 fn plainly_reprinted(text: Str) -> Text {

@@ -1,5 +1,6 @@
 // A query, made ready for an index: a filter for the tree's keys, and a matcher for stored terms.
 import ./codes
+import ./formula { Formula, Guide }
 import ./key
 import ./node { Term, first_term }
 import ./pattern { Pattern, keeps_names }
@@ -23,15 +24,15 @@ pub type Query {
   pub readonly blanks: List<(Size, Str)>,  // each one's first slot, and its name
   places: List<Place>,  // each before its operands. A blank that can't lie over a comma has none
   slot_count: Size,
-  lowest_term: Term,  // no lower one is deep enough to be a match, or to have one in it
+  depth: Size,                           // how many operators deep it is
   pub readonly is_settled_by_key: Bool,  // whether all that gets through the filter matches
 }
 
 // An operand of the query.
 type Part { slot: Size, depth: Size }
 
-// `tiers` are the dictionary's, and the pattern was compiled for its constants.
-pub fn Query.new(pattern: read Pattern, tiers: [Term]) -> Query {
+// The pattern was compiled for the dictionary's constants.
+pub fn Query.new(pattern: read Pattern) -> Query {
   missing = Part { slot: pattern.steps.size, depth: 0 }
   var places = List<Place>(), parts = List<Part>(), slot_count = missing.slot + 1
   for slot, symbol in reverse pattern.query {
@@ -92,11 +93,7 @@ pub fn Query.new(pattern: read Pattern, tiers: [Term]) -> Query {
     pattern,
     blanks,
     slot_count,
-    lowest_term: if depth < 2 {
-      first_term
-    } else {
-      tiers.first_items(depth - 1).last() else first_term
-    },
+    depth,
     is_settled_by_key: depth <= 2 and places.all(place => {
       node.head_of_constant(place.constant else 0) < node.first_shared_head
     }),
@@ -161,6 +158,41 @@ fn Query.must_be_same(self, one: Size, other: Size) -> Bool? {
   }
 }
 
+// Marks the tokens below `count`, which have to be operators and small terms.
+pub fn Query.guide(self, terms: Terms, count: Size) -> Guide {
+  tops = @heads_at(0)
+
+  // Outside the dictionary, every subexpression is at least two operators deep.
+  starts = if @depth >= 2 or not @blanks.is_empty() { tops } else { 0 }
+  follows = @heads_at(@operands_of(0).0)
+  var marks = List.filled_by(first_term, head => {
+    mark(formula.may_start, has(starts, head)) | mark(formula.may_follow, has(follows, head))
+  })
+
+  var checker = Matcher.new(self), empty = Formula.new(terms)
+  for term in first_term..u32(max(count, first_term)) {
+    stored = terms.node(term).without_name()
+    is_match = @depth < 2 and has(tops, stored.head) and checker.matches(self, edit empty, term)
+    marks.push(
+      mark(formula.matches, is_match)
+        | mark(formula.left_matches, marks[stored.left] & formula.matches != 0)
+        | mark(formula.right_matches, marks[stored.right] & formula.matches != 0)
+        | mark(formula.may_follow, has(follows, stored.head))
+    )
+  }
+
+  marks.push(formula.is_rare | formula.may_follow)
+  Guide { marks }
+}
+
+fn Query.heads_at(self, slot: Size) -> u64 {
+  @places.first_where(place => place.slot == slot)?.heads else any_subexpression
+}
+
+inline fn has(heads: u64, head: node.Head) -> Bool { (heads >> head) & 1 == 1 }
+
+inline fn mark(bit: u8, is_set: Bool) -> u8 { bit * u8(Int(is_set)) }
+
 // Holds the working memory for matching, so that trying a term doesn't allocate.
 pub type Matcher {
   pub readonly found: List<Size>,  // the term in each slot
@@ -171,21 +203,22 @@ pub fn Matcher.new(query: Query) -> Matcher {
   Matcher { found: List<Size>.filled(query.slot_count, 0) }
 }
 
-pub inline fn Matcher.matches(edit self, query: Query, terms: Terms, term: Term) -> Bool {
+pub inline fn Matcher.matches(edit self, query: Query, edit within: Formula, term: Term) -> Bool {
   tested claim if succeeds and result {
     keeps_names(query.pattern.query, @found[..query.pattern.query.size])
   }
 
-  @line_up(query, terms, term) and query.pattern.is_consistent(@found[..query.pattern.query.size])
+  @line_up(query, edit within, term)
+    and query.pattern.is_consistent(@found[..query.pattern.query.size])
 }
 
 // Fills in `found`. Returns false unless the term has the query's operators and constants, and a
 // variable wherever the query has one.
-inline fn Matcher.line_up(edit self, query: Query, terms: Terms, term: Term) -> Bool {
+inline fn Matcher.line_up(edit self, query: Query, edit within: Formula, term: Term) -> Bool {
   @found[0] = term
   for place in query.places {
-    next = terms.node(u32(@found[place.slot]))
-    if (place.heads >> next.head) & 1 == 0 { return false }
+    next = within.node(u32(@found[place.slot]))
+    if not has(place.heads, next.head) { return false }
     if place.constant is some(number) and next.left != number { return false }
     @found[place.left] = next.left
     @found[place.right] = next.right
@@ -198,28 +231,58 @@ inline fn Matcher.line_up(edit self, query: Query, terms: Terms, term: Term) -> 
 pub fn Matcher.find_parts(
   edit self,
   query: Query,
-  terms: Terms,
-  whole: Term,
+  guide: Guide,
+  edit within: Formula,
   edit parts: List<Term>,
 ) {
-  heads = query.places.first()?.heads else any_subexpression
   parts.clear()
-  @stack.clear()
-  @stack.push(whole)
-  while @stack.pop() is some(term) {
-    next = terms.node(term).without_name()
-    if (heads >> next.head) & 1 == 1 and term != whole and @matches(query, terms, term) {
-      parts.push(term)
-    }
-
-    for operand in [next.right, next.left] {
-      size = @stack.size
-      @stack.push(operand)
-      @stack.truncate(size + Int(operand >= query.lowest_term))
+  for at in 0..within.lead_list().size {
+    term = within.term_at(within.lead_list()[at])
+    if term >= formula.first_own {
+      if @matches(query, edit within, term) { parts.push(term) }
+    } else if guide.marks_of(term) & formula.is_rare == 0 {
+      add_common(edit within, term, guide.marks_of(term), edit parts)
+    } else {
+      @add_rare(query, guide, edit within, term, edit parts)
     }
   }
 
+  if parts.first() == within.term_at(0) { parts.remove(0) }
   if parts.size > 1 { drop_repeats(edit parts) }
+}
+
+inline fn add_common(edit within: Formula, term: Term, marks: u8, edit parts: List<Term>) {
+  if marks & formula.matches != 0 { parts.push(term) }
+  if marks & (formula.left_matches | formula.right_matches) == 0 { return }
+  stored = within.node(term)
+  if marks & formula.left_matches != 0 { parts.push(stored.left) }
+  if marks & formula.right_matches != 0 { parts.push(stored.right) }
+}
+
+inline fn Matcher.add_rare(
+  edit self,
+  query: Query,
+  guide: Guide,
+  edit within: Formula,
+  outermost: Term,
+  edit parts: List<Term>,
+) {
+  tops = query.places.first()?.heads else any_subexpression
+  var term = outermost
+  @stack.clear()
+  loop {
+    marks = guide.marks_of(term)
+    if marks & formula.is_rare == 0 {
+      add_common(edit within, term, marks, edit parts)
+      term = @stack.pop() else return
+      continue
+    }
+
+    stored = within.node(term).without_name()
+    if has(tops, stored.head) and @matches(query, edit within, term) { parts.push(term) }
+    @stack.push(stored.right)
+    term = stored.left
+  }
 }
 
 fn drop_repeats(edit parts: List<Term>) {

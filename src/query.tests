@@ -6,21 +6,25 @@ import ./parser
 data Verdict { matches: Bool, passes_filter: Bool, is_settled_by_key: Bool, parts: Size }
 
 // Tries a query on one formula. Returns none if that lacks one of the query's constants.
-fn verdict(text: Str, formula: Str) -> Verdict? {
-  stored = fixtures.stored(formula)
+fn verdict(text: Str, written: Str) -> Verdict? {
+  stored = fixtures.stored(written)
   symbols = parser.parse_query(text)
   compiled = try pattern.compile(symbols, stored.terms.constants)
-  query = Query.new(compiled, stored.terms.tiers)
-  var terms = Terms.new(stored.pages, u32(stored.terms.nodes.size))
+  query = Query.new(compiled)
+  terms = Terms { pages: stored.pages, bits: store.bits_for(stored.terms.nodes) }
+  count = min(Int(first_term) + each(0, 2, 1000), stored.terms.small_end)
+  guide = query.guide(terms, count)
+  var current = Formula.new(terms)
   var checker = Matcher.new(query), parts = List<Term>(), passes_filter = false
-  whole = terms.load(stored.tokens)
-  checker.find_parts(query, terms, whole, edit parts)
+  current.load(stored.bytes, guide, _ => {})
+  whole = current.term_at(0)
+  checker.find_parts(query, guide, edit current, edit parts)
 
-  (_, chunks) = fixtures.built([copy formula])
+  (_, chunks) = fixtures.built([copy written])
   page = tree.pack(filing.file(stored.terms, chunks[0].tokens, 0), 1).flatten()
   tree.search(page, query.filter(), leaf => { passes_filter = passes_filter or leaf.is_whole })
   Verdict {
-    matches: checker.matches(query, terms, whole),
+    matches: checker.matches(query, edit current, whole),
     passes_filter,
     is_settled_by_key: query.is_settled_by_key,
     parts: parts.size,
@@ -28,10 +32,10 @@ fn verdict(text: Str, formula: Str) -> Verdict? {
 }
 
 test "the matcher agrees with the model, and the filter loses nothing" (
-  formula: Sketch,
+  sketch: Sketch,
   edits: List<Edit>,
 ) {
-  whole = formula.tree()
+  whole = sketch.tree()
   query = whole.edited(edits)
   found = verdict(query.text(), whole.text()) else panic("its constants are the formula's")
   expect found.matches == (model.bindings(query, whole) is not none)
@@ -40,7 +44,7 @@ test "the matcher agrees with the model, and the filter loses nothing" (
 }
 
 test "the key settles a query of three levels" {
-  (query, formula, matches) = each(
+  (query, written, matches) = each(
     ("(?a + 1)/(?a - 1)", "(x^2 + 1)/(x^2 - 1)", true),
     ("(?a + 1)/(?a - 1)", "(x^2 + 1)/(y^2 - 1)", false),
     ("a^2 + b^2", "x^2 + x^2", false),
@@ -50,7 +54,7 @@ test "the key settles a query of three levels" {
     ("f(?a, ?a)", "g(x, x)", true),
   )
 
-  expect verdict(query, formula)
+  expect verdict(query, written)
     == Verdict { matches, passes_filter: matches, is_settled_by_key: true, parts: 0 }
 }
 
@@ -59,20 +63,20 @@ test "a deep query is also looked up by its parts" {
   counts = ["(?a + 1)/(?a - 1)", "-(-(-?a))", "?a = ?b*(?c + 1)^2"].map(text => {
     symbols = parser.parse_query(text)
     compiled = pattern.compile(symbols, stored.terms.constants) else panic("it has 1 and 2")
-    Query.new(compiled, stored.terms.tiers).part_filters().size
+    Query.new(compiled).part_filters().size
   })
 
   expect counts == [0, 0, 2]
 }
 
 test "a rare constant shares its head, so the matcher has to tell it from the others" {
-  formula = List.filled_by(44, n => "{n}").join(" + ")
-  expect verdict("?a + 32", formula)
+  written = List.filled_by(44, n => "{n}").join(" + ")
+  expect verdict("?a + 32", written)
     == Verdict { matches: false, passes_filter: true, is_settled_by_key: false, parts: 1 }
 }
 
 test "a part that appears twice is listed once, however many there are" {
   count = each(2, 100)
-  formula = List.filled_by(2 * count, n => "x{n % count}").join(" + ")
-  expect verdict("x", formula)?.parts == count
+  written = List.filled_by(2 * count, n => "x{n % count}").join(" + ")
+  expect verdict("x", written)?.parts == count
 }

@@ -1,13 +1,28 @@
 // Finds the matches among one page's formulas, and writes them for a person to read.
 import ./candidates { Candidates, Scope }
+import ./formula { Formula, Guide, first_own }
 import ./index { Contents, Page }
-import ./node { Term }
-import ./printer { Printer }
+import ./node { Term, first_term }
+import ./packed { Damaged }
+import ./printer { Font, Output, Printer }
 import ./query { Matcher, Query }
 import ./store { Article, Formulas, Terms }
 
 // What all of a search's pages share.
-pub data Context { contents: read Contents, term_pages: [List<u8>], query: read Query, limit: Size }
+pub type Context { terms: Terms, query: read Query, font: Font, guide: Guide }
+
+// The first `common_terms` are matched and written ahead, once each.
+pub fn Context.new(
+  contents: read Contents,
+  terms: Terms,
+  query: read Query,
+  common_terms: Size,
+) -> Context {
+  count = min(contents.small_end, first_term + common_terms)
+  font = Font.new(contents.names, terms, count)
+  guide = query.guide(terms, count)
+  Context { terms, query, font, guide }
+}
 
 // A formula, and how many of its matches have been dealt with.
 pub data Cursor { formula: Size, matches: Size = 0 }
@@ -15,58 +30,80 @@ pub data Cursor { formula: Size, matches: Size = 0 }
 // Some matches that follow each other. Those past the limit are only counted.
 pub data Batch {
   count: Size = 0,
-  text: List<u8> = [],
+  text: Output = Output {},
   ends: List<Size> = [],  // where each match's text ends
   rest: Cursor? = none,   // where to go on from, if it stopped because the text was long enough
 }
 
-// Goes through a page's candidates, from `start` until the text is over `most_bytes`.
+// Goes through a page's candidates, from the one at `start` until the text is over `most_bytes`.
 pub fn scan(
   context: Context,
   page: Page,
   bytes: [u8],
   wanted: Candidates,
   start: Cursor,
+  limit: Size,
   most_bytes: Size,
 ) -> Batch {
   var batch = Batch {}, formulas = Formulas.new(bytes), found = List<Term>()
-  var terms = Terms.new(context.term_pages, context.contents.term_count)
-  var checker = Matcher.new(context.query), writer = Printer.new(context.contents.names)
-  var next = start.formula
-  while wanted.first_in(next, page.end_formula) is some(formula) {
-    next = formula + 1
-    whole = terms.load(formulas.tokens(formula - page.first_formula))
-    if wanted.scope is :parts {
-      checker.find_parts(context.query, terms, whole, edit found)
-    } else {
-      found.clear()
-      if checker.matches(context.query, terms, whole) { found.push(whole) }
+  var checker = Matcher.new(context.query), writer = Printer.new()
+
+  // Memory is slow, so each formula's terms are fetched while the one before it is dealt with.
+  var loaded = [Formula.new(context.terms), Formula.new(context.terms)], turn = 0
+  var next: Size? = start.formula
+  load(edit loaded[0], formulas.bytes(start.formula - page.first_formula), context)
+  while next is some(number) {
+    next = wanted.first_in(number + 1, page.end_formula)
+    turn = 1 - turn
+    if next is some(later) {
+      load(edit loaded[turn], formulas.bytes(later - page.first_formula), context)
     }
 
-    for at in (if formula == start.formula { start.matches } else { 0 })..found.size {
-      if batch.ends.size == context.limit {
+    edit current = loaded[1 - turn]
+    whole = current.term_at(0)
+    if wanted.scope is :parts {
+      checker.find_parts(context.query, context.guide, edit current, edit found)
+    } else {
+      found.clear()
+      if checker.matches(context.query, edit current, whole) { found.push(whole) }
+    }
+
+    for at in (if number == start.formula { start.matches } else { 0 })..found.size {
+      if batch.ends.size == limit {
         batch.count += found.size - at
         break
       }
 
       if batch.text.size > most_bytes {
-        batch.rest = Cursor { formula, matches: at }
+        batch.rest = Cursor { formula: number, matches: at }
         return batch
       }
 
       // The parts of one formula share a heading.
       if at == 0 {
-        put_heading(edit batch.text, formulas.article(formula - page.first_formula))
-        writer.write(edit batch.text, terms, whole)
-        batch.text.push('\n')
+        put_heading(edit batch.text, formulas.article(number - page.first_formula))
+        writer.write(edit batch.text, context.font, current.token_list())
       }
 
-      put_match(edit batch.text, edit writer, terms, wanted.scope, found[at])
+      if wanted.scope is :wholes {
+        batch.text.add("\n  whole formula")
+      } else {
+        if at == 0 { batch.text.add("\n") }
+        batch.text.add("  part: ")
+        put_term(edit batch.text, edit writer, context, current, found[at])
+      }
+
       if not context.query.blanks.is_empty() {
-        if not checker.matches(context.query, terms, found[at]) { panic("it matched before") }
-        put_blanks(edit batch.text, edit writer, terms, context.query, checker.found)
+        if not checker.matches(context.query, edit current, found[at]) { fail Damaged {} }
+        for (slot, label) in context.query.blanks {
+          batch.text.add("\n    ?")
+          batch.text.add(label)
+          batch.text.add(" := ")
+          put_term(edit batch.text, edit writer, context, current, u32(checker.found[slot]))
+        }
       }
 
+      batch.text.add("\n")
       batch.count += 1
       batch.ends.push(batch.text.size)
     }
@@ -75,43 +112,29 @@ pub fn scan(
   batch
 }
 
-inline fn put_heading(edit out: List<u8>, article: Article) {
-  out.extend(article.title)
-  out.extend(", formula ")
-  out.extend_number(article.number, 10)
-  out.extend(": ")
+inline fn put_heading(edit out: Output, article: Article) {
+  out.add(article.title)
+  out.add(", formula ")
+  out.add_number(article.number)
+  out.add(": ")
 }
 
-inline fn put_match(
-  edit out: List<u8>,
+inline fn put_term(
+  edit out: Output,
   edit writer: Printer,
-  terms: Terms,
-  scope: Scope,
+  context: Context,
+  within: Formula,
   term: Term,
 ) {
-  if scope is :wholes {
-    out.extend("  whole formula\n")
+  if term >= first_own {
+    writer.write(edit out, context.font, within.token_list()[term - first_own..])
   } else {
-    out.extend("  part: ")
-    writer.write(edit out, terms, term)
-    out.push('\n')
+    writer.write(edit out, context.font, [term])
   }
 }
 
-inline fn put_blanks(
-  edit out: List<u8>,
-  edit writer: Printer,
-  terms: Terms,
-  query: Query,
-  found: [Size],
-) {
-  for (slot, name) in query.blanks {
-    out.extend("    ?")
-    out.extend(name)
-    out.extend(" := ")
-    writer.write(edit out, terms, u32(found[slot]))
-    out.push('\n')
-  }
+fn load(edit into: Formula, bytes: [u8], context: Context) {
+  into.load(bytes, context.guide, token => context.font.prefetch(token))
 }
 
 pub data Counts { wholes: Size = 0, parts: Size = 0 }

@@ -12,9 +12,14 @@ import ./pattern
 import ./query { Query }
 import ./report { Batch, Context, Counts, Cursor }
 import ./source { Source }
+import ./store { Terms }
 
-// How much text a page may give in its first reading, and in each later one.
-pub data Budgets { first: Size = 8192, later: Size = 1 << 22 }
+// How the work is cut up, which changes no answer. Tests make these small.
+pub data Budgets {
+  first: Size = 8192,            // how much text a page may give in its first reading
+  later: Size = 1 << 22,         // and in each later one
+  common_terms: Size = 1 << 15,  // how many are worked out ahead, if there are as many candidates
+}
 
 // Passes `write` the text of the first `limit` matches, and returns how many there are in all. The
 // file has to start with the index's magic.
@@ -32,11 +37,13 @@ pub fn run<E: Copy>(
     return Counts {}
   }
 
-  shape = Query.new(compiled, contents.tiers)
+  shape = Query.new(compiled)
   (wanted, term_pages) = read_tree(file, contents, shape, limit)
-  context = Context { contents, term_pages, query: shape, limit }
-  output =
-    show(file, context, wanted, first_batches(file, context, wanted, budgets), write, budgets)
+  common_terms = min(wanted.sum(scoped => scoped.count()), budgets.common_terms)
+  context =
+    Context.new(contents, Terms { pages: term_pages, bits: contents.bits }, shape, common_terms)
+  job = Search { file, contents, wanted, context, limit, budgets }
+  output = job.show(job.first_batches(), write)
 
   // If the key settles it then the tree has counted the matches, and not all were looked at.
   [wholes, parts] = if shape.is_settled_by_key {
@@ -119,25 +126,30 @@ fn read_tree(
   (wanted, term_pages)
 }
 
+type Search {
+  file: read Source,
+  contents: read Contents,
+  wanted: [Candidates],
+  context: read Context,
+  limit: Size,
+  budgets: Budgets,
+}
+
 // A page's first batch in one scope.
 type Opening { scope: Scope, page: Page, batch: Batch }
 
 // Checks each page of formulas, and returns those that have matches, in the order that they're
 // shown.
-fn first_batches(
-  file: Source,
-  context: Context,
-  wanted: [Candidates; 2],
-  budgets: Budgets,
-) -> List<Opening> {
-  by_job = cores.map(context.contents.formulas.chunks(pages_per_job).list(), pages => {
+fn Search.first_batches(self) -> List<Opening> {
+  by_job = cores.map(@contents.formulas.chunks(pages_per_job).list(), pages => {
     var openings = List<Opening>()
     read_each(
-      file,
+      @file,
       pages,
-      (page, bytes) => for scoped in wanted {
+      (page, bytes) => for scoped in @wanted {
         formula = scoped.first_in(page.first_formula, page.end_formula) else continue
-        batch = report.scan(context, page, bytes, scoped, Cursor { formula }, budgets.first)
+        batch =
+          report.scan(@context, page, bytes, scoped, Cursor { formula }, @limit, @budgets.first)
         if batch.count > 0 { openings.push(Opening { scope: scoped.scope, page, batch }) }
       },
     )
@@ -157,15 +169,12 @@ fn first_batches(
 }
 
 // Writes each page's first batch and the rest of its matches. Returns how many each scope has.
-fn show<E: Copy>(
-  file: Source,
-  context: Context,
-  wanted: [Candidates; 2],
+fn Search.show<E: Copy>(
+  self,
   openings: [Opening],
   write: concurrent fn([u8]) fails E,
-  budgets: Budgets,
 ) -> [Size; 2] {
-  var output = Output { room: context.limit }
+  var output = Output { room: @limit }
   if openings.all(opening => opening.batch.rest is none) {
     for opening in openings { output.add(opening.scope, opening.batch, write) }
   } else {
@@ -173,7 +182,7 @@ fn show<E: Copy>(
       List.filled_by(openings.size, at => at),
       :in_order,
       output,
-      at => (at, next_batch(file, context, wanted, openings[at], openings[at].batch.rest, budgets)),
+      at => (at, @next_batch(openings[at], openings[at].batch.rest, @limit)),
       (edit so_far, take result) => {
         opening = openings[result.0]
         so_far.add(opening.scope, opening.batch, write)
@@ -181,14 +190,7 @@ fn show<E: Copy>(
         loop {
           so_far.add(opening.scope, batch, write)
           if batch.rest is none { break }
-          batch = next_batch(
-            file,
-            Context { ..context, limit: so_far.room },
-            wanted,
-            opening,
-            batch.rest,
-            budgets,
-          )
+          batch = @next_batch(opening, batch.rest, so_far.room)
         }
       },
     )
@@ -198,17 +200,11 @@ fn show<E: Copy>(
   output.counts
 }
 
-fn next_batch(
-  file: Source,
-  context: Context,
-  wanted: [Candidates; 2],
-  opening: Opening,
-  rest: Cursor?,
-  budgets: Budgets,
-) -> Batch {
+fn Search.next_batch(self, opening: Opening, rest: Cursor?, limit: Size) -> Batch {
   start = rest else return Batch {}
-  bytes = read(file, opening.page)
-  report.scan(context, opening.page, bytes, wanted[Int(opening.scope)], start, budgets.later)
+  bytes = read(@file, opening.page)
+  wanted = @wanted[Int(opening.scope)]
+  report.scan(@context, opening.page, bytes, wanted, start, limit, @budgets.later)
 }
 
 // Short texts are gathered, to save calls of the system.
@@ -220,7 +216,7 @@ fn Output.add<E>(edit self, scope: Scope, batch: Batch, write: fn([u8]) fails E)
   @counts[Int(scope)] += batch.count
   shown = batch.ends.first_items(@room)
   @room -= shown.size
-  text = batch.text[..shown.last() else 0]
+  text = batch.text.bytes[..shown.last() else 0]
   if @waiting.size + text.size >= smallest_write { @flush(write) }
   if text.size >= smallest_write { write(text) } else { @waiting.extend(text) }
 }

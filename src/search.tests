@@ -78,7 +78,7 @@ test "a search writes what the plain one does, however the work is cut up" (
 ) {
   text = journal_of(case.formulas())
   (file, plain) = (file_of(text, is_cut_small), plain_file(text))
-  budgets = if is_cut_small { Budgets { first: 0, later: 40 } } else { Budgets {} }
+  budgets = if is_cut_small { Budgets { first: 0, later: 40, common_terms: 2 } } else { Budgets {} }
   for part in case.query().parts().first_items(3) {
     for limit in [no_limit, Int(case.way % 5)] {
       expect answer(file, part.text(), limit, budgets) == plain_answer(plain, part.text(), limit)

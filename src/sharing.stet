@@ -33,21 +33,18 @@ type Tally {
   first_term: Int = 0,
 }
 
-// Adds to `nodes` each subexpression that recurs in the chunks' tokens. Returns the first term that
-// each round could add.
+// Adds to `nodes` each subexpression that recurs in the chunks' tokens.
 pub fn share(
   edit nodes: List<u64>,
   edit chunks: [List<u32>],
   bucket_size: Size = usual_bucket_size,
-) -> List<Term> {
+) {
   require bucket_size > 0
 
   var works = List.filled_by(chunks.size, at => Work { tokens: chunks[at].take() })
   works.parallel_each((_, edit work) => work.find_ready())
 
-  var tiers = List<Term>()
   loop {
-    tiers.push(u32(nodes.size))
     count = works.sum(work => work.ready.size)
     if count == 0 { break }
     share_ready(edit nodes, edit works, min(count.ceil_div(bucket_size), most_buckets))
@@ -55,7 +52,6 @@ pub fn share(
 
   works.parallel_each((_, edit work) => work.close_gaps())
   for at, edit tokens in chunks { tokens = works[at].tokens.take() }
-  tiers
 }
 
 fn share_ready(edit nodes: List<u64>, edit works: [Work], bucket_count: Size) {

@@ -1,6 +1,6 @@
 import ./fixtures
 
-test "nodes read back, from pages of several widths" {
+test "nodes read back, from several pages" {
   set_time_limit(120s)
   nodes = List.filled_by((1 << term_page_bits) + 50, term => {
     if term < 30 {
@@ -11,22 +11,16 @@ test "nodes read back, from pages of several widths" {
   })
 
   pages = term_pages(nodes.map(one => one.packed()))
-  expect pages.map(page => page[0]) == [14, 15]
-  terms = Terms.new(pages, u32(nodes.size))
+  expect pages.size == 2
+  terms = Terms { pages, bits: 15 }
   for term in 1..nodes.size { expect terms.node(u32(term)) == nodes[term] }
 }
 
 test "a term that contains itself, or isn't there, is damaged" {
   pages = term_pages(List.filled(22, Node { head: 9, left: 20, right: 20 }.packed()))
-  terms = Terms.new(pages, 22)
+  terms = Terms { pages, bits: 5 }
   expect terms.node(21).left == 20
   expect terms.node(each(20, 22)) fails Damaged {}
-}
-
-test "tokens that aren't one expression are damaged" {
-  var terms = Terms.new([], 22)
-  tokens: List<u8> = each([], [20, 21], [20, 9], [15], [22], [0x80])
-  expect terms.load(tokens) fails Damaged {}
 }
 
 test "any of a page's formulas can be read, with its article" {
@@ -42,7 +36,7 @@ test "any of a page's formulas can be read, with its article" {
     var formulas = Formulas.new(page.bytes)
     for position in 0..page.count by stride {
       n = number * page_formulas + position
-      expect formulas.tokens(position) == [u8(Int(first_term) + n)]
+      expect formulas.bytes(position)[tokens.margin..] == [u8(Int(node.first_term) + n)]
       article = formulas.article(position)
       expect (article.title, article.number)
         == if n < 35 { ("First", n + 7) } else { ("Second", n - 34) }

@@ -120,8 +120,11 @@ pub fn open(file: [u8]) -> Index {
   index
 }
 
+const printable_ascii = ascii_set_where(byte => byte is ' '..='~')
+
 // Names and titles end up on a terminal, so they may not have control characters.
 pub fn is_printable(text: Str) -> Bool {
+  if text.bytes.skip(0, printable_ascii) == text.size { return true }
   for character in text.chars {
     if character.is_unsafe_to_print() { return false }
   }

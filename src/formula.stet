@@ -1,0 +1,98 @@
+// One stored formula at a time, laid out flat to be matched and printed.
+import ./node { Node, Term, first_term }
+import ./packed { Damaged }
+import ./store { Terms }
+import ./tokens
+
+// What a search knows about a token before it starts, with a bit for each of these.
+pub const matches: u8 = 1        // it's a common term, and it matches
+pub const left_matches: u8 = 2   // or its first operand does
+pub const right_matches: u8 = 4  // or its second
+pub const is_rare: u8 = 8        // it's a term that nothing is known about
+pub const may_start: u8 = 16     // it's the operator that a match has
+pub const may_follow: u8 = 32    // it may be a match's first operand
+
+// The marks for each operator and common term, and then one for all the rest.
+pub data Guide { marks: List<u8> } where marks.size > 0
+
+pub inline fn Guide.marks_of(self, token: u32) -> u8 { @marks[min(Int(token), @marks.size - 1)] }
+
+// The subexpressions that only this formula has are numbered by their positions, from here.
+pub const first_own: Term = 1 << 30
+
+// Its lists only grow, so that loading a formula doesn't have to.
+pub type Formula {
+  terms: Terms,
+  size: Size = 0,
+  tokens: List<u32> = [],  // in operator-first order
+  lead_count: Size = 0,
+  leads: List<u32> = [],  // the positions of the tokens that may have a match
+  is_linked: Bool = false,
+  rights: List<u32> = [],  // where each operator's second operand starts, once that's needed
+  stack: List<u32> = [],
+}
+
+pub fn Formula.new(terms: Terms) -> Formula { Formula { terms } }
+
+pub inline fn Formula.token_list(self) -> [u32] { @tokens[..@size] }
+
+pub inline fn Formula.lead_list(self) -> [u32] { @leads[..@lead_count] }
+
+// Reads a formula, in place of the last one, and passes `prefetch` each of its tokens.
+pub inline fn Formula.load(edit self, bytes: [u8], guide: Guide, prefetch: fn(u32)) {
+  if bytes.size <= tokens.margin or bytes.size >= first_own { fail Damaged {} }
+  if @tokens.size < bytes.size { @grow(bytes.size) }
+  var size: u32 = 0, count = 0, last_marks: u8 = 0
+  tokens.read(bytes, token => {
+    prefetch(token)
+    @tokens[size] = token
+
+    // Whether the last token is a lead can't be predicted, so it's listed, and then kept or not.
+    marks = guide.marks_of(token)
+    @leads[count] = size -% 1
+    count += Int(last_marks & ((may_start - 1) | (marks >> 1)) & (2 * may_start - 1) != 0)
+    size += 1
+    last_marks = marks
+  })
+
+  @leads[count] = size - 1
+  @lead_count = count + Int(last_marks & (may_start - 1) != 0)
+  (@size, @is_linked) = (size, false)
+}
+
+fn Formula.grow(edit self, size: Size) {
+  @tokens.grow_to(size, 0)
+  @leads.grow_to(size, 0)
+  @rights.grow_to(size, 0)
+  @stack.grow_to(size, 0)
+}
+
+// Returns the term that starts at one of the formula's tokens.
+pub inline fn Formula.term_at(self, position: u32) -> Term {
+  token = @tokens[position]
+  if token < first_term { first_own + position } else { token }
+}
+
+// A unary operator's `right` may be any of the formula's terms.
+pub inline fn Formula.node(edit self, term: Term) -> Node {
+  if term < first_own { return @terms.node(term) }
+  if not @is_linked { @link() }
+  at = term - first_own
+  if at + 1 >= @size { fail Damaged {} }
+  Node { head: @tokens[at], left: @term_at(at + 1), right: @term_at(@rights[at]) }
+}
+
+// Fills in `rights`, and checks that every operator has its operands.
+fn Formula.link(edit self) {
+  // The stack has where each finished operand starts, above two items that are never used.
+  var size = 2
+  (@stack[0], @stack[1]) = (0, 0)
+  for at, token in reverse @tokens[..@size] {
+    @rights[at] = @stack[size - 2]
+    size += 1 - Int(tokens.arity_of(token))
+    if size < 3 { fail Damaged {} }
+    @stack[size - 1] = u32(at)
+  }
+
+  @is_linked = true
+}

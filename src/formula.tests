@@ -1,0 +1,14 @@
+fn loaded(stored: [u8]) -> Node {
+  var current = Formula.new(Terms { pages: [], bits: 0 })
+  current.load(List.filled(tokens.margin, u8(0)) + stored, Guide { marks: [0] }, _ => {})
+  current.node(current.term_at(0))
+}
+
+test "an operator's second operand comes after all of its first" {
+  expect loaded([9, 11, 20, 15, 20, 21]) == Node { head: 9, left: first_own + 1, right: 21 }
+}
+
+test "tokens that aren't a whole expression are damaged" {
+  stored: List<u8> = each([], [0], [9, 20], [15], [0x80])
+  expect loaded(stored) fails Damaged {}
+}
