@@ -111,12 +111,27 @@ table kind_of(byte: u8) -> Kind {
 
 const kinds: [Kind; 256] = arrays.filled_by(byte => kind_of(u8(byte)))
 
-// The operator that each sign stands for after an operand.
-const signs: [Operator; 256] = arrays.filled_by(byte => {
-  Operator.all.first_where(operator => operator.spelling.bytes == [u8(byte)]) else :multiply
-})
-
 inline fn level_of(level: Level) -> u8 { u8(Int(level) + 1) }
+
+// An operator that follows an operand. It applies those before it that are at least `loosest`.
+type Sign { head: u8, level: u8, loosest: u8, is_infix: Bool }
+
+fn sign_of(operator: Operator) -> Sign {
+  Sign {
+    head: u8(head_of(operator)),
+    level: level_of(operator.level),
+    // It groups to the right.
+    loosest: level_of(if operator is :power { :postfix } else { operator.level }),
+    is_infix: operator.form is :infix,
+  }
+}
+
+const product = sign_of(:multiply)
+
+// What each byte stands for by itself, if it's a sign.
+const signs: [Sign; 256] = arrays.filled_by(byte => {
+  sign_of(Operator.all.first_where(one => one.spelling.bytes == [u8(byte)]) else :multiply)
+})
 
 // Reads a formula by the shunting-yard method, and returns where the next line starts.
 fn Parser.formula(edit self, text: [u8], start: Int) -> Int {
@@ -125,7 +140,7 @@ fn Parser.formula(edit self, text: [u8], start: Int) -> Int {
   @pending.push(Pending { head: u8(boundary), level: 0 })
   while @read_operator(text, edit at, @read_operand(text, edit at)) {}
 
-  @apply_operators(:relation)
+  @apply_operators(level_of(:relation))
   if @pending.size > 1 { fail Refused {} }
   @chunk.tokens.push(boundary)
   @chunk.formula_count += 1
@@ -231,59 +246,63 @@ inline fn Parser.read_operator(edit self, text: [u8], edit at: Int, is_after_nam
   var is_callable = is_after_name
   loop {
     if text[at] == '(' and (is_callable or @innermost().level == level_of(:subscript)) {
-      @apply_operators(:subscript)
+      @apply_operators(level_of(:subscript))
       @pending.push(Pending { head: u8(call), level: 0 })
       at += 1
       return true
     }
 
-    at = skip_spaces(text, at + Int(text[at] == ' '))
-    match kinds[text[at]] {
-      :sign => {
-        operator = read_sign(text, edit at)
-        if operator.form is :infix {
-          @begin_infix(operator)
-          at += Int(text[at] == ' ')
-          return true
-        }
+    at += Int(text[at] == ' ')
+    kind = kinds[text[at]]
+    if kind is :sign {
+      sign = read_sign(text, edit at)
+      if sign.is_infix {
+        @begin_infix(sign)
+        at += Int(text[at] == ' ')
+        return true
+      }
 
-        @apply_operators(operator.level)
-        @apply(head_of(operator))
-        is_callable = operator is :prime
-      }
-      :close => {
-        @end_argument()
-        if @pending.size == 1 { fail Refused {} }
-        if @innermost().head == call { @apply(call) }
-        @pending.pop()
-        at += 1
-        is_callable = false
-      }
-      :comma => {
-        @end_argument()
-        if @innermost().head != call { fail Refused {} }
-        @pending.push(Pending { head: u8(comma), level: 0 })
-        at += 1
-        return true
-      }
-      :letter | :wide | :percent | :open => {
-        @begin_infix(:multiply)
-        return true
-      }
-      :end => return false
-      :digit | :space | :other => fail Refused {}
+      @apply_operators(sign.loosest)
+      @apply(sign.head)
+      is_callable = sign.head == head_of(:prime)
+    } else if kind is :close {
+      @end_argument()
+      if @pending.size == 1 { fail Refused {} }
+      if @innermost().head == call { @apply(call) }
+      @pending.pop()
+      at += 1
+      is_callable = false
+    } else if kind is :end {
+      return false
+    } else if kind is :comma {
+      @end_argument()
+      if @innermost().head != call { fail Refused {} }
+      @pending.push(Pending { head: u8(comma), level: 0 })
+      at += 1
+      return true
+    } else if kind is :space {
+      // A bracket after a space never starts a call.
+      at = skip_spaces(text, at)
+      if text[at] == '(' { break }
+    } else if kind is :digit | :other {
+      fail Refused {}
+    } else {
+      break
     }
   }
+
+  @begin_infix(product)
+  true
 }
 
-inline fn read_sign(text: [u8], edit at: Int) -> Operator {
+inline fn read_sign(text: [u8], edit at: Int) -> Sign {
   start = at
   if text[start + 1] is '=' | '>' | '/' {
     // The table lists each spelling before any shorter one that it starts with.
     for operator in Operator.all {
       if text[start..].starts_with(operator.spelling) {
         at += operator.spelling.size
-        return operator
+        return sign_of(operator)
       }
     }
   }
@@ -294,15 +313,14 @@ inline fn read_sign(text: [u8], edit at: Int) -> Operator {
 
 inline fn Parser.innermost(self) -> Pending { @pending[@pending.size - 1] }
 
-inline fn Parser.begin_infix(edit self, operator: Operator) {
-  // Only powers group to the right.
-  @apply_operators(if operator is :power { :postfix } else { operator.level })
-  @pending.push(Pending { head: u8(head_of(operator)), level: level_of(operator.level) })
+inline fn Parser.begin_infix(edit self, sign: Sign) {
+  @apply_operators(sign.loosest)
+  @pending.push(Pending { head: sign.head, level: sign.level })
 }
 
 // Applies all that's pending since the nearest open bracket.
 inline fn Parser.end_argument(edit self) {
-  @apply_operators(:relation)
+  @apply_operators(level_of(:relation))
   if @innermost().head == comma {
     @apply(comma)
     @pending.pop()
@@ -310,8 +328,8 @@ inline fn Parser.end_argument(edit self) {
 }
 
 // Applies the pending operators that are at least this tight, back to the nearest open bracket.
-inline fn Parser.apply_operators(edit self, loosest: Level) {
-  while @innermost().level >= level_of(loosest) {
+inline fn Parser.apply_operators(edit self, loosest: u8) {
+  while @innermost().level >= loosest {
     @apply(@innermost().head)
     @pending.pop()
   }

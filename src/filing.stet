@@ -1,5 +1,4 @@
 // Works out the key of each distinct part of each formula, and lists the formulas by key.
-import hint
 import ./chunk { boundary }
 import ./dictionary { Dictionary }
 import ./key { Key, Outline }
@@ -24,42 +23,59 @@ pub inline fn Run.formulas_of(self, entry: Int) -> [u16] {
   @formulas[start..@entries[entry].end]
 }
 
-// Most of a formula's tokens are among the first small terms, which have a table of their own.
-pub const usual_common_terms = 1 << 16
+// Most of a formula's tokens are among the first small terms, whose keys are worked out just once.
+pub const most_common_terms = 1 << 16
 
-// A filer counts formulas from 2, so that a common term's row can have these instead.
-const unmet: u32 = 0
-const not_yet: u32 = 1
-const never_filed: u32 = 0xffff_ffff
+// `formula` is the last one that the term was filed for, counted from 1.
+type Common { formula: u32, heads: u32, key_number: u16, left: u16, right: u16 }
 
-// `formula` is the last one that the term was filed for.
-type Common { formula: u32 = unmet, key_number: u32 = 0, outline: Outline = Outline {} }
+// It's as if this had been filed for every formula already.
+const never_filed = u32.max_value()
+
+// What the filing of every chunk starts from.
+pub type Start { nodes: [u64], keys: Numbering, common: List<Common> }
+
+pub fn Start.new(terms: read Dictionary, common_terms: Size = most_common_terms) -> Start {
+  require first_term <= common_terms <= most_common_terms
+
+  var keys = Numbering.new()
+  common = List.filled_by(min(terms.small_end, common_terms), term => {
+    stored = node.unpack(terms.nodes[term]).without_name()
+    is_filed = stored.head != node.nothing and stored.head != node.comma
+    Common {
+      formula: if is_filed { 0 } else { never_filed },
+      heads: key.stored_outline(terms.nodes, u32(term)).heads,
+      key_number: if is_filed { u16(keys.number(key.of_stored(terms.nodes, stored))) } else { 0 },
+      left: u16(stored.left),
+      right: u16(stored.right),
+    }
+  })
+
+  Start { nodes: terms.nodes, keys, common }
+}
 
 type Filer {
-  keys: Numbering = Numbering.new(),
+  nodes: [u64],
+  keys: Numbering,
+  common: List<Common>,  // by term
   uses: List<u32> = [],  // the number of each part's key, a formula at a time
   ends: List<u32> = [],  // where each formula's uses end
-  formula: u32 = not_yet + 1,
-  common: List<Common>,               // by term
-  rare: Numbering = Numbering.new(),  // the other terms that have been seen
-  rare_formulas: List<u32> = [],      // and the last formula of each
+  formula: u32 = 1,
+  waiting_keys: List<Key> = [],  // keys are numbered in batches, which is quicker
+  waiting_uses: List<u32> = [],  // and this is where those numbers go
+  few_rare: List<Term> = [],     // the other terms that this formula has had
+  more_rare: Set<Term> = Set(),  // and any more, once that list is long
   stack: List<Term> = [],
 }
 
 // Files a chunk's tokens.
-pub fn file(
-  terms: Dictionary,
-  tokens: [u32],
-  first_formula: Size,
-  common_terms: Size = usual_common_terms,
-) -> List<Run> {
-  require common_terms >= first_term
-
+pub fn file(start: Start, tokens: [u32], first_formula: Size) -> List<Run> {
   var runs = List<Run>(), at = 1
   while at < tokens.size {
-    var filer = Filer { common: List.filled(min(terms.small_end, common_terms), Common {}) }
-    filer.common[node.nothing].formula = never_filed
-    at = filer.add_formulas(terms.nodes, tokens, at)
+    var filer = Filer { nodes: start.nodes, keys: start.keys, common: start.common }
+    filer.uses.reserve(3 * tokens.size / 2)
+    at = filer.add_formulas(tokens, at)
+    filer.number_keys()
     runs.push(filer.sorted(first_formula + runs.size * run_size))
   }
 
@@ -67,81 +83,116 @@ pub fn file(
 }
 
 // Returns where it stopped, which is at the end unless the run is full.
-fn Filer.add_formulas(edit self, nodes: [u64], tokens: [u32], start: Int) -> Int {
+fn Filer.add_formulas(edit self, tokens: [u32], start: Int) -> Int {
   var operands = List<Outline>()
   for at in start..tokens.size {
+    if tokens.get(at + 24) is some(later) {
+      @nodes.prefetch(later)
+      @common.prefetch(min(Int(later), @common.size))
+    }
+
     token = tokens[at]
-    if token == boundary {
-      operands.pop()
-      @ends.push(u32(@uses.size))
-      @formula += 1
-      if @ends.size == run_size { return at + 1 }
-    } else if token < first_term {
+    if token >= first_term {
+      if tokens[at + 1] == boundary {
+        @add_whole(token)
+      } else if token < @common.size {
+        @add_common(token)
+      } else {
+        @add_parts(token)
+      }
+
+      operands.push(@outline(token))
+    } else if token != boundary {
       head = Int(token)
       base = operands.size - 2 + Int(node.is_unary(head))
       first = operands[base]
       second = if node.is_unary(head) { Outline {} } else { operands[base + 1] }
       if head != node.comma {
-        @uses.push(@keys.number(key.of(head, first, second) | u64(Int(tokens[at + 1] == boundary))))
+        @add_key(key.of(head, first, second) | u64(Int(tokens[at + 1] == boundary)))
       }
 
       // This appears nowhere else, so it gets a number that no term has.
       operands[base] = key.outline((1 << 31) + u32(at), head, first, second)
       operands.truncate(base + 1)
     } else {
-      if tokens.get(at + 24) is some(later) { nodes.prefetch(later) }
-      if tokens[at + 1] == boundary {
-        @add_whole(nodes, token)
-        operands.push(Outline {})
-      } else if token < @common.size {
-        @add_common(nodes, token)
-        operands.push(@common[token].outline)
-      } else {
-        @add_parts(nodes, token)
-        operands.push(key.stored_outline(nodes, token))
-      }
+      operands.pop()
+      @end_formula()
+      if @ends.size == run_size { return at + 1 }
     }
   }
 
   tokens.size
 }
 
+inline fn Filer.end_formula(edit self) {
+  @ends.push(u32(@uses.size))
+  @formula += 1
+  @few_rare.clear()
+  if not @more_rare.is_empty() { @more_rare = Set() }
+  if @waiting_keys.size >= 1024 { @number_keys() }
+}
+
+inline fn Filer.outline(self, term: Term) -> Outline {
+  common = @common.get(term) else return key.stored_outline(@nodes, term)
+  Outline { term, left: common.left, right: common.right, heads: common.heads }
+}
+
+inline fn Filer.add_key(edit self, part: Key) {
+  @waiting_keys.push(part)
+  @waiting_uses.push(u32(@uses.size))
+  @uses.push(0)
+}
+
+fn Filer.number_keys(edit self) {
+  @keys.number_each(@waiting_keys, (at, number) => { @uses[@waiting_uses[at]] = number })
+  @waiting_keys.clear()
+  @waiting_uses.clear()
+}
+
 // Adds a formula that's just one term.
-fn Filer.add_whole(edit self, nodes: [u64], term: Term) {
-  stored = node.unpack(nodes[term]).without_name()
-  @uses.push(@keys.number(key.of_stored(nodes, stored) | key.whole_formula))
-  for operand in [stored.left, stored.right] { @add_parts(nodes, operand) }
+fn Filer.add_whole(edit self, term: Term) {
+  stored = node.unpack(@nodes[term]).without_name()
+  @add_key(key.of_stored(@nodes, stored) | key.whole_formula)
+  for operand in [stored.left, stored.right] { @add_parts(operand) }
 }
 
 // Adds a term and all that's in it, apart from what this formula has had already.
-fn Filer.add_parts(edit self, nodes: [u64], outermost: Term) {
-  @stack.push(outermost)
-  while @stack.pop() is some(term) {
+fn Filer.add_parts(edit self, outermost: Term) {
+  var term = outermost
+  loop {
     if term < @common.size {
-      @add_common(nodes, term)
+      @add_common(term)
+    } else if @is_new(term) {
+      stored = node.unpack(@nodes[term]).without_name()
+      if stored.head != node.comma {
+        @add_key(key.of(stored.head, @outline(stored.left), @outline(stored.right)))
+      }
+
+      @stack.push(stored.right)
+      term = stored.left
       continue
     }
 
-    number = @rare.number(u64(term))
-    if number == @rare_formulas.size { @rare_formulas.push(0) }
-    if replace(edit @rare_formulas[number], @formula) == @formula { continue }
-
-    stored = node.unpack(nodes[term]).without_name()
-    if stored.head != node.comma { @uses.push(@keys.number(key.of_stored(nodes, stored))) }
-    @stack.push(stored.left)
-    @stack.push(stored.right)
+    term = @stack.pop() else return
   }
 }
 
-// The same for a common term, whose operands can only be common names.
-inline fn Filer.add_common(edit self, nodes: [u64], term: Term) {
-  if @common[term].formula == unmet { @meet(nodes, term) }
-  outline = @common[term].outline
+// Notes a rare term, and returns false if this formula has had it already.
+inline fn Filer.is_new(edit self, term: Term) -> Bool {
+  if @few_rare.has(term) { return false }
+  if @few_rare.size == 32 { return @more_rare.add(term) }
+  @few_rare.push(term)
+  true
+}
+
+// Adds a common term, whose operands can only be common names.
+inline fn Filer.add_common(edit self, term: Term) {
+  parts = [term, u32(@common[term].left), u32(@common[term].right)]
 
   // Whether each is new can't be predicted, so each is written, and then kept or not.
   var size = @uses.size
   @uses.extend([u32(0); 3])
-  for part in [term, outline.left, outline.right] {
+  for part in parts {
     edit common = @common[part]
     @uses[size] = common.key_number
     size += Int(common.formula < @formula)
@@ -149,22 +200,6 @@ inline fn Filer.add_common(edit self, nodes: [u64], term: Term) {
   }
 
   @uses.truncate(size)
-}
-
-// Fills in a common term's row, and its operands'.
-fn Filer.meet(edit self, nodes: [u64], term: Term) {
-  hint.no_inline()
-  outline = key.stored_outline(nodes, term)
-  for part in [term, outline.left, outline.right] {
-    if @common[part].formula != unmet { continue }
-    stored = node.unpack(nodes[part])
-    is_filed = stored.head != node.comma
-    @common[part] = Common {
-      formula: if is_filed { not_yet } else { never_filed },
-      key_number: if is_filed { @keys.number(key.of_stored(nodes, stored)) } else { 0 },
-      outline: key.stored_outline(nodes, part),
-    }
-  }
 }
 
 // Where a key's formulas end so far, and the last of them, counted from 1.

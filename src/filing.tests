@@ -1,9 +1,9 @@
 import ./fixtures
 import ./model { Sketch }
 
-fn runs_of(text: Str, common_terms: Size = usual_common_terms) -> List<Run> {
+fn runs_of(text: Str, common_terms: Size = most_common_terms) -> List<Run> {
   (terms, chunks) = fixtures.built([copy text])
-  file(terms, chunks[0].tokens, 0, common_terms)
+  file(Start.new(terms, common_terms), chunks[0].tokens, 0)
 }
 
 fn heads_of(entry: Entry) -> List<u8> {
@@ -44,6 +44,12 @@ test "each distinct part of each formula is filed once" (sketches: List<Sketch>)
 
 test "a name's missing operands aren't filed, even if it was first met inside a term" {
   expect runs_of("x*y + x")[0].entries.map(entry => entry.parts) == [1, 1, 2]
+}
+
+test "a formula may have many rare terms, each twice" {
+  sum = List.filled_by(50, n => "x{n}").join(" + ")
+  run = runs_of("({sum})/({sum})\n-({sum})", Int(first_term))[0]
+  expect run.entries.sum(entry => Int(entry.parts)) == 200
 }
 
 test "a chunk with many formulas has several runs" {

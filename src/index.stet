@@ -35,7 +35,7 @@ pub const most_journal_bytes = 500_000_000
 // How the work is cut up, which changes no answer. Tests make these small.
 pub data Sizes {
   bucket: Size = sharing.usual_bucket_size,
-  common_terms: Size = filing.usual_common_terms,
+  common_terms: Size = filing.most_common_terms,
   page_postings: Size = tree.usual_page_postings,
   page_formulas: Size = store.usual_page_formulas,
 }
@@ -63,11 +63,12 @@ pub fn build(take gathered: dictionary.Builder, sizes: Sizes = Sizes {}) -> Buil
     formula_count += chunks[at].formula_count
   }
 
+  start = filing.Start.new(terms, sizes.common_terms)
   jobs.parallel_each((_, edit job) => {
     tokens = job.tokens.take()
     job.subexpressions = tokens.count(token => (token != chunk.boundary) & (token < node.comma))
     job.pages = store.formula_pages(tokens, job.articles, sizes.page_formulas)
-    job.runs = filing.file(terms, tokens, job.first_formula, sizes.common_terms)
+    job.runs = filing.file(start, tokens, job.first_formula)
   })
 
   var runs = List<Run>(), formula_pages = List<FormulaPage>()

@@ -27,6 +27,16 @@ pub inline fn Numbering.number(edit self, key: u64) -> u32 {
   u32(@keys.size - 1)
 }
 
+// Passes `visit` the number of each of `keys`. That's faster than one at a time in a large table,
+// since it fetches what later keys will need.
+pub inline fn Numbering.number_each(edit self, keys: [u64], visit: fn(Size, u32)) {
+  for at, key in keys {
+    if keys.get(at + 16) is some(later) { @slots.prefetch(@first_slot(later)) }
+    if keys.get(at + 8) is some(soon) { @keys.prefetch(Int(@slots[@first_slot(soon)]) - 1) }
+    visit(at, @number(key))
+  }
+}
+
 pub inline fn hash(key: u64) -> u64 {
   odd: u64 = 0x9e37_79b9_7f4a_7c15
   key.mul_high(odd) ^ (key *% odd)

@@ -21,7 +21,7 @@ fn verdict(text: Str, written: Str) -> Verdict? {
   checker.find_parts(query, guide, edit current, edit parts)
 
   (_, chunks) = fixtures.built([copy written])
-  page = tree.pack(filing.file(stored.terms, chunks[0].tokens, 0), 1).flatten()
+  page = tree.pack(filing.file(filing.Start.new(stored.terms), chunks[0].tokens, 0), 1).flatten()
   tree.search(page, query.filter(), leaf => { passes_filter = passes_filter or leaf.is_whole })
   Verdict {
     matches: checker.matches(query, edit current, whole),

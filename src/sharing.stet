@@ -122,7 +122,7 @@ fn tally(works: [Work], bucket: Int) -> Tally {
   numbers.reserve_exact(count)
   for work in works {
     starts.push(numbers.size)
-    for packed in work.nodes_in(bucket) { numbers.push(seen.number(packed)) }
+    seen.number_each(work.nodes_in(bucket), (_, number) => numbers.push(number))
   }
 
   var counts = List.filled(seen.keys.size, u32(0)), recurring = List<u64>()
