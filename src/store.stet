@@ -77,18 +77,19 @@ pub fn formula_pages(
   articles: [Article],
   page_formulas: Size = usual_page_formulas,
 ) -> List<FormulaPage> {
-  ordered = tokens.operators_first(parsed)
-  var pages = List<FormulaPage>(), formulas = List<u8>(), at = 1, first = 0
-  while at < ordered.size {
-    var groups = List<u8>(), count = 0
+  var pages = List<FormulaPage>(), formulas = List<u8>(), first = 0
+  for page_ends in ends_of(parsed).chunks(page_formulas) {
+    // Each formula has a boundary on both sides, and these include the outermost.
+    start = parsed[..page_ends[0]].find_last(boundary) else panic("a chunk starts with one")
+    ordered = tokens.operators_first(parsed[start..=page_ends[page_ends.size - 1]])
+    count = page_ends.size
+    var groups = List<u8>(), at = 1
     formulas.clear()
     formulas.grow_by(tokens.margin, 0)
-    while at < ordered.size and count < page_formulas {
-      if count % group_size == 0 { groups.put_le32(u32(formulas.size)) }
-      size = ordered[at..].find(boundary) else panic("each formula has one after it")
-      tokens.put(edit formulas, ordered[at..at + size])
-      at += size + 1
-      count += 1
+    for position, end in page_ends {
+      if position % group_size == 0 { groups.put_le32(u32(formulas.size)) }
+      tokens.put(edit formulas, ordered[at..end - start])
+      at = end - start + 1
     }
 
     var bytes = List<u8>()
@@ -101,6 +102,17 @@ pub fn formula_pages(
   }
 
   pages
+}
+
+// Returns the position of the boundary after each formula.
+fn ends_of(parsed: [u32]) -> List<Int> {
+  var ends = List<Int>(), at = 1
+  while parsed[at..].find(boundary) is some(size) {
+    ends.push(at + size)
+    at += size + 1
+  }
+
+  ends
 }
 
 fn packed_articles(articles: [Article], first: Size, count: Size) -> List<u8> {
