@@ -86,6 +86,17 @@ test "a search writes what the plain one does, however the work is cut up" (
   }
 }
 
+const sample: [u8] = embed "../sample/journal.txt"
+
+test "each formula of the sample journal, and some shapes, as queries of that journal" {
+  text = sample.utf8_lossy()
+  (file, plain) = (file_of(text), plain_file(text))
+  formulas = text.lines().filter(line => line.get(0) is some(first) and first is not '#' | '[')
+  for asked in formulas + ["?a", "u^2 + v^2", "(?a + 1)/(?a - 1)", "?f(t)", "F_?n", "%e^?x"] {
+    expect answer(file, asked) == plain_answer(plain, asked)
+  }
+}
+
 test "renaming the query's variables changes nothing" (case: Case, way: u8) {
   file = file_of(journal_of(case.formulas()))
   expect answer(file, case.query().renamed(way).text()) == answer(file, case.query().text())

@@ -37,6 +37,30 @@ expect_matches saved 'hypot(?a, ?a)' "$planted" "$planted"
 expect_matches saved 'hypot(?a, ?b)' $((2 * planted)) "$planted"
 expect_matches saved '?a = ?b' $((formulas - 3 * planted)) 0
 
+# The number of cores changes nothing, and every match that's counted is shown.
+STET_CORES=1 "$PROGRAM" index journal -o alone
+cmp saved alone
+"$PROGRAM" search saved '?a/?b' > together 2> summary
+STET_CORES=1 "$PROGRAM" search saved '?a/?b' 2> /dev/null | cmp together
+shown=$(grep -c '^  part: \|^  whole formula' together)
+expect_matches saved '?a/?b' 0 "$shown"
+
+# One wrong byte anywhere is noticed before anything is shown, and so is one wrong line.
+for tenth in 1 3 5 7 9; do
+  cp saved damaged
+  at=$(($(wc -c < saved) / 10 * tenth))
+  dd if=saved bs=1 skip=$at count=1 2> /dev/null | LC_ALL=C tr '\0-\377' '\1-\377\0' \
+    | dd of=damaged bs=1 seek=$at conv=notrunc 2> /dev/null
+  "$PROGRAM" search damaged '?a/?b' > out 2> summary && exit 1
+  grep -q 'is damaged' summary
+  test ! -s out
+done
+
+echo 'x +' | cat journal - > mistaken
+"$PROGRAM" index mistaken -o saved 2> summary && exit 1
+grep -q "^mistaken:$(wc -l < mistaken | tr -d ' '):4: expected an expression" summary
+cmp saved alone
+
 # A sum of 200,000 terms, and calls that are nested as deeply. Full keys for all of their parts
 # would have some 10^11 symbols.
 awk 'BEGIN {
@@ -53,7 +77,11 @@ expect_matches long.saved '?a + 1' 1 0
 expect_matches long.saved '?a + y' 0 199998
 expect_matches long.saved 'g(g(?a))' 1 199998
 
-# This query is longer than a key, so the tree offers nearly every call, and just one matches.
+# Showing all of these would take 10^11 bytes, so they have to be written as they're found.
+{ "$PROGRAM" search long.saved '?a + y' || echo $? > code; } | head -c 20000000 > /dev/null
+test "$(cat code)" = 141
+
+# This query is deeper than a key, so the matcher has to try nearly every call, and just one matches.
 query=t
 for _ in $(seq 100); do query="g($query)"; done
 expect_matches long.saved "$query" 0 1

@@ -27,6 +27,16 @@ printf 'Circles, formula 1: r = sqrt(x^2 + y^2)\n  part: x^2 + y^2\n    ?a := x\
 expect_exit 1 "$PROGRAM" search saved '?a^2 + ?a^2'
 expect_exit 2 "$PROGRAM" search journal x
 
+# Either file may be a pipe, and output that's lost is an error.
+cat journal | "$PROGRAM" index /dev/stdin -o piped > out
+cmp saved piped
+cat saved | "$PROGRAM" search /dev/stdin 'sqrt(?a)' > out 2> err
+expect_text out '?a := x^2 + y^2'
+"$PROGRAM" index journal -o /dev/stdout | cat > out
+expect_text out SHAPES
+expect_exit 2 sh -c '"$PROGRAM" search saved x > /dev/full'
+expect_text err 'the output is incomplete'
+
 expect_exit 2 "$PROGRAM" index missing -o saved
 expect_text err 'no such file or folder'
 
