@@ -183,7 +183,7 @@ pub fn list_size(prefix: [u8], file_size: Size) -> Size {
 
 // The pages that it lists cover the rest of the file exactly.
 pub fn contents(prefix: [u8], list: [u8], file_size: Size) -> Contents {
-  tested claim never panics
+  claim never panics
 
   if prefix.le32(magic.size + 4) != crc.crc32c(0, list) { fail Damaged {} }
   var reader = Reader { rest: list }

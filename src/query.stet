@@ -204,7 +204,7 @@ pub fn Matcher.new(query: Query) -> Matcher {
 }
 
 pub inline fn Matcher.matches(edit self, query: Query, edit within: Formula, term: Term) -> Bool {
-  tested claim if succeeds and result {
+  claim if succeeds and result {
     keeps_names(query.pattern.query, @found[..query.pattern.query.size])
   }
 

@@ -43,14 +43,10 @@ pub fn run<E: Copy>(
   context =
     Context.new(contents, Terms { pages: term_pages, bits: contents.bits }, shape, common_terms)
   job = Search { file, contents, wanted, context, limit, budgets }
-  output = job.show(job.first_batches(), write)
+  seen = job.show(job.first_batches(), write)
 
   // If the key settles it then the tree has counted the matches, and not all were looked at.
-  [wholes, parts] = if shape.is_settled_by_key {
-    [wanted[0].parts, wanted[1].parts]
-  } else {
-    output
-  }
+  [wholes, parts] = if shape.is_settled_by_key { [wanted[0].parts, wanted[1].parts] } else { seen }
 
   Counts { wholes, parts }
 }
@@ -157,15 +153,22 @@ fn Search.first_batches(self) -> List<Opening> {
     openings
   })
 
-  var wholes = List<Opening>(), parts = List<Opening>()
-  for openings in take by_job {
-    for opening in take openings {
-      if opening.scope is :wholes { wholes.push(opening) } else { parts.push(opening) }
+  var openings = List<Opening>()
+  for some_openings in take by_job { openings.append(some_openings) }
+  in_order(openings)
+}
+
+// Puts whole formulas first, and otherwise keeps the journal's order.
+fn in_order(take openings: List<Opening>) -> List<Opening> {
+  claim is_permutation(result, old openings)
+  claim every i in 0..result.size {
+    every j in i..result.size {
+      if result[j].scope is :wholes { result[i].scope is :wholes }
     }
   }
 
-  wholes.append(parts)
-  wholes
+  openings.sort_by(opening => opening.scope is :parts)
+  openings
 }
 
 // Writes each page's first batch and the rest of its matches. Returns how many each scope has.
@@ -174,14 +177,14 @@ fn Search.show<E: Copy>(
   openings: [Opening],
   write: concurrent fn([u8]) fails E,
 ) -> [Size; 2] {
-  var output = Output { room: @limit }
+  var printout = Printout { room: @limit }
   if openings.all(opening => opening.batch.rest is none) {
-    for opening in openings { output.add(opening.scope, opening.batch, write) }
+    for opening in openings { printout.add(opening.scope, opening.batch, write) }
   } else {
-    output = cores.fold(
+    printout = cores.fold(
       List.filled_by(openings.size, at => at),
       :in_order,
-      output,
+      printout,
       at => (at, @next_batch(openings[at], openings[at].batch.rest, @limit)),
       (edit so_far, take result) => {
         opening = openings[result.0]
@@ -196,8 +199,8 @@ fn Search.show<E: Copy>(
     )
   }
 
-  output.flush(write)
-  output.counts
+  printout.flush(write)
+  printout.counts
 }
 
 fn Search.next_batch(self, opening: Opening, rest: Cursor?, limit: Size) -> Batch {
@@ -210,9 +213,9 @@ fn Search.next_batch(self, opening: Opening, rest: Cursor?, limit: Size) -> Batc
 // Short texts are gathered, to save calls of the system.
 const smallest_write = 1 << 15
 
-type Output { room: Size, counts: [Size; 2] = [0, 0], waiting: List<u8> = [] }
+type Printout { room: Size, counts: [Size; 2] = [0, 0], waiting: List<u8> = [] }
 
-fn Output.add<E>(edit self, scope: Scope, batch: Batch, write: fn([u8]) fails E) {
+fn Printout.add<E>(edit self, scope: Scope, batch: Batch, write: fn([u8]) fails E) {
   @counts[Int(scope)] += batch.count
   shown = batch.ends.first_items(@room)
   @room -= shown.size
@@ -221,7 +224,7 @@ fn Output.add<E>(edit self, scope: Scope, batch: Batch, write: fn([u8]) fails E)
   if text.size >= smallest_write { write(text) } else { @waiting.extend(text) }
 }
 
-fn Output.flush<E>(edit self, write: fn([u8]) fails E) {
+fn Printout.flush<E>(edit self, write: fn([u8]) fails E) {
   if not @waiting.is_empty() { write(@waiting) }
   @waiting.clear()
 }

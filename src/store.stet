@@ -54,6 +54,8 @@ pub inline fn Terms.prefetch(self, term: Term) {
 
 // A term's operands are always lower than it is, so any walk down from one ends.
 pub inline fn Terms.node(self, term: Term) -> Node {
+  claim never panics
+
   if term >= 1 << term_bits { fail Damaged {} }
   page = @pages.get(term >> term_page_bits) else fail Damaged {}
   stored = node.unpack(page.le64(@offset(term)) else fail Damaged {}, @bits)
@@ -139,6 +141,8 @@ pub type Formulas {
 }
 
 pub fn Formulas.new(page: [u8]) -> Formulas {
+  claim never panics
+
   var reader = Reader { rest: page }
   later_articles = Reader { rest: reader.block() }
   groups = reader.block()
@@ -148,6 +152,9 @@ pub fn Formulas.new(page: [u8]) -> Formulas {
 
 // Returns a formula's bytes, after a margin of those that come before it.
 pub inline fn Formulas.bytes(edit self, position: Size) -> [u8] {
+  require position < 1 << 30
+  claim never panics
+
   group = position / group_size
   if @next < group * group_size {
     @unread = packed.reader_at(@formulas, @groups.le32(4 * group) else fail Damaged {})
@@ -163,6 +170,8 @@ pub inline fn Formulas.bytes(edit self, position: Size) -> [u8] {
 
 // Returns a formula's article, from that formula on.
 pub fn Formulas.article(edit self, position: Size) -> Article {
+  claim never panics
+
   var passed: (Size, Size, [u8])? = none
   while not @later_articles.is_done() {
     var reader = @later_articles
