@@ -10,6 +10,8 @@ The spec doesn't settle these. Each has the answer that the program gives today.
 - **Is `x_1` one variable?** No, it's `x` with a subscript, so that `x_?n` can find it. `x1` is one.
 - **Are bound variables special?** No. The `k` of `sum(k, 1, n, k^2)` is the same variable as any
   other `k` in that formula.
+- **Must a search refuse an index that's damaged only where the search has no need to look?** It
+  does, so every search reads the whole file. That's about half of a selective search's time.
 
 ## Rules that always hold
 1. A search finds every part of every formula that has the query's shape, and nothing else.
@@ -28,3 +30,5 @@ The spec doesn't settle these. Each has the answer that the program gives today.
 - `alpha` and `α` are two variables, but `pi`, `π` and `%pi` are one constant.
 - A chain of relations groups to the left, so `a < b < c` is `(a < b) < c`.
 - Each heading starts a new article, even if an earlier one had the same title.
+- An index that an earlier version saved still opens, at that version's speed. Build it again to
+  make searches fast.
