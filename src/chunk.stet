@@ -3,9 +3,9 @@
 //
 // This accepts just the lines that journal.stet and parser.stet do, and leaves it to them to say
 // what's wrong with the others.
-import arrays
 import unicode
 import ./journal
+import ./lookup
 import ./node { Head, Node, Term, call, comma, first_term, head_of }
 import ./notation { Level, Operator }
 import ./numbering { Numbering }
@@ -109,7 +109,7 @@ table kind_of(byte: u8) -> Kind {
   else                        => :other
 }
 
-const kinds: [Kind; 256] = arrays.filled_by(byte => kind_of(u8(byte)))
+const kinds: [Kind; 256] = lookup.table_of(byte => kind_of(u8(byte)))
 
 inline fn level_of(level: Level) -> u8 { u8(Int(level) + 1) }
 
@@ -129,7 +129,7 @@ fn sign_of(operator: Operator) -> Sign {
 const product = sign_of(:multiply)
 
 // What each byte stands for by itself, if it's a sign.
-const signs: [Sign; 256] = arrays.filled_by(byte => {
+const signs: [Sign; 256] = lookup.table_of(byte => {
   sign_of(Operator.all.first_where(one => one.spelling.bytes == [u8(byte)]) else :multiply)
 })
 

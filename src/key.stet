@@ -4,7 +4,7 @@
 // that went deeper would make the index several times larger, and every search reads all of that.
 // All variables have one head, so renaming them can't change a key. Instead, two last symbols say
 // which of those operands are the same as each other, and whether this is a whole formula.
-import arrays
+import ./lookup
 import ./node { Head, Node, Term, head_bits }
 
 // Its symbols are as wide as heads, and the first is the highest.
@@ -75,7 +75,7 @@ fn blurred(head: Head) -> Head {
   if node.nothing < head <= node.call { node.call } else { min(head, node.first_shared_head) }
 }
 
-const blurred_heads: [u8; 1 << head_bits] = arrays.filled_by(head => u8(blurred(head)))
+const blurred_heads: [u8; 1 << head_bits] = lookup.table_of(head => u8(blurred(head)))
 
 // Given a bit for each head that may be at a place, returns one for each symbol that a key may
 // have.

@@ -1,7 +1,5 @@
 // A hash table that numbers its keys 0, 1, 2… in the order that it meets them.
 
-import hint
-
 pub type Numbering {
   pub readonly keys: List<u64>,
   slots: List<u32>,  // 0 if it's free, or else a number plus one. There are a power of two of them
@@ -45,7 +43,6 @@ pub inline fn hash(key: u64) -> u64 {
 inline fn Numbering.first_slot(self, key: u64) -> Size { Int(hash(key) >> 24) & (@slots.size - 1) }
 
 fn Numbering.grow(edit self) {
-  hint.no_inline()
   @slots = List.filled(4 * @slots.size, u32(0))
   for number in 0..@keys.size {
     var at = @first_slot(@keys[number])

@@ -1,6 +1,5 @@
 // Writes a stored expression in the usual notation, exactly as plain/printer.stet would.
-import arrays
-import hint
+import ./lookup
 import ./node { Node, Term, first_term }
 import ./notation { Level, Operator }
 import ./packed { Damaged }
@@ -19,7 +18,6 @@ inline fn Output.make_room(edit self, more: Size) {
 fn Output.grow(edit self, size: Size) {
   claim @bytes.size >= size
 
-  hint.no_inline()
   @bytes.grow_to(max(size + 256, @bytes.size + @bytes.size / 2), 0)
 }
 
@@ -90,7 +88,7 @@ fn style_of(link: Str, level: Level, first: u8, second: Level) -> Style {
   }
 }
 
-const styles: [Style; first_term] = arrays.filled_by(head => {
+const styles: [Style; first_term] = lookup.table_of(head => {
   if head == node.call {
     return Style { ..style_of("(", :postfix, function_level, :relation), closers: 1 }
   }
@@ -189,7 +187,6 @@ pub fn Printer.write(edit self, edit out: Output, font: Font, tokens: [u32]) {
 
 // Writes a term that has no glyph. Returns none if that finishes the expression.
 fn Printer.spell(edit self, edit out: Output, start: Pen, font: Font, outermost: Term) -> Pen? {
-  hint.no_inline()
   var pen = start, term = outermost
   @waiting.clear()
   loop {

@@ -3,8 +3,8 @@
 // Each token's first byte says how many more it has. The first bytes run forward from the start,
 // and the others back from the end, so that reading one token doesn't have to wait for the one
 // before.
-import arrays
 import ./chunk { boundary }
+import ./lookup
 import ./node { first_term }
 import ./packed { Damaged }
 
@@ -21,7 +21,7 @@ const bands = [
 // A token is its first byte's base plus its other bytes.
 data Lead { base: u32, more: u8 where it <= 4 }
 
-const leads: [Lead; 256] = arrays.filled_by(byte => {
+const leads: [Lead; 256] = lookup.table_of(byte => {
   band = bands.last_where(one => one.first_byte <= byte) else panic("the first starts at 0")
   offset = (byte - band.first_byte) << (8 * Int(band.more))
   Lead { base: band.first_token + u32(offset), more: band.more }
@@ -92,7 +92,7 @@ pub fn operators_first(chunk: [u32]) -> List<u32> {
   ordered
 }
 
-const arities: [u8; first_term + 1] = arrays.filled_by(token => {
+const arities: [u8; first_term + 1] = lookup.table_of(token => {
   if token == boundary or token == first_term { 0 } else { u8(2 - Int(node.is_unary(token))) }
 })
 
