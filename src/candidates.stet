@@ -1,6 +1,7 @@
 // The formulas that the tree offers for a query.
+import ./packed { Damaged }
 import ./postings { FormulaCount }
-import ./tree { Filter }
+import ./tree { Filter, Leaf, Walk }
 
 // Which matches are being looked for, in the order that they're shown.
 pub type Scope = wholes | parts
@@ -21,17 +22,29 @@ pub fn add_offers(
   total: FormulaCount,
   needed: Size,
 ) {
-  tree.search(page, filter, leaf => {
-    edit offer = offers[Int(if leaf.is_whole { Scope.wholes } else { Scope.parts })]
-    offer.parts += leaf.parts
-    var taken = 0
-    postings.read(leaf.formulas, leaf.count, total, formula => {
-      if taken == needed { offer.horizon = min(offer.horizon, formula) }
-      if formula >= offer.horizon { return false }
-      offer.formulas.push(u32(formula))
-      taken += 1
-      true
-    })
+  claim never panics
+  claim terminates
+
+  var walk = Walk.new(page, filter)
+  while walk.next() is some(leaf) {
+    decreases walk.work_left()
+
+    offers[Int(if leaf.is_whole { Scope.wholes } else { Scope.parts })].add(leaf, total, needed)
+  }
+}
+
+inline fn Offer.add(edit self, leaf: Leaf, total: FormulaCount, needed: Size) {
+  claim never panics
+  claim terminates
+
+  @parts = Size.of(@parts + leaf.parts) else fail Damaged {}
+  var taken = 0
+  postings.read(leaf.formulas, leaf.count, total, formula => {
+    if taken == needed { @horizon = min(@horizon, formula) }
+    if formula >= @horizon { return false }
+    @formulas.push(u32(formula))
+    taken += 1
+    true
   })
 }
 
@@ -45,7 +58,10 @@ pub type Candidates {
 pub fn Candidates.new(scope: Scope) -> Candidates { Candidates { scope } }
 
 pub fn Candidates.add(edit self, offer: Offer) {
-  @parts += offer.parts
+  claim never panics
+  claim terminates
+
+  @parts = Size.of(@parts + offer.parts) else fail Damaged {}
   last = offer.formulas.max() else return
   @bits.grow_to(last / 64 + 1, 0)
   for formula in offer.formulas { @bits[formula / 64] |= u64(1) << (formula % 64) }
@@ -88,4 +104,13 @@ test "candidates come back in order, and only the first are kept" (formulas: Lis
   while wanted.first_in((found.last() else -1) + 1, 200) is some(formula) { found.push(formula) }
   expected.dedup()
   expect found == expected.first_items(count).filter(formula => formula < 200)
+}
+
+// A forged leaf of a few bytes can say that it has 2^32 parts, so a large file can get this far.
+test "counts that add up to more than any journal could have are damaged" {
+  var full = Offer { parts: 1 << 56 }, wanted = Candidates.new(:parts)
+  leaf = Leaf { is_whole: false, parts: 1, count: 1, formulas: [1] }
+  expect full.add(leaf, 1, 1) fails Damaged {}
+  wanted.add(full)
+  expect wanted.add(Offer { parts: 1 }) fails Damaged {}
 }

@@ -175,6 +175,7 @@ pub data Contents {
 // Returns how long the contents list is, given the first bytes of a file that has the magic.
 pub fn list_size(prefix: [u8], file_size: Size) -> Size {
   claim never panics
+  claim terminates
 
   size = prefix.le32(magic.size) else fail Damaged {}
   if size > file_size - prefix_size { fail Damaged {} }
@@ -184,6 +185,7 @@ pub fn list_size(prefix: [u8], file_size: Size) -> Size {
 // The pages that it lists cover the rest of the file exactly.
 pub fn contents(prefix: [u8], list: [u8], file_size: Size) -> Contents {
   claim never panics
+  claim terminates
 
   if prefix.le32(magic.size + 4) != crc.crc32c(0, list) { fail Damaged {} }
   var reader = Reader { rest: list }

@@ -22,7 +22,8 @@ fn verdict(text: Str, written: Str) -> Verdict? {
 
   (_, chunks) = fixtures.built([copy written])
   page = tree.pack(filing.file(filing.Start.new(stored.terms), chunks[0].tokens, 0), 1).flatten()
-  tree.search(page, query.filter(), leaf => { passes_filter = passes_filter or leaf.is_whole })
+  var walk = tree.Walk.new(page, query.filter())
+  while walk.next() is some(leaf) { passes_filter = passes_filter or leaf.is_whole }
   Verdict {
     matches: checker.matches(query, edit current, whole),
     passes_filter,

@@ -55,6 +55,7 @@ pub inline fn Terms.prefetch(self, term: Term) {
 // A term's operands are always lower than it is, so any walk down from one ends.
 pub inline fn Terms.node(self, term: Term) -> Node {
   claim never panics
+  claim terminates
 
   if term >= 1 << term_bits { fail Damaged {} }
   page = @pages.get(term >> term_page_bits) else fail Damaged {}
@@ -142,6 +143,7 @@ pub type Formulas {
 
 pub fn Formulas.new(page: [u8]) -> Formulas {
   claim never panics
+  claim terminates
 
   var reader = Reader { rest: page }
   later_articles = Reader { rest: reader.block() }
@@ -154,6 +156,7 @@ pub fn Formulas.new(page: [u8]) -> Formulas {
 pub inline fn Formulas.bytes(edit self, position: Size) -> [u8] {
   require position < 1 << 30
   claim never panics
+  claim terminates
 
   group = position / group_size
   if @next < group * group_size {
@@ -171,6 +174,7 @@ pub inline fn Formulas.bytes(edit self, position: Size) -> [u8] {
 // Returns a formula's article, from that formula on.
 pub fn Formulas.article(edit self, position: Size) -> Article {
   claim never panics
+  claim terminates
 
   var passed: (Size, Size, [u8])? = none
   while not @later_articles.is_done() {

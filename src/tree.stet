@@ -121,30 +121,47 @@ pub type Filter = [u64; key.length]
 
 pub data Leaf { is_whole: Bool, parts: Size, count: Size, formulas: [u8] }
 
-// Passes `visit` each leaf of a page whose key gets through the filter.
-pub inline fn search(page: [u8], filter: Filter, visit: fn(Leaf) fails Damaged) {
-  // These have a row for each node that the search is inside: where it ends, and the depth above
-  // it.
-  var ends = [page.size; key.length + 1], depths = [0; key.length + 1]
-  var level = 0, depth = 0, at = 0
-  while at < page.size {
-    while at == ends[level] {
-      depth = depths[level]
-      level -= 1
+// The nodes of a row that haven't been looked at, and how many symbols are above them.
+type Row { nodes: Reader, depth: Size where it < key.length }
+
+// Goes through the leaves of a page whose keys get through a filter.
+pub type Walk {
+  filter: Filter,
+  row: Row,
+  outer_rows: List<Row> = [],  // from the top down
+}
+
+pub inline fn Walk.new(page: [u8], filter: Filter) -> Walk {
+  Walk { filter, row: Row { nodes: Reader { rest: page }, depth: 0 } }
+}
+
+// Each move of a walk makes this smaller.
+pub spec fn Walk.work_left(self) -> Int {
+  claim result >= 0
+
+  2 * @row.nodes.rest.size + @outer_rows.sum(row => 2 * row.nodes.rest.size + 1)
+}
+
+pub inline fn Walk.next(edit self) -> Leaf? {
+  claim never panics
+  claim terminates
+  claim if succeeds and result is not none { @work_left() < (old self).work_left() }
+
+  loop {
+    invariant @work_left() <= (old self).work_left()
+    decreases @work_left()
+
+    if @row.nodes.is_done() {
+      @row = try @outer_rows.pop()
+      continue
     }
 
-    var row = Reader { rest: page[at..ends[level]] }
-    block = row.block()
-    at = ends[level] - row.rest.size
-    label_size = passing_label(block, filter, depth) else continue
-    if depth + label_size == key.length {
-      visit(read_leaf(block[label_size..], block[label_size - 1]))
-    } else {
-      level += 1
-      (ends[level], depths[level]) = (at, depth)
-      depth += label_size
-      at -= block.size - label_size
-    }
+    block = @row.nodes.block()
+    label_size = passing_label(block, @filter, @row.depth) else continue
+    depth = @row.depth + label_size
+    if depth == key.length { return read_leaf(block[label_size..], block[label_size - 1]) }
+    @outer_rows.push(@row)
+    @row = Row { nodes: Reader { rest: block[label_size..] }, depth }
   }
 }
 

@@ -25,7 +25,8 @@ fn runs_of(formulas: [List<Key>]) -> List<Run> {
 fn found(pages: [List<u8>], filter: Filter, total: FormulaCount) -> List<(Int, List<Int>)> {
   var leaves = List<(Int, List<Int>)>()
   for page in pages {
-    search(page, filter, leaf => {
+    var walk = Walk.new(page, filter)
+    while walk.next() is some(leaf) {
       var formulas = List<Int>()
       postings.read(leaf.formulas, leaf.count, total, formula => {
         formulas.push(formula)
@@ -33,7 +34,7 @@ fn found(pages: [List<u8>], filter: Filter, total: FormulaCount) -> List<(Int, L
       })
 
       leaves.push((leaf.parts, formulas))
-    })
+    }
   }
 
   leaves
