@@ -31,6 +31,12 @@ pub type Formula {
   rights: List<u32> = [],  // where each operator's second operand starts, once that's needed
   stack: List<u32> = [],
 }
+  claim @leads.size == @tokens.size == @rights.size == @stack.size and @tokens.size < first_own
+  claim @size == 0 or @size + tokens.margin <= @tokens.size
+  claim @lead_count <= @size and every at in 0..@lead_count { @leads[at] < @size }
+  claim if @is_linked {
+    every at in 0..@size { @rights[at] < @size }
+  }
 
 pub fn Formula.new(terms: Terms) -> Formula { Formula { terms } }
 
@@ -40,10 +46,18 @@ pub inline fn Formula.lead_list(self) -> [u32] { @leads[..@lead_count] }
 
 // Reads a formula, in place of the last one, and passes `prefetch` each of its tokens.
 pub inline fn Formula.load(edit self, bytes: [u8], guide: Guide, prefetch: fn(u32)) {
+  claim never panics
+  claim terminates
+  claim if succeeds { @size > 0 }
+
   if bytes.size <= tokens.margin or bytes.size >= first_own { fail Damaged {} }
+  (@size, @lead_count, @is_linked) = (0, 0, false)
   if @tokens.size < bytes.size { @grow(bytes.size) }
   var size: u32 = 0, count = 0, last_marks: u8 = 0
   tokens.read(bytes, token => {
+    invariant if size == 0 { count == 0 and last_marks == 0 } else { 0 <= count < size }
+    invariant every at in 0..count { @leads[at] < size }
+
     prefetch(token)
     @tokens[size] = token
 
@@ -57,10 +71,12 @@ pub inline fn Formula.load(edit self, bytes: [u8], guide: Guide, prefetch: fn(u3
 
   @leads[count] = size - 1
   @lead_count = count + Int(last_marks & (may_start - 1) != 0)
-  (@size, @is_linked) = (size, false)
+  @size = size
 }
 
 fn Formula.grow(edit self, size: Size) {
+  require size < first_own
+
   @tokens.grow_to(size, 0)
   @leads.grow_to(size, 0)
   @rights.grow_to(size, 0)
@@ -75,19 +91,28 @@ pub inline fn Formula.term_at(self, position: u32) -> Term {
 
 // A unary operator's `right` may be any of the formula's terms.
 pub inline fn Formula.node(edit self, term: Term) -> Node {
+  claim never panics
+  claim terminates
+
   if term < first_own { return @terms.node(term) }
-  if not @is_linked { @link() }
   at = term - first_own
-  if at + 1 >= @size { fail Damaged {} }
+  if at + 1 >= @size or @tokens[at] >= first_term { fail Damaged {} }
+  if not @is_linked { @link() }
   Node { head: @tokens[at], left: @term_at(at + 1), right: @term_at(@rights[at]) }
 }
 
 // Fills in `rights`, and checks that every operator has its operands.
 fn Formula.link(edit self) {
+  require @size > 0
+
   // The stack has where each finished operand starts, above two items that are never used.
   var size = 2
   (@stack[0], @stack[1]) = (0, 0)
   for at, token in reverse @tokens[..@size] {
+    invariant 2 <= size <= 2 + @size - at
+    invariant every i in 0..size { @stack[i] < @size }
+    invariant every i in at..@size { @rights[i] < @size }
+
     @rights[at] = @stack[size - 2]
     size += 1 - Int(tokens.arity_of(token))
     if size < 3 { fail Damaged {} }

@@ -12,3 +12,11 @@ test "tokens that aren't a whole expression are damaged" {
   stored: List<u8> = each([], [0], [9, 20], [15], [0x80])
   expect loaded(stored) fails Damaged {}
 }
+
+test "a load that fails leaves nothing of the formula before it" {
+  var current = Formula.new(Terms { pages: [], bits: 0 })
+  guide = Guide { marks: [is_rare] }
+  current.load([0, 0, 0, 0, 15, 20], guide, _ => {})
+  expect current.load([0, 0, 0, 0, 21, 255, 255, 255, 255, 255], guide, _ => {}) fails Damaged {}
+  expect current.token_list().is_empty() and current.lead_list().is_empty()
+}

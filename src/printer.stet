@@ -4,12 +4,15 @@ import ./node { Node, Term, first_term }
 import ./notation { Level, Operator }
 import ./packed { Damaged }
 import ./plain/printer as plain { left_level, right_level }
-import ./store { Terms }
+import ./store { Terms, most_symbols }
 
 pub data Names { variables: List<Text>, constants: List<Text> }
 
 // Text is written in whole words, so it has room after its end.
-pub data Output { bytes: List<u8> = [], size: Size = 0 }
+pub type Output { pub readonly bytes: List<u8> = [], pub readonly size: Size = 0 }
+  claim @size <= @bytes.size
+
+pub fn Output.new() -> Output { Output {} }
 
 inline fn Output.make_room(edit self, more: Size) {
   if @bytes.size < @size + more { @grow(@size + more) }
@@ -48,7 +51,7 @@ const longest_glyph = 12
 data Glyph {
   start: u64 = 0,
   end: u32 = 0,
-  size: u8 = 0,
+  size: u8 where it <= longest_glyph = 0,
   level: u8 = 0,
   opener: u8 = '(',  // what comes first if its level is too low
   closers: u8 = 0,   // and how many brackets then follow it
@@ -69,12 +72,12 @@ fn glyph_of(text: [u8], level: u8) -> Glyph {
 // How to write an operator.
 data Style {
   link: u64,  // the text that follows its first operand
-  link_size: u8,
+  link_size: u8 where it <= 8,
   level: u8,
-  first: u8,        // the loosest that its first operand may be
-  second: u8,       // likewise
-  minuses: u8 = 0,  // before its first operand
-  closers: u8 = 0,  // after its last
+  first: u8,                      // the loosest that its first operand may be
+  second: u8,                     // likewise
+  minuses: u8 where it <= 1 = 0,  // before its first operand
+  closers: u8 = 0,                // after its last
   is_unary: Bool = false,
 }
 
@@ -111,8 +114,12 @@ pub type Font { names: read Names, terms: Terms, glyphs: List<Glyph> }
 
 // Makes glyphs for the tokens below `count`.
 pub fn Font.new(names: read Names, terms: Terms, count: Size) -> Font {
+  require count < 1 << 32
+  claim never panics
+  claim terminates
+
   var font = Font { names, terms, glyphs: List.filled(first_term, Glyph {}) }
-  var writer = Printer.new(), text = Output {}
+  var writer = Printer.new(), text = Output.new()
   font.glyphs.reserve_exact(count)
   for term in Int(first_term)..count {
     stored = terms.node(u32(term))
@@ -170,9 +177,14 @@ pub fn Printer.new() -> Printer { Printer {} }
 
 // Writes the expression that `tokens` start with.
 pub fn Printer.write(edit self, edit out: Output, font: Font, tokens: [u32]) {
+  claim never panics
+  claim terminates
+
   var pen = Pen { size: out.size }
   @frames.clear()
   for token in tokens {
+    invariant pen.size <= out.bytes.size
+
     if token < first_term {
       @open(edit out, edit pen, token)
     } else if font.glyphs.get(token) is some(glyph) and glyph.size > 0 {
@@ -187,9 +199,17 @@ pub fn Printer.write(edit self, edit out: Output, font: Font, tokens: [u32]) {
 
 // Writes a term that has no glyph. Returns none if that finishes the expression.
 fn Printer.spell(edit self, edit out: Output, start: Pen, font: Font, outermost: Term) -> Pen? {
+  proved require start.size <= out.bytes.size
+  claim never panics
+  claim terminates
+  claim if succeeds and result is some(end) { end.size <= out.bytes.size }
+
   var pen = start, term = outermost
   @waiting.clear()
   loop {
+    invariant pen.size <= out.bytes.size
+    decreases most_symbols(term) + @waiting.sum(other => most_symbols(other))
+
     if font.glyphs.get(term) is some(glyph) and glyph.size > 0 {
       if @put_glyph(edit out, edit pen, glyph) { return none }
     } else {
@@ -224,7 +244,8 @@ inline fn Printer.open(edit self, edit out: Output, edit pen: Pen, head: u32) {
   // This is "(-" or "--", of which just the start may be kept.
   out.bytes.store_le16(pen.size, 0x2d2d - u16(('-' - '(') * brackets))
   pen.size += brackets + style.minuses
-  @frames.push(Frame { head, closers: pen.closers + u32(brackets) + style.closers })
+  closers = pen.closers.checked_add(u32(brackets) + style.closers) else fail Damaged {}
+  @frames.push(Frame { head, closers })
   (pen.loosest, pen.closers) = (style.first, 0)
 }
 
@@ -237,13 +258,20 @@ inline fn Printer.put_glyph(edit self, edit out: Output, edit pen: Pen, glyph: G
   room.store_le64(is_low, glyph.start)
   room.store_le32(is_low + 8, glyph.end)
   pen.size += is_low + glyph.size
-  pen.closers += u32(is_low) & u32(glyph.closers)
+  pen.closers = pen.closers.checked_add(u32(is_low) & u32(glyph.closers)) else fail Damaged {}
   @close(edit out, edit pen)
 }
 
 // Goes up to the nearest operator that has an operand left to write. Returns true if there's none.
 inline fn Printer.close(edit self, edit out: Output, edit pen: Pen) -> Bool {
+  proved require pen.size <= out.bytes.size
+  claim never panics
+  claim terminates
+  claim pen.size <= out.bytes.size
+
   loop {
+    invariant pen.size <= out.bytes.size
+
     end = pen.size + pen.closers
     if out.bytes.size < end + 8 { out.grow(end + 8) }
     out.bytes.store_le64(pen.size, 0x2929_2929_2929_2929)

@@ -9,7 +9,7 @@ fn reprinted(text: Str) -> Text {
   terms = Terms { pages: stored.pages, bits: store.bits_for(stored.terms.nodes) }
   count = min(Int(first_term) + each(0, 2, 1000), stored.terms.small_end)
   font = Font.new(names, terms, count)
-  var current = formula.Formula.new(terms), out = Output {}, writer = Printer.new()
+  var current = formula.Formula.new(terms), out = Output.new(), writer = Printer.new()
   current.load(stored.bytes, formula.Guide { marks: [0] }, _ => {})
   writer.write(edit out, font, current.token_list())
   out.bytes[..out.size].utf8_lossy()

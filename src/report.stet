@@ -30,7 +30,7 @@ pub data Cursor { formula: Size, matches: Size = 0 }
 // Some matches that follow each other. Those past the limit are only counted.
 pub data Batch {
   count: Size = 0,
-  text: Output = Output {},
+  text: Output = Output.new(),
   ends: List<Size> = [],  // where each match's text ends
   rest: Cursor? = none,   // where to go on from, if it stopped because the text was long enough
 }

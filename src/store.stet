@@ -52,10 +52,25 @@ pub inline fn Terms.prefetch(self, term: Term) {
   if @pages.get(term >> term_page_bits) is some(page) { page.prefetch(@offset(term)) }
 }
 
-// A term's operands are always lower than it is, so any walk down from one ends.
+// A term's operands are always lower than it is, so it has at most this many symbols, and any walk
+// down from one ends.
+pub spec fn most_symbols(term: Int) -> Int {
+  claim result > 0
+
+  if term <= 0 { 1 } else { 2 * most_symbols(term - 1) + 1 }
+}
+
+proof fn lower_terms_are_smaller(lower: Int, term: Int) {
+  require 0 <= lower < term
+  claim 2 * most_symbols(lower) < most_symbols(term)
+}
+
 pub inline fn Terms.node(self, term: Term) -> Node {
   claim never panics
   claim terminates
+  claim if succeeds {
+    most_symbols(result.without_name().left) + most_symbols(result.right) < most_symbols(term)
+  }
 
   if term >= 1 << term_bits { fail Damaged {} }
   page = @pages.get(term >> term_page_bits) else fail Damaged {}
@@ -64,6 +79,8 @@ pub inline fn Terms.node(self, term: Term) -> Node {
     fail Damaged {}
   }
 
+  proof lower_terms_are_smaller(stored.without_name().left, term)
+  proof lower_terms_are_smaller(stored.right, term)
   stored
 }
 
