@@ -20,6 +20,48 @@ pub inline fn Guide.marks_of(self, token: u32) -> u8 { @marks[min(Int(token), @m
 // The subexpressions that only this formula has are numbered by their positions, from here.
 pub const first_own: Term = 1 << 30
 
+// Where the expression that starts at a position ends.
+spec fn end_of(formula: [u32], start: Int) -> Int {
+  decreases formula.size - start
+  claim result > start
+
+  if not 0 <= start < formula.size { return start + 1 }
+  match tokens.arity_of(formula[start]) {
+    0 => start + 1
+    1 => end_of(formula, start + 1)
+    else => end_of(formula, min(end_of(formula, start + 1), formula.size))
+  }
+}
+
+// What the terms of a formula stand for: those of the dictionary, and its own.
+pub spec data Nodes { terms: Terms, tokens: [u32] }
+
+pub spec fn Nodes.term_at(self, position: Int) -> Term {
+  if not 0 <= position < min(@tokens.size, Int(first_own)) { return 0 }
+  if @tokens[position] < first_term { u32(first_own + position) } else { @tokens[position] }
+}
+
+// A term that's missing or damaged has the head `nothing`.
+pub spec fn Nodes.of(self, term: Term) -> Node {
+  opaque
+
+  if term < first_own {
+    return @terms.node(term) catch _ { Node { head: node.nothing } }
+  }
+
+  at = Int(term) - first_own
+  if at >= @tokens.size or @tokens[at] >= first_term { return Node { head: node.nothing } }
+  right = if tokens.arity_of(@tokens[at]) == 2 { @term_at(end_of(@tokens, at + 1)) } else { 0 }
+  Node { head: @tokens[at], left: @term_at(at + 1), right }
+}
+
+// Whether `right` is where the second operand starts, if the token at `at` has one.
+spec fn is_link(formula: [u32], at: Int, right: Int) -> Bool {
+  require 0 <= at < formula.size
+
+  if tokens.arity_of(formula[at]) == 2 { right == end_of(formula, at + 1) < formula.size }
+}
+
 // Its lists only grow, so that loading a formula doesn't have to.
 pub type Formula {
   terms: Terms,
@@ -35,10 +77,12 @@ pub type Formula {
   claim @size == 0 or @size + tokens.margin <= @tokens.size
   claim @lead_count <= @size and every at in 0..@lead_count { @leads[at] < @size }
   claim if @is_linked {
-    every at in 0..@size { @rights[at] < @size }
+    every at in 0..@size { is_link(@tokens[..@size], at, @rights[at]) }
   }
 
 pub fn Formula.new(terms: Terms) -> Formula { Formula { terms } }
+
+pub spec fn Formula.nodes(self) -> Nodes { Nodes { terms: @terms, tokens: @tokens[..@size] } }
 
 pub inline fn Formula.token_list(self) -> [u32] { @tokens[..@size] }
 
@@ -89,21 +133,23 @@ pub inline fn Formula.term_at(self, position: u32) -> Term {
   if token < first_term { first_own + position } else { token }
 }
 
-// A unary operator's `right` may be any of the formula's terms.
 pub inline fn Formula.node(edit self, term: Term) -> Node {
   claim never panics
   claim terminates
+  claim identical(@nodes(), (old self).nodes()) and @lead_list() == (old self).lead_list()
+  claim if succeeds { result == @nodes().of(term) }
 
   if term < first_own { return @terms.node(term) }
   at = term - first_own
   if at + 1 >= @size or @tokens[at] >= first_term { fail Damaged {} }
   if not @is_linked { @link() }
-  Node { head: @tokens[at], left: @term_at(at + 1), right: @term_at(@rights[at]) }
+  right = if tokens.arity_of(@tokens[at]) == 2 { @term_at(@rights[at]) } else { 0 }
+  Node { head: @tokens[at], left: @term_at(at + 1), right }
 }
 
 // Fills in `rights`, and checks that every operator has its operands.
 fn Formula.link(edit self) {
-  require @size > 0
+  require @size > 0 and not @is_linked
 
   // The stack has where each finished operand starts, above two items that are never used.
   var size = 2
@@ -111,7 +157,9 @@ fn Formula.link(edit self) {
   for at, token in reverse @tokens[..@size] {
     invariant 2 <= size <= 2 + @size - at
     invariant every i in 0..size { @stack[i] < @size }
-    invariant every i in at..@size { @rights[i] < @size }
+    invariant size == 2 or @stack[size - 1] == at
+    invariant every i in 3..size { @stack[i - 1] == end_of(@tokens[..@size], @stack[i]) }
+    invariant every i in at..@size { is_link(@tokens[..@size], i, @rights[i]) }
 
     @rights[at] = @stack[size - 2]
     size += 1 - Int(tokens.arity_of(token))
