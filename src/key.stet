@@ -86,6 +86,11 @@ pub fn symbols_for(heads: u64, place: Int) -> u64 {
   symbols
 }
 
+// Returns whether the symbol at a place is enough to tell if its head is one of `heads`.
+pub fn tells(heads: u64, place: Int) -> Bool {
+  symbols_for(heads, place) & symbols_for(~heads, place) == 0
+}
+
 inline fn three_heads(first: Head, second: u32, third: u32) -> u32 {
   (u32(first) << (2 * head_bits))
     | (u32(blurred_heads[second]) << head_bits)

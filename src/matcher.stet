@@ -3,11 +3,11 @@ part of query
 
 // Marks the tokens below `count`, which have to be operators and small terms.
 pub fn Query.guide(self, terms: Terms, count: Size) -> Guide {
-  tops = @heads_at(0)
+  tops = @heads_in(0) & any_subexpression
 
   // Outside the dictionary, every subexpression is at least two operators deep.
   starts = if @depth >= 2 or not @blanks.is_empty() { tops } else { 0 }
-  follows = @heads_at(@operands_of(0).0)
+  follows = @heads_in(@operands_of(0).0)
   var marks = List.filled_by(first_term, head => {
     mark(formula.may_start, has(starts, head)) | mark(formula.may_follow, has(follows, head))
   })
@@ -28,45 +28,41 @@ pub fn Query.guide(self, terms: Terms, count: Size) -> Guide {
   Guide { marks }
 }
 
-fn Query.heads_at(self, slot: Size) -> u64 {
-  @places.first_where(place => place.slot == slot)?.heads else any_subexpression
-}
-
-inline fn has(heads: u64, head: node.Head) -> Bool { (heads >> head) & 1 == 1 }
-
 inline fn mark(bit: u8, is_set: Bool) -> u8 { bit * u8(Int(is_set)) }
 
 // Holds the working memory for matching, so that trying a term doesn't allocate.
 pub type Matcher {
-  pub readonly found: List<Size>,  // the term in each slot
+  pub readonly found: List<Size>,  // the term under each of the query's symbols
+  terms: List<Term>,               // the term in each slot
   stack: List<Term> = [],
 }
 
 pub fn Matcher.new(query: Query) -> Matcher {
-  Matcher { found: List<Size>.filled(query.slot_count, 0) }
+  Matcher {
+    found: List<Size>.filled(query.slots.size, 0),
+    terms: List<Term>.filled(2 * query.places.size + 1, 0),
+  }
 }
 
 pub inline fn Matcher.matches(edit self, query: Query, edit within: Formula, term: Term) -> Bool {
-  claim if succeeds and result {
-    keeps_names(query.pattern.query, @found[..query.pattern.query.size])
-  }
+  claim if succeeds and result { keeps_names(query.pattern.query, @found) }
 
-  @line_up(query, edit within, term)
-    and query.pattern.is_consistent(@found[..query.pattern.query.size])
+  @line_up(query, edit within, term) and query.pattern.is_consistent(@found)
 }
 
 // Fills in `found`. Returns false unless the term has the query's operators and constants, and a
 // variable wherever the query has one.
 inline fn Matcher.line_up(edit self, query: Query, edit within: Formula, term: Term) -> Bool {
-  @found[0] = term
-  for place in query.places {
-    next = within.node(u32(@found[place.slot]))
+  @terms[0] = term
+  for at, place in query.places {
+    next = within.node(@terms[place.slot])
     if not has(place.heads, next.head) { return false }
     if place.constant is some(number) and next.left != number { return false }
-    @found[place.left] = next.left
-    @found[place.right] = next.right
+    @terms[2 * at + 1] = next.without_name().left
+    @terms[2 * at + 2] = next.right
   }
 
+  for at, slot in query.slots { @found[at] = @terms[slot] }
   true
 }
 

@@ -54,6 +54,18 @@ pub fn compile(query: [Symbol], names: [Text]) -> Pattern? {
   Pattern { query, steps }
 }
 
+// Returns whether two of the query's symbols need the same term or different ones, or none if
+// either will do.
+pub fn Pattern.must_be_same(self, one: Size, other: Size) -> Bool? {
+  require one < @steps.size and other < @steps.size
+
+  match (@steps[one], @steps[other]) {
+    (:variable(first), :variable(second)) => first == second
+    (:blank(first), :blank(second)) if first == second => true
+    else => none
+  }
+}
+
 // Whether each name stands for one term throughout, and no two variables for the same one.
 pub fn Pattern.is_consistent(self, found: [Size]) -> Bool {
   require found.size == @steps.size

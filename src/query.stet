@@ -4,101 +4,96 @@ part filters, matcher
 import ./codes
 import ./formula { Formula, Guide }
 import ./key
-import ./node { Term, first_term }
-import ./pattern { Pattern, keeps_names }
+import ./node { Head, Term, first_term }
+import ./notation { Symbol }
+import ./pattern { Pattern, Step, keeps_names }
 import ./store { Terms }
 import ./tree { Filter }
 
-// One node of the query. A matcher has a slot for the term under each: first those for the query's
-// symbols, in order, then one for missing operands, and then those for commas.
+// A test of the term in one of a matcher's slots. Slot 0 has the term that's being tried, and then
+// each place in turn adds two slots, for its term's operands.
 type Place {
   slot: Size,
   heads: u64,  // a bit for each that may be there
   constant: Term? = none,
-  left: Size,
-  right: Size,
 }
 
-const any_subexpression = ~((u64(1) << node.nothing) | (u64(1) << node.comma))
+const any_subexpression = ~(only(node.nothing) | only(node.comma))
+
+inline fn only(head: Head) -> u64 { u64(1) << head }
+
+inline fn has(heads: u64, head: Head) -> Bool { (heads >> head) & 1 == 1 }
 
 pub type Query {
   pub readonly pattern: read Pattern,
-  pub readonly blanks: List<(Size, Str)>,  // each one's first slot, and its name
-  places: List<Place>,  // each before its operands. A blank that can't lie over a comma has none
-  slot_count: Size,
-  depth: Size,                           // how many operators deep it is
-  pub readonly is_settled_by_key: Bool,  // whether all that gets through the filter matches
+  pub readonly blanks: List<(Size, Str)>,  // each one's first position, and its name
+  places: List<Place>,                     // a blank that can't lie over a comma has none
+  slots: List<Size>,                       // for each of the query's symbols
+  depth: Size,                             // how many operators deep it is
 }
-
-// An operand of the query.
-type Part { slot: Size, depth: Size }
 
 // The pattern was compiled for the dictionary's constants.
 pub fn Query.new(pattern: read Pattern) -> Query {
-  missing = Part { slot: pattern.steps.size, depth: 0 }
-  var places = List<Place>(), parts = List<Part>(), slot_count = missing.slot + 1
-  for slot, symbol in reverse pattern.query {
-    var head = node.variable, constant: Term? = none, left = missing, right = missing
-    if symbol.arity() > 0 { left = parts.remove(parts.size - 1) }
-    if symbol.arity() > 1 { right = parts.remove(parts.size - 1) }
-    match symbol {
-      :operator(operator) => head = node.head_of(operator)
-      :call(arguments) => {
-        head = node.call
-        if pattern.query[right.slot] is :blank(_) {
-          places.push(Place {
-            slot: right.slot,
-            heads: any_subexpression,
-            left: missing.slot,
-            right: missing.slot,
-          })
-        }
+  var plan = Plan {}, blanks = List<(Size, Str)>()
+  for at, symbol in pattern.query {
+    plan.add(symbol, pattern.steps[at])
+    if symbol is :blank(name) and pattern.steps[at] == :blank(at) { blanks.push((at, name)) }
+  }
 
-        for _ in 1..arguments {
-          next = parts.remove(parts.size - 1)
-          heads = u64(1) << node.comma
-          places.push(Place { slot: slot_count, heads, left: right.slot, right: next.slot })
-          right = Part { slot: slot_count, depth: max(right.depth, next.depth) + 1 }
-          slot_count += 1
-        }
-      }
-      :constant(_) => {
-        :fixed(code) = pattern.steps[slot] else panic("a constant has a fixed step")
-        head = node.head_of_constant(codes.number_of(code))
-        constant = u32(codes.number_of(code))
-      }
-      :variable(_) | :blank(_) => {}
+  Query { pattern, blanks, places: take plan.places, slots: take plan.slots, depth: plan.depth }
+}
+
+// An operand of the query whose symbols are still to come.
+type Hole { slot: Size, depth: Size, is_first_argument: Bool = false }
+
+// The places for a query's first few symbols.
+type Plan {
+  places: List<Place> = [],
+  slots: List<Size> = [],
+  holes: List<Hole> = [Hole { slot: 0, depth: 0 }],  // with the next one last
+  depth: Size = 0,
+}
+
+fn Plan.add(edit self, symbol: Symbol, step: Step) {
+  hole = @holes.pop() else panic("a query is one whole expression")
+  @slots.push(hole.slot)
+  @depth = max(@depth, hole.depth)
+  match symbol {
+    :operator(operator) => {
+      (left, right) = @add_place(hole, only(node.head_of(operator)))
+      if operator.arity() == 2 { @holes.push(right) }
+      @holes.push(left)
     }
-
-    if symbol is not :blank(_) {
-      places.push(Place {
-        slot,
-        heads: u64(1) << head,
-        constant,
-        left: left.slot,
-        right: right.slot,
-      })
+    :call(count) => {
+      (function, arguments) = @add_place(hole, only(node.call))
+      @add_arguments(arguments, count)
+      @holes.push(function)
     }
+    :constant(_) => {
+      :fixed(code) = step else panic("a constant has a fixed step")
+      number = codes.number_of(code)
+      _ = @add_place(hole, only(node.head_of_constant(number)), u32(number))
+    }
+    :variable(_) => _ = @add_place(hole, only(node.variable))
+    :blank(_) => if hole.is_first_argument { _ = @add_place(hole, any_subexpression) }
+  }
+}
 
-    depth = if symbol.arity() == 0 { 0 } else { max(left.depth, right.depth) + 1 }
-    parts.push(Part { slot, depth })
+// Each comma takes one argument off the end of the list.
+fn Plan.add_arguments(edit self, list: Hole, count: Size) {
+  var rest = list
+  for _ in 1..count {
+    (others, last) = @add_place(rest, only(node.comma))
+    @holes.push(last)
+    rest = others
   }
 
-  var blanks = List<(Size, Str)>()
-  for slot, symbol in pattern.query {
-    if symbol is :blank(name) and pattern.steps[slot] == :blank(slot) { blanks.push((slot, name)) }
-  }
+  @holes.push(Hole { ..rest, is_first_argument: true })
+}
 
-  places.reverse()
-  depth = parts[0].depth
-  Query {
-    pattern,
-    blanks,
-    slot_count,
-    depth,
-    is_settled_by_key: depth <= 2 and places.all(place => {
-      node.head_of_constant(place.constant else 0) < node.first_shared_head
-    }),
-    places,
-  }
+// Returns the holes for the place's operands.
+fn Plan.add_place(edit self, hole: Hole, heads: u64, constant: Term? = none) -> (Hole, Hole) {
+  left = Hole { slot: 2 * @places.size + 1, depth: hole.depth + 1 }
+  @places.push(Place { slot: hole.slot, heads, constant })
+  (left, Hole { ..left, slot: left.slot + 1 })
 }

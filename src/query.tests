@@ -27,7 +27,7 @@ fn verdict(text: Str, written: Str) -> Verdict? {
   Verdict {
     matches: checker.matches(query, edit current, whole),
     passes_filter,
-    is_settled_by_key: query.is_settled_by_key,
+    is_settled_by_key: query.is_settled_by_key(),
     parts: parts.size,
   }
 }

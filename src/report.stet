@@ -95,11 +95,11 @@ pub fn scan(
 
       if not context.query.blanks.is_empty() {
         if not checker.matches(context.query, edit current, found[at]) { fail Damaged {} }
-        for (slot, label) in context.query.blanks {
+        for (position, label) in context.query.blanks {
           batch.text.add("\n    ?")
           batch.text.add(label)
           batch.text.add(" := ")
-          put_term(edit batch.text, edit writer, context, current, u32(checker.found[slot]))
+          put_term(edit batch.text, edit writer, context, current, u32(checker.found[position]))
         }
       }
 

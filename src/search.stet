@@ -46,7 +46,11 @@ pub fn run<E: Copy>(
   seen = job.show(job.first_batches(), write)
 
   // If the key settles it then the tree has counted the matches, and not all were looked at.
-  [wholes, parts] = if shape.is_settled_by_key { [wanted[0].parts, wanted[1].parts] } else { seen }
+  [wholes, parts] = if shape.is_settled_by_key() {
+    [wanted[0].parts, wanted[1].parts]
+  } else {
+    seen
+  }
 
   Counts { wholes, parts }
 }
@@ -87,7 +91,7 @@ fn read_tree(
   limit: Size,
 ) -> ([Candidates; 2], List<List<u8>>) {
   filters = [shape.filter()] + shape.part_filters()
-  needed = if shape.is_settled_by_key { limit } else { contents.formula_count }
+  needed = if shape.is_settled_by_key() { limit } else { contents.formula_count }
   jobs = contents.terms.chunks(2).map(pages => (pages, false))
     + contents.tree.chunks(pages_per_job).map(pages => (pages, true))
   var (offered, term_pages) = cores.fold(
