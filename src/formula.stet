@@ -84,6 +84,11 @@ pub fn Formula.new(terms: Terms) -> Formula { Formula { terms } }
 
 pub spec fn Formula.nodes(self) -> Nodes { Nodes { terms: @terms, tokens: @tokens[..@size] } }
 
+// They differ at most in their working memory.
+pub spec fn Formula.is_same_as(self, other: Formula) -> Bool {
+  identical(@nodes(), other.nodes()) and @lead_list() == other.lead_list()
+}
+
 pub inline fn Formula.token_list(self) -> [u32] { @tokens[..@size] }
 
 pub inline fn Formula.lead_list(self) -> [u32] { @leads[..@lead_count] }
@@ -136,7 +141,7 @@ pub inline fn Formula.term_at(self, position: u32) -> Term {
 pub inline fn Formula.node(edit self, term: Term) -> Node {
   claim never panics
   claim terminates
-  claim identical(@nodes(), (old self).nodes()) and @lead_list() == (old self).lead_list()
+  claim @is_same_as(old self)
   claim if succeeds { result == @nodes().of(term) }
 
   if term < first_own { return @terms.node(term) }

@@ -3,6 +3,10 @@ part of query
 
 // Marks the tokens below `count`, which have to be operators and small terms.
 pub fn Query.guide(self, terms: Terms, count: Size) -> Guide {
+  require count < 1 << 32
+  claim never panics
+  claim terminates
+
   tops = @heads_in(0) & any_subexpression
 
   // Outside the dictionary, every subexpression is at least two operators deep.
@@ -37,7 +41,13 @@ pub type Matcher {
   stack: List<Term> = [],
 }
 
+pub spec fn Matcher.is_for(self, query: Query) -> Bool {
+  @found.size == query.slots.size and @terms.size == 2 * query.places.size + 1
+}
+
 pub fn Matcher.new(query: Query) -> Matcher {
+  claim result.is_for(query)
+
   Matcher {
     found: List<Size>.filled(query.slots.size, 0),
     terms: List<Term>.filled(2 * query.places.size + 1, 0),
@@ -45,7 +55,22 @@ pub fn Matcher.new(query: Query) -> Matcher {
 }
 
 pub inline fn Matcher.matches(edit self, query: Query, edit within: Formula, term: Term) -> Bool {
-  claim if succeeds and result { keeps_names(query.pattern.query, @found) }
+  proved require @is_for(query)
+  spec nodes = (old within).nodes()
+  claim never panics
+  claim terminates
+  claim @is_for(query) and within.is_same_as(old within)
+
+  // It accepts every match and nothing else, unless the index is damaged.
+  claim if succeeds {
+    result == is_match(query.pattern, nodes, term)
+  } else {
+    Formula.node failed _
+  }
+
+  claim if succeeds and result {
+    @found == shape.terms_under(query.pattern.query, nodes, term)
+  }
 
   @line_up(query, edit within, term) and query.pattern.is_consistent(@found)
 }
@@ -53,8 +78,28 @@ pub inline fn Matcher.matches(edit self, query: Query, edit within: Formula, ter
 // Fills in `found`. Returns false unless the term has the query's operators and constants, and a
 // variable wherever the query has one.
 inline fn Matcher.line_up(edit self, query: Query, edit within: Formula, term: Term) -> Bool {
+  proved require @is_for(query)
+  spec nodes = (old within).nodes()
+  claim never panics
+  claim terminates
+  claim @is_for(query) and within.is_same_as(old within)
+  claim if succeeds {
+    result == every place in query.places { meets(nodes, term, place.demand()) }
+  }
+
+  claim if succeeds and result {
+    @found == shape.terms_under(query.pattern.query, nodes, term)
+  }
+
   @terms[0] = term
   for at, place in query.places {
+    invariant @is_for(query) and within.is_same_as(old within)
+    invariant every slot in 0..2 * at + 1 {
+      @terms[slot] == term_under(nodes, term, query.routes[slot])
+    }
+
+    invariant every i in 0..at { meets(nodes, term, query.places[i].demand()) }
+
     next = within.node(@terms[place.slot])
     if not has(place.heads, next.head) { return false }
     if place.constant is some(number) and next.left != number { return false }
@@ -74,8 +119,15 @@ pub fn Matcher.find_parts(
   edit within: Formula,
   edit parts: List<Term>,
 ) {
+  proved require @is_for(query) and not within.token_list().is_empty()
+  claim never panics
+  claim terminates
+  claim @is_for(query) and within.is_same_as(old within)
+
   parts.clear()
   for at in 0..within.lead_list().size {
+    invariant @is_for(query) and within.is_same_as(old within)
+
     term = within.term_at(within.lead_list()[at])
     if term >= formula.first_own {
       if @matches(query, edit within, term) { parts.push(term) }
@@ -106,10 +158,19 @@ inline fn Matcher.add_rare(
   outermost: Term,
   edit parts: List<Term>,
 ) {
+  proved require @is_for(query) and outermost < formula.first_own
+  claim never panics
+  claim terminates
+  claim @is_for(query) and within.is_same_as(old within)
+
   tops = query.places.first()?.heads else any_subexpression
   var term = outermost
   @stack.clear()
   loop {
+    invariant @is_for(query) and within.is_same_as(old within)
+    invariant term < formula.first_own and every other in @stack { other < formula.first_own }
+    decreases most_symbols(term) + @stack.sum(other => most_symbols(other))
+
     marks = guide.marks_of(term)
     if marks & formula.is_rare == 0 {
       add_common(edit within, term, marks, edit parts)

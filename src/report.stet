@@ -53,6 +53,9 @@ pub fn scan(
   var next: Size? = start.formula
   load(edit loaded[0], formulas.bytes(start.formula - page.first_formula), context)
   while next is some(number) {
+    invariant checker.is_for(context.query) and 0 <= turn <= 1
+    invariant next is none or not loaded[turn].token_list().is_empty()
+
     next = wanted.first_in(number + 1, page.end_formula)
     turn = 1 - turn
     if next is some(later) {
@@ -60,15 +63,10 @@ pub fn scan(
     }
 
     edit current = loaded[1 - turn]
-    whole = current.term_at(0)
-    if wanted.scope is :parts {
-      checker.find_parts(context.query, context.guide, edit current, edit found)
-    } else {
-      found.clear()
-      if checker.matches(context.query, edit current, whole) { found.push(whole) }
-    }
-
+    find(edit checker, context, wanted.scope, edit current, edit found)
     for at in (if number == start.formula { start.matches } else { 0 })..found.size {
+      invariant checker.is_for(context.query)
+
       if batch.ends.size == limit {
         batch.count += found.size - at
         break
@@ -81,42 +79,85 @@ pub fn scan(
 
       // The parts of one formula share a heading.
       if at == 0 {
-        put_heading(edit batch.text, formulas.article(number - page.first_formula))
-        writer.write(edit batch.text, context.font, current.token_list())
+        article = formulas.article(number - page.first_formula)
+        put_heading(edit batch.text, edit writer, context, article, current)
       }
 
-      if wanted.scope is :wholes {
-        batch.text.add("\n  whole formula")
-      } else {
-        if at == 0 { batch.text.add("\n") }
-        batch.text.add("  part: ")
-        put_term(edit batch.text, edit writer, context, current, found[at])
-      }
-
-      if not context.query.blanks.is_empty() {
-        if not checker.matches(context.query, edit current, found[at]) { fail Damaged {} }
-        for (position, label) in context.query.blanks {
-          batch.text.add("\n    ?")
-          batch.text.add(label)
-          batch.text.add(" := ")
-          put_term(edit batch.text, edit writer, context, current, u32(checker.found[position]))
-        }
-      }
-
-      batch.text.add("\n")
-      batch.count += 1
-      batch.ends.push(batch.text.size)
+      batch.add(edit writer, edit checker, context, wanted.scope, edit current, found[at])
     }
   }
 
   batch
 }
 
-inline fn put_heading(edit out: Output, article: Article) {
+// Lists a formula's matches in one scope.
+inline fn find(
+  edit checker: Matcher,
+  context: Context,
+  scope: Scope,
+  edit within: Formula,
+  edit found: List<Term>,
+) {
+  proved require checker.is_for(context.query) and not within.token_list().is_empty()
+  claim checker.is_for(context.query) and within.is_same_as(old within)
+
+  if scope is :parts {
+    checker.find_parts(context.query, context.guide, edit within, edit found)
+  } else {
+    whole = within.term_at(0)
+    found.clear()
+    if checker.matches(context.query, edit within, whole) { found.push(whole) }
+  }
+}
+
+// Writes one match, and what its blanks stand for.
+inline fn Batch.add(
+  edit self,
+  edit writer: Printer,
+  edit checker: Matcher,
+  context: Context,
+  scope: Scope,
+  edit within: Formula,
+  term: Term,
+) {
+  proved require checker.is_for(context.query)
+  claim checker.is_for(context.query) and within.is_same_as(old within)
+
+  if scope is :wholes {
+    @text.add("  whole formula")
+  } else {
+    @text.add("  part: ")
+    put_term(edit @text, edit writer, context, within, term)
+  }
+
+  if not context.query.blanks.is_empty() {
+    if not checker.matches(context.query, edit within, term) { fail Damaged {} }
+    for (position, label) in context.query.blanks {
+      @text.add("\n    ?")
+      @text.add(label)
+      @text.add(" := ")
+      put_term(edit @text, edit writer, context, within, u32(checker.found[position]))
+    }
+  }
+
+  @text.add("\n")
+  @count += 1
+  @ends.push(@text.size)
+}
+
+inline fn put_heading(
+  edit out: Output,
+  edit writer: Printer,
+  context: Context,
+  article: Article,
+  whole: Formula,
+) {
   out.add(article.title)
   out.add(", formula ")
   out.add_number(article.number)
   out.add(": ")
+  writer.write(edit out, context.font, whole.token_list())
+  out.add("\n")
 }
 
 inline fn put_term(

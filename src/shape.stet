@@ -1,0 +1,99 @@
+// What it means for a stored term to match a query. Only claims use this, and the tests' model
+// (model.tests) says the same of plain trees.
+import ./codes
+import ./formula { Nodes }
+import ./node { Head, Term }
+import ./notation { Symbol }
+import ./pattern { Pattern, Step, keeps_names }
+
+// The way from an expression down to one of its parts.
+pub spec type Route = top | left(Route) | right(Route)
+
+pub spec fn term_under(nodes: Nodes, term: Term, route: Route) -> Term {
+  match route {
+    :top => term
+    :left(above) => nodes.of(term_under(nodes, term, above)).without_name().left
+    :right(above) => nodes.of(term_under(nodes, term, above)).right
+  }
+}
+
+// Where one of a query's symbols is.
+pub spec data Position { route: Route, is_first_argument: Bool = false }
+
+// These three list the last first.
+pub spec fn arguments(list: Route, count: Int) -> [Position] {
+  if count <= 1 { return [Position { route: list, is_first_argument: true }] }
+  [Position { route: :right(list) }] + arguments(:left(list), count - 1)
+}
+
+pub spec fn operands(symbol: Symbol, route: Route) -> [Position] {
+  first = Position { route: :left(route) }
+  match symbol {
+    :operator(operator) if operator.arity() == 2 => [Position { route: :right(route) }, first]
+    :operator(_) => [first]
+    :call(count) => arguments(:right(route), count) + [first]
+    :variable(_) | :constant(_) | :blank(_) => []
+  }
+}
+
+pub spec fn still_to_come(query: [Symbol], done: Int) -> [Position] {
+  if not 0 < done <= query.size { return [Position { route: :top }] }
+  before = still_to_come(query, done - 1)
+  next = before.last() else return []
+  before[..before.size - 1] + operands(query[done - 1], next.route)
+}
+
+pub spec fn position_of(query: [Symbol], at: Int) -> Position {
+  still_to_come(query, at).last() else Position { route: :top }
+}
+
+// What a part of a match has to be. `heads` has a bit for each head that will do.
+pub spec data Demand { route: Route, heads: u64, constant: Int? = none }
+
+spec fn just(head: Head) -> u64 { u64(1) << head }
+
+pub spec fn commas(list: Route, count: Int) -> [Demand] {
+  if count <= 1 { return [] }
+  [Demand { route: list, heads: just(node.comma) }] + commas(:left(list), count - 1)
+}
+
+pub spec fn demands_of(symbol: Symbol, step: Step, position: Position) -> [Demand] {
+  route = position.route
+  match symbol {
+    :operator(operator) => [Demand { route, heads: just(node.head_of(operator)) }]
+    :call(count) => [Demand { route, heads: just(node.call) }] + commas(:right(route), count)
+    :variable(_) => [Demand { route, heads: just(node.variable) }]
+    :constant(_) => {
+      number = if step is :fixed(code) { codes.number_of(code) } else { 0 }
+      [Demand { route, heads: just(node.head_of_constant(number)), constant: number }]
+    }
+    // One blank never stands for several arguments.
+    :blank(_) if position.is_first_argument => [
+      Demand { route, heads: ~(just(node.nothing) | just(node.comma)) },
+    ]
+    :blank(_) => []
+  }
+}
+
+// Those of the query's first few symbols.
+pub spec fn demands(pattern: Pattern, done: Int) -> [Demand] {
+  if not 0 < done <= pattern.query.size { return [] }
+  at = done - 1
+  demands(pattern, at)
+    + demands_of(pattern.query[at], pattern.steps[at], position_of(pattern.query, at))
+}
+
+pub spec fn meets(nodes: Nodes, term: Term, demand: Demand) -> Bool {
+  part = nodes.of(term_under(nodes, term, demand.route))
+  has_bit(demand.heads, part.head) and if demand.constant is some(number) { part.left == number }
+}
+
+// The term that lies under each of the query's symbols.
+pub spec fn terms_under(query: [Symbol], nodes: Nodes, term: Term) -> [Int] {
+  range_list(0, query.size).map(at => Int(term_under(nodes, term, position_of(query, at).route)))
+}
+
+pub spec fn is_match(pattern: Pattern, nodes: Nodes, term: Term) -> Bool {
+  (every demand in demands(pattern, pattern.query.size) { meets(nodes, term, demand) })
+    and keeps_names(pattern.query, terms_under(pattern.query, nodes, term))
+}
