@@ -76,6 +76,10 @@ pub fn Candidates.keep_only(edit self, others: Candidates) {
 
 // Returns the first candidate in a range of formulas.
 pub inline fn Candidates.first_in(self, start: Size, end: Size) -> Size? {
+  claim never panics
+  claim terminates
+  claim if result is some(first) { start <= first < end }
+
   var word = start / 64
   var bits = (try @bits.get(word)) & (u64.max_value() <<% (start % 64))
   while bits == 0 {

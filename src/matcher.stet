@@ -124,6 +124,11 @@ pub fn Matcher.find_parts(
   claim terminates
   claim @is_for(query) and within.is_same_as(old within)
 
+  // The whole formula isn't one of its own parts, and no part is listed twice.
+  claim if succeeds {
+    not parts.has(within.nodes().term_at(0)) and has_no_repeats(parts)
+  }
+
   parts.clear()
   for at in 0..within.lead_list().size {
     invariant @is_for(query) and within.is_same_as(old within)
@@ -138,7 +143,8 @@ pub fn Matcher.find_parts(
     }
   }
 
-  if parts.first() == within.term_at(0) { parts.remove(0) }
+  whole = within.term_at(0)
+  parts.retain(part => part != whole)
   if parts.size > 1 { drop_repeats(edit parts) }
 }
 
@@ -185,7 +191,19 @@ inline fn Matcher.add_rare(
   }
 }
 
+spec fn has_no_repeats(terms: [Term]) -> Bool {
+  every j in 0..terms.size {
+    every i in 0..j { terms[i] != terms[j] }
+  }
+}
+
 fn drop_repeats(edit parts: List<Term>) {
+  require parts.size > 0
+  claim never panics
+  claim terminates
+  claim has_no_repeats(parts)
+  claim every term: Term { parts.has(term) == (old parts).has(term) }
+
   if parts.size > 64 {
     parts = Set.of(parts).keys()
     return
@@ -193,6 +211,10 @@ fn drop_repeats(edit parts: List<Term>) {
 
   var count = 1
   for at in 1..parts.size {
+    invariant 1 <= count <= at and parts.size == old parts.size and parts[at..] == (old parts)[at..]
+    invariant has_no_repeats(parts[..count])
+    invariant every term: Term { parts[..count].has(term) == (old parts)[..at].has(term) }
+
     if parts[..count].has(parts[at]) { continue }
     parts[count] = parts[at]
     count += 1

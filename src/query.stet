@@ -61,6 +61,7 @@ pub type Query {
 }
   claim are_routes_for(@places, @routes)
   claim @slots.size == @pattern.query.size and are_slots_for(@pattern.query, @slots, @routes)
+  claim every blank in @blanks { blank.0 < @pattern.query.size }
   claim @places.map(place => place.demand()) == shape.demands(@pattern, @pattern.query.size)
 
 // The pattern was compiled for the dictionary's constants.

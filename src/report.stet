@@ -6,6 +6,7 @@ import ./node { Term, first_term }
 import ./packed { Damaged }
 import ./printer { Font, Output, Printer }
 import ./query { Matcher, Query }
+import ./shape { is_match }
 import ./store { Article, Formulas, Terms }
 
 // What all of a search's pages share.
@@ -28,11 +29,18 @@ pub fn Context.new(
 pub data Cursor { formula: Size, matches: Size = 0 }
 
 // Some matches that follow each other. Those past the limit are only counted.
-pub data Batch {
-  count: Size = 0,
+pub type Batch {
+  pub readonly scope: Scope,
+  pub readonly count: Size = 0,
   text: Output = Output.new(),
-  ends: List<Size> = [],  // where each match's text ends
-  rest: Cursor? = none,   // where to go on from, if it stopped because the text was long enough
+  pub readonly ends: List<Size> = [],  // where each match's text ends
+  pub readonly rest: Cursor? = none,   // where to go on from, if the text was long enough to stop
+}
+
+pub fn Batch.new(scope: Scope) -> Batch { Batch { scope } }
+
+pub fn Batch.text_of_first(self, matches: Size) -> [u8] {
+  @text.bytes[..@ends.first_items(matches).last() else 0]
 }
 
 // Goes through a page's candidates, from the one at `start` until the text is over `most_bytes`.
@@ -45,7 +53,12 @@ pub fn scan(
   limit: Size,
   most_bytes: Size,
 ) -> Batch {
-  var batch = Batch {}, formulas = Formulas.new(bytes), found = List<Term>()
+  require page.first_formula <= start.formula < page.end_formula <= 1 << 30
+  claim never panics
+  claim terminates
+  claim if succeeds { result.scope == wanted.scope }
+
+  var batch = Batch.new(wanted.scope), formulas = Formulas.new(bytes), found = List<Term>()
   var checker = Matcher.new(context.query), writer = Printer.new()
 
   // Memory is slow, so each formula's terms are fetched while the one before it is dealt with.
@@ -55,6 +68,9 @@ pub fn scan(
   while next is some(number) {
     invariant checker.is_for(context.query) and 0 <= turn <= 1
     invariant next is none or not loaded[turn].token_list().is_empty()
+    invariant batch.scope == wanted.scope
+    invariant if next is some(upcoming) { start.formula <= upcoming < page.end_formula }
+    decreases page.end_formula - (next else page.end_formula)
 
     next = wanted.first_in(number + 1, page.end_formula)
     turn = 1 - turn
@@ -65,10 +81,11 @@ pub fn scan(
     edit current = loaded[1 - turn]
     find(edit checker, context, wanted.scope, edit current, edit found)
     for at in (if number == start.formula { start.matches } else { 0 })..found.size {
-      invariant checker.is_for(context.query)
+      invariant checker.is_for(context.query) and batch.scope == wanted.scope
+      invariant every term in found { scope_of(current, term) == batch.scope }
 
       if batch.ends.size == limit {
-        batch.count += found.size - at
+        batch.count = Size.of(batch.count + found.size - at) else fail Damaged {}
         break
       }
 
@@ -83,11 +100,15 @@ pub fn scan(
         put_heading(edit batch.text, edit writer, context, article, current)
       }
 
-      batch.add(edit writer, edit checker, context, wanted.scope, edit current, found[at])
+      batch.add(edit writer, edit checker, context, edit current, found[at])
     }
   }
 
   batch
+}
+
+spec fn scope_of(within: Formula, term: Term) -> Scope {
+  if term == within.nodes().term_at(0) { :wholes } else { :parts }
 }
 
 // Lists a formula's matches in one scope.
@@ -100,6 +121,16 @@ inline fn find(
 ) {
   proved require checker.is_for(context.query) and not within.token_list().is_empty()
   claim checker.is_for(context.query) and within.is_same_as(old within)
+  claim never panics
+  claim terminates
+  claim if succeeds {
+    every term in found { scope_of(within, term) == scope }
+  }
+
+  spec nodes = (old within).nodes()
+  claim if succeeds and scope is :wholes {
+    found.size == Int(is_match(context.query.pattern, nodes, nodes.term_at(0)))
+  }
 
   if scope is :parts {
     checker.find_parts(context.query, context.guide, edit within, edit found)
@@ -116,14 +147,17 @@ inline fn Batch.add(
   edit writer: Printer,
   edit checker: Matcher,
   context: Context,
-  scope: Scope,
   edit within: Formula,
   term: Term,
 ) {
+  // A batch of wholes has only whole formulas, and a batch of parts has none.
+  proved require scope_of(within, term) == @scope
   proved require checker.is_for(context.query)
   claim checker.is_for(context.query) and within.is_same_as(old within)
+  claim never panics
+  claim terminates
 
-  if scope is :wholes {
+  if @scope is :wholes {
     @text.add("  whole formula")
   } else {
     @text.add("  part: ")
@@ -141,7 +175,7 @@ inline fn Batch.add(
   }
 
   @text.add("\n")
-  @count += 1
+  @count = Size.of(@count + 1) else fail Damaged {}
   @ends.push(@text.size)
 }
 
@@ -168,6 +202,7 @@ inline fn put_term(
   term: Term,
 ) {
   if term >= first_own {
+    if term - first_own >= within.token_list().size { fail Damaged {} }
     writer.write(edit out, context.font, within.token_list()[term - first_own..])
   } else {
     writer.write(edit out, context.font, [term])

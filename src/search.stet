@@ -9,6 +9,7 @@ import ./index { Contents, Page }
 import ./notation { Symbol }
 import ./packed { Damaged }
 import ./pattern
+import ./printout { Printout }
 import ./query { Query }
 import ./report { Batch, Context, Counts, Cursor }
 import ./source { Source }
@@ -133,14 +134,16 @@ type Search {
   context: read Context,
   limit: Size,
   budgets: Budgets,
-}
+} where wanted.size == 2 and wanted[0].scope is :wholes and wanted[1].scope is :parts
 
 // A page's first batch in one scope.
-type Opening { scope: Scope, page: Page, batch: Batch }
+type Opening { page: Page, batch: Batch }
 
 // Checks each page of formulas, and returns those that have matches, in the order that they're
 // shown.
 fn Search.first_batches(self) -> List<Opening> {
+  claim if succeeds { has_wholes_first(result) }
+
   by_job = cores.map(@contents.formulas.chunks(pages_per_job).list(), pages => {
     var openings = List<Opening>()
     read_each(
@@ -150,7 +153,7 @@ fn Search.first_batches(self) -> List<Opening> {
         formula = scoped.first_in(page.first_formula, page.end_formula) else continue
         batch =
           report.scan(@context, page, bytes, scoped, Cursor { formula }, @limit, @budgets.first)
-        if batch.count > 0 { openings.push(Opening { scope: scoped.scope, page, batch }) }
+        if batch.count > 0 { openings.push(Opening { page, batch }) }
       },
     )
 
@@ -162,73 +165,85 @@ fn Search.first_batches(self) -> List<Opening> {
   in_order(openings)
 }
 
+spec fn has_wholes_first(openings: [Opening]) -> Bool {
+  every i in 0..openings.size {
+    every j in i..openings.size {
+      if openings[j].batch.scope is :wholes { openings[i].batch.scope is :wholes }
+    }
+  }
+}
+
 // Puts whole formulas first, and otherwise keeps the journal's order.
 fn in_order(take openings: List<Opening>) -> List<Opening> {
   claim is_permutation(result, old openings)
-  claim every i in 0..result.size {
-    every j in i..result.size {
-      if result[j].scope is :wholes { result[i].scope is :wholes }
-    }
-  }
+  claim has_wholes_first(result)
 
-  openings.sort_by(opening => opening.scope is :parts)
+  openings.sort_by(opening => opening.batch.scope is :parts)
   openings
 }
 
 // Writes each page's first batch and the rest of its matches. Returns how many each scope has.
 fn Search.show<E: Copy>(
   self,
-  openings: [Opening],
+  take openings: List<Opening>,
   write: concurrent fn([u8]) fails E,
 ) -> [Size; 2] {
-  var printout = Printout { room: @limit }
-  if openings.all(opening => opening.batch.rest is none) {
-    for opening in openings { printout.add(opening.scope, opening.batch, write) }
+  proved require has_wholes_first(openings)
+
+  var showing = Showing { openings, printout: Printout.new(@limit) }
+  rests = showing.openings.map(opening => rest_of(opening.page, opening.batch))
+  if rests.all(rest => rest.start is none) {
+    for rest in rests { showing.add_page(self, Batch.new(rest.scope), write) }
   } else {
-    printout = cores.fold(
-      List.filled_by(openings.size, at => at),
+    showing = cores.fold(
+      rests,
       :in_order,
-      printout,
-      at => (at, @next_batch(openings[at], openings[at].batch.rest, @limit)),
-      (edit so_far, take result) => {
-        opening = openings[result.0]
-        so_far.add(opening.scope, opening.batch, write)
-        var batch = take result.1
-        loop {
-          so_far.add(opening.scope, batch, write)
-          if batch.rest is none { break }
-          batch = @next_batch(opening, batch.rest, so_far.room)
-        }
-      },
+      showing,
+      rest => @next_batch(rest, @limit),
+      (edit so_far, take second) => so_far.add_page(self, second, write),
     )
   }
 
+  var printout = take showing.printout
   printout.flush(write)
   printout.counts
 }
 
-fn Search.next_batch(self, opening: Opening, rest: Cursor?, limit: Size) -> Batch {
-  start = rest else return Batch {}
-  bytes = read(@file, opening.page)
-  wanted = @wanted[Int(opening.scope)]
-  report.scan(@context, opening.page, bytes, wanted, start, limit, @budgets.later)
+// The pages to show, and how many of them have been.
+type Showing { openings: List<Opening>, done: Size = 0, printout: Printout }
+  claim has_wholes_first(@openings)
+  claim if @printout.scope is :parts {
+    every at in @done..@openings.size { @openings[at].batch.scope is :parts }
+  }
+
+// Writes all of the next page's matches, given its second batch.
+fn Showing.add_page<E>(edit self, job: Search, take second: Batch, write: fn([u8]) fails E) {
+  require @openings.get(@done)?.batch.scope == second.scope
+
+  @done += 1
+  page = @openings[@done - 1].page
+  @printout.add(@openings[@done - 1].batch, write)
+  var batch = second
+  loop {
+    invariant batch.scope == @printout.scope == @openings[@done - 1].batch.scope
+
+    @printout.add(batch, write)
+    if batch.rest is none { return }
+    batch = job.next_batch(rest_of(page, batch), @printout.room)
+  }
 }
 
-// Short texts are gathered, to save calls of the system.
-const smallest_write = 1 << 15
+// What a batch left of its page.
+type Rest { page: Page, scope: Scope, start: Cursor? }
 
-type Printout { room: Size, counts: [Size; 2] = [0, 0], waiting: List<u8> = [] }
-
-fn Printout.add<E>(edit self, scope: Scope, batch: Batch, write: fn([u8]) fails E) {
-  @counts[Int(scope)] += batch.count
-  shown = batch.ends.first_items(@room)
-  @room -= shown.size
-  text = batch.text.bytes[..shown.last() else 0]
-  if @waiting.size + text.size >= smallest_write { @flush(write) }
-  if text.size >= smallest_write { write(text) } else { @waiting.extend(text) }
+fn rest_of(page: Page, batch: Batch) -> Rest {
+  Rest { page, scope: batch.scope, start: batch.rest }
 }
 
-fn Printout.flush<E>(edit self, write: fn([u8]) fails E) {
-  if not @waiting.is_empty() { write(@waiting) }
-  @waiting.clear()
+fn Search.next_batch(self, rest: Rest, limit: Size) -> Batch {
+  claim if succeeds { result.scope == rest.scope }
+
+  start = rest.start else return Batch.new(rest.scope)
+  bytes = read(@file, rest.page)
+  report.scan(@context, rest.page, bytes, @wanted[Int(rest.scope)], start, limit, @budgets.later)
 }

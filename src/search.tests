@@ -86,6 +86,21 @@ test "a search writes what the plain one does, however the work is cut up" (
   }
 }
 
+// A page that starts with the long title is written at once, and the others wait in a buffer.
+test "whole formulas come first, when long and short batches are mixed" {
+  text = "[Short]\n-x\ny\n[{"Long".repeat(9000)}]\nx + y\nx\n[Last]\nz\nz!"
+  budgets = each(Budgets {}, Budgets { first: 1 << 20 })
+  limit = each(no_limit, 2, 5)
+  (written, counts) = answer(file_of(text, is_cut_small: true), "t", limit, budgets)
+  expected: List<Str> = [
+    "  whole formula", "  whole formula", "  whole formula",
+    "  part: x", "  part: x", "  part: y", "  part: z",
+  ]
+
+  expect written.lines().filter(line => line.starts_with(" ")) == expected.first_items(limit)
+  expect (written, counts) == plain_answer(plain_file(text), "t", limit)
+}
+
 const sample: [u8] = embed "../sample/journal.txt"
 
 test "each formula of the sample journal, and some shapes, as queries of that journal" {
