@@ -71,7 +71,26 @@ pub inline fn Reader.bytes(edit self, count: Size) -> [u8] {
   bytes
 }
 
-pub inline fn Reader.block(edit self) -> [u8] { @bytes(@size()) }
+pub inline fn Reader.block(edit self) -> [u8] {
+  claim if succeeds {
+    split_block(old @rest) == (result, @rest)
+  } else {
+    split_block(old @rest) is none
+  }
+
+  @bytes(@size())
+}
+
+// The block that some bytes start with, and what follows it.
+pub spec fn split_block(bytes: [u8]) -> ([u8], [u8])? {
+  claim if result is some((block, rest)) { block.size + rest.size < bytes.size }
+
+  start = leb128.end(bytes, 0)
+  if not 0 < start <= bytes.size { return none }
+  end = start + leb128.first(bytes)
+  if not start <= end <= bytes.size { return none }
+  (bytes[start..end], bytes[end..])
+}
 
 test "what's written reads back" (size: Size, block: List<u8>) {
   var out = List<u8>()

@@ -13,6 +13,8 @@
 //
 // The top row is cut into pages, each for a range of keys, which are written and searched on all
 // cores. Where a range ends inside a subtree, the next page repeats the path to it.
+part proofs/tree
+
 import parallel
 import ./filing { Run }
 import ./key { Key }
@@ -121,8 +123,59 @@ pub type Filter = [u64; key.length]
 
 pub data Leaf { is_whole: Bool, parts: Size, count: Size, formulas: [u8] }
 
+pub spec fn passes(filter: Filter, symbols: [u8]) -> Bool {
+  every at in 0..min(symbols.size, key.length) { has_bit(filter[at], symbols[at] % 64) }
+}
+
+// A key and the bytes of its leaf. Where the tree is damaged, it's the symbols above there and
+// none.
+pub spec data Filed { symbols: [u8], bytes: [u8]? }
+
+pub spec fn Filed.leaf(self) -> Leaf? {
+  read_leaf(try @bytes, try @symbols.last()) catch _ { return none }
+}
+
+spec fn label_size_of(block: [u8], depth: Int) -> Int? {
+  (try block.first_items(max(key.length - depth, 0)).find_where(byte => byte >= ends_label)) + 1
+}
+
+// All that's in a row of nodes, with nothing skipped.
+pub spec fn filed_in(row: [u8], above: [u8]) -> [Filed] {
+  decreases row.size
+
+  if row.is_empty() { return [] }
+  damage = Filed { symbols: above, bytes: none }
+  (block, rest) = packed.split_block(row) else return [damage]
+  label_size = label_size_of(block, above.size)
+    else return [Filed { symbols: above + block, bytes: none }] + filed_in(rest, above)
+
+  symbols = above + block[..label_size]
+  if symbols.size == key.length {
+    [Filed { symbols, bytes: block[label_size..] }] + filed_in(rest, above)
+  } else {
+    filed_in(block[label_size..], symbols) + filed_in(rest, above)
+  }
+}
+
+pub spec fn passing_in(filter: Filter, row: [u8], above: [u8]) -> [Filed] {
+  opaque
+
+  claim if row.is_empty() { result == [] }
+
+  filed_in(row, above).filter(filed => passes(filter, filed.symbols))
+}
+
 // The nodes of a row that haven't been looked at, and how many symbols are above them.
-type Row { nodes: Reader, depth: Size where it < key.length }
+type Row { nodes: Reader, depth: Size where it < key.length, above: ProofOnly<List<u8>> }
+
+spec fn Row.is_reached(self, filter: Filter) -> Bool {
+  @above.size == @depth and passes(filter, @above)
+}
+
+spec fn passing_in_rows(filter: Filter, rows: [Row]) -> [Filed] {
+  last = rows.last() else return []
+  passing_in(filter, last.nodes.rest, last.above) + passing_in_rows(filter, rows[..rows.size - 1])
+}
 
 // Goes through the leaves of a page whose keys get through a filter.
 pub type Walk {
@@ -130,9 +183,16 @@ pub type Walk {
   row: Row,
   outer_rows: List<Row> = [],  // from the top down
 }
+  claim @row.is_reached(@filter) and every row in @outer_rows { row.is_reached(@filter) }
+
+pub spec fn Walk.remaining(self) -> [Filed] {
+  passing_in(@filter, @row.nodes.rest, @row.above) + passing_in_rows(@filter, @outer_rows)
+}
 
 pub inline fn Walk.new(page: [u8], filter: Filter) -> Walk {
-  Walk { filter, row: Row { nodes: Reader { rest: page }, depth: 0 } }
+  claim result.remaining() == passing_in(filter, page, [])
+
+  Walk { filter, row: Row { nodes: Reader { rest: page }, depth: 0, above: proof_only([]) } }
 }
 
 // Each move of a walk makes this smaller.
@@ -147,8 +207,19 @@ pub inline fn Walk.next(edit self) -> Leaf? {
   claim terminates
   claim if succeeds and result is not none { @work_left() < (old self).work_left() }
 
+  // It gives each leaf that gets through the filter and no other, and fails only at damage.
+  spec due = (old self).remaining()
+  claim fails == (due.size > 0 and due[0].leaf() is none)
+  claim if succeeds {
+    if due.is_empty() {
+      result is none
+    } else {
+      result == due[0].leaf() and @remaining() == due[1..]
+    }
+  }
+
   loop {
-    invariant @work_left() <= (old self).work_left()
+    invariant @work_left() <= (old self).work_left() and @remaining() == due
     decreases @work_left()
 
     if @row.nodes.is_done() {
@@ -156,17 +227,34 @@ pub inline fn Walk.next(edit self) -> Leaf? {
       continue
     }
 
+    proof by_first_node(@filter, @row.nodes.rest, @row.above)
     block = @row.nodes.block()
-    label_size = passing_label(block, @filter, @row.depth) else continue
+    label_size = passing_label(block, @filter, @row.depth, @row.above) else continue
     depth = @row.depth + label_size
     if depth == key.length { return read_leaf(block[label_size..], block[label_size - 1]) }
     @outer_rows.push(@row)
-    @row = Row { nodes: Reader { rest: block[label_size..] }, depth }
+    spec above = @row.above + block[..label_size]
+    @row = Row { nodes: Reader { rest: block[label_size..] }, depth, above: proof_only(above) }
   }
 }
 
 // Returns the size of a node's label, or none if the filter stops it.
-inline fn passing_label(block: [u8], filter: Filter, depth: Size) -> Size? {
+inline fn passing_label(
+  block: [u8],
+  filter: Filter,
+  depth: Size,
+  above: ProofOnly<List<u8>>,
+) -> Size? {
+  proved require above.size == depth < key.length and passes(filter, above)
+  spec size = label_size_of(block, depth)
+  claim if not passes(filter, above + block[..size else block.size]) {
+    succeeds and result is none
+  } else if size is none {
+    fails
+  } else {
+    succeeds and result == size
+  }
+
   for at, byte in block.first_items(key.length - depth) {
     if (filter[depth + at] >> Int(byte % 64)) & 1 == 0 { return none }
     if byte >= ends_label { return at + 1 }
