@@ -43,27 +43,75 @@ pub inline fn put(edit out: List<u8>, count: Size, total: FormulaCount, fill: fn
   out.truncate(at + Int(used > 0))
 }
 
-// Passes `visit` a list's formulas in order, until it returns false.
-pub inline fn read(bytes: [u8], count: Size, total: FormulaCount, visit: fn(Size) -> Bool) {
-  if not 0 < count <= total { fail Damaged {} }
-  width = low_width(count, total)
-  var position: Size = 0, next: Size = 0
-  for _ in 0..count {
-    var high = 0, bits = bits_at(bytes, position)
-    while bits & 0xff_ffff == 0 {
-      high += 24
-      bits = bits_at(bytes, position + high)
-    }
+// How many of a list's bits have been read, and the least that its next formula can be.
+data Progress { position: Size = 0, next: Size = 0 }
 
-    zeros = bits.trailing_zeros()
-    high += zeros
-    if high > total { fail Damaged {} }
-    formula = next + (high << width) + Int((bits >> (zeros + 1)) & ((u64(1) << width) - 1))
-    if formula >= total { fail Damaged {} }
-    if not visit(formula) { return }
-    position += high + 1 + width
-    next = formula + 1
+// Reads a list's formulas in order.
+pub type Reader { bytes: [u8], total: FormulaCount, width: Width, left: Size, done: Progress }
+
+pub inline fn Reader.new(bytes: [u8], count: Size, total: FormulaCount) -> Reader {
+  claim if succeeds { result.remaining().size <= total }
+
+  if not 0 < count <= total { fail Damaged {} }
+  Reader { bytes, total, width: low_width(count, total), left: count, done: Progress {} }
+}
+
+// The formulas that are still to come, as far as any damage.
+pub spec fn Reader.remaining(self) -> [Int] { formulas_from(@bytes, @total, @width, @left, @done) }
+
+spec fn formulas_from(
+  bytes: [u8],
+  total: FormulaCount,
+  width: Width,
+  count: Int,
+  done: Progress,
+) -> [Int] {
+  claim result.size <= max(count, 0) and every formula in result { formula >= done.next }
+
+  if count > 0 and read_one(bytes, total, width, done) returns later {
+    return [later.next - 1] + formulas_from(bytes, total, width, count - 1, later)
   }
+
+  []
+}
+
+pub inline fn Reader.next(edit self) -> Size? {
+  claim never panics
+  claim terminates
+  spec due = (old self).remaining()
+  claim if succeeds {
+    if result is some(formula) {
+      formula < @total
+        and due == [formula] + @remaining()
+        and every later in @remaining() { later > formula }
+    } else {
+      due == []
+    }
+  }
+
+  if @left == 0 { return none }
+  @done = read_one(@bytes, @total, @width, @done)
+  @left -= 1
+  @done.next - 1
+}
+
+inline fn read_one(bytes: [u8], total: FormulaCount, width: Width, done: Progress) -> Progress {
+  claim never panics
+  claim terminates
+  claim if succeeds { done.next < result.next <= total }
+
+  var high = 0, bits = bits_at(bytes, done.position)
+  while bits & 0xff_ffff == 0 {
+    high += 24
+    bits = bits_at(bytes, done.position + high)
+  }
+
+  zeros = bits.trailing_zeros()
+  high += zeros
+  if high > total { fail Damaged {} }
+  formula = done.next + (high << width) + Int((bits >> (zeros + 1)) & ((u64(1) << width) - 1))
+  if formula >= total { fail Damaged {} }
+  Progress { position: done.position + high + 1 + width, next: formula + 1 }
 }
 
 // Returns the next 57 bits or more.

@@ -132,7 +132,9 @@ pub spec fn passes(filter: Filter, symbols: [u8]) -> Bool {
 pub spec data Filed { symbols: [u8], bytes: [u8]? }
 
 pub spec fn Filed.leaf(self) -> Leaf? {
-  read_leaf(try @bytes, try @symbols.last()) catch _ { return none }
+  bytes = try @bytes
+  if bytes.size > Size.max_items() { return none }
+  read_leaf(bytes, try @symbols.last()) catch _ { return none }
 }
 
 spec fn label_size_of(block: [u8], depth: Int) -> Int? {

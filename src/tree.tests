@@ -27,12 +27,8 @@ fn found(pages: [List<u8>], filter: Filter, total: FormulaCount) -> List<(Int, L
   for page in pages {
     var walk = Walk.new(page, filter)
     while walk.next() is some(leaf) {
-      var formulas = List<Int>()
-      postings.read(leaf.formulas, leaf.count, total, formula => {
-        formulas.push(formula)
-        true
-      })
-
+      var reader = postings.Reader.new(leaf.formulas, leaf.count, total), formulas = List<Int>()
+      while reader.next() is some(formula) { formulas.push(formula) }
       leaves.push((leaf.parts, formulas))
     }
   }
