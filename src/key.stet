@@ -45,11 +45,27 @@ pub inline fn symbol(key: Key, place: Int) -> u8 {
   u8((key >> (head_bits * (length - 1 - place))) & ((1 << head_bits) - 1))
 }
 
+pub spec fn symbols_of(key: Key) -> [u8] { range_list(0, length).map(place => symbol(key, place)) }
+
+pub spec fn says_same(symbols: [u8], pair: Int) -> Bool {
+  has_bit((symbols.get(length - 1 - (pair + 1) / head_bits) else 0) % 64, (pair + 1) % head_bits)
+}
+
 // Returns the place of the symbol that has a pair's bit, and a bit for each value of that symbol
 // which says that the pair is the same, or that it isn't.
 pub fn symbols_where(pair: Size, is_same: Bool) -> (Int, u64) {
+  claim result.0 == length - 1 - (pair + 1) / head_bits
+  claim every value in 0..64 {
+    has_bit(result.1, value) == (has_bit(u64(value), (pair + 1) % head_bits) == is_same)
+  }
+
   var symbols: u64 = 0
   for value in 0..1 << head_bits {
+    invariant every one in 0..64 {
+      has_bit(symbols, one)
+        == (one < value and has_bit(u64(one), (pair + 1) % head_bits) == is_same)
+    }
+
     if (value >> ((pair + 1) % head_bits)) & 1 == Int(is_same) { symbols |= u64(1) << value }
   }
 
@@ -77,24 +93,51 @@ fn blurred(head: Head) -> Head {
 
 const blurred_heads: [u8; 1 << head_bits] = lookup.table_of(head => u8(blurred(head)))
 
+pub spec fn symbol_for(head: Head, place: Int) -> Int {
+  if place == top or place == left or place == right { head } else { blurred_heads[head] }
+}
+
 // Given a bit for each head that may be at a place, returns one for each symbol that a key may
 // have.
 pub fn symbols_for(heads: u64, place: Int) -> u64 {
+  claim every head in 0..64 {
+    if has_bit(heads, head) { has_bit(result, symbol_for(head, place)) }
+  }
+
   if place == top or place == left or place == right { return heads }
   var symbols: u64 = 0
-  for head, symbol in blurred_heads { symbols |= ((heads >> head) & 1) << Int(symbol) }
+  for head, symbol in blurred_heads {
+    invariant every one in 0..head {
+      if has_bit(heads, one) { has_bit(symbols, blurred_heads[one]) }
+    }
+
+    symbols |= ((heads >> head) & 1) << Int(symbol)
+  }
+
   symbols
 }
 
 // Returns whether the symbol at a place is enough to tell if its head is one of `heads`.
 pub fn tells(heads: u64, place: Int) -> Bool {
+  claim if result {
+    every head in 0..64 {
+      has_bit(heads, head) == has_bit(symbols_for(heads, place), symbol_for(head, place))
+    }
+  }
+
   symbols_for(heads, place) & symbols_for(~heads, place) == 0
 }
 
 inline fn three_heads(first: Head, second: u32, third: u32) -> u32 {
+  claim result == first * 4096 + blurred_heads[second] * 64 + blurred_heads[third]
+
   (u32(first) << (2 * head_bits))
     | (u32(blurred_heads[second]) << head_bits)
     | u32(blurred_heads[third])
+}
+
+pub spec fn Outline.has_heads(self, own: Head, first: Head, second: Head) -> Bool {
+  @heads == three_heads(own, u32(first), u32(second))
 }
 
 pub inline fn outline(term: Term, head: Head, first: Outline, second: Outline) -> Outline {
@@ -114,15 +157,50 @@ pub inline fn stored_outline(nodes: [u64], term: Term) -> Outline {
 // Returns the key of a part of a formula.
 pub inline fn of(head: Head, first: Outline, second: Outline) -> Key {
   terms = [0, first.term, first.left, first.right, second.term, second.left, second.right]
+  joined(head, first.heads, second.heads, sameness_of(terms))
+}
+
+inline fn sameness_of(terms: [Term; head_count]) -> u64 {
+  claim result < 1 << (2 * head_bits) and result & whole_formula == 0
+  claim every pair in 0..pairs.size {
+    has_bit(result, pair + 1) == (terms[pairs[pair].0] == terms[pairs[pair].1])
+  }
+
   var sameness: u64 = 0
   for bit in 0..pairs.size {
+    invariant sameness < 2 << bit and sameness & whole_formula == 0
+    invariant every pair in 0..bit {
+      has_bit(sameness, pair + 1) == (terms[pairs[pair].0] == terms[pairs[pair].1])
+    }
+
     sameness |= u64(Int(terms[pairs[bit].0] == terms[pairs[bit].1])) << (bit + 1)
   }
 
+  sameness
+}
+
+inline fn joined(head: Head, first: u32, second: u32, sameness: u64) -> Key {
+  claim if max(first, second) < 1 << (3 * head_bits) and sameness < 1 << (2 * head_bits) {
+    symbol(result, top) == head
+      and has_three(result, left, first)
+      and has_three(result, right, second)
+      and every pair in 0..pairs.size {
+        says_same(symbols_of(result), pair) == has_bit(sameness, pair + 1)
+      }
+  }
+
   (u64(head) << (8 * head_bits))
-    | (u64(first.heads) << (5 * head_bits))
-    | (u64(second.heads) << (2 * head_bits))
+    | (u64(first) << (5 * head_bits))
+    | (u64(second) << (2 * head_bits))
     | sameness
+}
+
+spec fn has_three(key: Key, place: Int, heads: u32) -> Bool {
+  require 0 <= place < head_count
+
+  symbol(key, place) == heads / 4096
+    and symbol(key, place + 1) == heads / 64 % 64
+    and symbol(key, place + 2) == heads % 64
 }
 
 // Returns the key of a term in a dictionary's nodes, as a part of a formula.

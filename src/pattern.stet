@@ -66,6 +66,18 @@ pub fn Pattern.must_be_same(self, one: Size, other: Size) -> Bool? {
   }
 }
 
+// Those pairs are all that the rules for names ask for.
+pub proof fn names_go_by_pairs(pattern: Pattern, found: [Size]) {
+  require found.size == pattern.steps.size
+  claim keeps_names(pattern.query, found) == every one in 0..found.size {
+    every other in 0..found.size {
+      if pattern.must_be_same(one, other) is some(is_same) {
+        is_same == (found[one] == found[other])
+      }
+    }
+  }
+}
+
 // Whether each name stands for one term throughout, and no two variables for the same one.
 pub fn Pattern.is_consistent(self, found: [Size]) -> Bool {
   require found.size == @steps.size

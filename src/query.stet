@@ -1,15 +1,15 @@
 // A query, made ready for an index: a filter for the tree's keys, and a matcher for stored terms.
-part filters, matcher
+part filters, matcher, proofs/filters
 
 import ./codes
-import ./formula { Formula, Guide }
+import ./formula { Formula, Guide, Nodes }
 import ./key
 import ./node { Head, Term, first_term }
 import ./notation { Symbol }
 import ./pattern { Pattern, Step, keeps_names }
-import ./shape { Demand, Position, Route, is_match, meets, term_under }
+import ./shape { Demand, Position, Route, is_key_of, is_match, meets, term_under }
 import ./store { Terms, most_symbols }
-import ./tree { Filter }
+import ./tree { Filter, passes }
 
 // A test of the term in one of a matcher's slots. Slot 0 has the term that's being tried, and then
 // each place in turn adds two slots, for its term's operands.
@@ -19,6 +19,8 @@ type Place {
   constant: Term? = none,
   route: ProofOnly<Route>,
 }
+  claim not has(@heads, node.nothing)
+  claim if @constant is some(number) { @heads == only(node.head_of_constant(number)) }
 
 spec fn Place.demand(self) -> Demand {
   if @constant is some(number) {
@@ -164,7 +166,8 @@ fn Plan.add_arguments(edit self, list: Hole, count: Size) {
 
 // Returns the holes for the place's operands.
 fn Plan.add_place(edit self, hole: Hole, heads: u64, constant: Term? = none) -> (Hole, Hole) {
-  proved require hole.is_in(@routes)
+  proved require hole.is_in(@routes) and not has(heads, node.nothing)
+  proved require if constant is some(number) { heads == only(node.head_of_constant(number)) }
   claim @demands()
     == (old self).demands()
       + [Place { slot: hole.slot, heads, constant, route: hole.route }.demand()]

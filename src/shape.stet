@@ -2,6 +2,7 @@
 // (model.tests) says the same of plain trees.
 import ./codes
 import ./formula { Nodes }
+import ./key { Outline }
 import ./node { Head, Term }
 import ./notation { Symbol }
 import ./pattern { Pattern, Step, keeps_names }
@@ -96,4 +97,71 @@ pub spec fn terms_under(query: [Symbol], nodes: Nodes, term: Term) -> [Int] {
 pub spec fn is_match(pattern: Pattern, nodes: Nodes, term: Term) -> Bool {
   (every demand in demands(pattern, pattern.query.size) { meets(nodes, term, demand) })
     and keeps_names(pattern.query, terms_under(pattern.query, nodes, term))
+}
+
+// The part of a term that has its head at a place of the term's key.
+pub spec fn key_part(nodes: Nodes, term: Term, place: Int) -> Term {
+  left = nodes.of(term).without_name().left
+  right = nodes.of(term).right
+  parts = [
+    term,
+    left,
+    nodes.of(left).without_name().left,
+    nodes.of(left).right,
+    right,
+    nodes.of(right).without_name().left,
+    nodes.of(right).right,
+  ]
+
+  parts.get(place) else 0
+}
+
+// Whether these are the symbols that a term should be filed under.
+pub spec fn is_key_of(symbols: [u8], nodes: Nodes, term: Term) -> Bool {
+  symbols.size == key.length
+    and (every place in 0..key.head_count {
+      symbols[place] % 64 == key.symbol_for(nodes.of(key_part(nodes, term, place)).head, place)
+    })
+    and every pair in 0..key.pairs.size {
+      key.says_same(symbols, pair)
+        == (key_part(nodes, term, key.pairs[pair].0) == key_part(nodes, term, key.pairs[pair].1))
+    }
+}
+
+// Whether each constant has the head that its number gives it.
+pub spec fn has_right_constants(nodes: Nodes) -> Bool {
+  every term: Term {
+    if nodes.of(term).head >= node.first_constant {
+      nodes.of(term).head == node.head_of_constant(nodes.of(term).left)
+    }
+  }
+}
+
+pub spec fn is_outline_of(outline: Outline, nodes: Nodes, term: Term) -> Bool {
+  stored = nodes.of(term).without_name()
+  outline.term == term
+    and outline.left == stored.left
+    and outline.right == stored.right
+    and outline.has_heads(stored.head, nodes.of(stored.left).head, nodes.of(stored.right).head)
+}
+
+// Given its operands' outlines, a part gets the key that the filters expect.
+pub proof fn keys_are_right(nodes: Nodes, term: Term, first: Outline, second: Outline) {
+  require is_outline_of(first, nodes, nodes.of(term).without_name().left)
+  require is_outline_of(second, nodes, nodes.of(term).right)
+  claim is_key_of(key.symbols_of(key.of(nodes.of(term).head, first, second)), nodes, term)
+
+  symbols = key.symbols_of(key.of(nodes.of(term).head, first, second))
+  prove every place in 0..key.head_count {
+    symbols[place] == key.symbol_for(nodes.of(key_part(nodes, term, place)).head, place)
+  } by {
+    cases place
+  }
+
+  prove every pair in 0..key.pairs.size {
+    key.says_same(symbols, pair)
+      == (key_part(nodes, term, key.pairs[pair].0) == key_part(nodes, term, key.pairs[pair].1))
+  } by {
+    cases pair
+  }
 }
