@@ -54,3 +54,36 @@ test "each distinct subexpression is stored once, and no formula changes" (sketc
     expect spelled(alone, its_chunks).1 == [formulas[at]]
   }
 }
+
+// Lists the expressions of so many symbols, as they're written and as `spelled` should give them.
+fn expressions_of(size: Int) -> List<(Text, Text)> {
+  if size == 1 { return [("x", "x"), ("y", "y")] }
+  var all =
+    expressions_of(size - 1).map(((written, spelling)) => ("-({written})", "({spelling} 15 )"))
+  for left_size in 1..size - 1 {
+    for left in expressions_of(left_size) {
+      for right in expressions_of(size - 1 - left_size) {
+        all.push(("({left.0}) + ({right.0})", "({left.1} 9 {right.1})"))
+      }
+    }
+  }
+
+  all
+}
+
+test "every two small expressions share just what they have in common, wherever they are" {
+  set_time_limit(120s)
+  small = [1, 2, 3, 4, 5].flat_map(expressions_of)
+  for (one, first) in small {
+    for (other, second) in small {
+      (dictionary, chunks) = built(["({one})*({other})", "f({other}, {one}, {other})"], 2)
+      (nodes, formulas) = spelled(dictionary, chunks)
+      expect Set.of(nodes).size == nodes.size
+      expect formulas == ["({first} 11 {second})", "(f 18 (({second} 19 {first}) 19 {second}))"]
+
+      (apart, its_chunks) = built([one, other], 2)
+      (parts, wholes) = spelled(apart, its_chunks)
+      expect Set.of(parts).size == parts.size and wholes == [first, second]
+    }
+  }
+}

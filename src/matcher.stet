@@ -191,12 +191,6 @@ inline fn Matcher.add_rare(
   }
 }
 
-spec fn has_no_repeats(terms: [Term]) -> Bool {
-  every j in 0..terms.size {
-    every i in 0..j { terms[i] != terms[j] }
-  }
-}
-
 fn drop_repeats(edit parts: List<Term>) {
   require parts.size > 0
   claim never panics

@@ -69,6 +69,12 @@ pub inline fn unpack(packed: u64, bits: Int = term_bits) -> Node {
   }
 }
 
+// So two nodes are the same just when they pack to the same number, in memory or in a page.
+pub proof fn a_packed_node_unpacks_to_itself(node: Node, bits: Int) {
+  require 0 <= bits <= term_bits, max(node.left, node.right) < 1 << bits
+  claim unpack(node.packed(bits), bits) == node by { cases bits }
+}
+
 test "heads agree with the table of operators" {
   operator = each(Operator.all)
   expect nothing < head_of(operator) < call

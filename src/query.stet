@@ -6,6 +6,7 @@ import ./formula { Formula, Guide, Nodes }
 import ./key
 import ./node { Head, Term, first_term }
 import ./notation { Symbol }
+import ./numbering { has_no_repeats }
 import ./pattern { Pattern, Step, keeps_names }
 import ./shape { Demand, Position, Route, is_key_of, is_match, meets, term_under }
 import ./store { Terms, most_symbols }

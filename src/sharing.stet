@@ -5,7 +5,7 @@
 // nothing that contains it can recur, so most large subexpressions are never looked up.
 import parallel
 import ./node { Node, Term, first_term }
-import ./numbering { Numbering }
+import ./numbering { Numbering, has_no_repeats }
 
 // Tokens stay in their places until the last round. A new term takes its operator's place, and its
 // operands become a gap before it. Each of a gap's tokens has this bit, and the first and the last
@@ -116,24 +116,102 @@ inline fn node_at(tokens: [u32], at: Int) -> Node {
 
 fn Work.nodes_in(self, bucket: Int) -> [u64] { @nodes[@bounds[bucket]..@bounds[bucket + 1]] }
 
+spec fn nodes_of(works: [Work], bucket: Int) -> [u64] {
+  works.flat_map(work => {
+    work.nodes.slice(work.bounds.get(bucket) else 0, work.bounds.get(bucket + 1) else 0) else []
+  })
+}
+
 fn tally(works: [Work], bucket: Int) -> Tally {
+  // A node that recurs gets one term, which is the same each time, and any other gets none.
+  spec all = nodes_of(works, bucket)
+  claim has_no_repeats(result.recurring)
+  claim result.numbers.size == all.size and every at, number in result.numbers {
+    if all.count_of(all[at]) > 1 {
+      result.recurring.get(number - 1) == all[at]
+    } else {
+      number == 0
+    }
+  }
+
   count = works.sum(work => work.nodes_in(bucket).size)
   var seen = Numbering.new(count), numbers = List<u32>(), starts = List<Int>()
   numbers.reserve_exact(count)
-  for work in works {
+  for at, work in works {
+    invariant are_numbers_for(nodes_of(works[..at], bucket), numbers, seen.keys)
+
     starts.push(numbers.size)
-    seen.number_each(work.nodes_in(bucket), (_, number) => numbers.push(number))
+    add_numbers(edit numbers, edit seen, work.nodes_in(bucket))
   }
 
-  var counts = List.filled(seen.keys.size, u32(0)), recurring = List<u64>()
-  for number in numbers { counts[number] += 1 }
-  for number, edit outcome in counts {
-    if outcome > 1 { recurring.push(seen.keys[number]) }
-    outcome = if outcome > 1 { u32(recurring.size) } else { 0 }
+  prove every at in 0..all.size { all.count_of(all[at]) == numbers.count_of(numbers[at]) } by {
+    counts_agree(all, numbers, seen.keys, numbers[at])
+  }
+
+  recurring = keep_recurring(edit numbers, seen.keys)
+  Tally { recurring, numbers, starts }
+}
+
+spec fn are_numbers_for(nodes: [u64], numbers: [u32], keys: [u64]) -> Bool {
+  numbers.size == nodes.size and every at, number in numbers { keys.get(number) == nodes[at] }
+}
+
+proof fn counts_agree(nodes: [u64], numbers: [u32], keys: [u64], number: u32) {
+  require are_numbers_for(nodes, numbers, keys), has_no_repeats(keys), number < keys.size
+  claim nodes.count_of(keys[number]) == numbers.count_of(number)
+
+  if nodes.size > 0 {
+    counts_agree(nodes[..nodes.size - 1], numbers[..nodes.size - 1], keys, number)
+  }
+}
+
+inline fn add_numbers(edit numbers: List<u32>, edit seen: Numbering, nodes: [u64]) {
+  spec start = old numbers.size
+  claim (old numbers).is_prefix_of(numbers) and (old seen.keys).is_prefix_of(seen.keys)
+  claim numbers.size >= start and are_numbers_for(nodes, numbers[start..], seen.keys)
+
+  seen.number_each(nodes, (_, number) => numbers.push(number))
+}
+
+// Returns the keys whose numbers recur, and changes the numbers to those of a Tally.
+inline fn keep_recurring(edit numbers: [u32], keys: [u64]) -> List<u64> {
+  proved require has_no_repeats(keys)
+  claim has_no_repeats(result)
+  claim every at, was in old numbers {
+    if (old numbers).count_of(was) > 1 {
+      result.get(numbers[at] - 1) == keys.get(was)
+    } else {
+      numbers[at] == 0
+    }
+  }
+
+  var counts = List.filled(keys.size, u32(0)), recurring = List<u64>()
+  for at, number in numbers {
+    invariant every one: u32 {
+      one >= keys.size or counts[one] == numbers[..at].count_of(one)
+    }
+
+    counts[number] += 1
+  }
+
+  spec times = counts
+  for number in 0..keys.size {
+    invariant counts[number..] == times[number..]
+    invariant has_no_repeats(recurring) and every one in recurring { keys[..number].has(one) }
+    invariant every done in 0..number {
+      if times[done] > 1 {
+        recurring.get(counts[done] - 1) == keys[done]
+      } else {
+        counts[done] == 0
+      }
+    }
+
+    if counts[number] > 1 { recurring.push(keys[number]) }
+    counts[number] = if counts[number] > 1 { u32(recurring.size) } else { 0 }
   }
 
   for edit number in numbers { number = counts[number] }
-  Tally { recurring, numbers, starts }
+  recurring
 }
 
 // Replaces the operators that recur with their terms, and notes those that are then ready.
