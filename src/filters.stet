@@ -121,6 +121,10 @@ fn Query.is_told_by_key(self, place: Place, slots: KeySlots) -> Bool {
 }
 
 fn Query.is_told_pair(self, slots: KeySlots, one: Size, other: Size) -> Bool {
+  require one < @slots.size and other < @slots.size
+  claim never panics
+  claim terminates
+
   @pattern.must_be_same(one, other) is none
     or @is_pair(slots, one, other)
     or @is_pair(slots, other, one)

@@ -38,8 +38,21 @@ pub spec fn keeps_names(query: [Symbol], found: [Size]) -> Bool {
   }
 }
 
+spec fn is_numbered(symbol: Symbol, step: Step, names: [Text]) -> Bool {
+  if symbol is :constant(name) {
+    step is :fixed(code) and names.get(codes.number_of(code)) == name
+  }
+}
+
 // Returns none if the query has a constant that's not among the names, and so can't match anything.
 pub fn compile(query: [Symbol], names: [Text]) -> Pattern? {
+  claim (result is none)
+    == any symbol in query { symbol is :constant(name) and not names.has(name) }
+  claim if result is some(compiled) {
+    compiled.query == query
+      and every at, symbol in query { is_numbered(symbol, compiled.steps[at], names) }
+  }
+
   var steps = List<Step>()
   for at, symbol in query {
     steps.push(match symbol {

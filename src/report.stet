@@ -19,6 +19,9 @@ pub fn Context.new(
   query: read Query,
   common_terms: Size,
 ) -> Context {
+  claim never panics
+  claim terminates
+
   count = min(contents.small_end, first_term + common_terms)
   font = Font.new(contents.names, terms, count)
   guide = query.guide(terms, count)

@@ -99,6 +99,47 @@ pub spec fn is_match(pattern: Pattern, nodes: Nodes, term: Term) -> Bool {
     and keeps_names(pattern.query, terms_under(pattern.query, nodes, term))
 }
 
+// Whether two queries differ only in the letters of their variables, one for one.
+spec fn is_renaming(one: Pattern, other: Pattern) -> Bool {
+  one.query.size == other.query.size and every at, symbol in one.query {
+    if symbol is :variable(_) {
+      other.query[at] is :variable(_) and every i in 0..one.query.size {
+        (one.query[i] == symbol) == (other.query[i] == other.query[at])
+      }
+    } else {
+      other.query[at] == symbol and other.steps[at] == one.steps[at]
+    }
+  }
+}
+
+pub proof fn renaming_a_query_changes_nothing(
+  one: Pattern,
+  other: Pattern,
+  nodes: Nodes,
+  term: Term,
+) {
+  require is_renaming(one, other)
+  claim is_match(one, nodes, term) == is_match(other, nodes, term)
+  claim terms_under(one.query, nodes, term) == terms_under(other.query, nodes, term)
+
+  renaming_keeps_demands(one, other, one.query.size)
+  prove every at in 0..one.query.size {
+    position_of(one.query, at) == position_of(other.query, at)
+  } by {
+    renaming_keeps_demands(one, other, at)
+  }
+
+  prove terms_under(one.query, nodes, term) == terms_under(other.query, nodes, term)
+}
+
+proof fn renaming_keeps_demands(one: Pattern, other: Pattern, done: Int) {
+  require is_renaming(one, other), 0 <= done <= one.query.size
+  claim still_to_come(one.query, done) == still_to_come(other.query, done)
+  claim demands(one, done) == demands(other, done)
+
+  if done > 0 { renaming_keeps_demands(one, other, done - 1) }
+}
+
 // The part of a term that has its head at a place of the term's key.
 pub spec fn key_part(nodes: Nodes, term: Term, place: Int) -> Term {
   left = nodes.of(term).without_name().left
