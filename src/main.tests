@@ -52,6 +52,13 @@ test "an index run that's refused changes no file" with scenarios {
       == "bad:2:4: expected an expression\nbad:4:3: expected \")\"\nshapes: gone: no such file or folder\n"
     expect run_command("index two gone -o saved") == refusal("gone: no such file or folder")
     expect run_command("index two one -o one") == refusal("--out is one of the journal files")
+    scenarios.write_file("untitled", "x\n[Title]\ny")
+    expect run_command("index two untitled -o saved") == CommandResult {
+      exit_code: 2,
+      stderr: "untitled:1:1: expected an article's [title] before this formula\n"
+        + "shapes: 1 mistake, so no index was saved\n",
+    }
+
     expect run_command("index -o saved").exit_code == 2
     expect scenarios.read_file_bytes("saved") == before
     expect scenarios.read_file("one") == first_volume
@@ -159,6 +166,8 @@ test "an index in the first format still opens" with scenarios {
       stderr: "2 matches: 0 whole, 2 inside larger formulas (1 shown)\n",
     }
 
+    expect run_command("search old tan(x)")
+      == CommandResult { exit_code: 1, stderr: "no matches\n" }
     scenarios.write_file("cut", saved[..saved.size - 1])
     expect run_command("search cut x") == refusal("cut is damaged, so build it again")
   })

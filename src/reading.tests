@@ -1,4 +1,8 @@
+import io
+import system { FakeDisk }
 import ./index
+
+with Fs, Disk, FileInfo, FileControl = FakeDisk.new()
 
 fn held(texts: [Str]) -> List<Source> { texts.map(text => :held(copy text.bytes)) }
 
@@ -23,4 +27,11 @@ test "an article doesn't run on into the next file" {
 
 test "a byte order mark is only allowed at the start of a file" {
   expect totals_of(["[First]\n\u{feff}x\n"], each(1..15)) fails chunk.Refused {}
+}
+
+test "a journal that shrinks after it's opened is refused" {
+  io.save("journal", "[Title]\nx\ny\n")
+  file = source.open("journal", largest_held: 0)
+  io.open_to_write("journal").resize(10)
+  expect gather([file], each(1, 100)) fails chunk.Refused {}
 }

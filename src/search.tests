@@ -1,7 +1,9 @@
 // These compare all that a search writes with what the plain one does, which is tested against the
 // model.
 import crc
+import io
 import sim
+import system { FakeDisk }
 import ./fixtures
 import ./index { Sizes }
 import ./journal
@@ -10,6 +12,8 @@ import ./parser
 import ./plain/index as plain_index
 import ./plain/report as plain_report
 import ./plain/search as plain_search
+
+with Fs, Disk, FileInfo, FileControl = FakeDisk.new()
 
 type Written { bytes: List<u8> = [] }
 
@@ -214,6 +218,36 @@ test "an index that's cut short, extended or has any bit flipped is refused, wha
       file[at] ^= u8(1) << bit
     }
   }
+}
+
+test "an index that's cut short after it's opened is refused" {
+  saved = file_of("[Squares]\nx^2 + x^2\n[Roots]\ny\nx^2", is_cut_small: true)
+  symbols = parser.parse_query(each("?a", "tan(x)"))
+  io.save("saved", saved)
+  file = source.open("saved", largest_held: 0)
+  expect run(file, symbols, no_limit, _ => {}) succeeds
+  for size in reverse 0..saved.size {
+    io.open_to_write("saved").resize(size)
+    expect run(file, symbols, no_limit, _ => panic("nothing may be shown")) fails Damaged {}
+  }
+}
+
+// With no budget, each match takes another reading of the page.
+test "a page that changes between two readings is refused" {
+  saved = file_of("[Title]\nx + y + z")
+  at = saved.find_bytes("Title") else panic("titles are stored as they are")
+  var changed = copy saved
+  changed[at] = 't'
+  (before, after) = (Source.held(saved), Source.held(changed))
+  (contents, symbols) = (open(before), parser.parse_query("x"))
+  compiled = pattern.compile(symbols, []) else panic("it has no constants")
+  shape = Query.new(compiled)
+  (wanted, pages) = read_tree(before, contents, shape, no_limit)
+  context = Context.new(contents, Terms { pages, bits: contents.bits }, shape, 0)
+  budgets = Budgets { first: 0, later: 0 }
+  job = Search { file: before, contents, wanted, context, limit: no_limit, budgets }
+  expect job.show(job.first_batches(), _ => {}) == [0, 3]
+  expect Search { ..job, file: after }.show(job.first_batches(), _ => {}) fails Damaged {}
 }
 
 // Gives a changed file the checksums that it should have, if its contents are still `listed`.
