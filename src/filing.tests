@@ -52,6 +52,19 @@ test "a formula may have many rare terms, each twice" {
   expect run.entries.sum(entry => Int(entry.parts)) == 200
 }
 
+test "a rare term is filed once, even if it's met again in another part" {
+  names = List.filled_by(50, n => "x{n}")
+  run = runs_of("{names.join(" + ")} = {names.join("*")}", Int(first_term))[0]
+  expect run.entries.sum(entry => Int(entry.parts)) == 50 + 49 + 49 + 1
+}
+
+test "a later chunk's runs are all counted from its first formula" {
+  set_time_limit(120s)
+  (terms, chunks) = fixtures.built(["x\n".repeat(run_size + 1)])
+  expect file(Start.new(terms), chunks[0].tokens, 7).map(run => run.first_formula)
+    == [7, 7 + run_size]
+}
+
 test "a chunk with many formulas has several runs" {
   set_time_limit(120s)
   runs = runs_of("x\n".repeat(run_size + 1) + "y")

@@ -1,6 +1,7 @@
 // These tests run the real main on a simulated machine.
 import codec
 import crc
+import system { FakeDisk }
 import server/scenarios { CommandResult, check_all_or_nothing, check_concurrent, run_command }
 
 const first_volume = """
@@ -69,6 +70,15 @@ test "whatever fails, the index is the old one or the new one" with scenarios {
   with_tool(() => check_all_or_nothing("index one two -o saved", reads: ["search saved ?a"]))
 }
 
+test "no index is made from the pieces of a journal that has changed"
+    with Fs, Disk, FileInfo, FileControl = FakeDisk.new() {
+  io.save("journal", "[Title]\nx\n")
+  files = [source.open("journal", largest_held: 0)]
+  expect paged_index(files) is not none
+  io.append_lines("journal", "y\n")
+  expect paged_index(files) is none
+}
+
 table Concurrent | arguments: Str {
   index_two      | "index two -o saved"
   search         | "search saved ?a"
@@ -117,6 +127,18 @@ test "one formula's parts share a heading, and a limit keeps the first matches" 
       stdout: "Circles, formula 1: r = sqrt(x^2 + y^2)\n  part: x^2\n  part: y^2\n"
         + "Right triangles, formula 1: a^2 + b^2\n  part: a^2\n",
       stderr: "6 matches: 0 whole, 6 inside larger formulas (3 shown)\n",
+    }
+  })
+}
+
+test "a match exits with 0, even if it's the only one and the limit hides it" with scenarios {
+  with_tool(() => {
+    summary = "1 match: 1 whole, 0 inside larger formulas"
+    expect run_command("search saved ?a=1 --limit 0")
+      == CommandResult { stderr: "{summary} (0 shown)\n" }
+    expect run_command("search saved s=sqrt(u^2+v^2) --limit 1") == CommandResult {
+      stdout: "Circles, formula 1: r = sqrt(x^2 + y^2)\n  whole formula\n",
+      stderr: "{summary}\n",
     }
   })
 }
