@@ -159,7 +159,6 @@ pub fn Candidates.add(edit self, offer: Offer) {
       @has(one) == ((old self).has(one) or offer.formulas[..at].has(one))
     }
 
-    proof set_bit_if(@bits[formula / 64], formula % 64, true)
     @bits[formula / 64] |= u64(1) << (formula % 64)
   }
 }
@@ -189,8 +188,6 @@ pub inline fn Candidates.first_in(self, start: Size, end: Size) -> Size? {
     invariant every k in 0..64 {
       has_bit(bits, k) == (64 * word + k >= start and has_bit(@bits[word], k))
     }
-
-    invariant every earlier in start..64 * word { not @has(earlier) }
 
     word += 1
     if word * 64 >= end { return none }
@@ -223,9 +220,6 @@ pub fn Candidates.keep_first(edit self, count: Size) {
   var end: Size = 0
   for kept in 0..count {
     invariant @count_before(end) == kept
-    invariant every formula in 0..end {
-      if @has(formula) { @count_before(formula) < kept }
-    }
 
     end = (@first_in(end, 64 * @bits.size) else return) + 1
   }

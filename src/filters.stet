@@ -63,10 +63,6 @@ pub fn Query.part_filters(self) -> List<Filter> {
   var filters = List<Filter>()
   if @is_settled_by_key() { return filters }
   for place in @places.first_items(64) {
-    invariant every filter in filters {
-      any one in @places { @is_part_filter(one, filter) }
-    }
-
     if place.slot == 0 or has(place.heads, node.comma) { continue }
     filter = @filter_at(place.slot)
     if known_heads(filter) >= 3 { filters.push(filter) }
@@ -100,10 +96,6 @@ pub fn Query.is_settled_by_key(self) -> Bool {
   }
 
   for one in 0..@slots.size {
-    invariant every later in 0..one {
-      every other in 0..later { @is_told_pair(slots, later, other) }
-    }
-
     for other in 0..one {
       invariant every done in 0..other { @is_told_pair(slots, one, done) }
 

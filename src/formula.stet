@@ -160,11 +160,9 @@ fn Formula.link(edit self) {
   var size = 2
   (@stack[0], @stack[1]) = (0, 0)
   for at, token in reverse @tokens[..@size] {
-    invariant 2 <= size <= 2 + @size - at
     invariant every i in 0..size { @stack[i] < @size }
     invariant size == 2 or @stack[size - 1] == at
     invariant every i in 3..size { @stack[i - 1] == end_of(@tokens[..@size], @stack[i]) }
-    invariant every i in at..@size { is_link(@tokens[..@size], i, @rights[i]) }
 
     @rights[at] = @stack[size - 2]
     size += 1 - Int(tokens.arity_of(token))

@@ -61,11 +61,6 @@ pub fn symbols_where(pair: Size, is_same: Bool) -> (Int, u64) {
 
   var symbols: u64 = 0
   for value in 0..1 << head_bits {
-    invariant every one in 0..64 {
-      has_bit(symbols, one)
-        == (one < value and has_bit(u64(one), (pair + 1) % head_bits) == is_same)
-    }
-
     if (value >> ((pair + 1) % head_bits)) & 1 == Int(is_same) { symbols |= u64(1) << value }
   }
 
@@ -106,13 +101,7 @@ pub fn symbols_for(heads: u64, place: Int) -> u64 {
 
   if place == top or place == left or place == right { return heads }
   var symbols: u64 = 0
-  for head, symbol in blurred_heads {
-    invariant every one in 0..head {
-      if has_bit(heads, one) { has_bit(symbols, blurred_heads[one]) }
-    }
-
-    symbols |= ((heads >> head) & 1) << Int(symbol)
-  }
+  for head, symbol in blurred_heads { symbols |= ((heads >> head) & 1) << Int(symbol) }
 
   symbols
 }

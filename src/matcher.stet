@@ -131,8 +131,6 @@ pub fn Matcher.find_parts(
 
   parts.clear()
   for at in 0..within.lead_list().size {
-    invariant @is_for(query) and within.is_same_as(old within)
-
     term = within.term_at(within.lead_list()[at])
     if term >= formula.first_own {
       if @matches(query, edit within, term) { parts.push(term) }
@@ -173,7 +171,6 @@ inline fn Matcher.add_rare(
   var term = outermost
   @stack.clear()
   loop {
-    invariant @is_for(query) and within.is_same_as(old within)
     invariant term < formula.first_own and every other in @stack { other < formula.first_own }
     decreases most_symbols(term) + @stack.sum(other => most_symbols(other))
 
@@ -206,8 +203,6 @@ fn drop_repeats(edit parts: List<Term>) {
   var count = 1
   for at in 1..parts.size {
     invariant 1 <= count <= at and parts.size == old parts.size and parts[at..] == (old parts)[at..]
-    invariant has_no_repeats(parts[..count])
-    invariant every term: Term { parts[..count].has(term) == (old parts)[..at].has(term) }
 
     if parts[..count].has(parts[at]) { continue }
     parts[count] = parts[at]

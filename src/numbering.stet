@@ -102,6 +102,7 @@ fn Numbering.grow(edit self) {
 
   @slots = List.filled(4 * @slots.size, u32(0))
   for number in 0..@keys.size {
+    // The new slots are a table of the keys that have been put back.
     invariant is_table(@slots, @keys, number)
 
     start = first_slot(@keys[number], @slots.size)

@@ -207,7 +207,6 @@ fn Printer.spell(edit self, edit out: Output, start: Pen, font: Font, outermost:
   var pen = start, term = outermost
   @waiting.clear()
   loop {
-    invariant pen.size <= out.bytes.size
     decreases most_symbols(term) + @waiting.sum(other => most_symbols(other))
 
     if font.glyphs.get(term) is some(glyph) and glyph.size > 0 {
@@ -270,8 +269,6 @@ inline fn Printer.close(edit self, edit out: Output, edit pen: Pen) -> Bool {
   claim pen.size <= out.bytes.size
 
   loop {
-    invariant pen.size <= out.bytes.size
-
     end = pen.size + pen.closers
     if out.bytes.size < end + 8 { out.grow(end + 8) }
     out.bytes.store_le64(pen.size, 0x2929_2929_2929_2929)

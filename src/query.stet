@@ -71,8 +71,9 @@ pub type Query {
 pub fn Query.new(pattern: read Pattern) -> Query {
   var plan = Plan {}, blanks = List<(Size, Str)>()
   for at, symbol in pattern.query {
-    invariant plan.positions() == shape.still_to_come(pattern.query, at)
+    // The places so far ask just what the symbols so far do.
     invariant plan.demands() == shape.demands(pattern, at)
+    invariant plan.positions() == shape.still_to_come(pattern.query, at)
     invariant plan.slots.size == at and are_slots_for(pattern.query, plan.slots, plan.routes)
 
     plan.add(symbol, pattern.steps[at])

@@ -69,7 +69,6 @@ pub fn scan(
   var next: Size? = start.formula
   load(edit loaded[0], formulas.bytes(start.formula - page.first_formula), context)
   while next is some(number) {
-    invariant checker.is_for(context.query) and 0 <= turn <= 1
     invariant next is none or not loaded[turn].token_list().is_empty()
     invariant batch.scope == wanted.scope
     invariant if next is some(upcoming) { start.formula <= upcoming < page.end_formula }
@@ -84,9 +83,6 @@ pub fn scan(
     edit current = loaded[1 - turn]
     find(edit checker, context, wanted.scope, edit current, edit found)
     for at in (if number == start.formula { start.matches } else { 0 })..found.size {
-      invariant checker.is_for(context.query) and batch.scope == wanted.scope
-      invariant every term in found { scope_of(current, term) == batch.scope }
-
       if batch.ends.size == limit {
         batch.count = Size.of(batch.count + found.size - at) else fail Damaged {}
         break

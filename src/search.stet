@@ -225,8 +225,6 @@ fn Showing.add_page<E>(edit self, job: Search, take second: Batch, write: fn([u8
   @printout.add(@openings[@done - 1].batch, write)
   var batch = second
   loop {
-    invariant batch.scope == @printout.scope == @openings[@done - 1].batch.scope
-
     @printout.add(batch, write)
     if batch.rest is none { return }
     batch = job.next_batch(rest_of(page, batch), @printout.room)

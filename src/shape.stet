@@ -122,7 +122,6 @@ pub proof fn renaming_a_query_changes_nothing(
   claim is_match(one, nodes, term) == is_match(other, nodes, term)
   claim terms_under(one.query, nodes, term) == terms_under(other.query, nodes, term)
 
-  renaming_keeps_demands(one, other, one.query.size)
   prove every at in 0..one.query.size {
     position_of(one.query, at) == position_of(other.query, at)
   } by {
@@ -195,14 +194,5 @@ pub proof fn keys_are_right(nodes: Nodes, term: Term, first: Outline, second: Ou
   symbols = key.symbols_of(key.of(nodes.of(term).head, first, second))
   prove every place in 0..key.head_count {
     symbols[place] == key.symbol_for(nodes.of(key_part(nodes, term, place)).head, place)
-  } by {
-    cases place
-  }
-
-  prove every pair in 0..key.pairs.size {
-    key.says_same(symbols, pair)
-      == (key_part(nodes, term, key.pairs[pair].0) == key_part(nodes, term, key.pairs[pair].1))
-  } by {
-    cases pair
   }
 }

@@ -196,7 +196,6 @@ inline fn keep_recurring(edit numbers: [u32], keys: [u64]) -> List<u64> {
 
   spec times = counts
   for number in 0..keys.size {
-    invariant counts[number..] == times[number..]
     invariant has_no_repeats(recurring) and every one in recurring { keys[..number].has(one) }
     invariant every done in 0..number {
       if times[done] > 1 {

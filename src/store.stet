@@ -79,6 +79,7 @@ pub inline fn Terms.node(self, term: Term) -> Node {
     fail Damaged {}
   }
 
+  // Each operand has under half as many symbols.
   proof lower_terms_are_smaller(stored.without_name().left, term)
   proof lower_terms_are_smaller(stored.right, term)
   stored
