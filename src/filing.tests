@@ -1,5 +1,7 @@
 import ./fixtures
+import ./formula { Formula, Guide }
 import ./model { Sketch }
+import ./store
 
 fn runs_of(text: Str, common_terms: Size = most_common_terms) -> List<Run> {
   (terms, chunks) = fixtures.built([copy text])
@@ -25,8 +27,8 @@ test "the keys of a formula's parts, worked by hand" {
 }
 
 test "a key tells which operands are the same, but not which letters they have" {
-  keys = ["x + y", "a + b", "x + x", "f(x)*f(x)", "g(y)*g(y)", "f(x)*f(y)"].map(formula => {
-    runs_of(formula)[0].entries[0].key
+  keys = ["x + y", "a + b", "x + x", "f(x)*f(x)", "g(y)*g(y)", "f(x)*f(y)"].map(text => {
+    runs_of(text)[0].entries[0].key
   })
 
   expect keys.map(one => keys.find(one) else -1) == [0, 0, 2, 3, 3, 5]
@@ -40,6 +42,42 @@ test "each distinct part of each formula is filed once" (sketches: List<Sketch>)
   expect run.entries.sum(entry => Int(entry.parts))
     == trees.sum(tree => Set.of(tree.parts().map(part => part.text())).size)
   expect runs_of(text, first_term + each(0, 2)) == [run]
+}
+
+fn outline_of(edit within: Formula, term: Term, levels: Int = 2) -> Outline {
+  if term == 0 or levels == 0 { return Outline {} }
+  stored = within.node(term).without_name()
+  first = outline_of(edit within, stored.left, levels - 1)
+  key.outline(term, stored.head, first, outline_of(edit within, stored.right, levels - 1))
+}
+
+// The proofs in filters.stet take this for granted, and shape.keys_are_right covers the rest.
+test "each part is filed under the key of the term that a search reads" (sketch: Sketch) {
+  constants = List.filled_by(each(1, 50), n => "{n}").join(" + ")
+  text =
+    each(sketch.tree().text(), "f({sketch.tree().text()}, {constants}, {sketch.tree().text()})")
+  saved = fixtures.stored(text)
+  var within =
+    Formula.new(store.Terms { pages: saved.pages, bits: store.bits_for(saved.terms.nodes) })
+  within.load(saved.bytes, Guide { marks: [0] }, _ => {})
+
+  var keys = Map<Term, Key>(), stack: List<Term> = [within.term_at(0)]
+  while stack.pop() is some(term) {
+    stored = within.node(term)
+    if stored.head >= node.first_constant {
+      expect stored.head == node.head_of_constant(stored.left)
+    }
+
+    first = outline_of(edit within, stored.without_name().left)
+    second = outline_of(edit within, stored.right)
+    stack.extend([first.term, second.term].filter(operand => operand != 0))
+    if stored.head == node.comma { continue }  // It isn't a subexpression.
+    keys[term] = key.of(stored.head, first, second) | u64(Int(term == within.term_at(0)))
+  }
+
+  run = runs_of(text, each(Int(first_term), most_common_terms))[0]
+  expect run.entries.flat_map(entry => List.filled(entry.parts, entry.key))
+    == keys.values().sorted()
 }
 
 test "a name's missing operands aren't filed, even if it was first met inside a term" {
