@@ -32,8 +32,8 @@ cat journal | "$PROGRAM" index /dev/stdin -o piped > out
 cmp saved piped
 cat saved | "$PROGRAM" search /dev/stdin 'sqrt(?a)' > out 2> err
 expect_text out '?a := x^2 + y^2'
-"$PROGRAM" index journal -o /dev/stdout | cat > out
-expect_text out SHAPES
+"$PROGRAM" index journal -o /dev/stdout 2> err | cat > out
+cmp saved out
 expect_exit 2 sh -c '"$PROGRAM" search saved x > /dev/full'
 expect_text err 'the output is incomplete'
 
