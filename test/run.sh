@@ -32,10 +32,23 @@ cat journal | "$PROGRAM" index /dev/stdin -o piped > out
 cmp saved piped
 cat saved | "$PROGRAM" search /dev/stdin 'sqrt(?a)' > out 2> err
 expect_text out '?a := x^2 + y^2'
-"$PROGRAM" index journal -o /dev/stdout 2> err | cat > out
-cmp saved out
 expect_exit 2 sh -c '"$PROGRAM" search saved x > /dev/full'
 expect_text err 'the output is incomplete'
+
+# A stream that gets the index gets nothing else, whatever its name and wherever it leads.
+for name in /dev/stdout /dev/fd/1; do
+  "$PROGRAM" index journal -o $name 2> err | cmp saved
+  expect_exit 0 "$PROGRAM" index journal -o $name
+  cmp saved out
+  expect_text err '1 article'
+done
+
+for name in /dev/stderr /dev/fd/2; do
+  "$PROGRAM" index journal -o $name 2>&1 > out | cmp saved
+  expect_exit 0 "$PROGRAM" index journal -o $name
+  cmp saved err
+  expect_text out '1 article'
+done
 
 expect_exit 2 "$PROGRAM" index missing -o saved
 expect_text err 'no such file or folder'
