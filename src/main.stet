@@ -124,11 +124,13 @@ fn plain_index_of(files: [Source]) -> Built {
 }
 
 fn save(built: Built, out: Path) -> u8 {
-  // A device such as /dev/stdout can only be saved to all at once.
+  var is_stdout = false
   io.save_with(
     out,
     add => for piece in built.pieces { add(piece) },
   ) catch io.Error { reason: :invalid, .. } {
+    // A device can only be saved to all at once.
+    is_stdout = io.is_same_file(out, "/dev/stdout")
     io.save(out, built.pieces.flatten())
   }
 
@@ -139,7 +141,9 @@ fn save(built: Built, out: Path) -> u8 {
     built.pieces.sum(piece => piece.size).with_noun("byte", "bytes"),
   ]
 
-  Console.print(counts.join(", "))
+  // The totals mustn't end up in the index.
+  totals = counts.join(", ")
+  if is_stdout { io.print_error(totals) } else { Console.print(totals) }
   0
 }
 
