@@ -34,6 +34,9 @@ cat saved | "$PROGRAM" search /dev/stdin 'sqrt(?a)' > out 2> err
 expect_text out '?a := x^2 + y^2'
 expect_exit 2 sh -c '"$PROGRAM" search saved x > /dev/full'
 expect_text err 'the output is incomplete'
+expect_exit 2 sh -c '"$PROGRAM" index journal -o unreported > /dev/full'
+expect_text err 'the index was saved'
+cmp saved unreported
 
 # A stream that gets the index gets nothing else, whatever its name and wherever it leads.
 for name in /dev/stdout /dev/fd/1; do
