@@ -23,6 +23,9 @@ const failed: u8 = 2
 const no_limit: Size = 1 << 56
 const closed_pipe: u8 = 141  // what a shell reports for a program that SIGPIPE ends
 
+// A print can't report that its text was lost, so the commands write by calls that can fail.
+claim never uses Console except [io.write_stdout, io.with_stdout, cli.read, cli.report]
+
 // Finds a journal's formulas by their shape, whatever letters they use.
 type Command =
   | index(journals: Journals, IndexOptions)  // build an index of some journal files
