@@ -146,7 +146,14 @@ fn save(built: Built, out: Path) -> u8 {
 
   // The totals mustn't end up in the index.
   totals = counts.join(", ")
-  if is_stdout { io.print_error(totals) } else { Console.print(totals) }
+  if is_stdout {
+    io.print_error(totals)
+  } else {
+    io.write_stdout("{totals}\n") catch e {
+      return report_lost_output(e, "the index was saved, but its totals couldn't be shown")
+    }
+  }
+
   0
 }
 
@@ -163,8 +170,7 @@ fn search_index(file: cli.File, query: Str, limit: Size) -> u8 {
       plain_index.NotAnIndex(_) =>
         complain("{file.text()} isn't an index that this version can read")
       packed.Damaged(_) => complain("{file.text()} is damaged, so build it again")
-      LostOutput(lost) if lost.error.reason is :closed => closed_pipe
-      LostOutput(lost) => complain("the output is incomplete: {lost.error.unquoted()}")
+      LostOutput(lost) => report_lost_output(lost.error, "the output is incomplete")
       io.Error(reason) => complain(reason.unquoted())
     }
   }
@@ -199,6 +205,10 @@ fn print_plain_matches(saved: [u8], symbols: [Symbol], limit: Size) -> Counts {
 
   wholes = found.count(use => use.is_whole())
   Counts { wholes, parts: found.size - wholes }
+}
+
+fn report_lost_output(error: io.Error, message: Str) -> u8 {
+  if error.reason is :closed { closed_pipe } else { complain("{message}: {error.unquoted()}") }
 }
 
 fn complain(message: Str) -> u8 { io.report(failed, "shapes: {system.unquoted_line(message)}") }
