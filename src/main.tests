@@ -151,6 +151,16 @@ test "a query may start with a minus sign" with scenarios {
   })
 }
 
+test "a query may start like an option" with scenarios {
+  with_tool(() => {
+    scenarios.write_file("signs", "[Signs]\n-x + 1")
+    expect run_command("index signs -o saved").exit_code == 0
+    heading = "Signs, formula 1: -x + 1\n"
+    expect run_command("search saved '-n + 1'").stdout == "{heading}  whole formula\n"
+    expect run_command("search saved -h").stdout == "{heading}  part: -x\n"
+  })
+}
+
 test "finding nothing exits with 1" with scenarios {
   with_tool(() => {
     nothing = CommandResult { exit_code: 1, stderr: "no matches\n" }
