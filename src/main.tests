@@ -161,6 +161,30 @@ test "a query may start like an option" with scenarios {
   })
 }
 
+test "renaming a query's variable changes nothing, wherever the options are" with scenarios {
+  set_time_limit(120s)
+  (before, after) = each(
+    ("saved", "-n 1"),
+    ("saved", "--limit=1"),
+    ("saved -n 1", ""),
+    ("-n 1 saved", ""),
+    ("--limit 1 saved --", ""),
+  )
+
+  with_tool(() => {
+    scenarios.write_file("signs", "[Signs]\n-x\n-x^2\n-x = 1\n--x\n-x + 1")
+    expect run_command("index signs -o saved").exit_code == 0
+    for query in ["-x", "-x1", "-x^2", "-x=1", "--x", "-x + 1"] {
+      expected = run_command("search --limit 1 saved -- '{query}'")
+      expect expected.exit_code == 0
+      for letter in "abcdefghijklmnopqrstuvwxyz".chars {
+        renamed = query.replace("x", "{letter}")
+        expect run_command("search {before} '{renamed}' {after}") == expected
+      }
+    }
+  })
+}
+
 test "finding nothing exits with 1" with scenarios {
   with_tool(() => {
     nothing = CommandResult { exit_code: 1, stderr: "no matches\n" }
