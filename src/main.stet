@@ -15,6 +15,7 @@ import ./plain/report as plain_report
 import ./plain/search as plain_search
 import ./reading
 import ./report { Counts }
+import ./request
 import ./search
 import ./source { Source }
 
@@ -28,8 +29,8 @@ claim never uses Console except [io.write_stdout, io.with_stdout, cli.read, cli.
 
 // Finds a journal's formulas by their shape, whatever letters they use.
 type Command =
-  | index(journals: Journals, IndexOptions)  // build an index of some journal files
-  | search(index: cli.File, query: cli.AnyText, SearchOptions)  // find a shape, such as '?a^2 + x'
+  | index(journals: Journals, IndexOptions)                  // build an index of some journal files
+  | search(index: cli.File, query: cli.Rest, SearchOptions)  // find a shape, such as '?a^2 + x'
 
 type Journals = List<cli.File> where it.size > 0
 
@@ -37,6 +38,7 @@ data IndexOptions {
   out: cli.File,  // where to save the index
 }
 
+// Those that come before the index. request.stet reads the rest.
 data SearchOptions {
   limit: Size?,  // show only the first N matches
 }
@@ -49,7 +51,10 @@ fn main() -> u8 {
   command = cli.read<Command>("shapes") catch e { return cli.report(e) }
   match command {
     :index(journals, options) => build_index(journals, options.out.path())
-    :search(file, query, options) => search_index(file, query.text(), options.limit else no_limit)
+    :search(file, rest, options) => {
+      asked = request.parse(rest.texts()) catch e { return cli.report(e) }
+      search_index(file, asked.query.text(), asked.limit else options.limit else no_limit)
+    }
   } catch e {
     complain(e.unquoted())
   }

@@ -185,6 +185,29 @@ test "renaming a query's variable changes nothing, wherever the options are" wit
   })
 }
 
+test "an option that can't be the query is still an option" with scenarios {
+  with_tool(() => {
+    help = run_command("search --help")
+    expect help.exit_code == 0 and help.stdout.starts_with("usage: shapes search")
+    for line in ["-h", "-h saved", "-n 1 -h"] { expect run_command("search {line}") == help }
+    for line in ["saved --help", "saved x -h"] {
+      expect run_command("search {line}") == CommandResult {
+        stdout: help.stdout.replace("[options] INDEX [QUERY...]", "INDEX [options] QUERY"),
+      }
+    }
+
+    for (line, message) in [
+      ("x -n", "--limit needs a value after it: N"),
+      ("-n 1", "too few arguments for QUERY: expected 1"),
+      ("", "too few arguments for QUERY: expected 1"),
+      ("x + 1", "too many arguments for QUERY: expected 1"),
+    ] {
+      expect run_command("search saved {line}")
+        == CommandResult { exit_code: 2, stderr: "shapes search INDEX: {message} (see --help)\n" }
+    }
+  })
+}
+
 test "finding nothing exits with 1" with scenarios {
   with_tool(() => {
     nothing = CommandResult { exit_code: 1, stderr: "no matches\n" }

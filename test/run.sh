@@ -25,6 +25,7 @@ expect_text out '1 article, 1 formula, 10 distinct subexpressions'
 expect_exit 0 "$PROGRAM" search saved '?a^2 + t^2'
 printf 'Circles, formula 1: r = sqrt(x^2 + y^2)\n  part: x^2 + y^2\n    ?a := x\n' | diff - out
 expect_exit 1 "$PROGRAM" search saved '?a^2 + ?a^2'
+expect_exit 1 "$PROGRAM" search saved '-n + 1'
 expect_exit 2 "$PROGRAM" search journal x
 
 # Either file may be a pipe, and output that's lost is an error.

@@ -1,0 +1,31 @@
+// Reads what follows the index's name in a search's command line.
+import cli
+import ./parser
+
+// find a shape, such as '?a^2 + x'
+pub data Request {
+  query: cli.AnyText,
+  limit: Size?,  // show only the first N matches
+}
+
+Request is cli.Cli { query as "QUERY", limit as "-n --limit N" }
+
+// A query such as "-n + 1" or "-h" looks like an option. It's the query if no other word is.
+pub fn parse(words: [Text]) -> Request {
+  parse_strictly(words) catch e {
+    for at, word in words {
+      _ = parser.parse_query(word) catch _ { continue }
+
+      // A space means nothing to a query, and no option starts with one.
+      var spaced = copy words
+      spaced[at] = " {word}"
+      return parse_strictly(spaced) catch _ { continue }
+    }
+
+    fail e
+  }
+}
+
+fn parse_strictly(words: [Text]) -> Request {
+  cli.parse<Request>("shapes search INDEX", words.map(word => word[..]))
+}
