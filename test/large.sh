@@ -61,6 +61,11 @@ echo 'x +' | cat journal - > mistaken
 grep -q "^mistaken:$(wc -l < mistaken | tr -d ' '):4: expected an expression" summary
 cmp saved alone
 
+# A back run may have more files than a program can have open, each too large to be read at once.
+awk 'BEGIN { print "[Issue]\nx + 1"; for (n = 0; n < 3000; n++) printf "# %0100d\n", n }' > issue
+(ulimit -n 256 && "$PROGRAM" index $(seq 300 | sed 's/.*/issue/') -o issues.saved)
+expect_matches issues.saved 'y + 1' 300 0
+
 # A sum of 200,000 terms, and calls that are nested as deeply. Full keys for all of their parts
 # would have some 10^11 symbols.
 awk 'BEGIN {
