@@ -85,6 +85,11 @@ fn build_index(journals: [cli.File], out: Path) -> u8 {
 
 // Stops and returns false if one of them is the output.
 fn open_journals(journals: [cli.File], out: Path, edit files: List<Source>) -> Bool {
+  require files.is_empty()
+
+  // However many journals there are, they use at most half of the 256 files that a Mac allows.
+  claim files.count(file => file is :opened(_, _)) <= 128
+
   var size = 0
   for file in journals {
     if io.is_same_file(file.path(), out) { return false }
