@@ -22,6 +22,7 @@ import ./source { Source }
 const nothing_found: u8 = 1
 const failed: u8 = 2
 const no_limit: Size = 1 << 56
+const most_open_files = 128  // journals after these are read into memory
 const closed_pipe: u8 = 141  // what a shell reports for a program that SIGPIPE ends
 
 // A print can't report that its text was lost, so the commands write by calls that can fail.
@@ -95,7 +96,7 @@ fn open_journals(journals: [cli.File], out: Path, edit files: List<Source>) -> B
     if io.is_same_file(file.path(), out) { return false }
     var opened = source.open(file.path())
     size += opened.size()
-    if size > index.most_journal_bytes { opened.hold(file.path()) }
+    if size > index.most_journal_bytes or files.size >= most_open_files { opened.hold(file.path()) }
     files.push(opened)
   }
 
