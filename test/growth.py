@@ -1,0 +1,30 @@
+#!/usr/bin/env python3
+"""Checks that the built program, $PROGRAM, takes about as long however its input is arranged.
+
+Each check compares the processor time of two runs, so it doesn't depend on the machine's speed.
+"""
+import os
+import subprocess
+
+
+def seconds(*arguments):
+    before = os.times()
+    command = [os.environ["PROGRAM"], *arguments]
+    subprocess.run(command, capture_output=True, check=True, env={**os.environ, "STET_CORES": "1"})
+    return os.times().children_user - before.children_user
+
+
+def index(lines):
+    with open("journal", "w") as file:
+        file.writelines(f"{line}\n" for line in ["[Title]", *lines])
+    return seconds("index", "journal", "-o", "saved")
+
+
+def expect_alike(what, usual, odd):
+    assert odd < 4 * usual + 1, f"{what} took {odd:.1f} s, against {usual:.1f} s"
+
+
+# A long formula that recurs costs no more in a large journal than beside it.
+comments = ["#" * 1000] * 100_000
+twice = ["x" + "+x" * 1_000_000] * 2
+expect_alike("a long sum", index(comments) + index(twice), index(comments + twice))
