@@ -26,5 +26,8 @@ def expect_alike(what, usual, odd):
 
 # A long formula that recurs costs no more in a large journal than beside it.
 comments = ["#" * 1000] * 100_000
-twice = ["x" + "+x" * 1_000_000] * 2
-expect_alike("a long sum", index(comments) + index(twice), index(comments + twice))
+alone = index(comments)
+for before, after in [("", "+x"), ("x^", ""), ("", "!"), ("f(", ")")]:
+    long = before * 1_000_000 + "x" + after * 1_000_000
+    apart, together = alone + index([long, long]), index([long, *comments, long])
+    expect_alike(f"nested {before}x{after}", apart, together)
