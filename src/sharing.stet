@@ -18,6 +18,7 @@ pub const usual_bucket_size = 16_384
 const most_buckets = 256
 
 type Work {
+  chunk: Size,
   tokens: List<u32>,
   ready: List<u32> = [],   // the positions of this round's operators, in order
   buckets: List<u8> = [],  // the bucket of each
@@ -29,7 +30,7 @@ type Work {
 type Tally {
   recurring: List<u64>,
   numbers: List<u32>,  // for each node in turn, its position in `recurring` plus one, or else 0
-  starts: List<Int>,   // where each chunk's are in `numbers`
+  starts: List<Int>,   // where each busy chunk's are in `numbers`
   first_term: Int = 0,
 }
 
@@ -41,17 +42,31 @@ pub fn share(
 ) {
   require bucket_size > 0
 
-  var works = List.filled_by(chunks.size, at => Work { tokens: chunks[at].take() })
+  var works = List.filled_by(chunks.size, at => Work { chunk: at, tokens: chunks[at].take() })
   works.parallel_each((_, edit work) => work.find_ready())
 
-  loop {
-    count = works.sum(work => work.ready.size)
-    if count == 0 { break }
-    share_ready(edit nodes, edit works, min(count.ceil_div(bucket_size), most_buckets))
+  var busy = put_busy_first(edit works)
+  while busy > 0 {
+    count = works[..busy].sum(work => work.ready.size)
+    share_ready(edit nodes, edit works[..busy], min(count.ceil_div(bucket_size), most_buckets))
+    busy = put_busy_first(edit works[..busy])
   }
 
   works.parallel_each((_, edit work) => work.close_gaps())
-  for at, edit tokens in chunks { tokens = works[at].tokens.take() }
+  for edit work in works { chunks[work.chunk] = work.tokens.take() }
+}
+
+// Returns how many chunks have operators that are ready, and keeps those in order. The others are
+// finished, so the many rounds of one long formula don't have to visit them.
+fn put_busy_first(edit works: [Work]) -> Size {
+  var busy = 0
+  for at in 0..works.size {
+    if works[at].ready.is_empty() { continue }
+    works.swap(busy, at)
+    busy += 1
+  }
+
+  busy
 }
 
 fn share_ready(edit nodes: List<u64>, edit works: [Work], bucket_count: Size) {
@@ -214,9 +229,9 @@ inline fn keep_recurring(edit numbers: [u32], keys: [u64]) -> List<u64> {
 }
 
 // Replaces the operators that recur with their terms, and notes those that are then ready.
-fn Work.replace(edit self, tallies: [Tally], chunk: Int) {
+fn Work.replace(edit self, tallies: [Tally], position: Int) {
   @nodes = []
-  var next = tallies.map(found => found.starts[chunk]), ready = List<u32>()
+  var next = tallies.map(found => found.starts[position]), ready = List<u32>()
   for turn, at in @ready {
     bucket = @buckets[turn]
     number = tallies[bucket].numbers[next[bucket]]
