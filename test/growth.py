@@ -31,3 +31,13 @@ for before, after in [("", "+x"), ("x^", ""), ("", "!"), ("f(", ")")]:
     long = before * 1_000_000 + "x" + after * 1_000_000
     apart, together = alone + index([long, long]), index([long, *comments, long])
     expect_alike(f"nested {before}x{after}", apart, together)
+
+
+def search_sum(journal_size, query_size):
+    index(["+".join(f"x{n}" for n in range(journal_size))])
+    query = "+".join(["?rest", *(f"y{n}" for n in range(query_size))])
+    return seconds("search", "saved", query, "--limit", "0")
+
+
+# Both searches line up 4 million terms, so the longer query should cost no more.
+expect_alike("a long query", search_sum(200_000, 20), search_sum(4000, 2000))
