@@ -33,11 +33,12 @@ for before, after in [("", "+x"), ("x^", ""), ("", "!"), ("f(", ")")]:
     expect_alike(f"nested {before}x{after}", apart, together)
 
 
-def search_sum(journal_size, query_size):
-    index(["+".join(f"x{n}" for n in range(journal_size))])
-    query = "+".join(["?rest", *(f"y{n}" for n in range(query_size))])
+def search_sum(term, journal_size, query_size):
+    index(["+".join(term.format(n).lstrip("?") for n in range(journal_size))])
+    query = "+".join(["?rest", *(term.format(n) for n in range(query_size))])
     return seconds("search", "saved", query, "--limit", "0")
 
 
 # Both searches line up 4 million terms, so the longer query should cost no more.
-expect_alike("a long query", search_sum(200_000, 20), search_sum(4000, 2000))
+for term in ["x", "?a", "2", "?a{}", "x{}", "x{0}^y{0}"]:
+    expect_alike(f"a sum of {term}", search_sum(term, 200_000, 20), search_sum(term, 4000, 2000))
