@@ -91,18 +91,30 @@ pub proof fn names_go_by_pairs(pattern: Pattern, found: [Size]) {
   }
 }
 
+// It's quickest to scan this many steps for a variable's term. Any later variables' go in a set.
+const scanned_steps = 32
+
 // Whether each name stands for one term throughout, and no two variables for the same one.
 pub fn Pattern.is_consistent(self, found: [Size]) -> Bool {
   require found.size == @steps.size
   claim result == keeps_names(@query, found)
 
+  var taken = Set<Size>()
   for at, step in @steps {
+    invariant keeps_names(@query[..at], found[..at])
+    invariant every term: Size {
+      taken.has(term)
+        == any i in scanned_steps..at { @steps[i] == :variable(i) and found[i] == term }
+    }
+
     match step {
       :fixed(_) => {}
       :blank(first) => if found[at] != found[first] { return false }
       :variable(first) => {
         if found[at] != found[first] { return false }
-        if first == at and @is_taken(found[..at], found[at]) { return false }
+        if first < at { continue }
+        if @is_taken(found[..min(at, scanned_steps)], found[at]) { return false }
+        if at >= scanned_steps and not taken.add(found[at]) { return false }
       }
     }
   }

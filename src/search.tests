@@ -133,6 +133,19 @@ test "renaming a formula's variables changes only those letters" (case: Case, wa
   expect answers[0] == answers[1]
 }
 
+test "two variables never stand in for one, however many there are" {
+  count = each(2, 16, 17, 32, 33, 100)
+  (one, other) = each((0, 1), (0, count - 1), (count - 2, count - 1))
+  distinct = List.filled_by(count, n => "x{n}").join("+")
+  merged = List.filled_by(count, n => "y{if n == other { one } else { n }}").join("+")
+  blanked = List.filled_by(count, n => "{if n == one { "?" } else { "" }}z{n}").join("+")
+  for (asked, wholes) in [(distinct, [1, 0]), (merged, [0, 1]), (blanked, [1, 1])] {
+    for at, written in [distinct, merged] {
+      expect answer(file_of("[Title]\n{written}"), asked).1.wholes == wholes[at]
+    }
+  }
+}
+
 fn sums_of(leaves: [Str], depth: Int) -> List<Tree> {
   var trees = leaves.map(leaf => Tree { head: leaf })
   if depth == 0 { return trees }
