@@ -230,6 +230,15 @@ test "a search that can't be done exits with 2" with scenarios {
   })
 }
 
+test "a large file that isn't an index is refused by its first bytes"
+    with Fs, Disk, FileInfo, FileControl = FakeDisk.new() {
+  start = each("", "[Title]\nx\n", "SHAPES\n3")
+  io.save("other", "{start}{" ".repeat(2 * source.usual_largest_held)}")
+  symbols = parser.parse_query("x")
+  expect print_matches("other", symbols, no_limit) fails plain_index.NotAnIndex {}
+  expect Fs.read never called
+}
+
 // The first release saved this, for the journal "[Circles]\nr = sqrt(x^2 + y^2)\n".
 const first_format = "5348415045530a310d017204737172740178013201790807436972636c657303000111140f12"
   + "3000010a3000052002060705090c02140d10570e03020102000905020006100200010e130507"
