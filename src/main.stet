@@ -193,13 +193,14 @@ fn search_index(file: cli.File, query: Str, limit: Size) -> u8 {
 
 fn print_matches(path: Path, symbols: [Symbol], limit: Size) -> Counts {
   var file = source.open(path)
-  if file.read(0, index.magic.size) is some(magic) and magic == index.magic.bytes {
+  if file.starts_with(index.magic) {
     if file.size() <= source.usual_largest_held { cores.at_most(1) }
     return search.run(file, symbols, limit, text => {
       io.write_stdout(text) catch error { fail LostOutput { error } }
     })
   }
 
+  if not file.starts_with(plain_index.magic) { fail plain_index.NotAnIndex {} }
   file.hold(path)
   print_plain_matches(file.held_bytes(), symbols, limit)
 }

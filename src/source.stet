@@ -33,6 +33,10 @@ pub fn Source.read(self, at: Size, size: Size) -> List<u8>? {
   }
 }
 
+pub fn Source.starts_with(self, prefix: [u8]) -> Bool {
+  @read(0, prefix.size) is some(start) and start == prefix
+}
+
 // Returns false if the file ends first.
 pub fn Source.read_into(self, at: Size, edit buffer: [u8]) -> Bool {
   match self {

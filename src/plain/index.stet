@@ -17,7 +17,7 @@ import ./tree
 import ./uses { Use }
 
 // The last byte is the format's version.
-const magic = "SHAPES\n1"
+pub const magic = "SHAPES\n1"
 const checksum_size = 4
 
 pub data NotAnIndex {}
