@@ -81,7 +81,8 @@ fn build_index(journals: [cli.File], out: Path) -> u8 {
     return complain("{mistake_count.with_noun("mistake", "mistakes")}, so no index was saved")
   }
 
-  save(paged_index(files) else plain_index_of(files), out)
+  if total_size(files) > index.most_journal_bytes { return save(plain_index_of(files), out) }
+  save(paged_index(files) else panic("both parsers accept the same journals"), out)
 }
 
 // Stops and returns false if one of them is the output.
@@ -117,8 +118,10 @@ fn print_mistakes(journals: [cli.File], edit files: [Source]) -> Size {
   count
 }
 
+fn total_size(files: [Source]) -> Int { files.sum(file => file.size()) }
+
 fn paged_index(files: [Source]) -> Built? {
-  size = files.sum(file => file.size())
+  size = total_size(files)
   if size > index.most_journal_bytes { return none }
   if size <= reading.usual_chunk_size / 16 { cores.at_most(1) }
 
