@@ -28,6 +28,11 @@ pub fn Printout.add<E>(edit self, batch: Batch, write: fn([u8]) fails E) {
   claim @room == old @room - count
   claim if succeeds { @text() == (old self).text() + batch.text_of_first(count) }
 
+  // Its matches are counted in its own scope, even past the limit.
+  claim every at, total in @counts {
+    total == (old @counts)[at] + if at == Int(batch.scope) { batch.count } else { 0 }
+  }
+
   @scope = proof_only(batch.scope)
   @counts[Int(batch.scope)] += batch.count
   shown = min(batch.ends.size, @room)

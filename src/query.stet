@@ -48,6 +48,16 @@ spec fn are_slots_for(query: [Symbol], slots: [Size], routes: [Route]) -> Bool {
   }
 }
 
+// Whether each of the query's blanks is listed, and with a position where that blank is.
+spec fn are_blanks_of(query: [Symbol], blanks: [(Size, Str)]) -> Bool {
+  (every blank in blanks { query.get(blank.0) == Symbol.blank(blank.1) })
+    and every symbol in query {
+      if symbol is :blank(name) {
+        any blank in blanks { blank.1 == name }
+      }
+    }
+}
+
 const any_subexpression = ~(only(node.nothing) | only(node.comma))
 
 inline fn only(head: Head) -> u64 { u64(1) << head }
@@ -64,7 +74,7 @@ pub type Query {
 }
   claim are_routes_for(@places, @routes)
   claim @slots.size == @pattern.query.size and are_slots_for(@pattern.query, @slots, @routes)
-  claim every blank in @blanks { blank.0 < @pattern.query.size }
+  claim are_blanks_of(@pattern.query, @blanks)
   claim @places.map(place => place.demand()) == shape.demands(@pattern, @pattern.query.size)
 
 // The pattern was compiled for the dictionary's constants.
@@ -75,6 +85,7 @@ pub fn Query.new(pattern: read Pattern) -> Query {
     invariant plan.demands() == shape.demands(pattern, at)
     invariant plan.positions() == shape.still_to_come(pattern.query, at)
     invariant plan.slots.size == at and are_slots_for(pattern.query, plan.slots, plan.routes)
+    invariant are_blanks_of(pattern.query[..at], blanks)
 
     plan.add(symbol, pattern.steps[at])
     if symbol is :blank(name) and pattern.steps[at] == :blank(at) { blanks.push((at, name)) }
