@@ -7,11 +7,22 @@ The spec doesn't settle these. Each has the answer that the program gives today.
   `1 + a`, and `a + b + c` is `(a + b) + c`, so `b + c` isn't one of its parts.
 - **Which names are variables?** Single letters and the names of Greek letters, even `e`, `i` and
   the `f` of `f(x)`. Only `pi` is fixed. An author fixes any other by writing it as `%e`.
+- **Should `Pi`, `pi1` and `varphi` be variables?** They aren't, so `f(y)` finds `Gamma(x)` and
+  `Π(x)` but not `Pi(x)`. Some authors mean the constant by `Pi`, and a change would need every
+  index to be built again.
+- **Should `n!=n*(n - 1)!` and `1e5` be refused as ambiguous?** They're read, with no warning, as
+  `n != n*(n - 1)!` and as 1 times the variable `e5`.
 - **Is `x_1` one variable?** No, it's `x` with a subscript, so that `x_?n` can find it. `x1` is one.
 - **Are bound variables special?** No. The `k` of `sum(k, 1, n, k^2)` is the same variable as any
   other `k` in that formula.
 - **Must a search refuse an index that's damaged only where the search has no need to look?** It
   does, so every search reads the whole file. That's about half of a selective search's time.
+- **Must the tree hold all of a subexpression's symbols?** It holds the top three levels, and a
+  matcher checks the rest. The answers are the same, and the index is several times smaller.
+- **Should `index` refuse to replace a file that isn't an index?** It only protects its own inputs,
+  so `index -o vol1.txt vol2.txt` overwrites the first volume.
+- **Should a carriage return by itself end a line?** It's a space. So a file that has only such
+  line ends and starts with `#` is one comment, and gives an index of no formulas.
 
 ## Rules that always hold
 1. A search finds every part of every formula that has the query's shape, and nothing else.
@@ -30,5 +41,7 @@ The spec doesn't settle these. Each has the answer that the program gives today.
 - `alpha` and `α` are two variables, but `pi`, `π` and `%pi` are one constant.
 - A chain of relations groups to the left, so `a < b < c` is `(a < b) < c`.
 - Each heading starts a new article, even if an earlier one had the same title.
+- After the index's name, `-h` or `-n` is the query if no other word is.
+- If `index` can't write its totals, it exits with 2, but the new index has been saved.
 - An index that an earlier version saved still opens, at that version's speed. Build it again to
   make searches fast.

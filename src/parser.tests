@@ -50,6 +50,7 @@ test "a bracket straight after a name starts a call" {
 test "letters are variables, and other names are fixed" {
   expect parsed("x1 theta Omega λ") == "* * * x1 theta Omega λ"
   expect parsed("pi π %pi %e") == "* * * %pi %pi %pi %e"
+  expect parsed("Π π1 Pi(x) pi1(x)") == "* * * Π π1 call1 %Pi x call1 %pi1 x"
   expect parsed("atan2(3.14)") == "call1 %atan2 %3.14"
 }
 
