@@ -184,6 +184,7 @@ pub inline fn Candidates.first_in(self, start: Size, end: Size) -> Size? {
   var word = start / 64
   var bits = (try @bits.get(word)) & (u64.max_value() <<% (start % 64))
   while bits == 0 {
+    // `bits` has this word's candidates, from `start` on.
     invariant start / 64 <= word < @bits.size
     invariant every k in 0..64 {
       has_bit(bits, k) == (64 * word + k >= start and has_bit(@bits[word], k))

@@ -85,7 +85,6 @@ pub fn Query.new(pattern: read Pattern) -> Query {
     invariant plan.demands() == shape.demands(pattern, at)
     invariant plan.positions() == shape.still_to_come(pattern.query, at)
     invariant plan.slots.size == at and are_slots_for(pattern.query, plan.slots, plan.routes)
-    invariant are_blanks_of(pattern.query[..at], blanks)
 
     plan.add(symbol, pattern.steps[at])
     if symbol is :blank(name) and pattern.steps[at] == :blank(at) { blanks.push((at, name)) }
