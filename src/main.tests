@@ -66,6 +66,20 @@ test "an index run that's refused changes no file" with scenarios {
   })
 }
 
+test "a journal isn't replaced by an index, but a damaged index is" with scenarios {
+  with_tool(() => {
+    scenarios.write_file("vol1.txt", "[One]\nx + 1\n")
+    scenarios.write_file("vol2.txt", "[Two]\ny^2\n")
+    expect run_command("index -o vol1.txt vol2.txt")
+      == refusal("vol1.txt isn't an index, so it wasn't replaced")
+    expect scenarios.read_file("vol1.txt") == "[One]\nx + 1\n"
+
+    scenarios.write_file("old.idx", "SHAPES\n2cut")
+    expect run_command("index vol1.txt vol2.txt -o old.idx")
+      == CommandResult { stdout: "2 articles, 2 formulas, 6 distinct subexpressions, 199 bytes\n" }
+  })
+}
+
 test "whatever fails, the index is the old one or the new one" with scenarios {
   with_tool(() => check_all_or_nothing("index one two -o saved", reads: ["search saved ?a"]))
 }
