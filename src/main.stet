@@ -28,6 +28,9 @@ const closed_pipe: u8 = 141  // what a shell reports for a program that SIGPIPE 
 // A print can't report that its text was lost, so the commands write by calls that can fail.
 claim never uses Console except [io.write_stdout, io.with_stdout, cli.read, cli.report]
 
+// Only `save` changes a file, so its claims are about the whole program.
+claim never uses files except [files.read, save]
+
 // Finds a journal's formulas by their shape, whatever letters they use.
 type Command =
   | index(journals: Journals, IndexOptions)                  // build an index of some journal files
@@ -140,7 +143,25 @@ fn plain_index_of(files: [Source]) -> Built {
   Built { totals, pieces: [builder.finish()] }
 }
 
+// A look at this path found no ordinary file, an empty one, or one that begins as an index does.
+spec fn has_nothing_to_lose(path: Path) -> Bool {
+  any io.stat(seen) returned found {
+    seen == path
+      and if found is some(stat) and stat.kind is :file and stat.size > 0 {
+        any io.File.read_exact(file, at, _) returned some(start) {
+          file.name == path.display()
+            and at == 0
+            and (start == "SHAPES\n1".bytes or start == "SHAPES\n2".bytes)
+        }
+      }
+  }
+}
+
 fn save(built: Built, out: Path) -> u8 {
+  claim before io.save_with(path, _, _) { has_nothing_to_lose(path) }
+  claim before io.save(path, _, _) { has_nothing_to_lose(path) }
+  claim never uses files except [files.read, io.save, io.save_with]
+
   var is_stdout = false
   io.save_with(
     out,

@@ -54,6 +54,27 @@ for name in /dev/stderr /dev/fd/2; do
   expect_text out '1 article'
 done
 
+# A file that isn't an index is kept, however it's reached.
+cp journal volume
+ln -s volume link
+for out in volume link '/dev/stdout 1<> volume' '/dev/fd/3 3>> volume' '/dev/stdin < volume'; do
+  expect_exit 2 sh -c "\"\$PROGRAM\" index journal -o $out"
+  expect_text err "shapes: ${out%% *} isn't an index, so it wasn't replaced"
+  cmp journal volume
+done
+
+# So is one that appears while the journal is being read.
+mkfifo slow
+{ cp journal late; cat journal; } > slow &
+expect_exit 2 "$PROGRAM" index slow -o late
+cmp journal late
+
+# The refusal waits for neither file to be read. This one takes no room, and the pipe never ends.
+dd if=/dev/null of=huge bs=1048576 seek=100000 2> err
+expect_exit 2 timeout 20 "$PROGRAM" index slow -o huge
+expect_text err "huge isn't an index"
+rm huge
+
 expect_exit 2 "$PROGRAM" index missing -o saved
 expect_text err 'no such file or folder'
 
