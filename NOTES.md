@@ -19,8 +19,6 @@ The spec doesn't settle these. Each has the answer that the program gives today.
   does, so every search reads the whole file. That's about half of a selective search's time.
 - **Must the tree hold all of a subexpression's symbols?** It holds the top three levels, and a
   matcher checks the rest. The answers are the same, and the index is several times smaller.
-- **Should `index` refuse to replace a file that isn't an index?** It only protects its own inputs,
-  so `index -o vol1.txt vol2.txt` overwrites the first volume.
 - **Should a carriage return by itself end a line?** It's a space. So a file that has only such
   line ends and starts with `#` is one comment, and gives an index of no formulas.
 
@@ -33,6 +31,7 @@ The spec doesn't settle these. Each has the answer that the program gives today.
 5. Whole-formula matches come before matches inside larger formulas.
 6. Each distinct subexpression is stored once, however often the journal uses it.
 7. A damaged index is refused, and a run that fails never spoils the index that I had.
+8. Indexing never destroys the contents of a file that isn't an index.
 
 ## Other rules
 - Two different blanks may stand for the same expression, and a blank may stand for an expression
@@ -42,6 +41,9 @@ The spec doesn't settle these. Each has the answer that the program gives today.
 - A chain of relations groups to the left, so `a < b < c` is `(a < b) < c`.
 - Each heading starts a new article, even if an earlier one had the same title.
 - After the index's name, `-h` or `-n` is the query if no other word is.
+- `/dev/stdout` and its like count as links, so `-o /dev/stdout >> log` is refused if log has
+  something in it that isn't an index.
+- If `-o` names a file that mustn't be replaced, that's said in place of any mistakes in the journal.
 - If `index` can't write its totals, it exits with 2, but the new index has been saved.
 - An index that an earlier version saved still opens, at that version's speed. Build it again to
   make searches fast.

@@ -54,7 +54,11 @@ SearchOptions is cli.Cli { limit as "-n --limit N" }
 fn main() -> u8 {
   command = cli.read<Command>("shapes") catch e { return cli.report(e) }
   match command {
-    :index(journals, options) => build_index(journals, options.out.path())
+    :index(journals, options) => {
+      build_index(journals, options.out.path()) catch plain_index.NotAnIndex {
+        complain("{options.out.text()} isn't an index, so it wasn't replaced")
+      }
+    }
     :search(file, rest, options) => {
       asked = request.parse(rest.texts()) catch e { return cli.report(e) }
       search_index(file, asked.query.text(), asked.limit else options.limit else no_limit)
@@ -65,6 +69,11 @@ fn main() -> u8 {
 }
 
 fn build_index(journals: [cli.File], out: Path) -> u8 {
+  // This spares the wait for an index that can't be saved. An input has its own refusal below.
+  check_replaceable(out) catch e {
+    if not journals.any(file => io.is_same_file(file.path(), out)) { fail e }
+  }
+
   var files = List<Source>()
   are_all_open = open_journals(journals, out, edit files) catch e {
     _ = print_mistakes(journals, edit files)
@@ -143,6 +152,17 @@ fn plain_index_of(files: [Source]) -> Built {
   Built { totals, pieces: [builder.finish()] }
 }
 
+// Fails if it leads to an ordinary file that isn't empty, and doesn't begin as an index does.
+fn check_replaceable(path: Path) {
+  stat = io.stat(path) else return
+  if stat.kind is not :file or stat.size == 0 { return }
+
+  start = io.open(path).read_exact(0, index.magic.size)
+  if start != index.magic.bytes and start != plain_index.magic.bytes {
+    fail plain_index.NotAnIndex {}
+  }
+}
+
 // A look at this path found no ordinary file, an empty one, or one that begins as an index does.
 spec fn has_nothing_to_lose(path: Path) -> Bool {
   any io.stat(seen) returned found {
@@ -161,6 +181,9 @@ fn save(built: Built, out: Path) -> u8 {
   claim before io.save_with(path, _, _) { has_nothing_to_lose(path) }
   claim before io.save(path, _, _) { has_nothing_to_lose(path) }
   claim never uses files except [files.read, io.save, io.save_with]
+
+  // The file may have appeared or changed while the index was being built.
+  check_replaceable(out)
 
   var is_stdout = false
   io.save_with(
