@@ -243,6 +243,32 @@ test "a match exits with 0, even if it's the only one and the limit hides it" wi
   })
 }
 
+test "varphi and its like are variables" with scenarios {
+  journal_text = """
+    [Totients]
+    varphi(p) = p - 1
+    %varphi(p) = p - 1
+    var(p) = p - 1
+    [Bounds]
+    varepsilon < epsilon
+    varepsilon < varepsilon
+    varpi2 < varGamma
+
+    """
+
+  with_tool(() => {
+    scenarios.write_file("j.txt", journal_text)
+    scenarios.write_file("j.idx", "")
+    expect run_command("index j.txt -o j.idx")
+      == CommandResult { stdout: "2 articles, 6 formulas, 19 distinct subexpressions, 413 bytes\n" }
+    expect run_command("search j.idx 'f(n) = n - 1'").stdout
+      == "Totients, formula 1: varphi(p) = p - 1\n  whole formula\n"
+    expect run_command("search j.idx 'vartheta < theta'").stdout
+      == "Bounds, formula 1: varepsilon < epsilon\n  whole formula\n"
+        + "Bounds, formula 3: varpi2 < varGamma\n  whole formula\n"
+  })
+}
+
 test "a query may start with a minus sign" with scenarios {
   with_tool(() => {
     expect run_command("index two -o saved").exit_code == 0
