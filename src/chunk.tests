@@ -77,6 +77,7 @@ test "it agrees with the plain parser on any byte, wherever it comes" {
 const operands: List<Text> = [
   "x", "y1", "2", "02", "3.14", "1234567890", "λ", "Omega", "epsilon12", "pi", "π", "%π", "%x",
   "pi2", "sin(x)", "factorial(n)", "λμ(x)", "%sin", "f(a, b,c)", "(a+b)", "(x)", "-x", "- -2", "𝑥",
+  "varpi", "varEpsilon2", "%varphi", "var(x)",
 ]
 
 const links: List<Text> = [

@@ -387,6 +387,22 @@ test "an index in the first format still opens" with scenarios {
   })
 }
 
+// This was saved for "[Totients]\nvarphi(p) = p - 1\n", when varphi wasn't a variable.
+const fixed_varphi = "5348415045530a3227000000c2092f930519020170090676617270686901310748a699f5"
+  + "d40700073a92c4abf30700071a87f8b7a50d010b061215140a1416088102010b0a1400001600003f8002010b1215"
+  + "00001400003f8002010b140000000000003fbe02010b150000000000003fbe02010b160000000000003fbe020100"
+  + "0000000000000000000000000000000000000000000000000000000000000000000000000000001400150052a556"
+  + "000abd00000000000000000b000108546f7469656e74730404000000080000000003061618"
+
+test "a name that an earlier index has as fixed stays so, and is shown so" with scenarios {
+  with_tool(() => {
+    scenarios.write_file("old", codec.from_hex(fixed_varphi) else panic("it's hexadecimal"))
+    expect run_command("search old '%varphi(n) = n - 1'").stdout
+      == "Totients, formula 1: %varphi(p) = p - 1\n  whole formula\n"
+    expect run_command("search old 'varphi(n) = n - 1'").exit_code == 1
+  })
+}
+
 test "a journal that's too large for pages gets the index that the first release saved" {
   file = Source.held(copy "[Circles]\nr = sqrt(x^2 + y^2)\n".bytes)
   expect codec.hex(plain_index_of([file]).pieces.flatten()) == first_format

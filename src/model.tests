@@ -154,6 +154,28 @@ pub fn Tree.renamed(self, way: u8) -> Tree {
   Tree { head, operands: @operands.map(operand => operand.renamed(way)) }
 }
 
+const greek_alphabet = "alpha beta gamma delta epsilon zeta eta theta iota kappa lambda mu "
+  + "nu xi omicron pi rho sigma tau upsilon phi chi psi omega"
+
+// The variables that are spelled out: each Greek name but pi, and each with "var" before it.
+pub fn greek_variables() -> List<Text> {
+  names = greek_alphabet.words().map(name => "{name}")
+  names.filter(name => name != "pi") + names.map(name => "var{name}")
+}
+
+// One of those, with a capital for each bit that's set, and perhaps some digits.
+pub data Spelling { choice: u8, capitals: u16, digits: u8? }
+
+pub fn Spelling.text(self) -> Text {
+  names = greek_variables()
+  var letters = copy names[Int(@choice) % names.size].bytes
+  for at, edit letter in letters {
+    if (@capitals >> at) & 1 == 1 { letter = letter.upper_ascii() }
+  }
+
+  letters.utf8_lossy() + if @digits is some(number) { "{number}" } else { "" }
+}
+
 // The spec's search: the number of each formula that matches, and the part of it that does.
 pub fn search(formulas: [Tree], query: Tree) -> List<(Int, Tree)> {
   var whole = List<(Int, Tree)>(), inside = List<(Int, Tree)>()

@@ -54,6 +54,12 @@ test "letters are variables, and other names are fixed" {
   expect parsed("atan2(3.14)") == "call1 %atan2 %3.14"
 }
 
+test "other words that start with var are fixed" {
+  word = each("var", "var2", "varx", "varφ", "varvarphi", "varphis", "variance", "phivar")
+  expect parsed("{word}(X)") == "call1 %{word} X"
+  expect parsed(word).starts_with("1: \"{word}\" isn't a variable")
+}
+
 test "a mistake is reported with its column" {
   expect parsed("") == "1: expected an expression"
   expect parsed("α + ") == "5: expected an expression"

@@ -7,7 +7,7 @@ import system { FakeDisk }
 import ./fixtures
 import ./index { Sizes }
 import ./journal
-import ./model { Edit, Sketch, Tree }
+import ./model { Edit, Sketch, Spelling, Tree }
 import ./parser
 import ./plain/index as plain_index
 import ./plain/report as plain_report
@@ -131,6 +131,33 @@ test "renaming a formula's variables changes only those letters" (case: Case, wa
   })
 
   expect answers[0] == answers[1]
+}
+
+// No other word in a journal, a query or an answer has a "y".
+test "spelling out a variable, in the formulas or the query, changes only that name" (
+  case: Case,
+  spelling: Spelling,
+) {
+  (text, asked, name) = (journal_of(case.formulas()), case.query().text(), spelling.text())
+  (written, counts) = answer(file_of(text), asked)
+  expect answer(file_of(text), asked.replace("y", name)) == (written, counts)
+
+  renamed = text.replace("y", name)
+  expected = (written.replace("y", name), counts)
+  expect answer(file_of(renamed), asked) == expected
+  expect plain_answer(plain_file(renamed), asked) == expected
+}
+
+test "each spelled-out name is a variable of its own, unless it has a %" {
+  names = model.greek_variables()
+  letters = List.filled_by(names.size, n => "x{n}").join(" + ")
+  file = file_of("[Title]\n{names.join(" + ")}\n{names.map(name => "%{name}(1)").join("\n")}")
+  expect answer(file, letters).1 == Counts { wholes: 1 }
+  expect answer(file, names.reversed().join(" + ")).1 == Counts { wholes: 1 }
+  for at, name in names {
+    expect answer(file, "{name}(1)").1 == Counts {}
+    expect answer(file, "%{name}(1)").0 == "Title, formula {at + 2}: %{name}(1)\n  whole formula\n"
+  }
 }
 
 test "two variables never stand in for one, however many there are" {
