@@ -7,9 +7,6 @@ The spec doesn't settle these. Each has the answer that the program gives today.
   `1 + a`, and `a + b + c` is `(a + b) + c`, so `b + c` isn't one of its parts.
 - **Which names are variables?** Single letters and the names of Greek letters, even `e`, `i` and
   the `f` of `f(x)`. Only `pi` is fixed. An author fixes any other by writing it as `%e`.
-- **Should `Pi`, `pi1` and `varphi` be variables?** They aren't, so `f(y)` finds `Gamma(x)` and
-  `Π(x)` but not `Pi(x)`. Some authors mean the constant by `Pi`, and a change would need every
-  index to be built again.
 - **Should `n!=n*(n - 1)!` and `1e5` be refused as ambiguous?** They're read, with no warning, as
   `n != n*(n - 1)!` and as 1 times the variable `e5`.
 - **Is `x_1` one variable?** No, it's `x` with a subscript, so that `x_?n` can find it. `x1` is one.
@@ -26,7 +23,7 @@ The spec doesn't settle these. Each has the answer that the program gives today.
 1. A search finds every part of every formula that has the query's shape, and nothing else.
 2. A blank that I use twice stands for the same expression both times, letter for letter.
 3. Renaming variables consistently, in my query or in a formula, never changes what's found or the
-   order that it comes in.
+   order that it comes in. That goes for names such as `theta` and `varphi` too.
 4. Two different variables never stand in for one, in either direction.
 5. Whole-formula matches come before matches inside larger formulas.
 6. Each distinct subexpression is stored once, however often the journal uses it.
@@ -47,3 +44,5 @@ The spec doesn't settle these. Each has the answer that the program gives today.
 - If `index` can't write its totals, it exits with 2, but the new index has been saved.
 - An index that an earlier version saved still opens, at that version's speed. Build it again to
   make searches fast.
+- An index that was saved before the `var` names were variables keeps them fixed, and shows them as
+  in `%varphi(p)`, until it's built again.

@@ -17,10 +17,14 @@ pub fn parse_formula(text: Str) -> List<Symbol> { parse(text, allows_blanks: fal
 
 pub fn parse_query(text: Str) -> List<Symbol> { parse(text, allows_blanks: true) }
 
-// A variable is one letter or the name of a Greek one, and may end in digits.
+// A variable is one letter or the name of a Greek one, and may end in digits. A Greek name may have
+// "var" before it, and "pi" has to.
 pub fn is_variable(name: Str) -> Bool {
   letters = name.trim_end_chars(digits)
-  letters.char_count() == 1 or greek_letters.any(greek => letters.equals_no_case_ascii(greek))
+  if letters.char_count() == 1 or letters.equals_no_case_ascii("varpi") { return true }
+
+  stem = if letters.starts_with_no_case_ascii("var") { letters.bytes[3..] } else { letters.bytes }
+  greek_letters.any(greek => stem.equals_no_case_ascii(greek))
 }
 
 type Link { symbol: Symbol, next: Size = 0 }
