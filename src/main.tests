@@ -148,6 +148,23 @@ test "no index is made from the pieces of a journal that has changed"
   expect paged_index(files) is none
 }
 
+test "a carriage return ends a line, and CR LF ends just one" with scenarios {
+  with_tool(() => {
+    scenarios.write_file("j.txt", "# volume 3\r[Old]\rx + 1\ry\r\r[Mixed]\r\n# a note\rz + 1\nw\r")
+    expect run_command("index j.txt -o j.idx")
+      == CommandResult { stdout: "2 articles, 4 formulas, 7 distinct subexpressions, 190 bytes\n" }
+    expect run_command("search j.idx '?a + 1'").stdout
+      == "Old, formula 1: x + 1\n  whole formula\n    ?a := x\n"
+        + "Mixed, formula 1: z + 1\n  whole formula\n    ?a := z\n"
+
+    scenarios.write_file("j.txt", "[A]\r\nx\r\ry +\rz\n")
+    expect run_command("index j.txt -o j.idx") == CommandResult {
+      exit_code: 2,
+      stderr: "j.txt:4:4: expected an expression\nshapes: 1 mistake, so no index was saved\n",
+    }
+  })
+}
+
 const journal_pieces: List<Text> = [
   "[T]\n",
   "[T]",
