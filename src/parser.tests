@@ -60,6 +60,10 @@ test "other words that start with var are fixed" {
   expect parsed(word).starts_with("1: \"{word}\" isn't a variable")
 }
 
+test "a line end in a query is a space" {
+  expect parsed("x +{each("\r", "\n", "\r\n")}1\ry\r") == "+ x * %1 y"
+}
+
 test "a mistake is reported with its column" {
   expect parsed("") == "1: expected an expression"
   expect parsed("α + ") == "5: expected an expression"

@@ -61,6 +61,16 @@ echo 'x +' | cat journal - > mistaken
 grep -q "^mistaken:$(wc -l < mistaken | tr -d ' '):4: expected an expression" summary
 cmp saved alone
 
+# Other line ends give the same matches, and the same place for a mistake.
+for end in '\r' '\r\n'; do
+  awk -v ORS="$end" 1 journal > ended
+  "$PROGRAM" index ended -o ended.saved
+  "$PROGRAM" search ended.saved '?a/?b' 2> /dev/null | cmp together
+  awk -v ORS="$end" 1 mistaken > ended
+  "$PROGRAM" index ended -o ended.saved 2> summary && exit 1
+  grep -q "^ended:$(wc -l < mistaken | tr -d ' '):4: expected an expression" summary
+done
+
 # A back run may have more files than a program can have open, each too large to be read at once.
 awk 'BEGIN { print "[Issue]\nx + 1"; for (n = 0; n < 3000; n++) printf "# %0100d\n", n }' > issue
 (ulimit -n 256 && "$PROGRAM" index $(seq 300 | sed 's/.*/issue/') -o issues.saved)
