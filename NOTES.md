@@ -16,8 +16,6 @@ The spec doesn't settle these. Each has the answer that the program gives today.
   does, so every search reads the whole file. That's about half of a selective search's time.
 - **Must the tree hold all of a subexpression's symbols?** It holds the top three levels, and a
   matcher checks the rest. The answers are the same, and the index is several times smaller.
-- **Should a carriage return by itself end a line?** It's a space. So a file that has only such
-  line ends and starts with `#` is one comment, and gives an index of no formulas.
 
 ## Rules that always hold
 1. A search finds every part of every formula that has the query's shape, and nothing else.
@@ -29,6 +27,8 @@ The spec doesn't settle these. Each has the answer that the program gives today.
 6. Each distinct subexpression is stored once, however often the journal uses it.
 7. A damaged index is refused, and a run that fails never spoils the index that I had.
 8. Indexing never destroys the contents of a file that isn't an index.
+9. Which line ends a journal uses never changes its formulas, its matches or the places of its
+   mistakes.
 
 ## Other rules
 - Two different blanks may stand for the same expression, and a blank may stand for an expression

@@ -55,9 +55,10 @@ pub fn Parser.finish(take self) -> Chunk {
   take @chunk
 }
 
-// Adds some whole lines. The last "\n" stops every loop below, so none has to look for the end.
+// Adds some whole lines. The last one's end stops every loop below, so none has to test the size.
+// Lines aren't counted here, so the LF of a CR LF is just a blank line.
 pub fn Parser.add(edit self, text: [u8], starts_file: Bool) {
-  require text.is_empty() or text.ends_with("\n")
+  require text.is_empty() or kinds[text[text.size - 1]] is :end
 
   var at = 0
   if starts_file {
@@ -67,7 +68,11 @@ pub fn Parser.add(edit self, text: [u8], starts_file: Bool) {
 
   while at < text.size {
     at = skip_spaces(text, at)
-    at = if text[at] is '\n' | '#' | '[' { @other_line(text, at) } else { @formula(text, at) }
+    at = match text[at] {
+      '\n' | '\r' => at + 1
+      '#' | '[' => @other_line(text, at)
+      else => @formula(text, at)
+    }
   }
 }
 
@@ -77,9 +82,9 @@ inline fn skip_spaces(text: [u8], from: Int) -> Int {
   at
 }
 
-// Reads a blank line, a comment or a heading, and returns where the next line starts.
+// Reads a comment or a heading, and returns where the next line starts.
 fn Parser.other_line(edit self, text: [u8], start: Int) -> Int {
-  end = start + text[start..].find_or_end('\n')
+  end = start + text[start..].find_in_or_end(journal.line_ends)
   line = text[start..end].utf8() else fail Refused {}
   if line.trim().strip_prefix("[") is some(heading) {
     if journal.heading_mistake(heading) is not none { fail Refused {} }
@@ -96,17 +101,17 @@ fn Parser.other_line(edit self, text: [u8], start: Int) -> Int {
 type Kind = space | digit | letter | wide | percent | open | close | comma | sign | end | other
 
 table kind_of(byte: u8) -> Kind {
-  ' ' or '\t' or '\r' or 0x0c => :space
-  '0'..='9'                   => :digit
-  'a'..='z' or 'A'..='Z'      => :letter
-  0x80..=0xff                 => :wide
-  '%'                         => :percent
-  '('                         => :open
-  ')'                         => :close
-  ','                         => :comma
+  ' ' or '\t' or 0x0c    => :space
+  '0'..='9'              => :digit
+  'a'..='z' or 'A'..='Z' => :letter
+  0x80..=0xff            => :wide
+  '%'                    => :percent
+  '('                    => :open
+  ')'                    => :close
+  ','                    => :comma
   '+' or '-' or '*' or '/' or '^' or '_' or '=' or '<' or '>' or '!' or '\'' => :sign
-  '\n'                        => :end
-  else                        => :other
+  '\n' or '\r'           => :end
+  else                   => :other
 }
 
 const kinds: [Kind; 256] = lookup.table_of(byte => kind_of(u8(byte)))

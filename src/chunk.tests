@@ -70,7 +70,7 @@ test "it agrees with the plain parser on any byte, wherever it comes" {
   (before, after) = each(("", "x"), ("x", ""), ("x", "y"), ("1", "2"), ("%", "e"), ("x<", "1"))
   for byte in 0..256 {
     line = concat([before, [u8(byte)], after])
-    if byte != '\n' and line[0] != '#' { expect parsed(line) == plainly_parsed(line) }
+    if byte is not '\n' | '\r' and line[0] != '#' { expect parsed(line) == plainly_parsed(line) }
   }
 }
 
@@ -82,7 +82,7 @@ const operands: List<Text> = [
 
 const links: List<Text> = [
   "+", " - ", "*", "/", "^", "_", "=", "!=", "<", "<=", ">", ">=", "->", "+/-", " ", "", "!", "'",
-  "\t", "! ", "'\r", "_-", "^-",
+  "\t", "! ", "'\t", "_-", "^-",
 ]
 
 const slips: List<Text> = ["(", ")", ",", "sin", "mc", "1.", ".", "?a", "%", "≤", "+/", "=>", "#"]

@@ -6,6 +6,9 @@ import ./parser
 
 pub const byte_order_mark = "\u{feff}"
 
+// Either of these ends a line, and the pair CR LF is one end.
+pub const line_ends = ascii_set("\r\n")
+
 // Lines and columns count from 1.
 pub data Mistake { line: Int, column: Int, message: Text }
 
@@ -26,8 +29,12 @@ pub fn add_to(edit builder: index.Builder, file: [u8]) -> List<Mistake> {
 
 fn read(file: [u8], visit: fn(Line)) -> List<Mistake> {
   var mistakes = List<Mistake>(), is_in_article = false
-  for at, line in (file.strip_prefix(byte_order_mark) else file).lines() {
-    read_line(line, at + 1, edit is_in_article, visit) catch mistake { mistakes.push(mistake) }
+  var rest = file.strip_prefix(byte_order_mark) else file, line = 1
+  while not rest.is_empty() {
+    (bytes, after) = rest.cut_in(line_ends)
+    read_line(bytes, line, edit is_in_article, visit) catch mistake { mistakes.push(mistake) }
+    rest = rest[bytes.size..].strip_prefix("\r\n") else after else []
+    line += 1
   }
 
   mistakes

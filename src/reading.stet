@@ -2,6 +2,7 @@
 import cores
 import ./chunk { Chunk }
 import ./dictionary
+import ./journal { line_ends }
 import ./source { Source }
 
 pub const usual_chunk_size = 1 << 20
@@ -52,8 +53,8 @@ fn parse(files: [Source], pieces: [Piece]) -> Chunk {
     from = max(piece.start - 1, 0)
     var bytes = read(file, from, piece.end + usual_line_size)
     last = piece.end - 1 - from
-    first = if piece.start == 0 { 0 } else { (bytes[..last].find('\n') else continue) + 1 }
-    while not bytes[last..].has('\n') {
+    first = if piece.start == 0 { 0 } else { (bytes[..last].find_in(line_ends) else continue) + 1 }
+    while bytes[last..].find_in(line_ends) is none {
       end = from + bytes.size
       if end == file.size() {
         bytes.push('\n')
@@ -62,7 +63,8 @@ fn parse(files: [Source], pieces: [Piece]) -> Chunk {
       }
     }
 
-    parser.add(bytes[first..=last + bytes[last..].find_or_end('\n')], starts_file: piece.start == 0)
+    last_end = last + bytes[last..].find_in_or_end(line_ends)
+    parser.add(bytes[first..=last_end], starts_file: piece.start == 0)
   }
 
   parser.finish()
