@@ -1,21 +1,7 @@
 # Notes
 
 ## Open questions
-The spec doesn't settle these. Each has the answer that the program gives today.
-
-- **Should a search know that `+` and `*` commute and associate?** It doesn't. `a + 1` doesn't find
-  `1 + a`, and `a + b + c` is `(a + b) + c`, so `b + c` isn't one of its parts.
-- **Which names are variables?** Single letters and the names of Greek letters, even `e`, `i` and
-  the `f` of `f(x)`. Only `pi` is fixed. An author fixes any other by writing it as `%e`.
-- **Should `n!=n*(n - 1)!` and `1e5` be refused as ambiguous?** They're read, with no warning, as
-  `n != n*(n - 1)!` and as 1 times the variable `e5`.
-- **Is `x_1` one variable?** No, it's `x` with a subscript, so that `x_?n` can find it. `x1` is one.
-- **Are bound variables special?** No. The `k` of `sum(k, 1, n, k^2)` is the same variable as any
-  other `k` in that formula.
-- **Must a search refuse an index that's damaged only where the search has no need to look?** It
-  does, so every search reads the whole file. That's about half of a selective search's time.
-- **Must the tree hold all of a subexpression's symbols?** It holds the top three levels, and a
-  matcher checks the rest. The answers are the same, and the index is several times smaller.
+None.
 
 ## Rules that always hold
 1. A search finds every part of every formula that has the query's shape, and nothing else.
@@ -35,6 +21,11 @@ The spec doesn't settle these. Each has the answer that the program gives today.
   that has the query's own variables in it. `x + ?a` finds `y + y`.
 - Numbers are compared as they're written, so `2`, `2.0` and `02` all differ.
 - `alpha` and `α` are two variables, but `pi`, `π` and `%pi` are one constant.
+- `e`, `i` and the `f` of `f(x)` are variables like any other letter.
+- `x_1` is `x` with a subscript, so `x_?n` finds it, but `x1` is one variable.
+- Bound variables aren't special. The `k` of `sum(k, 1, n, k^2)` is the same variable as any other
+  `k` in that formula.
+- `a + b + c` is `(a + b) + c`, so `b + c` isn't one of its parts.
 - A chain of relations groups to the left, so `a < b < c` is `(a < b) < c`.
 - Each heading starts a new article, even if an earlier one had the same title.
 - After the index's name, `-h` or `-n` is the query if no other word is.

@@ -36,6 +36,7 @@ test "a minus sign covers a product, within its own operand" {
 test "operands side by side are a product" {
   expect parsed("4a c") == "* * %4 a c"
   expect parsed("1/2a") == "* / %1 %2 a"
+  expect parsed("1e5") == "* %1 e5"
   expect parsed("2(a)(b) ?c %e") == "* * * * %2 a b ?c %e"
   expect parsed("n (n + 1)") == "* n + n %1"
 }
