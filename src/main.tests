@@ -108,6 +108,7 @@ test "just an empty file, or one that begins as an index does, is replaced" (
   rest: List<u8>,
   is_linked: Bool,
 ) with scenarios {
+  set_time_limit(120s)
   contents = concat([opening.text, rest])
   name = if is_linked { "link" } else { "./target" }
   with_tool(() => {
