@@ -5,7 +5,8 @@ None.
 
 ## Rules that always hold
 1. A search finds every part of every formula that has the query's shape, and nothing else.
-2. A blank that I use twice stands for the same expression both times, letter for letter.
+2. A blank that I use twice stands for the same expression both times, letter for letter. With
+   `--any-order`, the two may be in different orders.
 3. Renaming variables consistently, in my query or in a formula, never changes what's found or the
    order that it comes in. That goes for names such as `theta` and `varphi` too.
 4. Two different variables never stand in for one, in either direction.
@@ -15,6 +16,12 @@ None.
 8. Indexing never destroys the contents of a file that isn't an index.
 9. Which line ends a journal uses never changes its formulas, its matches or the places of its
    mistakes.
+10. With `--any-order`, reordering or regrouping the terms of a sum or the factors of a product, or
+    turning a relation round, in my query or in a formula, never changes which formulas are found,
+    how many matches each has, or which are whole.
+11. With `--any-order`, every formula that's found without it is still found, and a whole match
+    stays whole.
+12. However long a search takes, its answer is never cut short.
 
 ## Other rules
 - Two different blanks may stand for the same expression, and a blank may stand for an expression
@@ -25,7 +32,10 @@ None.
 - `x_1` is `x` with a subscript, so `x_?n` finds it, but `x1` is one variable.
 - Bound variables aren't special. The `k` of `sum(k, 1, n, k^2)` is the same variable as any other
   `k` in that formula.
-- `a + b + c` is `(a + b) + c`, so `b + c` isn't one of its parts.
+- Without `--any-order`, `a + b + c` is `(a + b) + c`, so `b + c` isn't one of its parts.
+- Terms that are gathered for `using:` or a blank lose their grouping, and a negative one after the
+  first is shown as subtracted. So those of `x + (y + (-z))` are shown as `x + y - z`.
+- In `?a - ?b`, the second term is `-?b`, so with `--any-order` it takes just one negative term.
 - A chain of relations groups to the left, so `a < b < c` is `(a < b) < c`.
 - Each heading starts a new article, even if an earlier one had the same title.
 - After the index's name, `-h` or `-n` is the query if no other word is.
