@@ -5,11 +5,11 @@ import ./packed { Damaged }
 
 pub type Code = Size
 
-type Kind = operator | call | variable | constant
+pub type Kind = operator | call | variable | constant
 
 fn code_of(kind: Kind, number: Size) -> Code { number * 4 + Int(kind) }
 
-fn kind_of(code: Code) -> Kind { Kind.all[code % 4] }
+pub fn kind_of(code: Code) -> Kind { Kind.all[code % 4] }
 
 pub fn of_operator(operator: Operator) -> Code { code_of(:operator, Int(operator)) }
 
