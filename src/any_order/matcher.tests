@@ -1,0 +1,70 @@
+import sim
+import ../codes
+import ../model as trees { Tree }
+import ../parser
+import ../pattern
+import ./model
+
+// Tries a query on each of a formula's parts in turn.
+fn fits(query: Str, formula: Str) -> List<Fit?> {
+  (asked, symbols) = (parser.parse_query(query), parser.parse_formula(formula))
+  var encoder = codes.Encoder.new(), expression = List<u32>(), within = Layout.new()
+  flat.from_codes(edit expression, symbols.map(symbol => encoder.encode(symbol)))
+  within.load(expression)
+
+  compiled = pattern.compile(asked, encoder.names() + ["1", "2", "x", "sin"])
+    else panic("those are all of the tests' constants")
+  steps = Plan.new(compiled)
+  var checker = Matcher.new(steps), found = List<Fit?>()
+  checker.begin(edit within)
+  for at, part in within.parts {
+    if part.head == layout.comma { continue }
+    fit = checker.try_part(within, u32(at))
+    if fit is not none { checker.deal(within) }
+    found.push(fit)
+  }
+
+  found
+}
+
+fn fit_of(query: Str, formula: Str) -> Fit? { fits(query, formula)[0] }
+
+test fit_of {
+  "a^2 + b^2 = c^2", "z^2 = x^2 + y^2"     => :all
+  "pi r", "2 pi r"                         => :partial
+  "a + b", "x + x"                         => none
+  "a + a", "x + y + x"                     => :partial
+  "?a + x", "y + y"                        => :all
+  "?a + ?b + ?c", "x + y"                  => none
+  "?a - ?b", "x - y - z"                   => :all
+  "x - ?b", "x - y - z"                    => :partial
+  "sqrt(a + b)", "sqrt(x + y + 1)"         => none
+  "?a + ?a", "x + y + y + x"               => :all
+  "?a + ?a", "x + y + y"                   => :partial
+  "?a + ?a + ?b + ?b", "x + x + x"         => none
+  "sin(?a) + ?a", "y + sin(x + y) + x"     => :all
+  "?a*?b + ?a*?c", "x y*2 + y z x"         => :all
+  "?a + 2*?a", "x + 2(y + x) + y"          => :all
+  "?a + 2*?a", "x y + y*2x"                => :all
+  "?a + 2*?a", "x y + 2(x + y)"            => none
+  "(?a + 1)/(2*?a)", "(x + y + 1)/(2 x y)" => none
+  "f(?a)", "g(x, y)"                       => none
+  "f(?a, ?b)", "g(x, y, z)"                => none
+}
+
+fn expect_as_model(query: Tree, formula: Tree) {
+  expected = model.parts_of(formula).map(part => {
+    model.choices(query, part).first().map(shown => {
+      if shown.using is none { Fit.all } else { Fit.partial }
+    })
+  })
+
+  (asked, written) = (query.text(), formula.text())
+  expect (asked, written, fits(asked, written)) == (asked, written, expected)
+}
+
+test "each part fits just as it does in the model" (_seed: u64) {
+  set_time_limit(120s)
+  query = model.any_tree(1 + Sim.below(6), model.query_leaves)
+  for _ in 0..4 { expect_as_model(query, model.any_instance(query)) }
+}
