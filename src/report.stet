@@ -46,6 +46,29 @@ pub fn Batch.text_of_first(self, matches: Size) -> [u8] {
   @text.bytes[..@ends.first_items(matches).last() else 0]
 }
 
+// Counts a match that a search in any order has found, and has `put` write it unless it's past the
+// limit. If the text is over `most_bytes`, it leaves the match for the next batch and returns false.
+pub inline fn Batch.offer(
+  edit self,
+  cursor: Cursor,
+  limit: Size,
+  most_bytes: Size,
+  put: fn(edit Output) fails Damaged,
+) -> Bool {
+  if @ends.size < limit {
+    if @text.size > most_bytes {
+      @rest = cursor
+      return false
+    }
+
+    put(edit @text)
+    @ends.push(@text.size)
+  }
+
+  @count += 1
+  true
+}
+
 // Goes through a page's candidates, from the one at `start` until the text is over `most_bytes`.
 pub fn scan(
   context: Context,
@@ -96,7 +119,7 @@ pub fn scan(
       // The parts of one formula share a heading.
       if at == 0 {
         article = formulas.article(number - page.first_formula)
-        put_heading(edit batch.text, edit writer, context, article, current)
+        put_heading(edit batch.text, edit writer, context.font, article, current.token_list())
       }
 
       batch.add(edit writer, edit checker, context, edit current, found[at])
@@ -178,18 +201,18 @@ inline fn Batch.add(
   @ends.push(@text.size)
 }
 
-inline fn put_heading(
+pub inline fn put_heading(
   edit out: Output,
   edit writer: Printer,
-  context: Context,
+  font: Font,
   article: Article,
-  whole: Formula,
+  whole: [u32],
 ) {
   out.add(article.title)
   out.add(", formula ")
   out.add_number(article.number)
   out.add(": ")
-  writer.write(edit out, context.font, whole.token_list())
+  writer.write(edit out, font, whole)
   out.add("\n")
 }
 

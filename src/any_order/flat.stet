@@ -19,6 +19,8 @@ pub inline fn of_constant(number: Size) -> u32 { of_variable(number) + 1 }
 
 pub inline fn of_blank(number: Size) -> u32 { first_blank + u32(number) }
 
+pub inline fn number_of_blank(token: u32) -> Size { token - first_blank }
+
 pub inline fn is_blank(token: u32) -> Bool { token >= first_blank }
 
 pub inline fn is_variable(token: u32) -> Bool {

@@ -1,7 +1,9 @@
 // The ticket's rules for a search in any order, on plain trees. It tries every way that a query
-// could fit, and calls none of the program's own code.
+// could fit, and calls the program's own code only to leave out needless brackets.
 import sim
 import ../model { Tree }
+import ../parser
+import ../plain/printer
 
 fn tree(head: Str, operands: [Tree] = []) -> Tree { Tree { head, operands: copy operands } }
 
@@ -186,6 +188,36 @@ pub fn search(formulas: [Tree], query: Tree) -> List<Match> {
   }
 
   found.filter(one => one.is_whole) + found.filter(one => not one.is_whole)
+}
+
+fn tidy(part: Tree) -> Text {
+  written = part.text()
+  var text = ""
+  printer.write(edit text, parser.parse_formula(written))
+  text
+}
+
+// Returns what a search of an article called Title may write. Where there's a choice, it's the one
+// that `actual` has, if that's allowed.
+pub fn nearest_output(formulas: [Tree], query: Tree, actual: Str) -> Text {
+  var text = "", last: (Int, Bool)? = none
+  for one in search(formulas, query) {
+    if last != (one.formula, one.is_whole) {
+      text.add("Title, formula {one.formula}: {tidy(formulas[one.formula - 1])}\n")
+    }
+
+    last = (one.formula, one.is_whole)
+    text.add(if one.is_whole { "  whole formula\n" } else { "  part: {tidy(one.part)}\n" })
+    allowed = one.choices.map(shown => shown.lines())
+    text.add(allowed.first_where(lines => actual.starts_with(text + lines)) else allowed[0])
+  }
+
+  text
+}
+
+fn Shown.lines(self) -> Text {
+  using = if @using is some(used) { "    using: {tidy(used)}\n" } else { "" }
+  using + @blanks.map(((name, value)) => "    {name} := {tidy(value)}\n").join("")
 }
 
 // Draws another way to write the same expression.

@@ -41,6 +41,7 @@ pub data Leftovers {
 }
 
 pub type Plan {
+  pub readonly pattern: read Pattern,
   pub readonly wants: List<Want>,  // by part
   pub readonly steps: List<Step>,
   pub readonly leftovers: Leftovers,
@@ -48,7 +49,7 @@ pub type Plan {
   pub readonly blanks: List<(u32, Text)>,  // each one's first use in the query, and its name
 }
 
-pub fn Plan.new(pattern: Pattern) -> Plan {
+pub fn Plan.new(pattern: read Pattern) -> Plan {
   tokens = flat.of_query(pattern)
   var shape = Layout.new(), wants = List<Want>(), blanks = List<(u32, Text)>(), seen = Set<u32>()
   shape.load(tokens) catch _ { panic("a query is one whole expression") }
@@ -57,7 +58,7 @@ pub fn Plan.new(pattern: Pattern) -> Plan {
     wants.push(Want { head, parent, is_second, arity, source: u32(at) })
     if not flat.is_blank(head) { continue }
     if has_items(wants[parent].head) { wants[parent].has_blank_item = true }
-    if seen.add(head) and pattern.query[head - flat.of_blank(0)] is :blank(name) {
+    if seen.add(head) and pattern.query[flat.number_of_blank(head)] is :blank(name) {
       blanks.push((u32(at), name))
     }
   }
@@ -66,7 +67,7 @@ pub fn Plan.new(pattern: Pattern) -> Plan {
   planner.add_steps(shape)
   open = planner.add_guesses()
   leftovers = leftovers_of(planner.wants, open)
-  Plan { wants: take planner.wants, steps: take planner.steps, leftovers, tokens, blanks }
+  Plan { pattern, wants: take planner.wants, steps: take planner.steps, leftovers, tokens, blanks }
 }
 
 type Planner {
