@@ -16,7 +16,7 @@ import ./plain/search as plain_search
 import ./reading
 import ./report { Counts }
 import ./request
-import ./search
+import ./search { Order }
 import ./source { Source }
 
 const nothing_found: u8 = 1
@@ -44,12 +44,13 @@ data IndexOptions {
 
 // Those that come before the index. request.stet reads the rest.
 data SearchOptions {
-  limit: Size?,  // show only the first N matches
+  limit: Size?,     // show only the first N matches
+  any_order: Bool,  // find sums, products and relations in any order
 }
 
 Command is cli.Cli
 IndexOptions is cli.Cli { out as "-o --out INDEX" }
-SearchOptions is cli.Cli { limit as "-n --limit N" }
+SearchOptions is cli.Cli { limit as "-n --limit N", any_order as "--any-order" }
 
 fn main() -> u8 {
   command = cli.read<Command>("shapes") catch e { return cli.report(e) }
@@ -61,7 +62,8 @@ fn main() -> u8 {
     }
     :search(file, rest, options) => {
       asked = request.parse(rest.texts()) catch e { return cli.report(e) }
-      search_index(file, asked.query.text(), asked.limit else options.limit else no_limit)
+      order: Order = if asked.any_order or options.any_order { :any_order } else { :as_written }
+      search_index(file, asked.query.text(), asked.limit else options.limit else no_limit, order)
     }
   } catch e {
     complain(e.unquoted())
@@ -218,12 +220,12 @@ fn save(built: Built, out: Path) -> u8 {
 // Tells a failure to write the matches from a failure to read the index.
 data LostOutput { error: io.Error }
 
-fn search_index(file: cli.File, query: Str, limit: Size) -> u8 {
+fn search_index(file: cli.File, query: Str, limit: Size, order: Order) -> u8 {
   symbols = parser.parse_query(query) catch e {
     return complain("column {e.column} of the query: {e.message}")
   }
 
-  counts = print_matches(file.path(), symbols, limit) catch e {
+  counts = print_matches(file.path(), symbols, limit, order) catch e {
     return match e {
       plain_index.NotAnIndex(_) =>
         complain("{file.text()} isn't an index that this version can read")
@@ -238,18 +240,20 @@ fn search_index(file: cli.File, query: Str, limit: Size) -> u8 {
   if counts == Counts {} { nothing_found } else { 0 }
 }
 
-fn print_matches(path: Path, symbols: [Symbol], limit: Size) -> Counts {
+fn print_matches(path: Path, symbols: [Symbol], limit: Size, order: Order) -> Counts {
   var file = source.open(path)
   if file.starts_with(index.magic) {
     if file.size() <= source.usual_largest_held { cores.at_most(1) }
-    return search.run(file, symbols, limit, text => {
-      io.write_stdout(text) catch error { fail LostOutput { error } }
-    })
+    return search.run(file, symbols, limit, text => print(text), order: order)
   }
 
   if not file.starts_with(plain_index.magic) { fail plain_index.NotAnIndex {} }
   file.hold(path)
   print_plain_matches(file.held_bytes(), symbols, limit)
+}
+
+fn print(text: [u8]) {
+  io.write_stdout(text) catch error { fail LostOutput { error } }
 }
 
 fn print_plain_matches(saved: [u8], symbols: [Symbol], limit: Size) -> Counts {

@@ -261,6 +261,132 @@ test "a match exits with 0, even if it's the only one and the limit hides it" wi
   })
 }
 
+const unordered_volume = """
+  [Triangles]
+  w = sqrt(1 + u^2 + v^2)
+  r^2 = y^2 + x^2
+  s^2 + s^2 = t^2
+  p^2 + 1 + q^2
+  u^2 + v^2
+  [Ratios]
+  (1 + y + x)/(x - 1 + y)
+  (p + 1)/(1 - p)
+  (1 + 2k)/(-1 + k*2) > 0
+  [Roots]
+  0 = c + t b + 2t^2 k
+  D = -4p r + q^2
+  b^2 + d - c*4*a
+  b^2 - (4a c + d)
+  [Bounds]
+  0 < sin(x y) + sin(y x)
+  sin(x) < 0
+  sin(t) >= 0
+
+  """
+
+fn expect_matches_in_any_order() {
+  expect run_command("search j.idx 'a^2 + b^2' --any-order") == CommandResult {
+    stdout: """
+      Triangles, formula 5: u^2 + v^2
+        whole formula
+      Triangles, formula 1: w = sqrt(1 + u^2 + v^2)
+        part: 1 + u^2 + v^2
+          using: u^2 + v^2
+      Triangles, formula 2: r^2 = y^2 + x^2
+        part: y^2 + x^2
+      Triangles, formula 4: p^2 + 1 + q^2
+        part: p^2 + 1 + q^2
+          using: p^2 + q^2
+
+      """,
+    stderr: "4 matches: 1 whole, 3 inside larger formulas\n",
+  }
+
+  expect run_command("search j.idx --any-order '(?a + 1)/(?a - 1)'") == CommandResult {
+    stdout: """
+      Ratios, formula 1: (1 + y + x)/(x - 1 + y)
+        whole formula
+          ?a := y + x
+      Ratios, formula 3: (1 + 2*k)/(-1 + k*2) > 0
+        part: (1 + 2*k)/(-1 + k*2)
+          ?a := 2*k
+
+      """,
+    stderr: "2 matches: 1 whole, 1 inside larger formulas\n",
+  }
+
+  expect run_command("search j.idx '?a x^2 + ?b x + ?c = 0' --any-order") == CommandResult {
+    stdout: """
+      Roots, formula 1: 0 = c + t*b + 2*t^2*k
+        whole formula
+          ?a := 2*k
+          ?b := b
+          ?c := c
+
+      """,
+    stderr: "1 match: 1 whole, 0 inside larger formulas\n",
+  }
+
+  expect run_command("search j.idx 'b^2 - 4a c' --any-order") == CommandResult {
+    stdout: """
+      Roots, formula 2: D = -4*p*r + q^2
+        part: -4*p*r + q^2
+      Roots, formula 3: b^2 + d - c*4*a
+        part: b^2 + d - c*4*a
+          using: b^2 - c*4*a
+
+      """,
+    stderr: "2 matches: 0 whole, 2 inside larger formulas\n",
+  }
+
+  expect run_command("search j.idx '0 < ?a' --any-order --limit 1") == CommandResult {
+    stdout: """
+      Ratios, formula 3: (1 + 2*k)/(-1 + k*2) > 0
+        whole formula
+          ?a := (1 + 2*k)/(-1 + k*2)
+
+      """,
+    stderr: "2 matches: 2 whole, 0 inside larger formulas (1 shown)\n",
+  }
+
+  expect run_command("search j.idx 'sin(?a*?b)' --any-order") == CommandResult {
+    stdout: """
+      Bounds, formula 1: 0 < sin(x*y) + sin(y*x)
+        part: sin(x*y)
+          ?a := x
+          ?b := y
+
+      """,
+    stderr: "1 match: 0 whole, 1 inside larger formulas\n",
+  }
+
+  expect run_command("search j.idx 'sqrt(a^2 + b^2)' --any-order")
+    == CommandResult { exit_code: 1, stderr: "no matches\n" }
+}
+
+test "--any-order finds a formula however it's written" with scenarios {
+  with_tool(() => {
+    scenarios.write_file("j.txt", unordered_volume)
+    expect run_command("index j.txt -o j.idx").stdout
+      == "4 articles, 15 formulas, 87 distinct subexpressions, 1,090 bytes\n"
+    expect_matches_in_any_order()
+  })
+}
+
+test "--any-order may go wherever --limit may, and has no short form" with scenarios {
+  with_tool(() => {
+    scenarios.write_file("signs", "[Signs]\n1 - x")
+    expect run_command("index signs -o saved").exit_code == 0
+    expected = "Signs, formula 1: 1 - x\n  part: -x\n"
+    for line in ["--any-order saved -a", "saved --any-order -h", "saved -a --any-order"] {
+      expect run_command("search {line}").stdout == expected
+    }
+
+    for query in ["-a", "--a"] { expect run_command("search saved {query}").exit_code == 1 }
+    for option in ["-a", "--any"] { expect run_command("search saved x {option}").exit_code == 2 }
+  })
+}
+
 test "varphi and its like are variables" with scenarios {
   journal_text = """
     [Totients]
@@ -379,7 +505,7 @@ test "a large file that isn't an index is refused by its first bytes"
   start = each("", "[Title]\nx\n", "SHAPES\n3")
   io.save("other", "{start}{" ".repeat(2 * source.usual_largest_held)}")
   symbols = parser.parse_query("x")
-  expect print_matches("other", symbols, no_limit) fails plain_index.NotAnIndex {}
+  expect print_matches("other", symbols, no_limit, each(Order.all)) fails plain_index.NotAnIndex {}
   expect Fs.read never called
 }
 

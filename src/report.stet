@@ -47,7 +47,8 @@ pub fn Batch.text_of_first(self, matches: Size) -> [u8] {
 }
 
 // Counts a match that a search in any order has found, and has `put` write it unless it's past the
-// limit. If the text is over `most_bytes`, it leaves the match for the next batch and returns false.
+// limit. If the text is over `most_bytes`, it leaves the match for the next batch and returns
+// false.
 pub inline fn Batch.offer(
   edit self,
   cursor: Cursor,

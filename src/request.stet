@@ -5,10 +5,13 @@ import ./parser
 // find a shape, such as '?a^2 + x'
 pub data Request {
   query: cli.AnyText,
-  limit: Size?,  // show only the first N matches
+  limit: Size?,     // show only the first N matches
+  any_order: Bool,  // find sums, products and relations in any order
 }
 
-Request is cli.Cli { query as "QUERY", limit as "-n --limit N" }
+Request is cli.Cli {
+  query as "QUERY", limit as "-n --limit N", any_order as "--any-order"
+}
 
 // A query such as "-n + 1" or "-h" looks like an option. It's the query if no other word is.
 pub fn parse(words: [Text]) -> Request {

@@ -3,17 +3,22 @@
 //
 // Nothing is shown until every page has been checked. So the pages are searched as they're checked,
 // and one is read a second time only if it has many matches to show.
+//
+// The tree's keys follow the author's order, so a search in any order tries every formula.
 import cores
+import ./any_order/flat { Alphabet }
+import ./any_order/plan { Plan }
+import ./any_order/report as any_order
 import ./candidates { Candidates, Offer, Scope }
 import ./index { Contents, Page }
 import ./notation { Symbol }
 import ./packed { Damaged }
-import ./pattern
+import ./pattern { Pattern }
 import ./printout { Printout }
 import ./query { Query }
 import ./report { Batch, Context, Counts, Cursor }
 import ./source { Source }
-import ./store { Terms }
+import ./store { Formulas, Terms }
 
 // How the work is cut up, which changes no answer. Tests make these small.
 pub data Budgets {
@@ -21,6 +26,8 @@ pub data Budgets {
   later: Size = 1 << 22,         // and in each later one
   common_terms: Size = 1 << 15,  // how many are worked out ahead, if there are as many candidates
 }
+
+pub type Order = as_written | any_order
 
 // Passes `write` the text of the first `limit` matches, and returns how many there are in all. The
 // file has to start with the index's magic.
@@ -30,12 +37,16 @@ pub fn run<E: Copy>(
   limit: Size,
   write: concurrent fn([u8]) fails E,
   budgets: Budgets = Budgets {},
+  order: Order = :as_written,
 ) -> Counts {
   contents = open(file)
   compiled = pattern.compile(symbols, contents.names.constants) else {
-    pages = contents.tree + contents.terms + contents.formulas
-    _ = cores.map(pages.chunks(pages_per_job).list(), job => read_each(file, job, (_, _) => {}))
+    check_each(file, contents.tree + contents.terms + contents.formulas)
     return Counts {}
+  }
+
+  if order is :any_order {
+    return run_in_any_order(file, contents, compiled, limit, write, budgets)
   }
 
   shape = Query.new(compiled)
@@ -43,7 +54,7 @@ pub fn run<E: Copy>(
   common_terms = min(wanted.sum(scoped => scoped.count()), budgets.common_terms)
   context =
     Context.new(contents, Terms { pages: term_pages, bits: contents.bits }, shape, common_terms)
-  job = Search { file, contents, wanted, context, limit, budgets }
+  job = Search { file, contents, method: :as_written(Proposed { wanted, context }), limit, budgets }
   seen = job.show(job.first_batches(), write)
 
   // If the key settles it then the tree has counted the matches, and not all were looked at.
@@ -53,6 +64,25 @@ pub fn run<E: Copy>(
     seen
   }
 
+  Counts { wholes, parts }
+}
+
+fn run_in_any_order<E: Copy>(
+  file: Source,
+  contents: Contents,
+  compiled: Pattern,
+  limit: Size,
+  write: concurrent fn([u8]) fails E,
+  budgets: Budgets,
+) -> Counts {
+  check_each(file, contents.tree)
+  term_pages = cores.map(contents.terms, page => read(file, page))
+  terms = Terms { pages: term_pages, bits: contents.bits }
+  steps = Plan.new(compiled)
+  alphabet = Alphabet.new(contents.names)
+  context = any_order.Context { plan: steps, font: alphabet.font(budgets.common_terms) }
+  job = Search { file, contents, method: :any_order(terms, context), limit, budgets }
+  [wholes, parts] = job.show(job.first_batches(), write)
   Counts { wholes, parts }
 }
 
@@ -79,6 +109,10 @@ inline fn read_each<E>(file: Source, pages: [Page], visit: fn(Page, [u8]) fails 
     page.check(buffer[..page.size])
     visit(page, buffer[..page.size])
   }
+}
+
+fn check_each(file: Source, pages: [Page]) {
+  _ = cores.map(pages.chunks(pages_per_job).list(), job => read_each(file, job, (_, _) => {}))
 }
 
 // What some pages of the tree offer, for each filter in turn, or else some pages of terms.
@@ -130,11 +164,73 @@ fn read_tree(
 type Search {
   file: read Source,
   contents: read Contents,
-  wanted: [Candidates],
-  context: read Context,
+  method: Method,
   limit: Size,
   budgets: Budgets,
-} where wanted.size == 2 and wanted[0].scope is :wholes and wanted[1].scope is :parts
+}
+
+// How the matches among a page's formulas are found.
+type Method = as_written(Proposed) | any_order(Terms, read any_order.Context)
+
+type Proposed { wanted: [Candidates], context: read Context }
+  where wanted.size == 2 and wanted[0].scope is :wholes and wanted[1].scope is :parts
+
+// Returns the first of a page's formulas that may have a match.
+fn Method.first_in(self, page: Page, scope: Scope) -> Size? {
+  match self {
+    :as_written(proposed) =>
+      proposed.wanted[Int(scope)].first_in(page.first_formula, page.end_formula)
+    :any_order(_, _) => if page.first_formula < page.end_formula {
+      page.first_formula
+    } else {
+      none
+    }
+  }
+}
+
+fn Method.scan(
+  self,
+  page: Page,
+  bytes: [u8],
+  scope: Scope,
+  start: Cursor,
+  limit: Size,
+  most_bytes: Size,
+) -> Batch {
+  claim if succeeds { result.scope == scope }
+
+  match self {
+    :as_written(proposed) => {
+      report.scan(
+        proposed.context,
+        page,
+        bytes,
+        proposed.wanted[Int(scope)],
+        start,
+        limit,
+        most_bytes,
+      )
+    }
+    :any_order(terms, context) => {
+      var formulas = Formulas.new(bytes), articles = Formulas.new(bytes), waiting = List<u32>()
+      any_order.scan(
+        context,
+        scope,
+        start,
+        page.end_formula,
+        limit,
+        most_bytes,
+        (number, edit out) => flat.from_page(
+          edit out,
+          formulas.bytes(number - page.first_formula),
+          terms,
+          edit waiting,
+        ),
+        number => articles.article(number - page.first_formula),
+      )
+    }
+  }
+}
 
 // A page's first batch in one scope.
 type Opening { page: Page, batch: Batch }
@@ -149,10 +245,9 @@ fn Search.first_batches(self) -> List<Opening> {
     read_each(
       @file,
       pages,
-      (page, bytes) => for scoped in @wanted {
-        formula = scoped.first_in(page.first_formula, page.end_formula) else continue
-        batch =
-          report.scan(@context, page, bytes, scoped, Cursor { formula }, @limit, @budgets.first)
+      (page, bytes) => for scope in Scope.all {
+        formula = @method.first_in(page, scope) else continue
+        batch = @method.scan(page, bytes, scope, Cursor { formula }, @limit, @budgets.first)
         if batch.count > 0 { openings.push(Opening { page, batch }) }
       },
     )
@@ -243,5 +338,5 @@ fn Search.next_batch(self, rest: Rest, limit: Size) -> Batch {
 
   start = rest.start else return Batch.new(rest.scope)
   bytes = read(@file, rest.page)
-  report.scan(@context, rest.page, bytes, @wanted[Int(rest.scope)], start, limit, @budgets.later)
+  @method.scan(rest.page, bytes, rest.scope, start, limit, @budgets.later)
 }

@@ -4,6 +4,7 @@ import crc
 import io
 import sim
 import system { FakeDisk }
+import ./any_order/model as unordered
 import ./fixtures
 import ./index { Sizes }
 import ./journal
@@ -30,10 +31,11 @@ fn answer(
   text: Str,
   limit: Size = no_limit,
   budgets: Budgets = Budgets {},
+  order: Order = :as_written,
 ) -> (Text, Counts) {
   symbols = parser.parse_query(text)
   with Screen = Written {} {
-    counts = run(:held(copy file), symbols, limit, bytes => Screen.add(bytes), budgets)
+    counts = run(:held(copy file), symbols, limit, bytes => Screen.add(bytes), budgets, order)
     (Screen.text(), counts)
   }
 }
@@ -231,11 +233,107 @@ test "generated journals and queries" (is_cut_small: Bool) {
   }
 }
 
+// A query, and some formulas that have its shape in some order, or nearly do.
+fn any_unordered_case(size: Int = 6) -> (Tree, List<Tree>) {
+  asked = unordered.any_tree(1 + Sim.below(size), unordered.query_leaves)
+  (asked, List.filled_by(4, _ => unordered.any_instance(asked)))
+}
+
+fn unordered_answer(formulas: [Tree], asked: Tree) -> (Text, Counts) {
+  answer(file_of(journal_of(formulas)), asked.text(), order: :any_order)
+}
+
+// Keeps the first few matches of an answer, and their headings.
+fn first_matches(text: Str, limit: Int) -> Text {
+  var kept = "", count = 0
+  for line in text.lines() {
+    if not line.starts_with("    ") and count == limit { break }
+    count += Int(line.starts_with("  part") or line.starts_with("  whole"))
+    kept.add("{line}\n")
+  }
+
+  kept
+}
+
+test "a search in any order agrees with the model, however the work is cut up" (_seed: u64) {
+  set_time_limit(120s)
+  (asked, formulas) = any_unordered_case()
+  (text, counts) = unordered_answer(formulas, asked)
+  found = unordered.search(formulas, asked)
+  wholes = found.count(one => one.is_whole)
+  expect text == unordered.nearest_output(formulas, asked, text)
+  expect counts == Counts { wholes, parts: found.size - wholes }
+
+  file = file_of(journal_of(formulas), is_cut_small: true)
+  budgets = Budgets { first: 0, later: 40, common_terms: 2 }
+  for limit in [no_limit, Sim.below(5)] {
+    expect answer(file, asked.text(), limit, budgets, :any_order)
+      == (first_matches(text, limit), counts)
+  }
+}
+
+// Returns the formula of each match, and whether it's whole.
+fn outline_of(text: Str) -> List<(Text, Bool)> {
+  var outline = List<(Text, Bool)>(), formula = ""
+  for line in text.lines() {
+    if not line.starts_with(" ") {
+      formula = line.cut(':').0
+    } else if not line.starts_with("    ") {
+      outline.push((formula, line == "  whole formula"))
+    }
+  }
+
+  outline
+}
+
+// This and the next two don't use the model's search, so they can try larger cases.
+test "reordering a query or a formula changes no formula's matches in any order" (_seed: u64) {
+  (asked, formulas) = any_unordered_case(12)
+  expected = outline_of(unordered_answer(formulas, asked).0)
+  reordered = formulas.map(formula => unordered.shuffled(formula))
+  expect outline_of(unordered_answer(reordered, asked).0) == expected
+  expect outline_of(unordered_answer(formulas, unordered.shuffled(asked)).0) == expected
+}
+
+test "what's found as written is found in any order, and a whole match is the same" (
+  edits: List<Edit>,
+  way: u8,
+) {
+  common = unordered.any_tree(1 + Sim.below(12), unordered.formula_leaves)
+  longer = Tree { head: sim.one_of(["+", "-", "*"]), operands: [common.renamed(way), common] }
+  file = file_of(journal_of([longer, common, unordered.shuffled(common)]))
+  for part in common.edited(edits).parts().first_items(4) {
+    (text, counts) = answer(file, part.text())
+    more = answer(file, part.text(), order: :any_order).0
+    for (formula, is_whole) in outline_of(text) {
+      expect outline_of(more).any(one => one.0 == formula and (one.1 or not is_whole))
+    }
+
+    for whole in first_matches(text, counts.wholes).split_text("Title") {
+      expect more.contains(whole)
+    }
+  }
+}
+
+test "renaming variables changes only those letters of what's found in any order" (way: u8) {
+  (asked, formulas) = any_unordered_case(12)
+  expected = unordered_answer(formulas, asked)
+  expect unordered_answer(formulas, asked.renamed(way)) == expected
+
+  // The letters also decide how the index numbers its terms, which mustn't matter.
+  renamed = List.filled_by(formulas.size, at => formulas[at].renamed(way +% u8.wrap(at)))
+  texts = [expected.0, unordered_answer(renamed, asked).0].map(text => {
+    text.bytes.map(byte => if byte is 'w'..='z' { u8('x') } else { byte })
+  })
+
+  expect texts[0] == texts[1]
+}
+
 // Returns whether it's refused, with nothing written.
-fn is_refused(file: [u8], text: Str) -> Bool {
+fn is_refused(file: [u8], text: Str, order: Order) -> Bool {
   symbols = parser.parse_query(text)
   with Screen = Written {} {
-    _ = run(:held(copy file), symbols, no_limit, bytes => Screen.add(bytes)) catch e {
+    _ = run(:held(copy file), symbols, no_limit, bytes => Screen.add(bytes), order: order) catch e {
       return e is Damaged(_) and Screen.text().is_empty()
     }
   }
@@ -246,15 +344,15 @@ fn is_refused(file: [u8], text: Str) -> Bool {
 // A change to the magic is caught before a search starts.
 test "an index that's cut short, extended or has any bit flipped is refused, whatever the query" {
   set_time_limit(120s)
-  text = each("?a", "x/y", "tan(x)")
+  (text, order) = (each("?a", "x/y", "tan(x)"), each(Order.all))
   var file = file_of("[Squares]\nx^2 + x^2\n[Roots]\ny\nx^2", is_cut_small: true)
-  expect not is_refused(file, text)
-  expect is_refused(file + [0], text)
+  expect not is_refused(file, text, order)
+  expect is_refused(file + [0], text, order)
   for at in index.magic.size..file.size {
-    expect is_refused(file[..at], text)
+    expect is_refused(file[..at], text, order)
     for bit in 0..8 {
       file[at] ^= u8(1) << bit
-      expect is_refused(file, text)
+      expect is_refused(file, text, order)
       file[at] ^= u8(1) << bit
     }
   }
@@ -262,13 +360,19 @@ test "an index that's cut short, extended or has any bit flipped is refused, wha
 
 test "an index that's cut short after it's opened is refused" {
   saved = file_of("[Squares]\nx^2 + x^2\n[Roots]\ny\nx^2", is_cut_small: true)
-  symbols = parser.parse_query(each("?a", "tan(x)"))
+  (symbols, order) = (parser.parse_query(each("?a", "tan(x)")), each(Order.all))
   io.save("saved", saved)
   file = source.open("saved", largest_held: 0)
-  expect run(file, symbols, no_limit, _ => {}) succeeds
+  expect run(file, symbols, no_limit, _ => {}, order: order) succeeds
   for size in reverse 0..saved.size {
     io.open_to_write("saved").resize(size)
-    expect run(file, symbols, no_limit, _ => panic("nothing may be shown")) fails Damaged {}
+    expect run(
+      file,
+      symbols,
+      no_limit,
+      _ => panic("nothing may be shown"),
+      order: order,
+    ) fails Damaged {}
   }
 }
 
@@ -285,7 +389,8 @@ test "a page that changes between two readings is refused" {
   (wanted, pages) = read_tree(before, contents, shape, no_limit)
   context = Context.new(contents, Terms { pages, bits: contents.bits }, shape, 0)
   budgets = Budgets { first: 0, later: 0 }
-  job = Search { file: before, contents, wanted, context, limit: no_limit, budgets }
+  method = Method.as_written(Proposed { wanted, context })
+  job = Search { file: before, contents, method, limit: no_limit, budgets }
   expect job.show(job.first_batches(), _ => {}) == [0, 3]
   expect Search { ..job, file: after }.show(job.first_batches(), _ => {}) fails Damaged {}
 }
@@ -318,12 +423,13 @@ test "a changed index with correct checksums never panics or hangs" {
     file_of("[One]\nsin(t)^2 + f(t, 2)^2 = -1\nx^2 + y^2\n[Two]\nd! = (x^2 + y^2) + (x^2 + y^2)")
   listed = fixtures.contents_of(saved)
   text = each("?a", "?a + ?a", "?f(x)^2 + ?g(x, ?b)^2", "x^2 + y^2")
+  order = each(Order.all)
   for at in index.prefix_size..saved.size {
     for byte in [u8(0), 1, 2, 32, 0x7f, 0xff, saved[at] +% 1, saved[at] -% 1] {
       var file = copy saved
       file[at] = byte
       forge(edit file, listed)
-      expect is_refused(file, text) succeeds
+      expect is_refused(file, text, order) succeeds
     }
   }
 }
@@ -336,6 +442,6 @@ test "a title can't send commands to the terminal" {
     var forged = copy file
     forged[at] = byte
     forge(edit forged, listed)
-    expect is_refused(forged, "x") != is_safe
+    expect is_refused(forged, "x", each(Order.all)) != is_safe
   }
 }

@@ -1,6 +1,5 @@
 import sim
 import ../codes
-import ../model as trees { Tree }
 import ../parser
 import ../pattern
 import ../printer { Names }
