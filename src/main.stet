@@ -3,6 +3,7 @@ import cli
 import cores
 import io
 import system
+import ./any_order/plain as plain_any_order
 import ./chunk
 import ./index { Built }
 import ./journal
@@ -249,16 +250,20 @@ fn print_matches(path: Path, symbols: [Symbol], limit: Size, order: Order) -> Co
 
   if not file.starts_with(plain_index.magic) { fail plain_index.NotAnIndex {} }
   file.hold(path)
-  print_plain_matches(file.held_bytes(), symbols, limit)
+  print_plain_matches(file.held_bytes(), symbols, limit, order)
 }
 
 fn print(text: [u8]) {
   io.write_stdout(text) catch error { fail LostOutput { error } }
 }
 
-fn print_plain_matches(saved: [u8], symbols: [Symbol], limit: Size) -> Counts {
+fn print_plain_matches(saved: [u8], symbols: [Symbol], limit: Size, order: Order) -> Counts {
   opened = plain_index.open(saved)
   query = pattern.compile(symbols, opened.names) else return Counts {}
+  if order is :any_order {
+    return plain_any_order.run(opened, query, limit, text => print(text))
+  }
+
   found = plain_search.find(opened, query)
   io.with_stdout(
     add => plain_report.write(opened, query, found.first_items(limit), add)

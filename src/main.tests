@@ -373,6 +373,17 @@ test "--any-order finds a formula however it's written" with scenarios {
   })
 }
 
+test "--any-order finds the same in an index in the first format" with scenarios {
+  with_tool(() => {
+    saved = plain_index_of([Source.held(copy unordered_volume.bytes)]).pieces.flatten()
+    scenarios.write_file("j.idx", saved)
+    expect_matches_in_any_order()
+
+    scenarios.write_file("cut", saved[..saved.size - 1])
+    expect run_command("search cut x --any-order") == refusal("cut is damaged, so build it again")
+  })
+}
+
 test "--any-order may go wherever --limit may, and has no short form" with scenarios {
   with_tool(() => {
     scenarios.write_file("signs", "[Signs]\n1 - x")
@@ -572,18 +583,22 @@ test "a changed plain index with a correct checksum never panics or hangs" {
   expect journal.add_to(edit builder, "{first_volume}\n{second_volume}").is_empty()
   saved = builder.finish()
   symbols = parser.parse_query(each("?a", "?a + ?a", "?f(x)^2 + ?g(x)^2", "x^2 + y^2"))
+  order = each(Order.all)
   for at in 0..saved.size - 4 {
     for byte in [u8(0), 1, 2, 32, 0x7f, 0xff, saved[at] +% 1, saved[at] -% 1] {
       var file = copy saved[..saved.size - 4]
       file[at] = byte
       file.put_le32(crc.crc32c(0, file))
-      search_quietly(file, symbols) catch _ {}
+      search_quietly(file, symbols, order) catch _ {}
     }
   }
 }
 
-fn search_quietly(file: [u8], symbols: [Symbol]) {
+fn search_quietly(file: [u8], symbols: [Symbol], order: Order) {
   opened = plain_index.open(file)
   query = pattern.compile(symbols, opened.names) else return
-  plain_report.write(opened, query, plain_search.find(opened, query), _ => {})
+  match order {
+    :as_written => plain_report.write(opened, query, plain_search.find(opened, query), _ => {})
+    :any_order => _ = plain_any_order.run(opened, query, no_limit, _ => {})
+  }
 }

@@ -5,6 +5,7 @@ import io
 import sim
 import system { FakeDisk }
 import ./any_order/model as unordered
+import ./any_order/plain as plain_any_order
 import ./fixtures
 import ./index { Sizes }
 import ./journal
@@ -243,6 +244,17 @@ fn unordered_answer(formulas: [Tree], asked: Tree) -> (Text, Counts) {
   answer(file_of(journal_of(formulas)), asked.text(), order: :any_order)
 }
 
+// Each job has three formulas.
+fn plain_unordered_answer(file: [u8], text: Str, limit: Size, budgets: Budgets) -> (Text, Counts) {
+  opened = plain_index.open(file)
+  symbols = parser.parse_query(text)
+  compiled = pattern.compile(symbols, opened.names) else return ("", Counts {})
+  with Screen = Written {} {
+    counts = plain_any_order.run(opened, compiled, limit, bytes => Screen.add(bytes), budgets, 3)
+    (Screen.text(), counts)
+  }
+}
+
 // Keeps the first few matches of an answer, and their headings.
 fn first_matches(text: Str, limit: Int) -> Text {
   var kept = "", count = 0
@@ -255,7 +267,9 @@ fn first_matches(text: Str, limit: Int) -> Text {
   kept
 }
 
-test "a search in any order agrees with the model, however the work is cut up" (_seed: u64) {
+test "a search in any order agrees with the model, on any index and however it's cut up" (
+  _seed: u64,
+) {
   set_time_limit(120s)
   (asked, formulas) = any_unordered_case()
   (text, counts) = unordered_answer(formulas, asked)
@@ -265,10 +279,12 @@ test "a search in any order agrees with the model, however the work is cut up" (
   expect counts == Counts { wholes, parts: found.size - wholes }
 
   file = file_of(journal_of(formulas), is_cut_small: true)
+  plain = plain_file(journal_of(formulas))
   budgets = Budgets { first: 0, later: 40, common_terms: 2 }
   for limit in [no_limit, Sim.below(5)] {
-    expect answer(file, asked.text(), limit, budgets, :any_order)
-      == (first_matches(text, limit), counts)
+    expected = (first_matches(text, limit), counts)
+    expect answer(file, asked.text(), limit, budgets, :any_order) == expected
+    expect plain_unordered_answer(plain, asked.text(), limit, budgets) == expected
   }
 }
 

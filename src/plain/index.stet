@@ -152,6 +152,20 @@ pub fn Index.formula(self, offset: Size) -> Formula {
   Formula { title, number: record.size(), term: record.size() }
 }
 
+// Lists every formula, in the journal's order.
+pub fn Index.formula_offsets(self) -> List<Size> {
+  claim never panics
+  claim terminates
+
+  var offsets = List<Size>(), records = Reader { rest: @formulas }
+  while not records.is_done() {
+    offsets.push(@formulas.size - records.rest.size)
+    _ = (records.size(), records.size(), records.size())
+  }
+
+  offsets
+}
+
 pub fn Index.symbols(self, term: Term) -> List<Symbol> {
   claim never panics
 
