@@ -7,6 +7,7 @@ import ../node { first_term, head_of }
 import ../numbering { Numbering }
 import ../packed { Damaged }
 import ../tokens
+import ./flat
 
 pub const sum = u32(head_of(:add))
 pub const product = u32(head_of(:multiply))
@@ -38,6 +39,22 @@ pub data Part {
   is_subtracted: Bool = false,  // it's the `-b` of `a - b`, so its tokens are just those of `b`
   arity: u32 = 0,
   size: u32 = 1,  // how many parts it has, with itself
+
+  // A bit for each path down from here, chosen by the heads along it. A match has all the paths
+  // that the query does, so this rules out most parts at once.
+  marks: u64,
+}
+
+// A blank may be anything, and all variables are alike.
+inline fn mark_of(head: u32) -> u64 {
+  bit = if flat.is_variable(head) { 0 } else { head % 64 }
+  u64(Int(not flat.is_blank(head))) << bit
+}
+
+// Returns the marks that an operand gives its parent.
+inline fn marks_within(outer: Part, inner: Part) -> u64 {
+  side = Int(inner.is_second & (not is_unordered(outer.head)))
+  inner.marks.rotate_left((11 * outer.head + 29 * side) % 64)
 }
 
 // An operand whose tokens are still to come.
@@ -77,13 +94,22 @@ pub fn Layout.load(edit self, expression: [u32]) {
     edit outer = @parts[inner.parent]
     outer.arity += 1
     outer.size += inner.size
+    outer.marks |= marks_within(outer, inner)
   }
 }
 
 inline fn Layout.add(edit self, token: u32, start: u32, hole: Hole) {
   var parent = hole.parent
   if hole.is_subtracted {
-    @parts.push(Part { head: negation, parent, is_second: false, start, is_subtracted: true })
+    @parts.push(Part {
+      head: negation,
+      parent,
+      is_second: false,
+      start,
+      is_subtracted: true,
+      marks: mark_of(negation),
+    })
+
     parent = u32(@parts.size - 1)
   }
 
@@ -91,7 +117,7 @@ inline fn Layout.add(edit self, token: u32, start: u32, hole: Hole) {
   (head, is_turned) = counted_as(token)
   if not (has_items(head) and @parts.get(parent)?.head == head) {
     is_second = hole.is_second and not hole.is_subtracted
-    @parts.push(Part { head, parent, is_second, start })
+    @parts.push(Part { head, parent, is_second, start, marks: mark_of(head) })
     parent = u32(@parts.size - 1)
   }
 

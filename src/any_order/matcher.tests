@@ -63,6 +63,12 @@ fn expect_as_model(query: Tree, formula: Tree) {
   expect (asked, written, fits(asked, written)) == (asked, written, expected)
 }
 
+test "a part that lacks one of the query's paths is ruled out before any choice is made" {
+  squares = List.filled_by(300, n => "x{n}^2").join(" + ")
+  expect fit_of("a^2 + b^2 + c^2 + d^2 + e^1", squares) is none
+  expect fit_of("(a^2 + b^2 + c^2 + d^2 + ?r)/(x + 1)", "({squares})/(x + 2)") is none
+}
+
 test "each part fits just as it does in the model" (_seed: u64) {
   set_time_limit(120s)
   query = model.any_tree(1 + Sim.below(6), model.query_leaves)

@@ -15,6 +15,7 @@ pub data Want {
   parent: u32,
   is_second: Bool,
   arity: u32,
+  marks: u64,
   source: u32,                   // for a name, the use that the steps come to first
   has_blank_item: Bool = false,  // so it may have more items than the query does
 }
@@ -54,8 +55,8 @@ pub fn Plan.new(pattern: read Pattern) -> Plan {
   var shape = Layout.new(), wants = List<Want>(), blanks = List<(u32, Text)>(), seen = Set<u32>()
   shape.load(tokens) catch _ { panic("a query is one whole expression") }
   for at, part in shape.parts {
-    Part { head, parent, is_second, arity, .. } = part
-    wants.push(Want { head, parent, is_second, arity, source: u32(at) })
+    Part { head, parent, is_second, arity, marks, .. } = part
+    wants.push(Want { head, parent, is_second, arity, marks, source: u32(at) })
     if not flat.is_blank(head) { continue }
     if has_items(wants[parent].head) { wants[parent].has_blank_item = true }
     if seen.add(head) and pattern.query[flat.number_of_blank(head)] is :blank(name) {
