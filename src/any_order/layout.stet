@@ -67,7 +67,8 @@ pub type Layout {
   // These two are by part, and are empty until `classify`. Two parts have the same class just when
   // they count as the same. Classes depend on the letters, so no choice may go by their order.
   pub readonly classes: List<u32> = [],
-  pub readonly twins: List<u32> = [],  // the last item before it in its parent with its class, or 0
+  // the last item before it in its parent with its class, or 0
+  pub readonly repeats: List<u32> = [],
   pub readonly class_count: Size = 0,
 
   holes: List<Hole> = [],
@@ -146,12 +147,12 @@ pub inline fn Layout.operand(self, part: u32, is_second: Bool) -> u32 {
   if @parts[part + 1].is_second == is_second { part + 1 } else { @after(part + 1) }
 }
 
-// Works out the classes and the twins, unless that's been done. Most formulas never need them.
+// Works out the classes and the repeats, unless that's been done. Most formulas never need them.
 pub fn Layout.classify(edit self) {
   if not @classes.is_empty() { return }
   @classes.grow_to(@parts.size, 0)
-  @twins.clear()
-  @twins.grow_to(@parts.size, 0)
+  @repeats.clear()
+  @repeats.grow_to(@parts.size, 0)
 
   // A name's key is its token. Any other's is a pair: what stands for its head and all but its last
   // operand, and then the class of that one.
@@ -193,6 +194,6 @@ inline fn Layout.sort_operands(edit self, part: u32) {
   @operands.sort()
   for at in 1..@operands.size {
     (earlier, later) = (@operands[at - 1], @operands[at])
-    if earlier >> 32 == later >> 32 { @twins[u32.wrap(later)] = u32.wrap(earlier) }
+    if earlier >> 32 == later >> 32 { @repeats[u32.wrap(later)] = u32.wrap(earlier) }
   }
 }

@@ -60,7 +60,7 @@ test "the parts and their classes are the model's" (_seed: u64) {
 }
 
 test "each item is linked to the last one before it that's the same" {
-  expect laid_out("x + y + x + z*x + x").twins == [0, 0, 0, 1, 0, 0, 0, 3]
+  expect laid_out("x + y + x + z*x + x").repeats == [0, 0, 0, 1, 0, 0, 0, 3]
 }
 
 test "tokens that aren't one whole expression are damaged" {

@@ -95,6 +95,10 @@ inline fn Matcher.do(edit self, within: Layout, step: Step, is_retry: Bool) -> B
       @lay(within, at, part)
     }
     :choose(at) => @choose(within, at, is_retry)
+    :count(at) => {
+      want = @plan.wants[at]
+      not is_retry and @has_room(within, want, @found[want.parent] + 1, want.twins.later + 1)
+    }
     :take(at) => not is_retry and @take_value(within, at)
     :guess(factor, term) => @guess(within, factor, term, is_retry)
   }
@@ -113,7 +117,7 @@ inline fn Matcher.undo(edit self, within: Layout, step: Step) {
       count = @give_back(within, at)
       @spare[@plan.wants[at].parent] += count - 1
     }
-    :guess(_, _) => {}
+    :count(_) | :guess(_, _) => {}
   }
 }
 
@@ -166,27 +170,49 @@ pub inline fn may_fit(want: Want, within: Layout, part: u32) -> Bool {
 }
 
 fn Matcher.choose(edit self, within: Layout, at: u32, is_retry: Bool) -> Bool {
-  parent = @found[@plan.wants[at].parent]
-  var start = if is_retry { within.after(@found[at]) } else { parent + 1 }
+  want = @plan.wants[at]
+  parent = @found[want.parent]
+
+  // Twins could change places, so each only tries what comes after the last one's choice.
+  previous = if is_retry { at } else { want.twins.previous }
+  var start = if previous is some(other) { within.after(@found[other]) } else { parent + 1 }
   while @next_choice(within, parent, start) is some(part) {
-    if @lay(within, at, part) {
-      @owners[part] = at
-      return true
+    start = within.after(part)
+    if not @lay(within, at, part) { continue }
+    if not @has_room(within, want, start, want.twins.later) {
+      @undo(within, :choose(at))
+      return false
     }
 
-    start = within.after(part)
+    @owners[part] = at
+    return true
   }
 
   false
 }
 
-// Returns the first free operand from `start` on. Those that are the same are taken in order, so
-// only the first of them that's free is worth trying.
+// Returns false unless `count` of the free operands from `start` on may do for some twins.
+fn Matcher.has_room(self, within: Layout, want: Want, start: u32, count: Size) -> Bool {
+  var part = start, missing = count
+  while missing > 0 and part < within.after(@found[want.parent]) {
+    is_open = if want.twins.must_differ { @is_next(within, part) } else { @owners[part] == free }
+    if is_open and may_fit(want, within, part) { missing -= 1 }
+    part = within.after(part)
+  }
+
+  missing == 0
+}
+
+// Operands that are the same are taken in order, so only the first that's free is worth trying.
+inline fn Matcher.is_next(self, within: Layout, part: u32) -> Bool {
+  previous = within.repeats[part]
+  @owners[part] == free and (previous == 0 or @owners[previous] != free)
+}
+
 inline fn Matcher.next_choice(self, within: Layout, parent: u32, start: u32) -> u32? {
   var part = start
   while part < within.after(parent) {
-    twin = within.twins[part]
-    if @owners[part] == free and (twin == 0 or @owners[twin] != free) { return part }
+    if @is_next(within, part) { return part }
     part = within.after(part)
   }
 

@@ -69,6 +69,55 @@ test "a part that lacks one of the query's paths is ruled out before any choice 
   expect fit_of("(a^2 + b^2 + c^2 + d^2 + ?r)/(x + 1)", "({squares})/(x + 2)") is none
 }
 
+// Each of these would take years if every choice were tried.
+test "terms that could change places aren't tried in every order" {
+  term = each("x#", "x#^2", "k x# y#", "sin(x# + ?a)")
+  [few, many] = [39, 40].map(
+    count => List.filled_by(count, n => term.replace("#", "{n}")).join(" + ")
+  ) else panic("there are two")
+  formula = few.replace("?a", "1")
+  expect fit_of(many, "{formula} + 1 + 2") is none
+  expect fit_of("{many} + z", "{many.replace("?a", "1")} + x0") is none
+  expect fit_of(few, "1 + {many.replace("?a", "1")}") == :partial
+}
+
+test "the terms that are likeliest to fail are tried first" {
+  letters = List.filled_by(300, n => "x{n}").join(" + ")
+  for query in ["a + b + c + d + e + e", "a + b + c + d + 2 + 2", "a + b + c + d + 2 + e^2 + f^2"] {
+    expect fit_of(query, "{letters} + 2 + y^2") is none
+  }
+}
+
+test "a formula's repeated letters aren't counted as room for more variables" {
+  letters = List.filled_by(40, n => "x{n}").join(" + ")
+  expect fit_of("{letters} + y", "{letters} + {letters}") is none
+}
+
+test "twins may take items that are the same, if they have blanks" {
+  expect fit_of("?p*x + ?q*y", "a b + a b") == :all
+}
+
+// Few leaves and flat sums give many twins, in the query and in the formula.
+test "a sum of like terms fits just as it does in the model" (_seed: u64) {
+  set_time_limit(120s)
+  head = sim.one_of(["*", "^", "="])
+  sums = [(3, model.query_leaves), (4, model.formula_leaves)].map(((most, leaves)) => {
+    var sum = model.any_tree(1, leaves)
+    for _ in 0..1 + Sim.below(most) {
+      pair = Tree { head, operands: List.filled_by(2, _ => model.any_tree(1, leaves)) }
+      sum = Tree {
+        head: "+",
+        operands: [sum, if Sim.below(2) == 0 { pair } else { pair.operands[0] }],
+      }
+    }
+
+    sum
+  })
+
+  expect_as_model(sums[0], sums[1])
+  expect_as_model(sums[0], model.any_instance(sums[0]))
+}
+
 test "each part fits just as it does in the model" (_seed: u64) {
   set_time_limit(120s)
   query = model.any_tree(1 + Sim.below(6), model.query_leaves)

@@ -8,6 +8,7 @@ import ../pattern { Pattern }
 import ./flat
 import ./layout { Layout, Part, has_items, is_unordered }
 import ./portions { Puzzle }
+import ./ranking { Ranking, Twins }
 
 // What one of the query's parts asks for.
 pub data Want {
@@ -18,12 +19,14 @@ pub data Want {
   marks: u64,
   source: u32,                   // for a name, the use that the steps come to first
   has_blank_item: Bool = false,  // so it may have more items than the query does
+  twins: Twins,
 }
 
 // Each has the position of one of the query's parts.
 pub type Step =
   | place(u32)   // lay it over the operand that it has to be
   | choose(u32)  // lay it over each free operand in turn
+  | count(u32)   // see that there are operands enough for it and its twins
   | take(u32)    // give this blank the items of its value
   // A blank that's both a term and a factor stands for a single item in one place or the other. So
   // try each of those as its value.
@@ -54,9 +57,19 @@ pub fn Plan.new(pattern: read Pattern) -> Plan {
   tokens = flat.of_query(pattern)
   var shape = Layout.new(), wants = List<Want>(), blanks = List<(u32, Text)>(), seen = Set<u32>()
   shape.load(tokens) catch _ { panic("a query is one whole expression") }
+  ranked = Ranking.new(tokens)
   for at, part in shape.parts {
     Part { head, parent, is_second, arity, marks, .. } = part
-    wants.push(Want { head, parent, is_second, arity, marks, source: u32(at) })
+    wants.push(Want {
+      head,
+      parent,
+      is_second,
+      arity,
+      marks,
+      source: u32(at),
+      twins: ranked.twins[at],
+    })
+
     if not flat.is_blank(head) { continue }
     if has_items(wants[parent].head) { wants[parent].has_blank_item = true }
     if seen.add(head) and pattern.query[flat.number_of_blank(head)] is :blank(name) {
@@ -65,7 +78,7 @@ pub fn Plan.new(pattern: read Pattern) -> Plan {
   }
 
   var planner = Planner { wants }
-  planner.add_steps(shape)
+  planner.add_steps(shape, ranked)
   open = planner.add_guesses()
   leftovers = leftovers_of(planner.wants, open)
   Plan { pattern, wants: take planner.wants, steps: take planner.steps, leftovers, tokens, blanks }
@@ -79,7 +92,7 @@ type Planner {
 }
 
 // A step that leaves no choice comes as early as it can, since it may save some.
-fn Planner.add_steps(edit self, shape: Layout) {
+fn Planner.add_steps(edit self, shape: Layout, ranked: Ranking) {
   var forced: List<u32> = [0], choices = List<u32>()
   loop {
     is_forced = not forced.is_empty()
@@ -97,8 +110,17 @@ fn Planner.add_steps(edit self, shape: Layout) {
       }
     })
 
-    operands.reverse()
-    if is_unordered(head) { choices.append(operands) } else { forced.append(operands) }
+    if is_unordered(head) {
+      ranked.sort(edit operands)
+      for operand in operands {
+        if operand != operands[0] and @wants[operand].twins.previous is none {
+          @steps.push(:count(operand))
+        }
+      }
+    }
+
+    edit next = if is_unordered(head) { choices } else { forced }
+    next.append(operands.reversed())
   }
 }
 
