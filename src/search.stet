@@ -212,7 +212,9 @@ fn Method.scan(
       )
     }
     :any_order(terms, context) => {
-      var formulas = Formulas.new(bytes), articles = Formulas.new(bytes), waiting = List<u32>()
+      // Each reads through the page just once.
+      var tops = Formulas.new(bytes), formulas = Formulas.new(bytes), articles = Formulas.new(bytes)
+      var waiting = List<u32>()
       any_order.scan(
         context,
         scope,
@@ -220,6 +222,7 @@ fn Method.scan(
         page.end_formula,
         limit,
         most_bytes,
+        number => flat.top_in_page(tops.bytes(number - page.first_formula), terms),
         (number, edit out) => flat.from_page(
           edit out,
           formulas.bytes(number - page.first_formula),

@@ -27,6 +27,30 @@ pub inline fn is_variable(token: u32) -> Bool {
   first_term <= token < first_blank and token % 2 == first_term % 2
 }
 
+// Returns the first token of a formula from a page.
+pub fn top_in_page(bytes: [u8], terms: Terms) -> u32 {
+  var first: u32? = none
+  tokens.read(bytes, token => { first = first else token })
+  top = first else fail Damaged {}
+  if top < first_term { top } else { of_node(terms.node(top)) }
+}
+
+inline fn of_node(stored: Node) -> u32 {
+  if not node.is_name(stored.head) { return u32(stored.head) }
+  if stored.head == node.variable { of_variable(stored.left) } else { of_constant(stored.left) }
+}
+
+pub inline fn of_code(code: Code) -> u32 {
+  number = codes.number_of(code)
+  if number >= 1 << node.term_bits { fail Damaged {} }
+  match codes.kind_of(code) {
+    :operator => u32(node.head_of(Operator.all.get(number) else fail Damaged {}))
+    :call => u32(node.call)
+    :variable => of_variable(number)
+    :constant => of_constant(number)
+  }
+}
+
 // Spells out a formula from a page (store.stet). `waiting` is working memory.
 pub fn from_page(edit out: List<u32>, bytes: [u8], terms: Terms, edit waiting: List<Term>) {
   out.clear()
@@ -44,11 +68,10 @@ inline fn add_term(edit out: List<u32>, terms: Terms, outermost: Term, edit wait
   var term = outermost
   loop {
     stored = terms.node(term)
+    out.push(of_node(stored))
     if node.is_name(stored.head) {
-      out.push(of_variable(stored.left) + u32(Int(stored.head != node.variable)))
       term = waiting.pop() else return
     } else {
-      out.push(u32(stored.head))
       if not node.is_unary(stored.head) { waiting.push(stored.right) }
       term = stored.left
     }
@@ -62,19 +85,9 @@ pub fn from_codes(edit out: List<u32>, expression: [Code]) {
   var calls = List<(Int, Int)>(), missing = 1
   out.clear()
   for code in expression {
-    number = codes.number_of(code)
+    out.push(of_code(code))
     missing += codes.arity(code) - 1
-    if number >= 1 << node.term_bits { fail Damaged {} }
-    match codes.kind_of(code) {
-      :operator => out.push(u32(node.head_of(Operator.all[number])))
-      :call => {
-        out.push(u32(node.call))
-        calls.push((missing - 1, number - 1))
-      }
-      :variable => out.push(of_variable(number))
-      :constant => out.push(of_constant(number))
-    }
-
+    if codes.kind_of(code) is :call { calls.push((missing - 1, codes.number_of(code) - 1)) }
     if calls.last() is some((after, commas)) and after == missing {
       for _ in 0..commas { out.push(u32(node.comma)) }
       calls.pop()

@@ -19,6 +19,7 @@ fn expect_spelled_out(text: Str) {
   stored = fixtures.stored(text)
   terms = Terms { pages: stored.pages, bits: store.bits_for(stored.terms.nodes) }
   from_page(edit out, stored.bytes, terms, edit waiting)
+  expect top_in_page(stored.bytes, terms) == out[0]
   names = Names { variables: stored.terms.variables, constants: stored.terms.constants }
   expect printed(out, names) == expected and end_of(out, 0) == out.size
 

@@ -51,6 +51,21 @@ inline fn mark_of(head: u32) -> u64 {
   u64(Int(not flat.is_blank(head))) << bit
 }
 
+// Returns a mark for each head that some flat tokens would have, without laying them out. A formula
+// that has a match has all those of the query.
+pub fn heads_in(expression: [u32]) -> u64 {
+  var written: u64 = 0
+  for token in expression { written |= mark_of(token) }
+  var heads = written
+  for token in [difference, u32(head_of(:greater)), u32(head_of(:at_least))] {
+    if written & mark_of(token) != 0 {
+      heads = (heads & ~mark_of(token)) | mark_of(counted_as(token).0)
+    }
+  }
+
+  if written & mark_of(difference) != 0 { heads | mark_of(negation) } else { heads }
+}
+
 // Returns the marks that an operand gives its parent.
 inline fn marks_within(outer: Part, inner: Part) -> u64 {
   side = Int(inner.is_second & (not is_unordered(outer.head)))

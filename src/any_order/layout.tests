@@ -4,11 +4,16 @@ import ../parser
 import ./flat
 import ./model
 
-fn laid_out(text: Str) -> Layout {
+fn tokens_of(text: Str) -> List<u32> {
   symbols = parser.parse_formula(text)
-  var encoder = codes.Encoder.new(), expression = List<u32>(), layout = Layout.new()
+  var encoder = codes.Encoder.new(), expression = List<u32>()
   flat.from_codes(edit expression, symbols.map(symbol => encoder.encode(symbol)))
-  layout.load(expression)
+  expression
+}
+
+fn laid_out(text: Str) -> Layout {
+  var layout = Layout.new()
+  layout.load(tokens_of(text))
   layout.classify()
   layout
 }
@@ -57,6 +62,13 @@ test "the parts and their classes are the model's" (_seed: u64) {
 
   expected = model.parts_of(whole).map(part => model.canonical(part))
   expect classes.map(class => classes.find(class)) == expected.map(text => expected.find(text))
+}
+
+test "the heads in some tokens are those of their parts" (_seed: u64) {
+  text = model.any_tree(1 + Sim.below(8), model.formula_leaves).text()
+  var expected: u64 = 0
+  for part in laid_out(text).parts { expected |= mark_of(part.head) }
+  expect heads_in(tokens_of(text)) == expected
 }
 
 test "each item is linked to the last one before it that's the same" {

@@ -161,12 +161,7 @@ inline fn Matcher.lay(edit self, within: Layout, at: u32, part: u32) -> Bool {
 // It's false only if the part can't match, whatever the names stand for.
 pub inline fn may_fit(want: Want, within: Layout, part: u32) -> Bool {
   other = within.parts[part]
-  if want.marks & ~other.marks != 0 { return false }
-
-  // One blank never stands for several arguments.
-  if flat.is_blank(want.head) { return other.head != layout.comma }
-  if flat.is_variable(want.head) { return flat.is_variable(other.head) }
-  other.head == want.head and other.arity >= want.arity
+  want.marks & ~other.marks == 0 and want.allows(other.head) and other.arity >= want.arity
 }
 
 fn Matcher.choose(edit self, within: Layout, at: u32, is_retry: Bool) -> Bool {

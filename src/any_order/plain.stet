@@ -90,6 +90,7 @@ fn Search.scan(self, offsets: [Size], scope: Scope, start: Cursor, limit: Size) 
     offsets.size,
     limit,
     @most_bytes,
+    at => flat.of_code(terms.first_code(@source.store, @source.formula(offsets[at]).term)),
     (at, edit out) => {
       flat.from_codes(edit out, terms.expand(@source.store, @source.formula(offsets[at]).term))
     },

@@ -22,6 +22,13 @@ pub data Want {
   twins: Twins,
 }
 
+// Whether it may lie over a part that has this head.
+pub inline fn Want.allows(self, head: u32) -> Bool {
+  // One blank never stands for several arguments.
+  if flat.is_blank(@head) { return head != layout.comma }
+  if flat.is_variable(@head) { flat.is_variable(head) } else { head == @head }
+}
+
 // Each has the position of one of the query's parts.
 pub type Step =
   | place(u32)   // lay it over the operand that it has to be
@@ -50,6 +57,7 @@ pub type Plan {
   pub readonly steps: List<Step>,
   pub readonly leftovers: Leftovers,
   pub readonly tokens: List<u32>,
+  pub readonly heads: u64,                 // the marks of those tokens
   pub readonly blanks: List<(u32, Text)>,  // each one's first use in the query, and its name
 }
 
@@ -81,7 +89,15 @@ pub fn Plan.new(pattern: read Pattern) -> Plan {
   planner.add_steps(shape, ranked)
   open = planner.add_guesses()
   leftovers = leftovers_of(planner.wants, open)
-  Plan { pattern, wants: take planner.wants, steps: take planner.steps, leftovers, tokens, blanks }
+  Plan {
+    pattern,
+    wants: take planner.wants,
+    steps: take planner.steps,
+    leftovers,
+    heads: layout.heads_in(tokens),
+    tokens,
+    blanks,
+  }
 }
 
 type Planner {

@@ -13,7 +13,7 @@ import ./plan { Plan }
 pub data Context { plan: read Plan, font: Font }
 
 // Goes through the formulas from `start` up to `end`, until the text is over `most_bytes`. `load`
-// gives a formula's flat tokens.
+// gives a formula's flat tokens, and `top_of` just the first.
 pub inline fn scan(
   context: Context,
   scope: Scope,
@@ -21,6 +21,7 @@ pub inline fn scan(
   end: Size,
   limit: Size,
   most_bytes: Size,
+  top_of: fn(Size) -> u32 fails Damaged,
   load: fn(Size, edit List<u32>) fails Damaged,
   article_of: fn(Size) -> Article fails Damaged,
 ) -> Batch {
@@ -30,6 +31,10 @@ pub inline fn scan(
   var found = List<Match>()
   for number in start.formula..end {
     invariant batch.scope == scope
+
+    if scope is :wholes and not context.plan.wants[0].allows(layout.counted_as(top_of(number)).0) {
+      continue
+    }
 
     load(number, edit finder.tokens)
     finder.find(context.plan, scope, edit found)
@@ -89,6 +94,7 @@ fn Finder.find(edit self, plan: Plan, scope: Scope, edit found: List<Match>) {
   }
 
   found.clear()
+  if plan.heads & ~layout.heads_in(@tokens) != 0 { return }
   @within.load(@tokens)
   @is_tried.clear()
   for part in 0..u32(if scope is :wholes { 1 } else { @within.parts.size }) {

@@ -26,6 +26,7 @@ fn written(query: Str, formulas: [Text]) -> Text {
       formulas.size,
       1 << 40,
       1 << 40,
+      number => flat.of_code(encoded[number][0]),
       (number, edit out) => flat.from_codes(edit out, encoded[number]),
       number => Article { formula: number, number: number + 1, title: "Title" },
     )

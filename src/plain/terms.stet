@@ -23,6 +23,11 @@ pub inline fn open(store: [u8], term: Term, edit stack: List<Term>) -> Code {
   code
 }
 
+pub fn first_code(store: [u8], term: Term) -> Code {
+  var record = packed.reader_at(store, term)
+  record.size()
+}
+
 // Returns all of a term's symbols, in operator-first order.
 pub fn expand(store: [u8], term: Term) -> List<Code> {
   var expression = List<Code>(), stack: List<Term> = [term]
