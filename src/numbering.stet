@@ -43,6 +43,15 @@ pub fn Numbering.new(expected: Size = 8) -> Numbering {
   Numbering { keys: [], slots: List.filled(2 << u64(expected).bit_width(), u32(0)) }
 }
 
+// Starts again as `new` would, but in the same memory.
+pub fn Numbering.clear(edit self, expected: Size) {
+  claim @keys.is_empty()
+
+  @keys.clear()
+  @slots.clear()
+  @slots.grow_to(2 << u64(expected).bit_width(), 0)
+}
+
 // Returns the key's number. If the key is new, that's how many keys there were before it.
 pub inline fn Numbering.number(edit self, key: u64) -> u32 {
   claim @keys.get(result) == key

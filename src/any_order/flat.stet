@@ -55,6 +55,9 @@ pub inline fn of_code(code: Code) -> u32 {
 pub fn from_page(edit out: List<u32>, bytes: [u8], terms: Terms, edit waiting: List<Term>) {
   out.clear()
   waiting.clear()
+
+  // Memory is slow, so all of the terms are asked for before any is needed.
+  tokens.read(bytes, token => terms.prefetch(token))
   tokens.read(bytes, token => {
     if token < first_term {
       out.push(token)

@@ -88,6 +88,7 @@ pub type Layout {
 
   holes: List<Hole> = [],
   operands: List<u64> = [],
+  numbering: Numbering = Numbering.new(),
 }
 
 pub fn Layout.new() -> Layout { Layout {} }
@@ -171,24 +172,24 @@ pub fn Layout.classify(edit self) {
 
   // A name's key is its token. Any other's is a pair: what stands for its head and all but its last
   // operand, and then the class of that one.
-  var numbering = Numbering.new(2 * @parts.size)
+  @numbering.clear(2 * @parts.size)
   for at in reverse 0..u32(@parts.size) {
     head = @parts[at].head
     if head >= first_term {
-      @classes[at] = numbering.number(u64(head))
+      @classes[at] = @numbering.number(u64(head))
       continue
     }
 
     @sort_operands(at)
     var so_far = head
     for operand in @operands {
-      so_far = first_term + numbering.number((u64(so_far) << 32) | (operand >> 32))
+      so_far = first_term + @numbering.number((u64(so_far) << 32) | (operand >> 32))
     }
 
     @classes[at] = so_far - first_term
   }
 
-  @class_count = numbering.keys.size
+  @class_count = @numbering.keys.size
 }
 
 // Lists a part's operands, in an order that's the same for every part that counts as the same. Each
