@@ -51,9 +51,11 @@ for tenth in 1 3 5 7 9; do
   at=$(($(wc -c < saved) / 10 * tenth))
   dd if=saved bs=1 skip=$at count=1 2> /dev/null | LC_ALL=C tr '\0-\377' '\1-\377\0' \
     | dd of=damaged bs=1 seek=$at conv=notrunc 2> /dev/null
-  "$PROGRAM" search damaged '?a/?b' > out 2> summary && exit 1
-  grep -q 'is damaged' summary
-  test ! -s out
+  for option in '' --any-order; do
+    "$PROGRAM" search damaged '?a/?b' $option > out 2> summary && exit 1
+    grep -q 'is damaged' summary
+    test ! -s out
+  done
 done
 
 echo 'x +' | cat journal - > mistaken

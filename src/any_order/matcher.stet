@@ -161,7 +161,10 @@ inline fn Matcher.lay(edit self, within: Layout, at: u32, part: u32) -> Bool {
 // It's false only if the part can't match, whatever the names stand for.
 pub inline fn may_fit(want: Want, within: Layout, part: u32) -> Bool {
   other = within.parts[part]
-  want.marks & ~other.marks == 0 and want.allows(other.head) and other.arity >= want.arity
+  want.marks & ~other.marks == 0
+    and want.allows(other.head)
+    and other.arity >= want.arity
+    and other.size >= want.size
 }
 
 fn Matcher.choose(edit self, within: Layout, at: u32, is_retry: Bool) -> Bool {

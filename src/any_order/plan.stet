@@ -16,6 +16,7 @@ pub data Want {
   parent: u32,
   is_second: Bool,
   arity: u32,
+  size: u32,
   marks: u64,
   source: u32,                   // for a name, the use that the steps come to first
   has_blank_item: Bool = false,  // so it may have more items than the query does
@@ -67,12 +68,13 @@ pub fn Plan.new(pattern: read Pattern) -> Plan {
   shape.load(tokens) catch _ { panic("a query is one whole expression") }
   ranked = Ranking.new(tokens)
   for at, part in shape.parts {
-    Part { head, parent, is_second, arity, marks, .. } = part
+    Part { head, parent, is_second, arity, size, marks, .. } = part
     wants.push(Want {
       head,
       parent,
       is_second,
       arity,
+      size,
       marks,
       source: u32(at),
       twins: ranked.twins[at],
