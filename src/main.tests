@@ -496,6 +496,9 @@ test "finding nothing exits with 1" with scenarios {
     expect run_command("search saved tan(x)") == nothing
     expect run_command("index empty -o saved").exit_code == 0
     expect run_command("search saved ?a") == nothing
+    expect run_command("search saved ?a --any-order") == nothing
+    scenarios.write_file("old", plain_index_of([]).pieces.flatten())
+    expect run_command("search old ?a --any-order") == nothing
   })
 }
 
@@ -535,6 +538,8 @@ test "an index in the first format still opens" with scenarios {
       stderr: "2 matches: 0 whole, 2 inside larger formulas (1 shown)\n",
     }
 
+    expect run_command("search old 'sqrt(b^2 + a^2) = c' --any-order").stdout
+      == "Circles, formula 1: r = sqrt(x^2 + y^2)\n  whole formula\n"
     expect run_command("search old tan(x)")
       == CommandResult { exit_code: 1, stderr: "no matches\n" }
     scenarios.write_file("cut", saved[..saved.size - 1])

@@ -56,6 +56,15 @@ pub inline fn Batch.offer(
   most_bytes: Size,
   put: fn(edit Output) fails Damaged,
 ) -> Bool {
+  // No match is dropped: it's counted, and written if it's within the limit, or else it's put off.
+  claim if succeeds {
+    if result {
+      @count == old @count + 1 and @ends.size == old @ends.size + Int(old @ends.size < limit)
+    } else {
+      @rest == cursor and @count == old @count and @ends == old @ends
+    }
+  }
+
   if @ends.size < limit {
     if @text.size > most_bytes {
       @rest = cursor

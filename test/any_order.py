@@ -88,8 +88,9 @@ def text(tree, is_mixed):
     head, *operands = tree
     if is_mixed and head == "+":
         first, *rest = mixed(operands)
-        signed = [("-", term[1]) if term[0] == "-" else ("+", term) for term in rest]
-        return f"({text(first, True)})" + "".join(f" {s} ({text(term, True)})" for s, term in signed)
+        signed = [term if term[0] == "-" else ("+", term) for term in rest]
+        later = [f" {sign} ({text(term, True)})" for sign, term in signed]
+        return f"({text(first, True)})" + "".join(later)
     operands = [f"({text(operand, is_mixed)})" for operand in operands]
     if head == "-":
         return f"-{operands[0]}"

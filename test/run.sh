@@ -35,6 +35,8 @@ cat saved | "$PROGRAM" search /dev/stdin 'sqrt(?a)' > out 2> err
 expect_text out '?a := x^2 + y^2'
 expect_exit 2 sh -c '"$PROGRAM" search saved x > /dev/full'
 expect_text err 'the output is incomplete'
+expect_exit 2 sh -c '"$PROGRAM" search saved x --any-order > /dev/full'
+expect_text err 'the output is incomplete'
 expect_exit 2 sh -c '"$PROGRAM" index journal -o unreported > /dev/full'
 expect_text err 'the index was saved'
 cmp saved unreported

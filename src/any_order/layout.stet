@@ -34,8 +34,8 @@ pub inline fn counted_as(token: u32) -> (u32, Bool) {
 pub data Part {
   head: u32,  // or a name's token
   parent: u32,
-  is_second: Bool,  // which of its parent's operands it counts as, if their order matters
-  start: u32,  // the position of its first token
+  is_second: Bool,              // which of its parent's operands it counts as, where order matters
+  start: u32,                   // the position of its first token
   is_subtracted: Bool = false,  // it's the `-b` of `a - b`, so its tokens are just those of `b`
   arity: u32 = 0,
   size: u32 = 1,  // how many parts it has, with itself
@@ -79,12 +79,13 @@ type Hole { parent: u32, is_second: Bool = false, is_subtracted: Bool = false }
 pub type Layout {
   pub readonly parts: List<Part> = [],
 
-  // These two are by part, and are empty until `classify`. Two parts have the same class just when
-  // they count as the same. Classes depend on the letters, so no choice may go by their order.
+  // `classify` fills these in. Two parts have the same class just when they count as the same.
+  // Classes depend on the letters, so no choice may go by their order.
   pub readonly classes: List<u32> = [],
-  // the last item before it in its parent with its class, or 0
-  pub readonly repeats: List<u32> = [],
   pub readonly class_count: Size = 0,
+
+  // For each operand whose order doesn't matter, the last one before it that's the same, or else 0.
+  pub readonly repeats: List<u32> = [],
 
   holes: List<Hole> = [],
   operands: List<u64> = [],
@@ -163,9 +164,8 @@ pub inline fn Layout.operand(self, part: u32, is_second: Bool) -> u32 {
   if @parts[part + 1].is_second == is_second { part + 1 } else { @after(part + 1) }
 }
 
-// Works out the classes and the repeats, unless that's been done. Most formulas never need them.
+// Works out the classes and the repeats. Most formulas are ruled out without them.
 pub fn Layout.classify(edit self) {
-  if not @classes.is_empty() { return }
   @classes.grow_to(@parts.size, 0)
   @repeats.clear()
   @repeats.grow_to(@parts.size, 0)
