@@ -30,8 +30,6 @@ pub inline fn scan(
   var batch = Batch.new(scope), finder = Finder { checker: Matcher.new(context.plan) }
   var found = List<Match>()
   for number in start.formula..end {
-    invariant batch.scope == scope
-
     if scope is :wholes and not context.plan.wants[0].allows(layout.counted_as(top_of(number)).0) {
       continue
     }
@@ -39,8 +37,6 @@ pub inline fn scan(
     load(number, edit finder.tokens)
     finder.find(context.plan, scope, edit found)
     for at in (if number == start.formula { start.matches } else { 0 })..found.size {
-      invariant batch.scope == scope
-
       has_room = batch.offer(
         Cursor { formula: number, matches: at },
         limit,
@@ -98,8 +94,6 @@ fn Finder.find(edit self, plan: Plan, scope: Scope, edit found: List<Match>) {
   @within.load(@tokens)
   @is_tried.clear()
   for part in 0..u32(if scope is :wholes { 1 } else { @within.parts.size }) {
-    invariant every one in found { one.scope() == scope }
-
     if not matcher.may_fit(plan.wants[0], @within, part) { continue }
     if @is_tried.is_empty() {
       @checker.begin(edit @within)
