@@ -1,7 +1,10 @@
 # Notes
 
 ## Open questions
-None.
+- With `--newest-first`, should a match inside a newer article's formula come before an older
+  article's whole formula? The ticket puts a newer article's matches first, but SPEC.md and rule 5
+  put whole formulas first, and none of the ticket's cases has such a pair. For now rule 5 wins, so
+  a `--limit` can fill up with old whole formulas before it reaches a recent part.
 
 ## Rules that always hold
 1. A search finds every part of every formula that has the query's shape, and nothing else.
@@ -10,7 +13,7 @@ None.
 3. Renaming variables consistently, in my query or in a formula, never changes what's found or the
    order that it comes in. That goes for names such as `theta` and `varphi` too.
 4. Two different variables never stand in for one, in either direction.
-5. Whole-formula matches come before matches inside larger formulas.
+5. Whole-formula matches come before matches inside larger formulas, even with `--newest-first`.
 6. Each distinct subexpression is stored once, however often the journal uses it.
 7. A damaged index is refused, and a run that fails never spoils the index that I had.
 8. Indexing never destroys the contents of a file that isn't an index.
@@ -22,6 +25,8 @@ None.
 11. With `--any-order`, every formula that's found without it is still found, and a whole match
     stays whole.
 12. However long a search takes, its answer is never cut short.
+13. Without `--limit`, `--newest-first` changes only the order. No match is lost, added or repeated.
+14. With `--limit N`, I get exactly the first N of what I'd get without the limit.
 
 ## Other rules
 - Two different blanks may stand for the same expression, and a blank may stand for an expression
