@@ -149,14 +149,19 @@ fn packed_articles(articles: [Article], first: Size, count: Size) -> List<u8> {
   out
 }
 
-// Reads some of a page's formulas, in rising order.
+// An article as a page lists it. Its title hasn't been checked.
+data Listing { formula: Size, number: Size, title: [u8] }
+
+// Reads some of a page's formulas. Any order will do, but a rising one is the quickest.
 pub type Formulas {
   groups: [u8],
   formulas: [u8],
   unread: Reader,
   next: Size = 0,  // the position of the first that's unread
   later_articles: Reader,
-  article: Article? = none,
+  passed: List<Reader> = [],  // where each of the articles before those is listed
+  listing: Listing? = none,   // the last of them
+  article: Article? = none,   // the last whose title was checked
 }
 
 pub fn Formulas.new(page: [u8]) -> Formulas {
@@ -177,7 +182,7 @@ pub inline fn Formulas.bytes(edit self, position: Size) -> [u8] {
   claim terminates
 
   group = position / group_size
-  if @next < group * group_size {
+  if not group * group_size <= @next <= position {
     @unread = packed.reader_at(@formulas, @groups.le32(4 * group) else fail Damaged {})
     @next = group * group_size
   }
@@ -189,24 +194,37 @@ pub inline fn Formulas.bytes(edit self, position: Size) -> [u8] {
   @formulas.slice(end - size - tokens.margin, end) else fail Damaged {}
 }
 
+inline fn Formulas.listing_of(edit self, position: Size) -> Listing {
+  if @listing is some(last) and last.formula > position {
+    @listing = none
+    while @passed.pop() is some(earlier) {
+      @later_articles = earlier
+      var reader = copy earlier
+      if reader.size() <= position { break }
+    }
+  }
+
+  while not @later_articles.is_done() {
+    var reader = @later_articles
+    formula = reader.size()
+    if formula > position { break }
+    @listing = Listing { formula, number: reader.size(), title: reader.block() }
+    @passed.push(replace(edit @later_articles, reader))
+  }
+
+  @listing else fail Damaged {}
+}
+
 // Returns a formula's article, from that formula on.
 pub fn Formulas.article(edit self, position: Size) -> Article {
   claim never panics
   claim terminates
 
-  var passed: (Size, Size, [u8])? = none
-  while not @later_articles.is_done() {
-    var reader = @later_articles
-    formula = reader.size()
-    if formula > position { break }
-    passed = (formula, reader.size(), reader.block())
-    @later_articles = reader
-  }
-
-  if passed is some((formula, number, bytes)) {
-    title = bytes.utf8() else fail Damaged {}
+  listing = @listing_of(position)
+  if @article?.formula != listing.formula {
+    title = listing.title.utf8() else fail Damaged {}
     if not is_printable(title) { fail Damaged {} }
-    @article = Article { formula, number, title }
+    @article = Article { formula: listing.formula, number: listing.number, title }
   }
 
   article = @article else fail Damaged {}

@@ -43,3 +43,19 @@ test "any of a page's formulas can be read, with its article" {
     }
   }
 }
+
+// The articles have 1, 3, 5 and more formulas.
+test "a page's formulas can be read in any order, and more than once" (choices: List<u8>) {
+  (_, chunks) = fixtures.built([List.filled_by(49, n => "{n}").join("\n")])
+  titles = List.filled_by(7, at => "Title {at}")
+  articles = List.filled_by(7, at => Article { formula: at * at, number: 1, title: titles[at] })
+  page = formula_pages(chunks[0].tokens, articles).remove(0)
+  var formulas = Formulas.new(page.bytes)
+  for choice in choices {
+    position = Int(choice) % page.count
+    at = position.isqrt()
+    expect formulas.bytes(position)[tokens.margin..] == [u8(Int(node.first_term) + position)]
+    expect formulas.article(position)
+      == Article { formula: position, number: position - at * at + 1, title: titles[at] }
+  }
+}
