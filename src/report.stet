@@ -1,13 +1,13 @@
 // Finds the matches among one page's formulas, and writes them for a person to read.
-import ./candidates { Candidates, Scope }
+import ./candidates { Scope }
 import ./formula { Formula, Guide, first_own }
-import ./index { Contents, Page }
+import ./index { Contents }
 import ./node { Term, first_term }
 import ./packed { Damaged }
 import ./printer { Font, Output, Printer }
 import ./query { Matcher, Query }
 import ./shape { is_match }
-import ./store { Article, Formulas, Terms }
+import ./store { Article, Formulas, Position, Terms }
 
 // What all of a search's pages share.
 pub type Context { terms: Terms, query: read Query, font: Font, guide: Guide }
@@ -28,7 +28,7 @@ pub fn Context.new(
   Context { terms, query, font, guide }
 }
 
-// A formula, and how many of its matches have been dealt with.
+// A formula's place among those to go through, and how many of its matches have been dealt with.
 pub data Cursor { formula: Size, matches: Size = 0 }
 
 // Some matches that follow each other. Those past the limit are only counted.
@@ -79,42 +79,39 @@ pub inline fn Batch.offer(
   true
 }
 
-// Goes through a page's candidates, from the one at `start` until the text is over `most_bytes`.
+// Goes through some of a page's formulas in the order given, from the one at `start` until the text
+// is over `most_bytes`.
 pub fn scan(
   context: Context,
-  page: Page,
   bytes: [u8],
-  wanted: Candidates,
+  positions: [Position],
+  scope: Scope,
   start: Cursor,
   limit: Size,
   most_bytes: Size,
 ) -> Batch {
-  require page.first_formula <= start.formula < page.end_formula <= 1 << 30
+  require start.formula < positions.size
   claim never panics
   claim terminates
-  claim if succeeds { result.scope == wanted.scope }
+  claim if succeeds { result.scope == scope }
 
-  var batch = Batch.new(wanted.scope), formulas = Formulas.new(bytes), found = List<Term>()
+  var batch = Batch.new(scope), formulas = Formulas.new(bytes), found = List<Term>()
   var checker = Matcher.new(context.query), writer = Printer.new()
 
   // Memory is slow, so each formula's terms are fetched while the one before it is dealt with.
   var loaded = [Formula.new(context.terms), Formula.new(context.terms)], turn = 0
-  var next: Size? = start.formula
-  load(edit loaded[0], formulas.bytes(start.formula - page.first_formula), context)
-  while next is some(number) {
-    invariant next is none or not loaded[turn].token_list().is_empty()
-    invariant batch.scope == wanted.scope
-    invariant if next is some(upcoming) { start.formula <= upcoming < page.end_formula }
-    decreases page.end_formula - (next else page.end_formula)
+  load(edit loaded[0], formulas.bytes(positions[start.formula]), context)
+  for number in start.formula..positions.size {
+    invariant number == positions.size or not loaded[turn].token_list().is_empty()
+    invariant batch.scope == scope
 
-    next = wanted.first_in(number + 1, page.end_formula)
     turn = 1 - turn
-    if next is some(later) {
-      load(edit loaded[turn], formulas.bytes(later - page.first_formula), context)
+    if positions.get(number + 1) is some(later) {
+      load(edit loaded[turn], formulas.bytes(later), context)
     }
 
     edit current = loaded[1 - turn]
-    find(edit checker, context, wanted.scope, edit current, edit found)
+    find(edit checker, context, scope, edit current, edit found)
     for at in (if number == start.formula { start.matches } else { 0 })..found.size {
       if batch.ends.size == limit {
         batch.count = Size.of(batch.count + found.size - at) else fail Damaged {}
@@ -128,7 +125,7 @@ pub fn scan(
 
       // The parts of one formula share a heading.
       if at == 0 {
-        article = formulas.article(number - page.first_formula)
+        article = formulas.article(positions[number])
         put_heading(edit batch.text, edit writer, context.font, article, current.token_list())
       }
 

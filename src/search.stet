@@ -18,7 +18,7 @@ import ./printout { Printout }
 import ./query { Query }
 import ./report { Batch, Context, Counts, Cursor }
 import ./source { Source }
-import ./store { Formulas, Terms }
+import ./store { Formulas, Position, Terms }
 
 // How the work is cut up, which changes no answer. Tests make these small.
 pub data Budgets {
@@ -175,23 +175,26 @@ type Method = as_written(Proposed) | any_order(Terms, read any_order.Context)
 type Proposed { wanted: [Candidates], context: read Context }
   where wanted.size == 2 and wanted[0].scope is :wholes and wanted[1].scope is :parts
 
-// Returns the first of a page's formulas that may have a match.
-fn Method.first_in(self, page: Page, scope: Scope) -> Size? {
+// Lists those of a page's formulas that may have a match, in the journal's order.
+fn Method.positions_in(self, page: Page, scope: Scope) -> List<Position> {
   match self {
-    :as_written(proposed) =>
-      proposed.wanted[Int(scope)].first_in(page.first_formula, page.end_formula)
-    :any_order(_, _) => if page.first_formula < page.end_formula {
-      page.first_formula
-    } else {
-      none
+    :as_written(proposed) => {
+      var positions = List<Position>(), next = page.first_formula
+      while proposed.wanted[Int(scope)].first_in(next, page.end_formula) is some(formula) {
+        positions.push(formula - page.first_formula)
+        next = formula + 1
+      }
+
+      positions
     }
+    :any_order(_, _) => List.filled_by(page.end_formula - page.first_formula, at => Position(at))
   }
 }
 
 fn Method.scan(
   self,
-  page: Page,
   bytes: [u8],
+  positions: [Position],
   scope: Scope,
   start: Cursor,
   limit: Size,
@@ -200,17 +203,8 @@ fn Method.scan(
   claim if succeeds { result.scope == scope }
 
   match self {
-    :as_written(proposed) => {
-      report.scan(
-        proposed.context,
-        page,
-        bytes,
-        proposed.wanted[Int(scope)],
-        start,
-        limit,
-        most_bytes,
-      )
-    }
+    :as_written(proposed) =>
+      report.scan(proposed.context, bytes, positions, scope, start, limit, most_bytes)
     :any_order(terms, context) => {
       // Each reads through the page just once.
       var tops = Formulas.new(bytes), formulas = Formulas.new(bytes), articles = Formulas.new(bytes)
@@ -219,17 +213,17 @@ fn Method.scan(
         context,
         scope,
         start,
-        page.end_formula,
+        positions.size,
         limit,
         most_bytes,
-        number => flat.top_in_page(tops.bytes(number - page.first_formula), terms),
-        (number, edit out) => flat.from_page(
+        at => flat.top_in_page(tops.bytes(positions[at]), terms),
+        (at, edit out) => flat.from_page(
           edit out,
-          formulas.bytes(number - page.first_formula),
+          formulas.bytes(positions[at]),
           terms,
           edit waiting,
         ),
-        number => articles.article(number - page.first_formula),
+        at => articles.article(positions[at]),
       )
     }
   }
@@ -249,8 +243,9 @@ fn Search.first_batches(self) -> List<Opening> {
       @file,
       pages,
       (page, bytes) => for scope in Scope.all {
-        formula = @method.first_in(page, scope) else continue
-        batch = @method.scan(page, bytes, scope, Cursor { formula }, @limit, @budgets.first)
+        positions = @method.positions_in(page, scope)
+        if positions.is_empty() { continue }
+        batch = @method.scan(bytes, positions, scope, Cursor { formula: 0 }, @limit, @budgets.first)
         if batch.count > 0 { openings.push(Opening { page, batch }) }
       },
     )
@@ -341,5 +336,6 @@ fn Search.next_batch(self, rest: Rest, limit: Size) -> Batch {
 
   start = rest.start else return Batch.new(rest.scope)
   bytes = read(@file, rest.page)
-  @method.scan(rest.page, bytes, rest.scope, start, limit, @budgets.later)
+  positions = @method.positions_in(rest.page, rest.scope)
+  @method.scan(bytes, positions, rest.scope, start, limit, @budgets.later)
 }
