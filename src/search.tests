@@ -14,6 +14,7 @@ import ./parser
 import ./plain/index as plain_index
 import ./plain/report as plain_report
 import ./plain/search as plain_search
+import ./recency { Direction }
 
 with Fs, Disk, FileInfo, FileControl = FakeDisk.new()
 
@@ -47,11 +48,16 @@ fn plain_file(text: Str) -> List<u8> {
   builder.finish()
 }
 
-fn plain_answer(file: [u8], text: Str, limit: Size = no_limit) -> (Text, Counts) {
+fn plain_answer(
+  file: [u8],
+  text: Str,
+  limit: Size = no_limit,
+  direction: Direction = :oldest_first,
+) -> (Text, Counts) {
   opened = plain_index.open(file)
   symbols = parser.parse_query(text)
   compiled = pattern.compile(symbols, opened.names) else return ("", Counts {})
-  found = plain_search.find(opened, compiled)
+  found = plain_search.find(opened, compiled, direction)
   var out = List<u8>()
   plain_report.write(opened, compiled, found.first_items(limit), bytes => out.extend(bytes))
   wholes = found.count(use => use.is_whole())
@@ -245,12 +251,26 @@ fn unordered_answer(formulas: [Tree], asked: Tree) -> (Text, Counts) {
 }
 
 // Each job has three formulas.
-fn plain_unordered_answer(file: [u8], text: Str, limit: Size, budgets: Budgets) -> (Text, Counts) {
+fn plain_unordered_answer(
+  file: [u8],
+  text: Str,
+  limit: Size,
+  budgets: Budgets,
+  direction: Direction = :oldest_first,
+) -> (Text, Counts) {
   opened = plain_index.open(file)
   symbols = parser.parse_query(text)
   compiled = pattern.compile(symbols, opened.names) else return ("", Counts {})
   with Screen = Written {} {
-    counts = plain_any_order.run(opened, compiled, limit, bytes => Screen.add(bytes), budgets, 3)
+    counts = plain_any_order.run(
+      opened,
+      compiled,
+      limit,
+      bytes => Screen.add(bytes),
+      budgets,
+      3,
+      direction,
+    )
     (Screen.text(), counts)
   }
 }
@@ -343,6 +363,65 @@ test "renaming variables changes only those letters of what's found in any order
   })
 
   expect texts[0] == texts[1]
+}
+
+// The ticket's order for an answer whose titles are the articles' places in the journal. Whole
+// formulas still come first.
+fn with_newest_first(text: Str) -> Text {
+  var entries = List<(Int, Text)>()
+  for line in text.lines() {
+    if not line.starts_with(" ") {
+      entries.push((line.cut(',').0.to_int() else panic("titles are numbers"), ""))
+    }
+
+    entries[entries.size - 1].1.add("{line}\n")
+  }
+
+  entries.sort_by(((article, entry)) => (not entry.contains("whole formula"), -article))
+  entries.map(entry => copy entry.1).join("")
+}
+
+// Gives the same title to each article of a journal or an answer, where they're numbered.
+fn with_one_title(text: Str) -> Text {
+  lines = text.lines().map(line => {
+    if line.starts_with("[") { return "[Same]" }
+    if line.cut_text(", formula ").1 is some(rest) { "Same, formula {rest}" } else { copy line }
+  })
+
+  lines.map(line => "{line}\n").join("")
+}
+
+// An article may be empty, or fill several pages, and a query matches some of its formulas.
+fn any_numbered_journal() -> Text {
+  formulas: List<Text> = ["x", "2", "x + y", "y + 1", "1 + x", "(x + 1)/(y + 1)", "-(z + 1) + x"]
+  var text = ""
+  for article in 0..Sim.below(12) {
+    text.add("[{article}]\n")
+    for _ in 0..sim.one_of([0, 1, 1, 2, 3, 12]) { text.add("{sim.one_of(formulas)}\n") }
+  }
+
+  text
+}
+
+// The last is deeper than a key.
+const recent_queries: List<Text> = ["?a", "t", "?a + 1", "a + b", "?a/?b", "-(t + 1) + ?a"]
+
+test "newest first changes only the order, and a limit keeps the start of that" (_seed: u64) {
+  set_time_limit(120s)
+  (numbered, asked) = (any_numbered_journal(), sim.one_of(recent_queries))
+  plain = plain_file(with_one_title(numbered))
+  budgets = Budgets { first: sim.one_of([0, 100, 8192]), later: sim.one_of([0, 200]) }
+  for order in Order.all {
+    (text, counts) = answer(file_of(numbered), asked, order: order)
+    reordered = with_one_title(with_newest_first(text))
+    for limit in [no_limit, Sim.below(3), Sim.below(counts.wholes + counts.parts + 2)] {
+      expected = (first_matches(reordered, limit), counts)
+      expect expected == match order {
+        :as_written => plain_answer(plain, asked, limit, :newest_first)
+        :any_order => plain_unordered_answer(plain, asked, limit, budgets, :newest_first)
+      }
+    }
+  }
 }
 
 // Returns whether it's refused, with nothing written.

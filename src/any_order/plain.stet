@@ -7,6 +7,7 @@ import ../plain/index { Index }
 import ../plain/terms
 import ../printer { Names }
 import ../printout { Printout }
+import ../recency { Direction }
 import ../report as as_written { Batch, Counts, Cursor }
 import ../search { Budgets }
 import ../store { Article }
@@ -22,11 +23,17 @@ pub fn run<E: Copy>(
   write: concurrent fn([u8]) fails E,
   budgets: Budgets = Budgets {},
   job_formulas: Size = store.usual_page_formulas,
+  direction: Direction = :oldest_first,
 ) -> Counts {
   steps = Plan.new(compiled)
   alphabet = Alphabet.new(Names { variables: source.names, constants: source.names })
   context = Context { plan: steps, font: alphabet.font(budgets.common_terms) }
-  offsets = source.formula_offsets()
+  var offsets = source.formula_offsets()
+  if direction is :newest_first {
+    articles = offsets.map(offset => Int(source.formula(offset).article))
+    recency.put_newest_first(edit offsets, articles)
+  }
+
   jobs = offsets.chunks(job_formulas).list()
   job = Search { source, context, most_bytes: budgets.later }
   wholes = job.show(jobs, :wholes, limit, write)

@@ -22,7 +22,8 @@ const checksum_size = 4
 
 pub data NotAnIndex {}
 
-pub data Formula { title: Str, number: Size, term: Term }
+// `article` is a position among the journal's articles.
+pub data Formula { article: Size, title: Str, number: Size, term: Term }
 
 pub data Totals { articles: Size, formulas: Size, terms: Size }
 
@@ -148,8 +149,9 @@ pub fn Index.formula(self, offset: Size) -> Formula {
   claim terminates
 
   var record = packed.reader_at(@formulas, offset)
-  title = @titles.get(record.size()) else fail Damaged {}
-  Formula { title, number: record.size(), term: record.size() }
+  article = record.size()
+  title = @titles.get(article) else fail Damaged {}
+  Formula { article, title, number: record.size(), term: record.size() }
 }
 
 // Lists every formula, in the journal's order.

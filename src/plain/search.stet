@@ -4,11 +4,13 @@ import ./index { Index }
 import ../packed { Damaged }
 import ./matcher { Matcher }
 import ../pattern { Pattern }
+import ../recency { Direction }
 import ./tree
 import ./uses { Use }
 
 // Returns each distinct matching part of each formula, in the order that they're shown.
-pub fn find(source: Index, query: Pattern) -> List<Use> fails Damaged {
+pub fn find(source: Index, query: Pattern, direction: Direction = :oldest_first) -> List<Use>
+    fails Damaged {
   // No match inside a larger formula comes before a whole-formula match.
   claim if succeeds {
     every i in 0..result.size {
@@ -23,7 +25,19 @@ pub fn find(source: Index, query: Pattern) -> List<Use> fails Damaged {
     index.read_uses(items, edit found, term => checker.matches(query, source.store, term))
   })
 
-  in_order(found)
+  found = in_order(found)
+  if direction is :newest_first {
+    wholes = found.partition_point(use => use.is_whole())
+    put_newest_first(edit found[..wholes], source)
+    put_newest_first(edit found[wholes..], source)
+  }
+
+  found
+}
+
+fn put_newest_first(edit found: [Use], source: Index) {
+  articles = found.map(use => Int(source.formula(use.formula).article))
+  recency.put_newest_first(edit found, articles)
 }
 
 // Puts whole formulas first, and otherwise follows the journal. The order mustn't depend on terms'
