@@ -16,6 +16,7 @@ import ./packed { Damaged }
 import ./pattern { Pattern }
 import ./printout { Printout }
 import ./query { Query }
+import ./recency { Direction, Stretch }
 import ./report { Batch, Context, Counts, Cursor }
 import ./source { Source }
 import ./store { Formulas, Position, Terms }
@@ -38,6 +39,7 @@ pub fn run<E: Copy>(
   write: concurrent fn([u8]) fails E,
   budgets: Budgets = Budgets {},
   order: Order = :as_written,
+  direction: Direction = :oldest_first,
 ) -> Counts {
   contents = open(file)
   compiled = pattern.compile(symbols, contents.names.constants) else {
@@ -46,15 +48,19 @@ pub fn run<E: Copy>(
   }
 
   if order is :any_order {
-    return run_in_any_order(file, contents, compiled, limit, write, budgets)
+    return run_in_any_order(file, contents, compiled, limit, write, budgets, direction)
   }
 
   shape = Query.new(compiled)
-  (wanted, term_pages) = read_tree(file, contents, shape, limit)
+
+  // The tree can cut its candidates down to the oldest few, but not to the newest.
+  tree_limit = if direction is :oldest_first { limit } else { contents.formula_count }
+  (wanted, term_pages) = read_tree(file, contents, shape, tree_limit)
   common_terms = min(wanted.sum(scoped => scoped.count()), budgets.common_terms)
   context =
     Context.new(contents, Terms { pages: term_pages, bits: contents.bits }, shape, common_terms)
-  job = Search { file, contents, method: :as_written(Proposed { wanted, context }), limit, budgets }
+  method = Method.as_written(Proposed { wanted, context })
+  job = Search { file, contents, method, limit, budgets, direction }
   seen = job.show(job.first_batches(), write)
 
   // If the key settles it then the tree has counted the matches, and not all were looked at.
@@ -74,6 +80,7 @@ fn run_in_any_order<E: Copy>(
   limit: Size,
   write: concurrent fn([u8]) fails E,
   budgets: Budgets,
+  direction: Direction,
 ) -> Counts {
   check_each(file, contents.tree)
   term_pages = cores.map(contents.terms, page => read(file, page))
@@ -81,7 +88,7 @@ fn run_in_any_order<E: Copy>(
   steps = Plan.new(compiled)
   alphabet = Alphabet.new(contents.names)
   context = any_order.Context { plan: steps, font: alphabet.font(budgets.common_terms) }
-  job = Search { file, contents, method: :any_order(terms, context), limit, budgets }
+  job = Search { file, contents, method: :any_order(terms, context), limit, budgets, direction }
   [wholes, parts] = job.show(job.first_batches(), write)
   Counts { wholes, parts }
 }
@@ -167,6 +174,7 @@ type Search {
   method: Method,
   limit: Size,
   budgets: Budgets,
+  direction: Direction,
 }
 
 // How the matches among a page's formulas are found.
@@ -229,11 +237,32 @@ fn Method.scan(
   }
 }
 
-// A page's first batch in one scope.
-type Opening { page: Page, batch: Batch }
+// The formulas to go through in a page, for one scope.
+type Route { positions: List<Position>, stretches: List<Stretch> = [] }
 
-// Checks each page of formulas, and returns those that have matches, in the order that they're
-// shown.
+fn Search.route(self, page: Page, bytes: [u8], scope: Scope) -> Route {
+  var positions = @method.positions_in(page, scope)
+  if positions.is_empty() { return Route { positions } }
+  match @direction {
+    :oldest_first => Route {
+      stretches: [Stretch { start: 0, end: positions.size, rank: 0 }],
+      positions,
+    }
+    :newest_first => {
+      // Titles may repeat, so an article is known by where it starts in the journal.
+      var formulas = Formulas.new(bytes)
+      articles = positions.map(position => page.first_formula + formulas.article_start(position))
+      recency.put_newest_first(edit positions, articles)
+      Route { positions, stretches: recency.stretches(articles) }
+    }
+  }
+}
+
+// A stretch's first batch.
+type Opening { page: Page, stretch: Stretch, batch: Batch }
+
+// Checks each page of formulas, and returns the stretches that have matches, in the order that
+// they're shown.
 fn Search.first_batches(self) -> List<Opening> {
   claim if succeeds { has_wholes_first(result) }
 
@@ -243,10 +272,13 @@ fn Search.first_batches(self) -> List<Opening> {
       @file,
       pages,
       (page, bytes) => for scope in Scope.all {
-        positions = @method.positions_in(page, scope)
-        if positions.is_empty() { continue }
-        batch = @method.scan(bytes, positions, scope, Cursor { formula: 0 }, @limit, @budgets.first)
-        if batch.count > 0 { openings.push(Opening { page, batch }) }
+        route = @route(page, bytes, scope)
+        for stretch in route.stretches {
+          positions = route.positions[stretch.start..stretch.end]
+          batch =
+            @method.scan(bytes, positions, scope, Cursor { formula: 0 }, @limit, @budgets.first)
+          if batch.count > 0 { openings.push(Opening { page, stretch, batch }) }
+        }
       },
     )
 
@@ -266,16 +298,16 @@ spec fn has_wholes_first(openings: [Opening]) -> Bool {
   }
 }
 
-// Puts whole formulas first, and otherwise keeps the journal's order.
+// Puts whole formulas first, then goes by rank, and otherwise keeps the pages' order.
 fn in_order(take openings: List<Opening>) -> List<Opening> {
   claim is_permutation(result, old openings)
   claim has_wholes_first(result)
 
-  openings.sort_by(opening => opening.batch.scope is :parts)
+  openings.sort_by(opening => (opening.batch.scope is :parts, opening.stretch.rank))
   openings
 }
 
-// Writes each page's first batch and the rest of its matches. Returns how many each scope has.
+// Writes each stretch's first batch and the rest of its matches. Returns how many each scope has.
 fn Search.show<E: Copy>(
   self,
   take openings: List<Opening>,
@@ -284,16 +316,16 @@ fn Search.show<E: Copy>(
   proved require has_wholes_first(openings)
 
   var showing = Showing { openings, printout: Printout.new(@limit) }
-  rests = showing.openings.map(opening => rest_of(opening.page, opening.batch))
+  rests = showing.openings.map(opening => rest_of(opening.page, opening.stretch, opening.batch))
   if rests.all(rest => rest.start is none) {
-    for rest in rests { showing.add_page(self, Batch.new(rest.scope), write) }
+    for rest in rests { showing.add_stretch(self, Batch.new(rest.scope), write) }
   } else {
     showing = cores.fold(
       rests,
       :in_order,
       showing,
       rest => @next_batch(rest, @limit),
-      (edit so_far, take second) => so_far.add_page(self, second, write),
+      (edit so_far, take second) => so_far.add_stretch(self, second, write),
     )
   }
 
@@ -302,33 +334,33 @@ fn Search.show<E: Copy>(
   printout.counts
 }
 
-// The pages to show, and how many of them have been.
+// The stretches to show, and how many of them have been.
 type Showing { openings: List<Opening>, done: Size = 0, printout: Printout }
   claim has_wholes_first(@openings)
   claim if @printout.scope is :parts {
     every at in @done..@openings.size { @openings[at].batch.scope is :parts }
   }
 
-// Writes all of the next page's matches, given its second batch.
-fn Showing.add_page<E>(edit self, job: Search, take second: Batch, write: fn([u8]) fails E) {
+// Writes all of the next stretch's matches, given its second batch.
+fn Showing.add_stretch<E>(edit self, job: Search, take second: Batch, write: fn([u8]) fails E) {
   require @openings.get(@done)?.batch.scope == second.scope
 
   @done += 1
-  page = @openings[@done - 1].page
+  (page, stretch) = (@openings[@done - 1].page, @openings[@done - 1].stretch)
   @printout.add(@openings[@done - 1].batch, write)
   var batch = second
   loop {
     @printout.add(batch, write)
     if batch.rest is none { return }
-    batch = job.next_batch(rest_of(page, batch), @printout.room)
+    batch = job.next_batch(rest_of(page, stretch, batch), @printout.room)
   }
 }
 
-// What a batch left of its page.
-type Rest { page: Page, scope: Scope, start: Cursor? }
+// What a batch left of its stretch.
+type Rest { page: Page, stretch: Stretch, scope: Scope, start: Cursor? }
 
-fn rest_of(page: Page, batch: Batch) -> Rest {
-  Rest { page, scope: batch.scope, start: batch.rest }
+fn rest_of(page: Page, stretch: Stretch, batch: Batch) -> Rest {
+  Rest { page, stretch, scope: batch.scope, start: batch.rest }
 }
 
 fn Search.next_batch(self, rest: Rest, limit: Size) -> Batch {
@@ -336,6 +368,7 @@ fn Search.next_batch(self, rest: Rest, limit: Size) -> Batch {
 
   start = rest.start else return Batch.new(rest.scope)
   bytes = read(@file, rest.page)
-  positions = @method.positions_in(rest.page, rest.scope)
+  route = @route(rest.page, bytes, rest.scope)
+  positions = route.positions[rest.stretch.start..rest.stretch.end]
   @method.scan(bytes, positions, rest.scope, start, limit, @budgets.later)
 }

@@ -14,7 +14,6 @@ import ./parser
 import ./plain/index as plain_index
 import ./plain/report as plain_report
 import ./plain/search as plain_search
-import ./recency { Direction }
 
 with Fs, Disk, FileInfo, FileControl = FakeDisk.new()
 
@@ -34,10 +33,12 @@ fn answer(
   limit: Size = no_limit,
   budgets: Budgets = Budgets {},
   order: Order = :as_written,
+  direction: Direction = :oldest_first,
 ) -> (Text, Counts) {
   symbols = parser.parse_query(text)
   with Screen = Written {} {
-    counts = run(:held(copy file), symbols, limit, bytes => Screen.add(bytes), budgets, order)
+    counts =
+      run(:held(copy file), symbols, limit, bytes => Screen.add(bytes), budgets, order, direction)
     (Screen.text(), counts)
   }
 }
@@ -410,12 +411,15 @@ test "newest first changes only the order, and a limit keeps the start of that" 
   set_time_limit(120s)
   (numbered, asked) = (any_numbered_journal(), sim.one_of(recent_queries))
   plain = plain_file(with_one_title(numbered))
+  sizes = Sizes { ..tiny_sizes, page_formulas: sim.one_of([1, 2, 5, 20, 100]) }
+  file = fixtures.indexed(with_one_title(numbered), sim.one_of([3, 1000]), sizes).pieces.flatten()
   budgets = Budgets { first: sim.one_of([0, 100, 8192]), later: sim.one_of([0, 200]) }
   for order in Order.all {
     (text, counts) = answer(file_of(numbered), asked, order: order)
     reordered = with_one_title(with_newest_first(text))
     for limit in [no_limit, Sim.below(3), Sim.below(counts.wholes + counts.parts + 2)] {
       expected = (first_matches(reordered, limit), counts)
+      expect answer(file, asked, limit, budgets, order, :newest_first) == expected
       expect expected == match order {
         :as_written => plain_answer(plain, asked, limit, :newest_first)
         :any_order => plain_unordered_answer(plain, asked, limit, budgets, :newest_first)
@@ -425,10 +429,17 @@ test "newest first changes only the order, and a limit keeps the start of that" 
 }
 
 // Returns whether it's refused, with nothing written.
-fn is_refused(file: [u8], text: Str, order: Order) -> Bool {
+fn is_refused(file: [u8], text: Str, order: Order, direction: Direction) -> Bool {
   symbols = parser.parse_query(text)
   with Screen = Written {} {
-    _ = run(:held(copy file), symbols, no_limit, bytes => Screen.add(bytes), order: order) catch e {
+    _ = run(
+      :held(copy file),
+      symbols,
+      no_limit,
+      bytes => Screen.add(bytes),
+      order: order,
+      direction: direction,
+    ) catch e {
       return e is Damaged(_) and Screen.text().is_empty()
     }
   }
@@ -440,14 +451,15 @@ fn is_refused(file: [u8], text: Str, order: Order) -> Bool {
 test "an index that's cut short, extended or has any bit flipped is refused, whatever the query" {
   set_time_limit(120s)
   (text, order) = (each("?a", "x/y", "tan(x)"), each(Order.all))
+  direction = each(Direction.all)
   var file = file_of("[Squares]\nx^2 + x^2\n[Roots]\ny\nx^2", is_cut_small: true)
-  expect not is_refused(file, text, order)
-  expect is_refused(file + [0], text, order)
+  expect not is_refused(file, text, order, direction)
+  expect is_refused(file + [0], text, order, direction)
   for at in index.magic.size..file.size {
-    expect is_refused(file[..at], text, order)
+    expect is_refused(file[..at], text, order, direction)
     for bit in 0..8 {
       file[at] ^= u8(1) << bit
-      expect is_refused(file, text, order)
+      expect is_refused(file, text, order, direction)
       file[at] ^= u8(1) << bit
     }
   }
@@ -485,7 +497,15 @@ test "a page that changes between two readings is refused" {
   context = Context.new(contents, Terms { pages, bits: contents.bits }, shape, 0)
   budgets = Budgets { first: 0, later: 0 }
   method = Method.as_written(Proposed { wanted, context })
-  job = Search { file: before, contents, method, limit: no_limit, budgets }
+  job = Search {
+    file: before,
+    contents,
+    method,
+    limit: no_limit,
+    budgets,
+    direction: each(Direction.all),
+  }
+
   expect job.show(job.first_batches(), _ => {}) == [0, 3]
   expect Search { ..job, file: after }.show(job.first_batches(), _ => {}) fails Damaged {}
 }
@@ -518,13 +538,13 @@ test "a changed index with correct checksums never panics or hangs" {
     file_of("[One]\nsin(t)^2 + f(t, 2)^2 = -1\nx^2 + y^2\n[Two]\nd! = (x^2 + y^2) + (x^2 + y^2)")
   listed = fixtures.contents_of(saved)
   text = each("?a", "?a + ?a", "?f(x)^2 + ?g(x, ?b)^2", "x^2 + y^2")
-  order = each(Order.all)
+  (order, direction) = (each(Order.all), each(Direction.all))
   for at in index.prefix_size..saved.size {
     for byte in [u8(0), 1, 2, 32, 0x7f, 0xff, saved[at] +% 1, saved[at] -% 1] {
       var file = copy saved
       file[at] = byte
       forge(edit file, listed)
-      expect is_refused(file, text, order) succeeds
+      expect is_refused(file, text, order, direction) succeeds
     }
   }
 }
@@ -537,6 +557,6 @@ test "a title can't send commands to the terminal" {
     var forged = copy file
     forged[at] = byte
     forge(edit forged, listed)
-    expect is_refused(forged, "x", each(Order.all)) != is_safe
+    expect is_refused(forged, "x", each(Order.all), each(Direction.all)) != is_safe
   }
 }

@@ -217,6 +217,16 @@ inline fn Formulas.listing_of(edit self, position: Size) -> Listing {
   @listing else fail Damaged {}
 }
 
+// Returns the position of the first formula in a formula's article, which is negative if that's in
+// an earlier page.
+pub fn Formulas.article_start(edit self, position: Size) -> Int {
+  claim never panics
+  claim terminates
+
+  listing = @listing_of(position)
+  listing.formula - (listing.number - 1)
+}
+
 // Returns a formula's article, from that formula on.
 pub fn Formulas.article(edit self, position: Size) -> Article {
   claim never panics

@@ -40,6 +40,8 @@ test "any of a page's formulas can be read, with its article" {
       article = formulas.article(position)
       expect (article.title, article.number)
         == if n < 35 { ("First", n + 7) } else { ("Second", n - 34) }
+      expect number * page_formulas + formulas.article_start(position)
+        == if n < 35 { -6 } else { 35 }
     }
   }
 }
