@@ -15,6 +15,7 @@ import ./plain/index as plain_index
 import ./plain/report as plain_report
 import ./plain/search as plain_search
 import ./reading
+import ./recency { Direction }
 import ./report { Counts }
 import ./request
 import ./search { Order }
@@ -45,13 +46,17 @@ data IndexOptions {
 
 // Those that come before the index. request.stet reads the rest.
 data SearchOptions {
-  limit: Size?,     // show only the first N matches
-  any_order: Bool,  // find sums, products and relations in any order
+  limit: Size?,        // show only the first N matches
+  any_order: Bool,     // find sums, products and relations in any order
+  newest_first: Bool,  // show later articles first, with whole formulas still before parts
 }
 
 Command is cli.Cli
 IndexOptions is cli.Cli { out as "-o --out INDEX" }
-SearchOptions is cli.Cli { limit as "-n --limit N", any_order as "--any-order" }
+
+SearchOptions is cli.Cli {
+  limit as "-n --limit N", any_order as "--any-order", newest_first as "--newest-first"
+}
 
 fn main() -> u8 {
   command = cli.read<Command>("shapes") catch e { return cli.report(e) }
@@ -64,7 +69,14 @@ fn main() -> u8 {
     :search(file, rest, options) => {
       asked = request.parse(rest.texts()) catch e { return cli.report(e) }
       order: Order = if asked.any_order or options.any_order { :any_order } else { :as_written }
-      search_index(file, asked.query.text(), asked.limit else options.limit else no_limit, order)
+      direction: Direction = if asked.newest_first or options.newest_first {
+        :newest_first
+      } else {
+        :oldest_first
+      }
+
+      limit = asked.limit else options.limit else no_limit
+      search_index(file, asked.query.text(), limit, order, direction)
     }
   } catch e {
     complain(e.unquoted())
@@ -221,12 +233,12 @@ fn save(built: Built, out: Path) -> u8 {
 // Tells a failure to write the matches from a failure to read the index.
 data LostOutput { error: io.Error }
 
-fn search_index(file: cli.File, query: Str, limit: Size, order: Order) -> u8 {
+fn search_index(file: cli.File, query: Str, limit: Size, order: Order, direction: Direction) -> u8 {
   symbols = parser.parse_query(query) catch e {
     return complain("column {e.column} of the query: {e.message}")
   }
 
-  counts = print_matches(file.path(), symbols, limit, order) catch e {
+  counts = print_matches(file.path(), symbols, limit, order, direction) catch e {
     return match e {
       plain_index.NotAnIndex(_) =>
         complain("{file.text()} isn't an index that this version can read")
@@ -241,30 +253,42 @@ fn search_index(file: cli.File, query: Str, limit: Size, order: Order) -> u8 {
   if counts == Counts {} { nothing_found } else { 0 }
 }
 
-fn print_matches(path: Path, symbols: [Symbol], limit: Size, order: Order) -> Counts {
+fn print_matches(
+  path: Path,
+  symbols: [Symbol],
+  limit: Size,
+  order: Order,
+  direction: Direction,
+) -> Counts {
   var file = source.open(path)
   if file.starts_with(index.magic) {
     if file.size() <= source.usual_largest_held { cores.at_most(1) }
-    return search.run(file, symbols, limit, text => print(text), order: order)
+    return search.run(file, symbols, limit, text => print(text), order: order, direction: direction)
   }
 
   if not file.starts_with(plain_index.magic) { fail plain_index.NotAnIndex {} }
   file.hold(path)
-  print_plain_matches(file.held_bytes(), symbols, limit, order)
+  print_plain_matches(file.held_bytes(), symbols, limit, order, direction)
 }
 
 fn print(text: [u8]) {
   io.write_stdout(text) catch error { fail LostOutput { error } }
 }
 
-fn print_plain_matches(saved: [u8], symbols: [Symbol], limit: Size, order: Order) -> Counts {
+fn print_plain_matches(
+  saved: [u8],
+  symbols: [Symbol],
+  limit: Size,
+  order: Order,
+  direction: Direction,
+) -> Counts {
   opened = plain_index.open(saved)
   query = pattern.compile(symbols, opened.names) else return Counts {}
   if order is :any_order {
-    return plain_any_order.run(opened, query, limit, text => print(text))
+    return plain_any_order.run(opened, query, limit, text => print(text), direction: direction)
   }
 
-  found = plain_search.find(opened, query)
+  found = plain_search.find(opened, query, direction)
   io.with_stdout(
     add => plain_report.write(opened, query, found.first_items(limit), add)
   ) catch io.Error(error) {

@@ -398,6 +398,165 @@ test "--any-order may go wherever --limit may, and has no short form" with scena
   })
 }
 
+const volume_nine = """
+  [Circles]
+  r = sqrt(x^2 + y^2)
+  A = pi r^2
+  epsilon > 0
+  [Triangles]
+  h = sqrt(p q)
+  d = sqrt(1 + v^2 + u^2)
+
+  """
+
+const volume_ten = """
+  [Waves]
+  E = m c^2
+  v = sqrt(g h) + sqrt(T/mu)
+  0 < k
+  w = sqrt(k/m)
+  t > 0
+  [Notices]
+  [Circles]
+  s = sqrt(a^2 + b^2)
+  R > 0
+  u^2 + w^2
+
+  """
+
+fn expect_newest_first() {
+  expect run_command("search j.idx 'sqrt(?a)' --newest-first") == CommandResult {
+    stdout: """
+      Circles, formula 1: s = sqrt(a^2 + b^2)
+        part: sqrt(a^2 + b^2)
+          ?a := a^2 + b^2
+      Waves, formula 2: v = sqrt(g*h) + sqrt(T/mu)
+        part: sqrt(g*h)
+          ?a := g*h
+        part: sqrt(T/mu)
+          ?a := T/mu
+      Waves, formula 4: w = sqrt(k/m)
+        part: sqrt(k/m)
+          ?a := k/m
+      Triangles, formula 1: h = sqrt(p*q)
+        part: sqrt(p*q)
+          ?a := p*q
+      Triangles, formula 2: d = sqrt(1 + v^2 + u^2)
+        part: sqrt(1 + v^2 + u^2)
+          ?a := 1 + v^2 + u^2
+      Circles, formula 1: r = sqrt(x^2 + y^2)
+        part: sqrt(x^2 + y^2)
+          ?a := x^2 + y^2
+
+      """,
+    stderr: "7 matches: 0 whole, 7 inside larger formulas\n",
+  }
+
+  expect run_command("search j.idx 'sqrt(?a)' --newest-first --limit 2") == CommandResult {
+    stdout: """
+      Circles, formula 1: s = sqrt(a^2 + b^2)
+        part: sqrt(a^2 + b^2)
+          ?a := a^2 + b^2
+      Waves, formula 2: v = sqrt(g*h) + sqrt(T/mu)
+        part: sqrt(g*h)
+          ?a := g*h
+
+      """,
+    stderr: "7 matches: 0 whole, 7 inside larger formulas (2 shown)\n",
+  }
+
+  expect run_command("search --newest-first j.idx 'x > 0'") == CommandResult {
+    stdout: """
+      Circles, formula 2: R > 0
+        whole formula
+      Waves, formula 5: t > 0
+        whole formula
+      Circles, formula 3: epsilon > 0
+        whole formula
+
+      """,
+    stderr: "3 matches: 3 whole, 0 inside larger formulas\n",
+  }
+
+  expect run_command("search j.idx --newest-first 'x > 0' --any-order --limit 3") == CommandResult {
+    stdout: """
+      Circles, formula 2: R > 0
+        whole formula
+      Waves, formula 3: 0 < k
+        whole formula
+      Waves, formula 5: t > 0
+        whole formula
+
+      """,
+    stderr: "4 matches: 4 whole, 0 inside larger formulas (3 shown)\n",
+  }
+
+  expect run_command("search j.idx 'a^2 + b^2' --any-order --newest-first") == CommandResult {
+    stdout: """
+      Circles, formula 3: u^2 + w^2
+        whole formula
+      Circles, formula 1: s = sqrt(a^2 + b^2)
+        part: a^2 + b^2
+      Triangles, formula 2: d = sqrt(1 + v^2 + u^2)
+        part: 1 + v^2 + u^2
+          using: v^2 + u^2
+      Circles, formula 1: r = sqrt(x^2 + y^2)
+        part: x^2 + y^2
+
+      """,
+    stderr: "4 matches: 1 whole, 3 inside larger formulas\n",
+  }
+
+  expect run_command("search j.idx 'x^3' --newest-first")
+    == CommandResult { exit_code: 1, stderr: "no matches\n" }
+}
+
+test "--newest-first shows later articles first, from either kind of index" with scenarios {
+  with_tool(() => {
+    scenarios.write_file("vol9.txt", volume_nine)
+    scenarios.write_file("vol10.txt", volume_ten)
+    expect run_command("index vol9.txt vol10.txt -o j.idx").stdout
+      == "5 articles, 13 formulas, 69 distinct subexpressions, 722 bytes\n"
+    expect_newest_first()
+
+    files = [Source.held(copy volume_nine.bytes), Source.held(copy volume_ten.bytes)]
+    saved = plain_index_of(files).pieces.flatten()
+    scenarios.write_file("j.idx", saved)
+    expect_newest_first()
+
+    scenarios.write_file("cut", saved[..saved.size - 1])
+    expect run_command("search cut x --newest-first")
+      == refusal("cut is damaged, so build it again")
+  })
+}
+
+test "with --newest-first, an older whole formula still comes before a newer part" with scenarios {
+  with_tool(() => {
+    scenarios.write_file("j.txt", "[Old]\nx^2\n-y^2\n[New]\n-z^2\nw^2\n")
+    expect run_command("index j.txt -o j.idx").exit_code == 0
+    expect run_command("search j.idx t^2 --newest-first").stdout
+      == "New, formula 2: w^2\n  whole formula\nOld, formula 1: x^2\n  whole formula\n"
+        + "New, formula 1: -z^2\n  part: z^2\nOld, formula 2: -y^2\n  part: y^2\n"
+  })
+}
+
+test "--newest-first may go wherever --any-order may, and has no short form" with scenarios {
+  with_tool(() => {
+    scenarios.write_file("signs", "[Old]\n-x\n[New]\n-y")
+    expect run_command("index signs -o saved").exit_code == 0
+    expected = "New, formula 1: -y\n  whole formula\nOld, formula 1: -x\n  whole formula\n"
+    for line in ["--newest-first saved -n", "saved --newest-first -h", "saved -n --newest-first"] {
+      expect run_command("search {line}").stdout == expected
+    }
+
+    for option in ["-f", "--newest"] {
+      expect run_command("search saved x {option}").exit_code == 2
+    }
+
+    expect run_command("search --help").stdout.contains("--newest-first")
+  })
+}
+
 test "varphi and its like are variables" with scenarios {
   journal_text = """
     [Totients]
@@ -497,7 +656,9 @@ test "finding nothing exits with 1" with scenarios {
     expect run_command("index empty -o saved").exit_code == 0
     expect run_command("search saved ?a") == nothing
     expect run_command("search saved ?a --any-order") == nothing
+    expect run_command("search saved ?a --newest-first") == nothing
     scenarios.write_file("old", plain_index_of([]).pieces.flatten())
+    expect run_command("search old ?a --any-order --newest-first") == nothing
     expect run_command("search old ?a --any-order") == nothing
   })
 }
@@ -519,7 +680,13 @@ test "a large file that isn't an index is refused by its first bytes"
   start = each("", "[Title]\nx\n", "SHAPES\n3")
   io.save("other", "{start}{" ".repeat(2 * source.usual_largest_held)}")
   symbols = parser.parse_query("x")
-  expect print_matches("other", symbols, no_limit, each(Order.all)) fails plain_index.NotAnIndex {}
+  expect print_matches(
+    "other",
+    symbols,
+    no_limit,
+    each(Order.all),
+    :oldest_first,
+  ) fails plain_index.NotAnIndex {}
   expect Fs.read never called
 }
 
@@ -588,22 +755,23 @@ test "a changed plain index with a correct checksum never panics or hangs" {
   expect journal.add_to(edit builder, "{first_volume}\n{second_volume}").is_empty()
   saved = builder.finish()
   symbols = parser.parse_query(each("?a", "?a + ?a", "?f(x)^2 + ?g(x)^2", "x^2 + y^2"))
-  order = each(Order.all)
+  (order, direction) = (each(Order.all), each(Direction.all))
   for at in 0..saved.size - 4 {
     for byte in [u8(0), 1, 2, 32, 0x7f, 0xff, saved[at] +% 1, saved[at] -% 1] {
       var file = copy saved[..saved.size - 4]
       file[at] = byte
       file.put_le32(crc.crc32c(0, file))
-      search_quietly(file, symbols, order) catch _ {}
+      search_quietly(file, symbols, order, direction) catch _ {}
     }
   }
 }
 
-fn search_quietly(file: [u8], symbols: [Symbol], order: Order) {
+fn search_quietly(file: [u8], symbols: [Symbol], order: Order, direction: Direction) {
   opened = plain_index.open(file)
   query = pattern.compile(symbols, opened.names) else return
   match order {
-    :as_written => plain_report.write(opened, query, plain_search.find(opened, query), _ => {})
-    :any_order => _ = plain_any_order.run(opened, query, no_limit, _ => {})
+    :as_written =>
+      plain_report.write(opened, query, plain_search.find(opened, query, direction), _ => {})
+    :any_order => _ = plain_any_order.run(opened, query, no_limit, _ => {}, direction: direction)
   }
 }

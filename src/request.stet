@@ -5,12 +5,16 @@ import ./parser
 // find a shape, such as '?a^2 + x'
 pub data Request {
   query: cli.AnyText,
-  limit: Size?,     // show only the first N matches
-  any_order: Bool,  // find sums, products and relations in any order
+  limit: Size?,        // show only the first N matches
+  any_order: Bool,     // find sums, products and relations in any order
+  newest_first: Bool,  // show later articles first, with whole formulas still before parts
 }
 
 Request is cli.Cli {
-  query as "QUERY", limit as "-n --limit N", any_order as "--any-order"
+  query as "QUERY",
+  limit as "-n --limit N",
+  any_order as "--any-order",
+  newest_first as "--newest-first"
 }
 
 // A query such as "-n + 1" or "-h" looks like an option. It's the query if no other word is.
