@@ -51,7 +51,7 @@ for tenth in 1 3 5 7 9; do
   at=$(($(wc -c < saved) / 10 * tenth))
   dd if=saved bs=1 skip=$at count=1 2> /dev/null | LC_ALL=C tr '\0-\377' '\1-\377\0' \
     | dd of=damaged bs=1 seek=$at conv=notrunc 2> /dev/null
-  for option in '' --any-order; do
+  for option in '' --any-order --newest-first; do
     "$PROGRAM" search damaged '?a/?b' $option > out 2> summary && exit 1
     grep -q 'is damaged' summary
     test ! -s out
@@ -95,8 +95,11 @@ expect_matches long.saved '?a + y' 0 199998
 expect_matches long.saved 'g(g(?a))' 1 199998
 
 # Showing all of these would take 10^11 bytes, so they have to be written as they're found.
-{ "$PROGRAM" search long.saved '?a + y' || echo $? > code; } | head -c 20000000 > /dev/null
-test "$(cat code)" = 141
+for option in '' --newest-first; do
+  { "$PROGRAM" search long.saved '?a + y' $option || echo $? > code; } | head -c 20000000 > /dev/null
+  test "$(cat code)" = 141
+  rm code
+done
 
 # This query is deeper than a key, so the matcher has to try nearly every call, and just one matches.
 query=t

@@ -118,6 +118,10 @@ totals = run("index", "journal", "-o", "saved").stdout
 assert f" {len(everything):,} distinct subexpressions" in totals, (len(everything), totals)
 assert sum(all(isinstance(one, str) for one in part) for part in everything) > 70_000
 
+# Each article's formulas keep their order.
+articles = [journal[start:start + PER_ARTICLE] for start in range(0, FORMULAS, PER_ARTICLE)]
+newest_first = [formula for article in reversed(articles) for formula in article]
+
 for query in [
     # The tree alone counts these.
     "u",
@@ -134,7 +138,12 @@ for query in [
     wholes, inside = search(journal, query)
     assert wholes and inside, f"the journal should have both kinds of match for {text(query)}"
     counts = f": {len(wholes):,} whole, {len(inside):,} inside"
-    for limit in [None, 3, len(wholes) + len(inside) // 2]:
-        found = run("search", "saved", text(query), *(["--limit", str(limit)] if limit else []))
-        assert counts in found.stderr, (text(query), limit, counts, found.stderr)
-        assert found.stdout == "".join((wholes + inside)[:limit]), (text(query), limit)
+    for options, matches in [
+        ([], wholes + inside),
+        (["--newest-first"], sum(search(newest_first, query), [])),
+    ]:
+        for limit in [None, 3, len(wholes) + len(inside) // 2]:
+            arguments = [text(query), *options, *(["--limit", str(limit)] if limit else [])]
+            found = run("search", "saved", *arguments)
+            assert counts in found.stderr, (arguments, counts, found.stderr)
+            assert found.stdout == "".join(matches[:limit]), arguments
