@@ -8,16 +8,58 @@ pub type Direction = oldest_first | newest_first
 pub fn put_newest_first<T: Plain>(edit items: [T], articles: [Int]) {
   require items.size == articles.size
 
-  // Each article is reversed twice.
-  var start = 0
-  for end in 1..=items.size {
-    if end == items.size or articles[end] != articles[start] {
-      items[start..end].reverse()
-      start = end
+  // No item is lost, added or repeated.
+  claim is_permutation(items, old items)
+
+  // An article moves in one piece, to end as far from the back as it began from the front.
+  claim every start in 0..items.size {
+    every end in start + 1..=items.size {
+      if is_article(articles, start, end) {
+        every at in start..end {
+          identical(items[items.size - end + at - start], (old items)[at])
+        }
+      }
     }
   }
 
+  // Each article is reversed twice.
+  var done = 0
+  while done < items.size {
+    invariant 0 <= done <= items.size and is_boundary(articles, done)
+    invariant is_permutation(items, old items)
+    invariant every at in done..items.size { identical(items[at], (old items)[at]) }
+    invariant every start in 0..done {
+      every end in start + 1..=items.size {
+        if is_article(articles, start, end) {
+          end <= done
+            and every at in start..end { identical(items[start + end - 1 - at], (old items)[at]) }
+        }
+      }
+    }
+
+    var next = done + 1
+    while next < items.size and articles[next] == articles[done] {
+      invariant done < next <= items.size
+      invariant every at in done..next { articles[at] == articles[done] }
+
+      next += 1
+    }
+
+    items[done..next].reverse()
+    done = next
+  }
+
   items.reverse()
+}
+
+spec fn is_boundary(articles: [Int], at: Int) -> Bool {
+  not 0 < at < articles.size or articles[at - 1] != articles[at]
+}
+
+spec fn is_article(articles: [Int], start: Int, end: Int) -> Bool {
+  is_boundary(articles, start)
+    and is_boundary(articles, end)
+    and every at in start + 1..end { not is_boundary(articles, at) }
 }
 
 // Some of a page's formulas that are shown together, by their places in the list of those to go
@@ -27,6 +69,10 @@ pub data Stretch { start: Size, end: Size, rank: Int }
 // Cuts up a page's list once it has the newest first, given its articles as they were before that.
 // The first and last articles may run over into other pages, so each has a stretch to itself.
 pub fn stretches(articles: [Int]) -> List<Stretch> {
+  // None is empty, and each formula is in just one.
+  claim every one in result { one.start < one.end <= articles.size }
+  claim every at in 0..articles.size { result.count(one => one.start <= at < one.end) == 1 }
+
   count = articles.size
   (some(oldest), some(newest)) = (articles.first(), articles.last()) else return []
   of_oldest = articles.count(article => article == oldest)

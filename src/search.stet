@@ -302,6 +302,11 @@ spec fn has_wholes_first(openings: [Opening]) -> Bool {
 fn in_order(take openings: List<Opening>) -> List<Opening> {
   claim is_permutation(result, old openings)
   claim has_wholes_first(result)
+  claim every at in 1..result.size {
+    if result[at - 1].batch.scope == result[at].batch.scope {
+      result[at - 1].stretch.rank <= result[at].stretch.rank
+    }
+  }
 
   openings.sort_by(opening => (opening.batch.scope is :parts, opening.stretch.rank))
   openings

@@ -36,6 +36,8 @@ pub fn find(source: Index, query: Pattern, direction: Direction = :oldest_first)
 }
 
 fn put_newest_first(edit found: [Use], source: Index) {
+  claim is_permutation(found, old found)
+
   articles = found.map(use => Int(source.formula(use.formula).article))
   recency.put_newest_first(edit found, articles)
 }
