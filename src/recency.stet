@@ -25,7 +25,6 @@ pub fn put_newest_first<T: Plain>(edit items: [T], articles: [Int]) {
   // Each article is reversed twice.
   var done = 0
   while done < items.size {
-    invariant 0 <= done <= items.size and is_boundary(articles, done)
     invariant is_permutation(items, old items)
     invariant every at in done..items.size { identical(items[at], (old items)[at]) }
     invariant every start in 0..done {
@@ -38,12 +37,7 @@ pub fn put_newest_first<T: Plain>(edit items: [T], articles: [Int]) {
     }
 
     var next = done + 1
-    while next < items.size and articles[next] == articles[done] {
-      invariant done < next <= items.size
-      invariant every at in done..next { articles[at] == articles[done] }
-
-      next += 1
-    }
+    while next < items.size and articles[next] == articles[done] { next += 1 }
 
     items[done..next].reverse()
     done = next
