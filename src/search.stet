@@ -185,6 +185,10 @@ type Proposed { wanted: [Candidates], context: read Context }
 
 // Lists those of a page's formulas that may have a match, in the journal's order.
 fn Method.positions_in(self, page: Page, scope: Scope) -> List<Position> {
+  require page.first_formula <= page.end_formula <= 1 << 30
+  claim never panics
+  claim terminates
+
   match self {
     :as_written(proposed) => {
       var positions = List<Position>(), next = page.first_formula
