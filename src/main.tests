@@ -166,6 +166,20 @@ test "a carriage return ends a line, and CR LF ends just one" with scenarios {
   })
 }
 
+test "a formula in square brackets isn't taken for a title" with scenarios {
+  formula = each("[x,y] = -[y,x]", "[[x,y],z] = -[z,[x,y]]")
+  with_tool(() => {
+    scenarios.write_file("j.txt", "[Lie algebras]\n{formula}\nx + 1\n")
+    expect run_command("index j.txt -o j.idx") == CommandResult {
+      exit_code: 2,
+      stderr: "j.txt:2:1: a title can't have a \"[\" after its first is closed, and a formula can't "
+        + "have square brackets\nshapes: 1 mistake, so no index was saved\n",
+    }
+
+    expect scenarios.read_file_bytes("j.idx") is none
+  })
+}
+
 const journal_pieces: List<Text> = [
   "[T]\n",
   "[T]",
