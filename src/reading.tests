@@ -70,6 +70,34 @@ test "a journal's line ends change neither its indexes nor its mistakes" (
   expect readings_of(mixed) == readings_of(usual)
 }
 
+// Whether some "[" comes after a start of the line that has as many of each bracket.
+fn opens_again(line: Str) -> Bool {
+  for at in 1..line.size {
+    for end in 1..=at {
+      start = line.bytes[..end]
+      is_closed = start.count(byte => byte == '[') == start.count(byte => byte == ']')
+      if is_closed and line[at] == '[' { return true }
+    }
+  }
+
+  false
+}
+
+test "a line in brackets is a title just if it doesn't open again once it's closed" {
+  size = each(1..=6)
+  for number in 0..3.pow(size) {
+    inside = List.filled_by(size, place => ["[", "]", "x"][number / 3.pow(place) % 3]).join("")
+    line = "[{inside}]"
+    (mistakes, _, paged) = readings_of(" {line}\ny")
+    places = mistakes.map(mistake => (mistake.line, mistake.column))
+    if opens_again(line) {
+      expect (line, places, paged) == (line, [(1, 1)], none)
+    } else {
+      expect (line, places) == (line, []) and paged is not none
+    }
+  }
+}
+
 // Else one core would parse it all, and hold it all in memory.
 test "each chunk has the lines that start in it, however they end" {
   end = each(End.all)
