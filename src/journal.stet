@@ -64,14 +64,29 @@ fn read_line(bytes: [u8], line: Int, edit is_in_article: Bool, visit: fn(Line)) 
   visit(:formula(symbols))
 }
 
-// In both of these, `heading` is what follows the "[".
+// In each of these, `heading` is what follows the "[".
 pub fn title_of(heading: Str) -> Str { heading.trim_suffix("]").trim() }
 
 pub fn heading_mistake(heading: Str) -> Str? {
+  if opens_again(heading) {
+    return "a title can't have a \"[\" after its first is closed, and a formula can't have square brackets"
+  }
+
   title = heading.strip_suffix("]") else return "expected \"]\" at the end of the title"
   if title.is_blank() { return "the title is empty" }
   if not index.is_printable(title.trim()) { return "the title has a control character" }
   none
+}
+
+// Whether it's like "[x,y] = -[y,x]", which is likelier to be a formula than a title.
+fn opens_again(heading: Str) -> Bool {
+  var depth = 1
+  for at, byte in heading.bytes {
+    depth += Int(byte == '[') - Int(byte == ']')
+    if depth == 0 { return heading.bytes[at..].has('[') }
+  }
+
+  false
 }
 
 fn in_whole(line: Int, message: Str) -> Mistake { Mistake { line, column: 1, message } }

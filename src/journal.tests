@@ -25,6 +25,14 @@ test "every wrong line is reported" {
   expect mistakes_in([0xff]) == ["1:1: this line isn't UTF-8"]
 }
 
+test "a title may have brackets of its own" {
+  title = each("On L^2[0,1] and Z[x]", "On (0,1]", "On [0,1)", "x,y")
+  var builder = index.Builder.new()
+  expect add_to(edit builder, "[{title}]\nx").is_empty()
+  saved = builder.finish()
+  expect index.open(saved).formula(0).title == title
+}
+
 test "an article doesn't run on into the next file" {
   var builder = index.Builder.new()
   expect add_to(edit builder, "[First]\nx").is_empty()
