@@ -180,6 +180,20 @@ test "a formula in square brackets isn't taken for a title" with scenarios {
   })
 }
 
+test "a superscript letter isn't taken for a factor" with scenarios {
+  advice = "\"ⁿ\" is a superscript or a subscript: write ^ or _ before a plain letter"
+  with_tool(() => {
+    scenarios.write_file("j.txt", "[Mersenne]\nx + 1\n2ⁿ - 1\n")
+    expect run_command("index j.txt -o j.idx") == CommandResult {
+      exit_code: 2,
+      stderr: "j.txt:3:2: {advice}\nshapes: 1 mistake, so no index was saved\n",
+    }
+
+    expect run_command("search saved '2ⁿ - 1'") == refusal("column 2 of the query: {advice}")
+    expect run_command("search saved '-n + 2ⁿ'") == refusal("column 7 of the query: {advice}")
+  })
+}
+
 const journal_pieces: List<Text> = [
   "[T]\n",
   "[T]",
