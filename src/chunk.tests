@@ -1,4 +1,5 @@
 import sim
+import unicode
 import ./model { Sketch }
 import ./notation { Symbol }
 
@@ -71,6 +72,45 @@ test "it agrees with the plain parser on any byte, wherever it comes" {
   for byte in 0..256 {
     line = concat([before, [u8(byte)], after])
     if byte is not '\n' | '\r' and line[0] != '#' { expect parsed(line) == plainly_parsed(line) }
+  }
+}
+
+// These are the modifier letters that are another form of a plain one, apart from a Greek accent
+// and three narrow Japanese marks, and also the two ordinal signs.
+fn is_raised_or_lowered(letter: Char) -> Bool {
+  if letter is 'ª' | 'º' { return true }
+  unicode.category(letter) is :modifier_letter
+    and unicode.nfkd("{letter}") != unicode.nfd("{letter}")
+    and letter is not '\u{37a}' | '\u{ff70}' | '\u{ff9e}' | '\u{ff9f}'
+}
+
+fn mistake_in(query: Str) -> Text {
+  _ = parser.parse_query(query) catch e { return "{e.column}: {e.message}" }
+  ""
+}
+
+test "every letter is a name, except that no formula may have a superscript or a subscript" {
+  set_time_limit(120s)
+  var names = List<Text>()
+  for code in 0..0x110000 {
+    letter = Char.of(u32(code)) else continue
+    if not unicode.is_letter(letter) { continue }
+    if not is_raised_or_lowered(letter) {
+      names.push("{letter}")
+      continue
+    }
+
+    for before in ["", "2", "λ", "x1", "(x)", "x + ", "x_", "%e", "%", "sin", "?", "?a"] {
+      line = "{before}{letter}(y)"
+      expect (line, parsed(line)) == (line, none)
+      expect mistake_in(line)
+        .starts_with("{before.char_count() + 1}: \"{letter}\" is a superscript")
+    }
+  }
+
+  for some_names in names.chunks(100) {
+    line = some_names.join(" ")
+    expect parsed(line) is not none and parsed(line) == plainly_parsed(line)
   }
 }
 
