@@ -52,3 +52,6 @@
   make searches fast.
 - An index that was saved before the `var` names were variables keeps them fixed, and shows them as
   in `%varphi(p)`, until it's built again.
+- An index that was saved when a name could have a superscript or subscript letter keeps it, so it
+  shows `2ⁿ` as `2*ⁿ`, until its journal is mended and it's built again.
+- `ª` and `º` count as superscripts, since Unicode marks them so.

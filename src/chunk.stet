@@ -3,7 +3,6 @@
 //
 // This accepts just the lines that journal.stet and parser.stet do, and leaves it to them to say
 // what's wrong with the others.
-import unicode
 import ./journal
 import ./lookup
 import ./node { Head, Node, Term, call, comma, first_term, head_of }
@@ -226,7 +225,7 @@ inline fn end_of_name(text: [u8], start: Int) -> Int {
 
     // No operator has such a character, so it has to be a letter.
     (character, size) = text.decode_char(at) else fail Refused {}
-    if not unicode.is_letter(character) { fail Refused {} }
+    if not parser.is_plain_letter(character) { fail Refused {} }
     at += size
   }
 

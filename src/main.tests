@@ -194,6 +194,15 @@ test "a superscript letter isn't taken for a factor" with scenarios {
   })
 }
 
+test "a title or a comment may have superscripts" with scenarios {
+  with_tool(() => {
+    scenarios.write_file("j.txt", "[Primes of the form 2ⁿ - 1]\n# aₙ is the nth of them\n2^n - 1")
+    expect run_command("index j.txt -o j.idx").exit_code == 0
+    expect run_command("search j.idx '2^x - 1'").stdout
+      == "Primes of the form 2ⁿ - 1, formula 1: 2^n - 1\n  whole formula\n"
+  })
+}
+
 const journal_pieces: List<Text> = [
   "[T]\n",
   "[T]",
@@ -755,6 +764,21 @@ test "a name that an earlier index has as fixed stays so, and is shown so" with 
     expect run_command("search old '%varphi(n) = n - 1'").stdout
       == "Totients, formula 1: %varphi(p) = p - 1\n  whole formula\n"
     expect run_command("search old 'varphi(n) = n - 1'").exit_code == 1
+  })
+}
+
+// This was saved for "[Old]\n2ⁿ - %aₖ\n", when a name could have such letters.
+const raised_letters = "5348415045530a322700000094d6c62605180403e281bf0701320461e28296073ca6"
+  + "a2cd840c00073888f3ede70d000715c6e9b9fb0c010b0a0b1514160000208102010b0b1500001400003f8002010b"
+  + "140000000000003fbe02010b150000000000003fbe02010b160000000000003fbe02010000000000000000000000"
+  + "0000000000000000000000000000000000000000000000000000000000150014000bad5600000000000000000006"
+  + "0001034f6c6404040000000800000000030a1617"
+
+test "an earlier index that has superscripts still opens and shows them" with scenarios {
+  with_tool(() => {
+    scenarios.write_file("old", codec.from_hex(raised_letters) else panic("it's hexadecimal"))
+    expect run_command("search old '2x - ?a' {each("", "--any-order")}").stdout
+      == "Old, formula 1: 2*ⁿ - %aₖ\n  whole formula\n    ?a := %aₖ\n"
   })
 }
 

@@ -13,6 +13,23 @@ const greek_letters: List<Text> = [
   "mu", "nu", "xi", "omicron", "rho", "sigma", "tau", "upsilon", "phi", "chi", "psi", "omega",
 ]
 
+// The letters whose decomposition Unicode 17 tags as <super> or <sub>. std doesn't have the tags.
+pub fn is_raised_or_lowered(letter: Char) -> Bool {
+  match Int(letter) {
+    0xaa | 0xba | 0x2b0..=0x2b8 | 0x2e0..=0x2e4 | 0x10fc | 0x1d2c..=0x1d2e | 0x1d30..=0x1d3a => true
+    0x1d3c..=0x1d4d | 0x1d4f..=0x1d6a | 0x1d78 | 0x1d9b..=0x1dbf | 0x2071 | 0x207f => true
+    0x2090..=0x209c | 0x2c7c | 0x2c7d | 0x2d6f | 0xa69c | 0xa69d | 0xa770 | 0xa7f1..=0xa7f4 => true
+    0xa7f8 | 0xa7f9 | 0xab5c..=0xab5f | 0xab69 | 0x10781..=0x10785 | 0x10787..=0x107b0 => true
+    0x107b2..=0x107ba | 0x1e030..=0x1e06d => true
+    else => false
+  }
+}
+
+// Whether it may be in a name.
+pub fn is_plain_letter(character: Char) -> Bool {
+  unicode.is_letter(character) and not is_raised_or_lowered(character)
+}
+
 pub fn parse_formula(text: Str) -> List<Symbol> { parse(text, allows_blanks: false) }
 
 pub fn parse_query(text: Str) -> List<Symbol> { parse(text, allows_blanks: true) }
@@ -120,7 +137,13 @@ fn Parser.read_named(edit self) -> Symbol {
 // A name is some letters, and then any digits.
 fn read_name(edit input: Scanner, complaint: Str) -> Str {
   start = input.offset()
-  if input.eat_chars_while(unicode.is_letter).is_empty() { fail input.error(complaint) }
+  letters = input.eat_chars_while(is_plain_letter)
+  if input.peek() is some(next) and is_raised_or_lowered(next) {
+    advice = "write ^ or _ before a plain letter"
+    fail input.error("\"{next}\" is a superscript or a subscript: {advice}")
+  }
+
+  if letters.is_empty() { fail input.error(complaint) }
   input.skip_while(digits)
   input.text_since(start)
 }

@@ -21,16 +21,23 @@ Request is cli.Cli {
 pub fn parse(words: [Text]) -> Request {
   parse_strictly(words) catch e {
     for at, word in words {
-      _ = parser.parse_query(word) catch _ { continue }
+      if not may_be_query(word) { continue }
 
       // A space means nothing to a query, and no option starts with one.
       var spaced = copy words
       spaced[at] = " {word}"
-      return parse_strictly(spaced) catch _ { continue }
+      request = parse_strictly(spaced) catch _ { continue }
+      return Request { ..request, query: cli.AnyText(word) }
     }
 
     fail e
   }
+}
+
+// No option has a superscript, so a word that does is a query whose mistake should be reported.
+fn may_be_query(word: Str) -> Bool {
+  _ = parser.parse_query(word) catch _ { return word.chars.any(parser.is_raised_or_lowered) }
+  true
 }
 
 fn parse_strictly(words: [Text]) -> Request {
