@@ -56,6 +56,14 @@ for name in /dev/stderr /dev/fd/2; do
   expect_text out '1 article'
 done
 
+# An index is never added to another, and the totals never follow it.
+cp saved good
+expect_exit 2 sh -c '"$PROGRAM" index journal -o /dev/stdout >> good'
+expect_text err "shapes: /dev/stdout leads to a file that isn't empty, so no index was added to it"
+cmp saved good
+"$PROGRAM" index journal -o /dev/stdout > new 2>&1
+cmp saved new
+
 # A file that isn't an index is kept, however it's reached.
 cp journal volume
 ln -s volume link
