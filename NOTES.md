@@ -1,10 +1,10 @@
 # Notes
 
 ## Open questions
-- With `--newest-first`, should a match inside a newer article's formula come before an older
-  article's whole formula? The ticket puts a newer article's matches first, but SPEC.md and rule 5
-  put whole formulas first, and none of the ticket's cases has such a pair. For now rule 5 wins, so
-  a `--limit` can fill up with old whole formulas before it reaches a recent part.
+- Should `-o /dev/stdout >> good.idx 2>&1` print its error? Errors go to standard error, but there
+  the message would be added to good.idx and spoil it. For now rule 7 wins, so it exits with 2 and
+  prints nothing. A file that isn't an index does get the message, and so does one that `-o` names
+  directly, as in `-o good.idx 2>> good.idx`.
 
 ## Rules that always hold
 1. A search finds every part of every formula that has the query's shape, and nothing else.
@@ -27,6 +27,7 @@
 12. However long a search takes, its answer is never cut short.
 13. Without `--limit`, `--newest-first` changes only the order. No match is lost, added or repeated.
 14. With `--limit N`, I get exactly the first N of what I'd get without the limit.
+15. When indexing succeeds, what it saved is an index that a search accepts.
 
 ## Other rules
 - Two different blanks may stand for the same expression, and a blank may stand for an expression
@@ -46,6 +47,10 @@
 - After the index's name, `-h` or `-n` is the query if no other word is.
 - `/dev/stdout` and its like count as links, so `-o /dev/stdout >> log` is refused if log has
   something in it that isn't an index.
+- `-o /dev/stdout 1<> good.idx` is refused like `>>`, since the old index's end would be left.
+- With `-o /dev/stderr`, the totals go to standard output, unless that's the same file or pipe.
+- If a stream's file ends up with more than the index, as when another program writes to it too,
+  `index` exits with 2.
 - If `-o` names a file that mustn't be replaced, that's said in place of any mistakes in the journal.
 - If `index` can't write its totals, it exits with 2, but the new index has been saved.
 - An index that an earlier version saved still opens, at that version's speed. Build it again to

@@ -1,6 +1,7 @@
 // The command line of `shapes`. Only this module and source.stet read or write anything.
 import cli
 import cores
+import file_details
 import io
 import system
 import ./any_order/plain as plain_any_order
@@ -61,11 +62,7 @@ SearchOptions is cli.Cli {
 fn main() -> u8 {
   command = cli.read<Command>("shapes") catch e { return cli.report(e) }
   match command {
-    :index(journals, options) => {
-      build_index(journals, options.out.path()) catch plain_index.NotAnIndex {
-        complain("{options.out.text()} isn't an index, so it wasn't replaced")
-      }
-    }
+    :index(journals, options) => run_index(journals, options.out.path(), options.out.text())
     :search(file, rest, options) => {
       asked = request.parse(rest.texts()) catch e { return cli.report(e) }
       order: Order = if asked.any_order or options.any_order { :any_order } else { :as_written }
@@ -78,9 +75,32 @@ fn main() -> u8 {
       limit = asked.limit else options.limit else no_limit
       search_index(file, asked.query.text(), limit, order, direction)
     }
-  } catch e {
-    complain(e.unquoted())
   }
+}
+
+// The index would be only a part of the file that a stream leads to.
+type Appended = would_be | was
+
+fn run_index(journals: [cli.File], out: Path, name: Str) -> u8 {
+  // No index can be saved there, and a message to say so would spoil the one that's there now.
+  if (leads_to_index_on_stderr(out) catch _ { false }) { return failed }
+
+  build_index(journals, out) catch e {
+    complain(match e {
+      plain_index.NotAnIndex(_) => "{name} isn't an index, so it wasn't replaced"
+      Appended(:would_be) => "{name} leads to a file that isn't empty, so no index was added to it"
+      Appended(:was) => "{name} got more than the index, so it's damaged"
+      io.Error(reason) => reason.unquoted()
+    })
+  }
+}
+
+// A name such as /dev/stdout is a link. A file that's named directly is replaced as usual.
+fn leads_to_index_on_stderr(out: Path) -> Bool {
+  check_replaceable(out)
+  has_contents(out)
+    and file_details.metadata(out, follow: false)?.kind == :link
+    and io.is_same_file(out, "/dev/stderr")
 }
 
 fn build_index(journals: [cli.File], out: Path) -> u8 {
@@ -167,6 +187,14 @@ fn plain_index_of(files: [Source]) -> Built {
   Built { totals, pieces: [builder.finish()] }
 }
 
+// Returns none unless it leads to an ordinary file.
+fn file_size(path: Path) -> Int? {
+  stat = try io.stat(path)
+  if stat.kind is :file { stat.size } else { none }
+}
+
+fn has_contents(path: Path) -> Bool { file_size(path) is some(1..) }
+
 // Fails if it leads to an ordinary file that isn't empty, and doesn't begin as an index does.
 fn check_replaceable(path: Path) {
   stat = io.stat(path) else return
@@ -200,31 +228,36 @@ fn save(built: Built, out: Path) -> u8 {
   // The file may have appeared or changed while the index was being built.
   check_replaceable(out)
 
-  var is_stdout = false
+  size = built.pieces.sum(piece => piece.size)
+  var is_stdout = false, is_stderr = false
   io.save_with(
     out,
     add => for piece in built.pieces { add(piece) },
   ) catch io.Error { reason: :invalid, .. } {
-    // A device can only be saved to all at once.
+    // A device can only be saved to all at once, and a standard stream is added to, not replaced.
     is_stdout = io.is_same_file(out, "/dev/stdout")
+    is_stderr = io.is_same_file(out, "/dev/stderr")
+    if (is_stdout or is_stderr) and has_contents(out) { fail Appended.would_be }
     io.save(out, built.pieces.flatten())
+    if file_size(out) is some(saved) and saved != size { fail Appended.was }
   }
 
   counts = [
     built.totals.articles.with_noun("article", "articles"),
     built.totals.formulas.with_noun("formula", "formulas"),
     built.totals.terms.with_noun("distinct subexpression", "distinct subexpressions"),
-    built.pieces.sum(piece => piece.size).with_noun("byte", "bytes"),
+    size.with_noun("byte", "bytes"),
   ]
 
   // The totals mustn't end up in the index.
   totals = counts.join(", ")
-  if is_stdout {
-    io.print_error(totals)
-  } else {
+  if not is_stdout {
     io.write_stdout("{totals}\n") catch e {
       return report_lost_output(e, "the index was saved, but its totals couldn't be shown")
     }
+  } else if not is_stderr or io.stat(out)?.kind == :char_device {
+    // A terminal keeps nothing, so it may get both.
+    io.print_error(totals)
   }
 
   0

@@ -1,7 +1,7 @@
 #!/usr/bin/env python3
 """Has the built program, $PROGRAM, save an index with its streams arranged in every way.
 
-A run that succeeds leaves exactly the index at -o, and one that fails leaves an old index whole.
+A run that succeeds leaves exactly the index at -o, and one that's refused leaves an old one whole.
 """
 import itertools
 import os
@@ -40,15 +40,18 @@ for out, way, mode, before, journal in itertools.product(
 
     case = (command, len(before), code)
     is_added = before and out in STREAMS and redirected != {3}
-    if journal == "right" and not is_added:
+    is_link_to_stream = out == "link" and redirected != {3}  # io.save refuses those
+    if journal == "right" and not is_added and not is_link_to_stream:
         assert code == 0 and target.read_bytes() == new, case
         if not redirected & {1, 2}:
             assert b"1 article" in other.read_bytes(), case
-    elif before or 2 not in redirected:
+    elif 2 not in redirected or (before and out != "target"):
         assert code == 2 and target.read_bytes() == before, case
         assert 2 in redirected or b"shapes: " in other.read_bytes(), case
     else:
-        assert code == 2 and b"wrong:2:4: " in target.read_bytes(), case
+        # Errors go where they were sent: to an empty file, or to one that -o names directly.
+        error = b"wrong:2:4: " if journal == "wrong" else b"shapes: link"
+        assert code == 2 and error in target.read_bytes(), case
 
 # Both streams may share a pipe or a socket.
 for out in ["/dev/stdout", "/dev/stderr"]:
