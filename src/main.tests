@@ -421,6 +421,60 @@ test "--any-order finds the same in an index in the first format" with scenarios
   })
 }
 
+const hard_volume = """
+  [Primes of the form 2ⁿ - 1]
+  # aₙ is the nth of them
+  2^n - 1
+  [On (0,1]]
+  (1a + 2b + 3c + 4d + 5e + 6f + 7g + 8h + 9i + 10j + 11k + 12l)/(l + k + j + i + h + g + f + e + d + c + b + a)
+  (a + b + c + d + e + f + g + h + i + j + k + l)/12 >= (a b c d e f g h i j k z)^(1/12)
+  2^k - 1
+  [On L^2[0,1] and Z[x]]
+  a b + a c + b c + a d + b d + c d + a e + b e + c e + d e + a f + b f + c f + d f + e f
+  1 + 2x + k y + z + w + 2x k y + 2x z + 2x w + k y z + k y w + z w + 2x k y z + 2x k y w + 2x z w + k y z w + 2x k y z w
+  m = 2^p - 1
+
+  """
+
+fn with_hard_volume(scene: fn()) {
+  with_tool(() => {
+    scenarios.write_file("j.txt", hard_volume)
+    expect run_command("index j.txt -o j.idx").stdout
+      == "3 articles, 7 formulas, 156 distinct subexpressions, 1,292 bytes\n"
+    scene()
+  })
+}
+
+test "--newest-first keeps whole formulas first, among titles with brackets" with scenarios {
+  with_hard_volume(() => {
+    expect run_command("search j.idx '2^x - 1' --newest-first").stdout == """
+      On (0,1], formula 3: 2^k - 1
+        whole formula
+      Primes of the form 2ⁿ - 1, formula 1: 2^n - 1
+        whole formula
+      On L^2[0,1] and Z[x], formula 3: m = 2^p - 1
+        part: 2^p - 1
+
+      """
+  })
+}
+
+test "--any-order finds a weighted mean, and rules out a near miss" with scenarios {
+  weighted = "1a + 2b + 3c + 4d + 5e + 6f + 7g + 8h + 9i + 10j + 11k + 12l"
+  sum = "a + b + c + d + e + f + g + h + i + j + k + l"
+  with_hard_volume(() => {
+    expect run_command("search j.idx '({weighted})/({sum})' --any-order") == CommandResult {
+      stdout: "On (0,1], formula 1: (1*a + 2*b + 3*c + 4*d + 5*e + 6*f + 7*g + 8*h + 9*i + 10*j"
+        + " + 11*k + 12*l)/(l + k + j + i + h + g + f + e + d + c + b + a)\n  whole formula\n",
+      stderr: "1 match: 1 whole, 0 inside larger formulas\n",
+    }
+
+    means = "({sum})/12 >= (a b c d e f g h i j k l)^(1/12)"
+    expect run_command("search j.idx '{means}' --any-order")
+      == CommandResult { exit_code: 1, stderr: "no matches\n" }
+  })
+}
+
 test "--any-order may go wherever --limit may, and has no short form" with scenarios {
   with_tool(() => {
     scenarios.write_file("signs", "[Signs]\n1 - x")
