@@ -1,0 +1,86 @@
+#!/usr/bin/env python3
+"""Times the built program, $PROGRAM, with --any-order on formulas whose terms share their names.
+
+Each is a textbook formula of up to 20 letters, or a near miss, with its terms in various orders.
+"""
+import itertools
+import os
+import random
+import resource
+import subprocess
+
+rng = random.Random(1)
+WHOLE, INSIDE, NOTHING = "1 whole, 0 inside", "0 whole, 1 inside", "no matches"
+
+
+def one_second():
+    resource.setrlimit(resource.RLIMIT_CPU, (1, 1))
+
+
+def expect(summary, query, formula):
+    with open("journal", "w") as file:
+        file.write(f"[Title]\n{formula}\n")
+    program = os.environ["PROGRAM"]
+    subprocess.run([program, "index", "journal", "-o", "saved"], capture_output=True, check=True)
+    done = subprocess.run([program, "search", "saved", query, "--any-order"], capture_output=True,
+                          text=True, preexec_fn=one_second)
+    assert done.returncode >= 0, f"over a second for {query} in {formula}"
+    assert summary in done.stderr, (query, formula, done.stderr)
+
+
+def arranged(items):
+    items = list(items)
+    return rng.choice([items, items[::-1], rng.sample(items, len(items))])
+
+
+def added(terms):
+    return " + ".join(arranged(terms))
+
+
+def times(factors):
+    return "*".join(arranged(factors))
+
+
+def equal(left, right):
+    return " = ".join(arranged([left, right]))
+
+
+def weighted(names):
+    return added(times([str(n + 1), name]) for n, name in enumerate(names))
+
+
+def pairs(names):
+    return zip(names[::2], names[1::2])
+
+
+def dot(names):
+    return added(times(pair) for pair in pairs(names))
+
+
+def squares(names):
+    return added(f"{name}^2" for name in names)
+
+
+# Each uses its letters in two places, and is given them once for each.
+FORMULAS = [
+    lambda x, y: f"({weighted(x)})/({added(y)})",
+    lambda x, y: f"({added(x)})/({weighted(y)})",
+    lambda x, y: equal(f"({added(x)})^(1 + 1/2 + 1/3)", weighted(y)),
+    lambda x, y: added([f"m ({added(x)})", f"(-({weighted(y)}))"]),
+    lambda x, y: f"({added(x)})/{len(x)} >= ({times(y)})^(1/{len(x)})",
+    lambda x, y: equal(f"log({times(x)})", added(f"log({name})" for name in y)),
+    lambda x, y: f"({added(x)})^2 <= {len(x)} ({squares(y)})",
+    lambda x, y: f"({dot(x)})/({added(y[::2])}) < ({added(y[1::2])})",
+    lambda x, y: f"({dot(x)})^2 <= ({squares(y[::2])}) ({squares(y[1::2])})",
+    lambda x, y: equal(times(f"({a} + {b})" for a, b in pairs(x)), dot(y)),
+]
+
+for formula, count, _ in itertools.product(FORMULAS, [12, 20], range(4)):
+    letters = list("abcdefghijklnopqrstu"[:count])
+    renamed = rng.sample(letters, count)
+    missed = list(renamed)
+    missed[rng.randrange(count)] = "z"
+    expect(WHOLE, formula(letters, letters), formula(renamed, renamed))
+    expect(NOTHING, formula(letters, letters), formula(renamed, missed))
+    expect(NOTHING, formula(letters, letters), formula(missed, renamed))
+    expect(NOTHING, formula(renamed, missed), formula(letters, letters))
