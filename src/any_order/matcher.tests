@@ -88,6 +88,16 @@ test "the terms that are likeliest to fail are tried first" {
   }
 }
 
+test "a letter's other uses are checked before the next letter is chosen" {
+  letters = List.filled_by(40, n => "x{n}")
+  (forward, backward) = (letters.join(" + "), letters.reversed().join(" + "))
+  weighted = List.filled_by(40, n => "{1 + n / 20}^{"2^".repeat(n % 20)}x{n}").join(" + ")
+  form = each("(W)/(S)", "(S)/(W)", "S = W", "(S) y - (W)")
+  [query, formula] = [forward, backward].map(sum => form.replace("W", weighted).replace("S", sum))
+    else panic("there are two")
+  expect fit_of(query, formula) == :all
+}
+
 test "a formula's repeated letters aren't counted as room for more variables" {
   letters = List.filled_by(40, n => "x{n}").join(" + ")
   expect fit_of("{letters} + y", "{letters} + {letters}") is none

@@ -5,6 +5,7 @@
 // value as soon as another use has fixed that, and otherwise gets what the steps leave over.
 import ../node { first_term }
 import ../pattern { Pattern }
+import ./agenda { Agenda }
 import ./flat
 import ./layout { Layout, Part, has_items, is_unordered }
 import ./portions { Puzzle }
@@ -111,11 +112,12 @@ type Planner {
 
 // A step that leaves no choice comes as early as it can, since it may save some.
 fn Planner.add_steps(edit self, shape: Layout, ranked: Ranking) {
-  var forced: List<u32> = [0], choices = List<u32>()
+  var forced: List<u32> = [0], choices = Agenda.new(shape, ranked)
   loop {
     is_forced = not forced.is_empty()
-    at = forced.pop() else choices.pop() else return
+    at = forced.pop() else choices.next() else return
     @steps.push(if is_forced { :place(at) } else { :choose(at) })
+    choices.place(at)
     head = @wants[at].head
     if head >= first_term { @add_use(at) }
 
@@ -135,10 +137,11 @@ fn Planner.add_steps(edit self, shape: Layout, ranked: Ranking) {
           @steps.push(:count(operand))
         }
       }
-    }
 
-    edit next = if is_unordered(head) { choices } else { forced }
-    next.append(operands.reversed())
+      choices.add(operands)
+    } else {
+      forced.append(operands.reversed())
+    }
   }
 }
 

@@ -15,41 +15,29 @@ pub data Twins {
 // The kinds of name that are in a part.
 data Names { has_repeated: Bool = false, has_blank: Bool = false, has_own_variable: Bool = false }
 
+// Each list is by part.
 pub type Ranking {
-  pub readonly twins: List<Twins>,  // by part
-  keys: List<(Int, Int, u32)>,      // likewise, with the lowest to be tried first
+  pub readonly twins: List<Twins>,
+  pub readonly alike: List<Int>,  // how many operands of its parent differ from it only in names
+  keys: List<(Int, Int, u32)>,    // the lowest is tried first
 }
 
 // Takes a query's flat tokens.
 pub fn Ranking.new(query: [u32]) -> Ranking {
-  var uses = Map<u32, Int>(), shape = Layout.new()
+  var uses = Map<u32, Int>()
   for token in query { uses.increment(token) }
-
-  // No name has this number, so it stands for all those that are used once.
-  (own_variable, own_blank) = (flat.of_variable(query.size), flat.of_blank(query.size))
-  shape.load(query.map(token => {
-    if uses.get(token) != 1 { return token }
-    if flat.is_blank(token) {
-      own_blank
-    } else if flat.is_variable(token) {
-      own_variable
-    } else {
-      token
-    }
-  })) catch _ {
-    panic("a query is one whole expression")
-  }
-
-  shape.classify()
+  shape =
+    classified(query.map(token => if uses.get(token) == 1 { unnamed(query, token) } else { token }))
 
   var names = List.filled(shape.parts.size, Names {})
   var twins = List.filled(shape.parts.size, Twins {})
   for at, part in reverse shape.parts {
     inner = if flat.is_blank(part.head) or flat.is_variable(part.head) {
+      is_own = part.head == unnamed(query, part.head)
       Names {
-        has_repeated: part.head != own_variable and part.head != own_blank,
+        has_repeated: not is_own,
         has_blank: flat.is_blank(part.head),
-        has_own_variable: part.head == own_variable,
+        has_own_variable: is_own and flat.is_variable(part.head),
       }
     } else {
       names[at]
@@ -75,7 +63,28 @@ pub fn Ranking.new(query: [u32]) -> Ranking {
     )
   }
 
-  Ranking { twins, keys }
+  Ranking { twins, alike: count_alike(query), keys }
+}
+
+// No name has this number, so it can stand for many. Any other token stays as it is.
+fn unnamed(query: [u32], token: u32) -> u32 {
+  if flat.is_blank(token) { return flat.of_blank(query.size) }
+  if flat.is_variable(token) { flat.of_variable(query.size) } else { token }
+}
+
+fn classified(tokens: [u32]) -> Layout {
+  var shape = Layout.new()
+  shape.load(tokens) catch _ { panic("a query is one whole expression") }
+  shape.classify()
+  shape
+}
+
+fn count_alike(query: [u32]) -> List<Int> {
+  shape = classified(query.map(token => unnamed(query, token)))
+  kinds = List.filled_by(shape.parts.size, at => (shape.parts[at].parent, shape.classes[at]))
+  var counts = Map<(u32, u32), Int>()
+  for kind in kinds { counts.increment(kind) }
+  kinds.map(kind => counts.get(kind) else panic("it was counted"))
 }
 
 fn Names.add(edit self, more: Names) {
@@ -91,3 +100,6 @@ fn Names.freedom(self) -> Int {
 
 // Puts some operands in the order to try them. Twins stay together, and in the author's order.
 pub fn Ranking.sort(self, edit operands: [u32]) { operands.sort_by(operand => @keys[operand]) }
+
+// Whether a part has a name that the query uses more than once.
+pub fn Ranking.has_repeated(self, part: u32) -> Bool { @keys[part].0 == 1 }

@@ -1,0 +1,111 @@
+// Decides which of a query's operands to lay over the formula next. That doesn't change what
+// matches. But a wrong choice is only found out by a later use of the same name, and all the
+// choices in between are tried first, so the uses of a name have to come close together.
+import ./flat
+import ./layout { Layout, has_items }
+import ./ranking { Ranking }
+
+// How little is known about a name that no step has come to. It's 0 for one that has a value.
+const full_doubt = 1024
+
+// In a sum that may be longer than the query's, there may be any number of choices.
+const any_number = Int.max_value()
+
+// What the steps so far have settled about one of the query's parts.
+data Outlook {
+  doubt: Int = 0,           // the sum over its uses of names
+  choices: Int,             // an estimate of how many of the formula's operands it could lie over
+  is_linked: Bool = false,  // a step has come to one of its names
+}
+
+// The lowest goes first.
+fn Outlook.key(self) -> (Int, Int) {
+  if @doubt == 0 {
+    (0, 0)
+  } else {
+    (@choices, if @is_linked { @doubt } else { any_number })
+  }
+}
+
+type Name { uses: List<u32> = [], doubt: Int = full_doubt }
+
+pub type Agenda {
+  shape: read Layout,
+  ranked: read Ranking,
+  open: List<u32> = [],  // the operands that could go next, with the latest last
+  names: Map<u32, Name> = Map(),
+
+  // By part:
+  outlooks: List<Outlook>,
+  is_placed: List<Bool>,
+}
+
+pub fn Agenda.new(shape: read Layout, ranked: read Ranking) -> Agenda {
+  var outlooks = List<Outlook>(), names = Map<u32, Name>(), is_loose = List<Bool>()
+  for at, part in shape.parts {
+    is_loose.push(at == 0 and has_items(part.head))
+    if flat.is_blank(part.head) and has_items(shape.parts[part.parent].head) {
+      is_loose[part.parent] = true
+    }
+  }
+
+  for at, part in shape.parts {
+    outlooks.push(Outlook {
+      choices: if is_loose[part.parent] { any_number } else { ranked.alike[at] },
+    })
+  }
+
+  for at, part in reverse shape.parts {
+    if flat.is_blank(part.head) or flat.is_variable(part.head) {
+      names.get_or_insert(part.head, Name {}).uses.push(u32(at))
+      outlooks[at].doubt = full_doubt
+    }
+
+    if at > 0 { outlooks[part.parent].doubt += outlooks[at].doubt }
+  }
+
+  Agenda { shape, ranked, names, outlooks, is_placed: List.filled(shape.parts.size, false) }
+}
+
+// Other things being equal, these go before any that were added earlier, and in this order.
+pub fn Agenda.add(edit self, operands: [u32]) { @open.append(operands.reversed()) }
+
+// Removes the operand that should go next.
+pub fn Agenda.next(edit self) -> u32? {
+  // One that shares no name with the rest can neither help them nor be helped.
+  if not @ranked.has_repeated(try @open.last()) { return @open.pop() }
+
+  var best = @open.size - 1
+  for at, operand in reverse @open {
+    if @ranked.has_repeated(operand) and @outlooks[operand].key() < @outlooks[@open[best]].key() {
+      best = at
+    }
+  }
+
+  @open.remove(best)
+}
+
+// Notes that a step has laid this part over the formula. If it's a name, that gives it a value.
+pub fn Agenda.place(edit self, at: u32) {
+  @is_placed[at] = true
+  if @names.has(@shape.parts[at].head) { @lower_doubt(at, _ => 0) }
+}
+
+fn Agenda.lower_doubt(edit self, at: u32, lowered: fn(Int) -> Int) {
+  edit name = @names.get(@shape.parts[at].head) else panic("it's a name")
+  change = name.doubt - lowered(name.doubt)
+  if change == 0 { return }
+  name.doubt -= change
+  for use in name.uses {
+    var part = use
+    while not @is_placed[part] {
+      edit outlook = @outlooks[part]
+      outlook.doubt -= change
+      outlook.is_linked = true
+
+      // The formula is likely to use the name about as often as the query does.
+      if part != use { outlook.choices = min(outlook.choices, name.uses.size) }
+      part = @shape.parts[part].parent
+    }
+  }
+}
