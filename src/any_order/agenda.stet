@@ -4,6 +4,7 @@
 import ./flat
 import ./layout { Layout, has_items }
 import ./ranking { Ranking }
+import ./symmetry { Symmetry }
 
 // How little is known about a name that no step has come to. It's 0 for one that has a value.
 const full_doubt = 1024
@@ -32,6 +33,7 @@ type Name { uses: List<u32> = [], doubt: Int = full_doubt }
 pub type Agenda {
   shape: read Layout,
   ranked: read Ranking,
+  symmetry: Symmetry,
   open: List<u32> = [],  // the operands that could go next, with the latest last
   names: Map<u32, Name> = Map(),
 
@@ -40,7 +42,7 @@ pub type Agenda {
   is_placed: List<Bool>,
 }
 
-pub fn Agenda.new(shape: read Layout, ranked: read Ranking) -> Agenda {
+pub fn Agenda.new(query: [u32], shape: read Layout, ranked: read Ranking) -> Agenda {
   var outlooks = List<Outlook>(), names = Map<u32, Name>(), is_loose = List<Bool>()
   for at, part in shape.parts {
     is_loose.push(at == 0 and has_items(part.head))
@@ -64,7 +66,14 @@ pub fn Agenda.new(shape: read Layout, ranked: read Ranking) -> Agenda {
     if at > 0 { outlooks[part.parent].doubt += outlooks[at].doubt }
   }
 
-  Agenda { shape, ranked, names, outlooks, is_placed: List.filled(shape.parts.size, false) }
+  Agenda {
+    shape,
+    ranked,
+    symmetry: Symmetry.new(query),
+    names,
+    outlooks,
+    is_placed: List.filled(shape.parts.size, false),
+  }
 }
 
 // Other things being equal, these go before any that were added earlier, and in this order.
@@ -72,8 +81,8 @@ pub fn Agenda.add(edit self, operands: [u32]) { @open.append(operands.reversed()
 
 // Removes the operand that should go next.
 pub fn Agenda.next(edit self) -> u32? {
-  // One that shares no name with the rest can neither help them nor be helped.
-  if not @ranked.has_repeated(try @open.last()) { return @open.pop() }
+  // If it has no name that the rest could settle, it gains nothing by waiting.
+  if not @has_open_name(try @open.last()) { return @open.pop() }
 
   var best = @open.size - 1
   for at, operand in reverse @open {
@@ -83,6 +92,29 @@ pub fn Agenda.next(edit self) -> u32? {
   }
 
   @open.remove(best)
+}
+
+// It's false if all of a part's names have values, or all are its own.
+fn Agenda.has_open_name(self, at: u32) -> Bool {
+  @ranked.has_repeated(at) and @outlooks[at].doubt > 0
+}
+
+// Lists the operands that could change places with the one that's about to be placed. Returns none
+// if the ranking already has them all.
+pub fn Agenda.twins_of(edit self, at: u32) -> List<u32>? {
+  if not @has_open_name(at) { return none }
+  part = @shape.parts[at]
+  var twins = List<u32>()
+  for other in @open {
+    if @shape.parts[other].parent == part.parent
+        and @shape.parts[other].marks == part.marks
+        and @outlooks[other] == @outlooks[at]
+        and @symmetry.are_twins(at, other, @is_placed) {
+      twins.push(other)
+    }
+  }
+
+  twins
 }
 
 // Notes that a step has laid this part over the formula. If it's a name, that gives it a value.

@@ -133,3 +133,36 @@ test "each part fits just as it does in the model" (_seed: u64) {
   query = model.any_tree(1 + Sim.below(6), model.query_leaves)
   for _ in 0..4 { expect_as_model(query, model.any_instance(query)) }
 }
+
+// Returns a tree with its names moved round. `order` has the new place of each of the three.
+fn permuted(whole: Tree, order: Str) -> Tree {
+  for names in [["x", "y", "z"], ["?a", "?b", "?c"]] {
+    if names.find(whole.head) is some(at) { return Tree { head: names[order[at] - '0'] } }
+  }
+
+  Tree { head: whole.head, operands: whole.operands.map(operand => permuted(operand, order)) }
+}
+
+// Draws a sum or a product that some renamings leave as it is.
+fn any_symmetric(leaves: [Text]) -> Tree {
+  (head, inner) = (sim.one_of(["+", "+", "*"]), sim.one_of(["*", "*", "+", "^"]))
+  pair = Tree { head: inner, operands: List.filled_by(2, _ => model.any_tree(1, leaves)) }
+  item = if inner == head or Sim.below(3) == 0 { pair.operands[0] } else { pair }
+  orders: Text = sim.one_of(["102", "021", "120 201"])
+  var whole = item
+  for order in orders.words() {
+    whole = Tree { head, operands: [whole, permuted(item, order)] }
+  }
+
+  whole
+}
+
+// The two halves may have different symmetries, so some operands only look like twins.
+test "a query whose names can change places fits just as it does in the model" (_seed: u64) {
+  set_time_limit(120s)
+  names: Text = sim.one_of(["x y z", "?a ?b ?c", "x y ?a ?b"])
+  leaves = names.words().map(name => copy name)
+  head = sim.one_of(["/", "/", "=", "+"])
+  query = Tree { head, operands: [any_symmetric(leaves), any_symmetric(leaves)] }
+  for _ in 0..3 { expect_as_model(query, model.any_instance(query)) }
+}

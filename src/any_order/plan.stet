@@ -89,7 +89,7 @@ pub fn Plan.new(pattern: read Pattern) -> Plan {
   }
 
   var planner = Planner { wants }
-  planner.add_steps(shape, ranked)
+  planner.add_steps(tokens, shape, ranked)
   open = planner.add_guesses()
   leftovers = leftovers_of(planner.wants, open)
   Plan {
@@ -111,12 +111,17 @@ type Planner {
 }
 
 // A step that leaves no choice comes as early as it can, since it may save some.
-fn Planner.add_steps(edit self, shape: Layout, ranked: Ranking) {
-  var forced: List<u32> = [0], choices = Agenda.new(shape, ranked)
+fn Planner.add_steps(edit self, query: [u32], shape: Layout, ranked: Ranking) {
+  var forced: List<u32> = [0], choices = Agenda.new(query, shape, ranked)
   loop {
     is_forced = not forced.is_empty()
     at = forced.pop() else choices.next() else return
     @steps.push(if is_forced { :place(at) } else { :choose(at) })
+    if not is_forced and choices.twins_of(at) is some(twins) {
+      @wants[at].twins.later = twins.size
+      for twin in twins { @wants[twin].twins.previous = at }
+    }
+
     choices.place(at)
     head = @wants[at].head
     if head >= first_term { @add_use(at) }

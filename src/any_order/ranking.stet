@@ -5,7 +5,7 @@ import ./flat
 import ./layout { Layout }
 
 // Operands of one part are twins if they differ only in names that the query uses nowhere else, as
-// in `a^2 + b^2`.
+// in `a^2 + b^2`. The plan adds those that symmetry.stet finds.
 pub data Twins {
   previous: u32? = none,
   later: Size = 0,
@@ -24,11 +24,7 @@ pub type Ranking {
 
 // Takes a query's flat tokens.
 pub fn Ranking.new(query: [u32]) -> Ranking {
-  var uses = Map<u32, Int>()
-  for token in query { uses.increment(token) }
-  shape =
-    classified(query.map(token => if uses.get(token) == 1 { unnamed(query, token) } else { token }))
-
+  shape = classified(without_own_names(query))
   var names = List.filled(shape.parts.size, Names {})
   var twins = List.filled(shape.parts.size, Twins {})
   for at, part in reverse shape.parts {
@@ -66,13 +62,20 @@ pub fn Ranking.new(query: [u32]) -> Ranking {
   Ranking { twins, alike: count_alike(query), keys }
 }
 
+// Makes all the variables that are used once the same, and likewise the blanks.
+pub fn without_own_names(query: [u32]) -> List<u32> {
+  var uses = Map<u32, Int>()
+  for token in query { uses.increment(token) }
+  query.map(token => if uses.get(token) == 1 { unnamed(query, token) } else { token })
+}
+
 // No name has this number, so it can stand for many. Any other token stays as it is.
-fn unnamed(query: [u32], token: u32) -> u32 {
+pub fn unnamed(query: [u32], token: u32) -> u32 {
   if flat.is_blank(token) { return flat.of_blank(query.size) }
   if flat.is_variable(token) { flat.of_variable(query.size) } else { token }
 }
 
-fn classified(tokens: [u32]) -> Layout {
+pub fn classified(tokens: [u32]) -> Layout {
   var shape = Layout.new()
   shape.load(tokens) catch _ { panic("a query is one whole expression") }
   shape.classify()
