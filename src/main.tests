@@ -475,6 +475,26 @@ test "--any-order finds a weighted mean, and rules out a near miss" with scenari
   })
 }
 
+test "--any-order finds textbook expansions with blanks" with scenarios {
+  pairs = "?a ?b + ?a ?c + ?a ?d + ?a ?e + ?a ?f + ?b ?c + ?b ?d + ?b ?e + ?b ?f + ?c ?d + ?c ?e"
+    + " + ?c ?f + ?d ?e + ?d ?f + ?e ?f"
+  six = "?a ?b + ?a ?c + ?a ?d + ?b ?c + ?b ?d + ?c ?d"
+  expansion =
+    "1 + ?a + ?b + ?c + ?d + {six} + ?a ?b ?c + ?a ?b ?d + ?a ?c ?d + ?b ?c ?d" + " + ?a ?b ?c ?d"
+  with_hard_volume(() => {
+    for query in [pairs, expansion] {
+      expect run_command("search j.idx '{query}' --any-order --limit 0")
+        == CommandResult { stderr: "1 match: 1 whole, 0 inside larger formulas (0 shown)\n" }
+    }
+
+    unrelated = List.filled_by(24, n => "a{n + 1} b{n + 1}").join(" + ")
+    scenarios.write_file("j.txt", "[Title]\n{unrelated}")
+    expect run_command("index j.txt -o j.idx").exit_code == 0
+    expect run_command("search j.idx '{six}' --any-order")
+      == CommandResult { exit_code: 1, stderr: "no matches\n" }
+  })
+}
+
 test "--any-order may go wherever --limit may, and has no short form" with scenarios {
   with_tool(() => {
     scenarios.write_file("signs", "[Signs]\n1 - x")
