@@ -1,7 +1,8 @@
 #!/usr/bin/env python3
 """Times the built program, $PROGRAM, with --any-order on formulas whose terms share their names.
 
-Each is a textbook formula of up to 20 letters, or a near miss, with its terms in various orders.
+Each is a textbook formula or a near miss, with its terms in various orders. The queries have up to
+20 letters or blanks.
 """
 import itertools
 import os
@@ -80,7 +81,43 @@ for formula, count, _ in itertools.product(FORMULAS, [12, 20], range(4)):
     renamed = rng.sample(letters, count)
     missed = list(renamed)
     missed[rng.randrange(count)] = "z"
-    expect(WHOLE, formula(letters, letters), formula(renamed, renamed))
-    expect(NOTHING, formula(letters, letters), formula(renamed, missed))
-    expect(NOTHING, formula(letters, letters), formula(missed, renamed))
+    for names in [letters, [f"?{letter}" for letter in letters]]:
+        expect(WHOLE, formula(names, names), formula(renamed, renamed))
+        expect(NOTHING, formula(names, names), formula(renamed, missed))
+        expect(NOTHING, formula(names, names), formula(missed, renamed))
     expect(NOTHING, formula(renamed, missed), formula(letters, letters))
+
+
+def products(names, sizes):
+    return [times(chosen) or "1" for size in sizes for chosen in itertools.combinations(names, size)]
+
+
+def squared(names):
+    return [f"({name})^2" for name in names] + [f"2*{pair}" for pair in products(names, [2])]
+
+
+# Each gives the terms of a sum, and is tried with up to so many blanks.
+EXPANSIONS = [
+    (lambda names: products(names, [2]), 7),
+    (lambda names: products(names, [3]), 7),
+    (lambda names: products(names, [1, 2]), 7),
+    (lambda names: products(names, range(len(names) + 1)), 5),
+    (squared, 7),
+]
+
+VALUES = [list("xyzwuvt"), ["2*x", "k*y", "z", "w", "3*u*v", "t", "p*q"]]
+UNRELATED = [f"a{n}*b{n}" for n in range(24)]
+
+for (terms_of, most), values, _ in itertools.product(EXPANSIONS, VALUES, range(3)):
+    for count in range(4, most + 1):
+        query = added(terms_of([f"?{letter}" for letter in "abcdefg"[:count]]))
+        terms = terms_of(rng.sample(values[:count], count))
+        missed = list(terms)
+        missed[rng.randrange(len(terms))] = "r*s"
+        expect(WHOLE, query, added(terms))
+        expect(INSIDE, query, added(terms + UNRELATED))
+        expect(NOTHING, query, added(missed))
+        expect(NOTHING, query, added(missed + UNRELATED))
+        expect(NOTHING, query, added(UNRELATED))
+        expect(WHOLE, equal("y0", query), equal("y0", added(terms)))
+        expect(NOTHING, equal("y0", query), equal("y0", added(missed)))
