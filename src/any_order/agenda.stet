@@ -123,6 +123,9 @@ pub fn Agenda.place(edit self, at: u32) {
   if @names.has(@shape.parts[at].head) { @lower_doubt(at, _ => 0) }
 }
 
+// Notes that a blank with no value is an item of a part that has been placed.
+pub fn Agenda.narrow(edit self, at: u32) { @lower_doubt(at, doubt => doubt.ceil_div(2)) }
+
 fn Agenda.lower_doubt(edit self, at: u32, lowered: fn(Int) -> Int) {
   edit name = @names.get(@shape.parts[at].head) else panic("it's a name")
   change = name.doubt - lowered(name.doubt)

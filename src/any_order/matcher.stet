@@ -30,7 +30,7 @@ pub type Matcher {
   wanted: List<Int> = [],     // how many a blank has yet to take
   rows: List<Size?> = [],     // its row of the dealer's stock
 
-  dealer: Dealer,
+  dealers: List<Dealer>,  // for each of the plan's ties
   row_classes: List<u32> = [],
   portions: List<Int> = [],
 }
@@ -40,7 +40,7 @@ pub fn Matcher.new(plan: read Plan) -> Matcher {
     plan,
     found: List.filled(plan.wants.size, u32(0)),
     spare: List.filled(plan.wants.size, 0),
-    dealer: Dealer.new(plan.leftovers.puzzle),
+    dealers: plan.ties.map(tie => Dealer.new(tie.puzzle)),
   }
 }
 
@@ -72,7 +72,7 @@ fn Matcher.run(edit self, within: Layout) -> Bool {
   var done = 0, is_retry = false
   loop {
     if done == steps.size {
-      @is_holding = @can_deal(within)
+      @is_holding = @can_deal(within, @dealers.size - 1)
       if @is_holding { return true }
     } else if @do(within, steps[done], is_retry) {
       (done, is_retry) = (done + 1, false)
@@ -100,6 +100,8 @@ inline fn Matcher.do(edit self, within: Layout, step: Step, is_retry: Bool) -> B
       not is_retry and @has_room(within, want, @found[want.parent] + 1, want.twins.later + 1)
     }
     :take(at) => not is_retry and @take_value(within, at)
+    :close(at) => not is_retry and (@spare[at] == 0 or (at == 0 and @fit is :partial))
+    :deal(tie) => not is_retry and @can_deal(within, tie)
     :guess(factor, term) => @guess(within, factor, term, is_retry)
   }
 }
@@ -117,7 +119,7 @@ inline fn Matcher.undo(edit self, within: Layout, step: Step) {
       count = @give_back(within, at)
       @spare[@plan.wants[at].parent] += count - 1
     }
-    :count(_) | :guess(_, _) => {}
+    :count(_) | :close(_) | :deal(_) | :guess(_, _) => {}
   }
 }
 
@@ -288,38 +290,34 @@ fn Matcher.give_back(edit self, within: Layout, at: u32) -> Int {
   count
 }
 
-// Returns whether the blanks that have no value can use up what the steps have left. One that's
-// used once can take anything, and `spare` has kept an item for it.
-fn Matcher.can_deal(edit self, within: Layout) -> Bool {
-  leftovers = @plan.leftovers
-  for at in leftovers.closed {
-    if @spare[at] > 0 and (at > 0 or @fit is :all) { return false }
-  }
-
-  if leftovers.tied.is_empty() { return true }
-  @dealer.clear()
+// Returns whether the blanks of one of the plan's ties can use up what the steps have left. A blank
+// that's in no tie can take anything, and `spare` has kept an item for it.
+fn Matcher.can_deal(edit self, within: Layout, tie: Size) -> Bool {
+  sums = @plan.ties[tie].sums
+  if sums.is_empty() { return true }
+  edit dealer = @dealers[tie]
+  dealer.clear()
   @row_classes.clear()
-  for sum, at in leftovers.tied {
+  for sum, at in sums {
     within.each_operand(@found[at], item => {
       if @owners[item] != free { return }
       class = within.classes[item]
       row = @rows[class] else @row_classes.size
       if row == @row_classes.size { @row_classes.push(class) }
       @rows[class] = row
-      @dealer.add(row, sum)
+      dealer.add(row, sum)
     })
   }
 
   for class in @row_classes { @rows[class] = none }
-  @dealer.solve(if @fit is :partial { leftovers.tied.find(0) } else { none })
+  dealer.solve(if @fit is :partial { sums.find(0) } else { none })
 }
 
 // After a match, gives those blanks their items. That's only needed to show it.
 pub fn Matcher.deal(edit self, within: Layout) {
   require @is_holding
 
-  leftovers = @plan.leftovers
-  for uses in leftovers.simple {
+  for uses in @plan.simple {
     var next = 0
     within.each_operand(@found[@plan.wants[uses[0]].parent], item => {
       if @owners[item] != free { return }
@@ -328,13 +326,14 @@ pub fn Matcher.deal(edit self, within: Layout) {
     })
   }
 
+  last = @dealers.size - 1
+  tied_uses = @plan.ties[last].uses
+  if tied_uses.is_empty() { return }
   @portions.clear()
-  for row in 0..@row_classes.size { @portions.extend(@dealer.portions(row)) }
-  for blank, uses in leftovers.tied_uses {
+  for row in 0..@row_classes.size { @portions.extend(@dealers[last].portions(row)) }
+  for blank, uses in tied_uses {
     for use in uses {
-      for row, class in @row_classes {
-        @wanted[class] = @portions[row * leftovers.tied_uses.size + blank]
-      }
+      for row, class in @row_classes { @wanted[class] = @portions[row * tied_uses.size + blank] }
 
       _ = @take_wanted(within, use)
     }

@@ -98,6 +98,20 @@ test "a letter's other uses are checked before the next letter is chosen" {
   expect fit_of(query, formula) == :all
 }
 
+test "products that share a blank are checked against each other as they're placed" {
+  chain = List.filled_by(30, n => "?x{n} ?x{n + 1}")
+  links = List.filled_by(30, n => "x{7 * n % 30} x{7 * n % 30 + 1}")
+  expect fit_of(chain.join(" + "), links.join(" + ")) == :all
+  expect fit_of(chain.join(" + "), links[1..].join(" + ") + " + y z") is none
+}
+
+test "a query with more products than there are early ties still has them all checked" {
+  query = List.filled_by(200, n => "?a sin({"-".repeat(n)}x)").join(" + ")
+  formula = query.replace("?a", "y")
+  expect fit_of(query, formula) == :all
+  expect fit_of(query, "z{formula.trim_prefix("y")}") is none
+}
+
 test "a formula's repeated letters aren't counted as room for more variables" {
   letters = List.filled_by(40, n => "x{n}").join(" + ")
   expect fit_of("{letters} + y", "{letters} + {letters}") is none

@@ -31,33 +31,33 @@ pub inline fn Want.allows(self, head: u32) -> Bool {
   if flat.is_variable(@head) { flat.is_variable(head) } else { head == @head }
 }
 
-// Each has the position of one of the query's parts.
+// Each u32 is the position of one of the query's parts.
 pub type Step =
   | place(u32)   // lay it over the operand that it has to be
   | choose(u32)  // lay it over each free operand in turn
   | count(u32)   // see that there are operands enough for it and its twins
   | take(u32)    // give this blank the items of its value
+  | close(u32)   // see that it has no item to spare, now that all of its blanks have theirs
+  | deal(Size)   // see that the blanks in this one of the ties could share what's left
   // A blank that's both a term and a factor stands for a single item in one place or the other. So
   // try each of those as its value.
   | guess(factor: u32, term: u32)
 
-// The blanks that get what the steps leave over.
-pub data Leftovers {
-  // The sums and products that have none of them, so that nothing may be left.
-  closed: List<u32> = [],
-  // For each that only has blanks that are used once, those blanks.
-  simple: List<List<u32>> = [],
-  // The others, the uses of each blank in them, and the puzzle that those make.
-  tied: List<u32> = [],
-  tied_uses: List<List<u32>> = [],
-  puzzle: Puzzle = Puzzle.new([]),
-}
+// Some sums and products that share blanks with no value, the uses of each blank in them, and the
+// puzzle that those make.
+pub data Tie { sums: List<u32>, uses: List<List<u32>>, puzzle: Puzzle }
+
+// The plan has a tie for each sum or product, and each has all those before it. So in a huge query
+// it stops at this many, and leaves the rest to the last tie.
+const most_early_ties = 128
 
 pub type Plan {
   pub readonly pattern: read Pattern,
   pub readonly wants: List<Want>,  // by part
   pub readonly steps: List<Step>,
-  pub readonly leftovers: Leftovers,
+  pub readonly ties: List<Tie>,  // the last is for what all the steps leave over
+  // the blanks with no value, for each sum that's not in that
+  pub readonly simple: List<List<u32>>,
   pub readonly tokens: List<u32>,
   pub readonly heads: u64,                 // the marks of those tokens
   pub readonly blanks: List<(u32, Text)>,  // each one's first use in the query, and its name
@@ -88,15 +88,18 @@ pub fn Plan.new(pattern: read Pattern) -> Plan {
     }
   }
 
-  var planner = Planner { wants }
-  planner.add_steps(tokens, shape, ranked)
+  var planner = Planner { wants, agenda: Agenda.new(tokens, shape, ranked) }
+  planner.add_steps(shape, ranked)
   open = planner.add_guesses()
-  leftovers = leftovers_of(planner.wants, open)
+  last = tie_of(planner.wants, open)
+  simple = untied(planner.wants, open, last)
+  planner.ties.push(last)
   Plan {
     pattern,
     wants: take planner.wants,
     steps: take planner.steps,
-    leftovers,
+    ties: take planner.ties,
+    simple,
     heads: layout.heads_in(tokens),
     tokens,
     blanks,
@@ -105,48 +108,106 @@ pub fn Plan.new(pattern: read Pattern) -> Plan {
 
 type Planner {
   wants: List<Want>,
+  agenda: Agenda,
   steps: List<Step> = [],
+  ties: List<Tie> = [],
   sources: Map<u32, u32> = Map(),        // for each name that has a value by now
   waiting: Map<u32, List<u32>> = Map(),  // for each blank that hasn't, its uses as an item so far
+
+  // For each sum or product with blank items that has been placed:
+  missing: Map<u32, Missing> = Map(),
+  // Those that have just been left with nothing else to place, and how many ever have.
+  just_filled: List<u32> = [],
+  filled_count: Size = 0,
 }
 
+// How many of a part's items have no step yet.
+data Missing { blanks: Int, others: Int }
+
 // A step that leaves no choice comes as early as it can, since it may save some.
-fn Planner.add_steps(edit self, query: [u32], shape: Layout, ranked: Ranking) {
-  var forced: List<u32> = [0], choices = Agenda.new(query, shape, ranked)
+fn Planner.add_steps(edit self, shape: Layout, ranked: Ranking) {
+  var forced: List<u32> = [0]
   loop {
-    is_forced = not forced.is_empty()
-    at = forced.pop() else choices.next() else return
-    @steps.push(if is_forced { :place(at) } else { :choose(at) })
-    if not is_forced and choices.twins_of(at) is some(twins) {
+    if forced.pop() is some(at) {
+      @steps.push(:place(at))
+      @enter(shape, ranked, at, edit forced)
+      continue
+    }
+
+    at = @agenda.next() else return
+    @add_early_tie()
+    if @agenda.twins_of(at) is some(twins) {
       @wants[at].twins.later = twins.size
       for twin in twins { @wants[twin].twins.previous = at }
     }
 
-    choices.place(at)
-    head = @wants[at].head
-    if head >= first_term { @add_use(at) }
+    @steps.push(:choose(at))
+    @note_placed(@wants[at].parent, 1)
+    @enter(shape, ranked, at, edit forced)
+  }
+}
 
-    var operands = List<u32>()
-    shape.each_operand(at, operand => {
-      if has_items(head) and flat.is_blank(@wants[operand].head) {
-        @add_item(operand)
-      } else {
-        operands.push(operand)
-      }
-    })
+// Goes on from a part that has just been placed.
+fn Planner.enter(edit self, shape: Layout, ranked: Ranking, at: u32, edit forced: List<u32>) {
+  @agenda.place(at)
+  head = @wants[at].head
+  if head >= first_term { @add_use(at) }
 
-    if is_unordered(head) {
-      ranked.sort(edit operands)
-      for operand in operands {
-        if operand != operands[0] and @wants[operand].twins.previous is none {
-          @steps.push(:count(operand))
-        }
-      }
+  var operands = List<u32>(), blanks = List<u32>()
+  shape.each_operand(at, operand => {
+    is_blank_item = has_items(head) and flat.is_blank(@wants[operand].head)
+    if is_blank_item { blanks.push(operand) } else { operands.push(operand) }
+  })
 
-      choices.add(operands)
-    } else {
-      forced.append(operands.reversed())
+  if not is_unordered(head) { return forced.append(operands.reversed()) }
+  if not blanks.is_empty() {
+    @missing[at] = Missing { blanks: blanks.size, others: operands.size }
+  }
+
+  for blank in blanks { @add_item(blank) }
+  @note_placed(at, 0)
+
+  ranked.sort(edit operands)
+  for operand in operands {
+    if operand != operands[0] and @wants[operand].twins.previous is none {
+      @steps.push(:count(operand))
     }
+  }
+
+  @agenda.add(operands)
+}
+
+// Notes that so many more of a part's operands have been placed.
+fn Planner.note_placed(edit self, part: u32, count: Int) {
+  edit left = @missing.get(part) else return
+  left.others -= count
+  if left.others == 0 and left.blanks > 0 {
+    @just_filled.push(part)
+    @filled_count += 1
+  }
+}
+
+// Once only blanks are missing from a sum, it's known which items they have to share. Checking
+// that before the next choice is what keeps `?a ?b + ?a ?c + ...` from trying every order.
+fn Planner.add_early_tie(edit self) {
+  filled = replace(edit @just_filled, [])
+  if filled.is_empty() or @filled_count > most_early_ties { return }
+
+  // A blank's terms and its factors are left apart, since they aren't the same items.
+  var open = List<List<u32>>()
+  for _, uses in @waiting {
+    for head in [layout.sum, layout.product] {
+      open.push(uses.filter(use => {
+        parent = @wants[use].parent
+        @wants[parent].head == head and @missing.get(parent)?.others == 0
+      }))
+    }
+  }
+
+  tie = tie_of(@wants, open)
+  if filled.any(part => tie.sums.has(part)) {
+    @steps.push(:deal(@ties.size))
+    @ties.push(tie)
   }
 }
 
@@ -165,8 +226,13 @@ fn Planner.add_item(edit self, at: u32) {
   if @sources.get(name) is some(source) {
     @wants[at].source = source
     @steps.push(:take(at))
+    parent = @wants[at].parent
+    edit left = @missing.get(parent) else panic("it has been placed")
+    left.blanks -= 1
+    if left.blanks == 0 { @steps.push(:close(parent)) }
   } else {
     @waiting.get_or_insert(name, []).push(at)
+    @agenda.narrow(at)
   }
 }
 
@@ -188,27 +254,26 @@ fn Planner.add_guesses(edit self) -> List<List<u32>> {
   open
 }
 
-fn leftovers_of(wants: [Want], open: [List<u32>]) -> Leftovers {
-  var tied_uses = open.filter(uses => uses.size > 1)
-  var tied = Map<u32, Size>(), simple = Map<u32, List<u32>>(), closed = List<u32>()
+// Takes the uses of each blank.
+fn tie_of(wants: [Want], open: [List<u32>]) -> Tie {
+  var tied_uses = open.filter(uses => uses.size > 1), tied = Map<u32, Size>()
   for use in tied_uses.flatten() {
     next = tied.size
     _ = tied.get_or_insert(wants[use].parent, next)
   }
 
-  for uses in open {
-    [use] = uses else continue
-    parent = wants[use].parent
-    if tied.has(parent) { tied_uses.push(uses) } else { simple.get_or_insert(parent, []).push(use) }
-  }
-
-  for at, want in wants {
-    if want.has_blank_item and not tied.has(u32(at)) and not simple.has(u32(at)) {
-      closed.push(u32(at))
-    }
-  }
-
+  tied_uses.append(open.filter(uses => uses is [use] and tied.has(wants[use].parent)))
   sums = tied_uses.map(uses => uses.map(use => tied.get(wants[use].parent) else panic("it's tied")))
-  puzzle = Puzzle.new(sums)
-  Leftovers { closed, simple: simple.values(), tied: tied.keys(), tied_uses, puzzle }
+  Tie { sums: tied.keys(), uses: tied_uses, puzzle: Puzzle.new(sums) }
+}
+
+// Lists the blanks of each sum or product that isn't in the tie. They're all used once.
+fn untied(wants: [Want], open: [List<u32>], tie: Tie) -> List<List<u32>> {
+  var simple = Map<u32, List<u32>>()
+  tied = Set.of(tie.sums)
+  for use in open.flatten() {
+    if not tied.has(wants[use].parent) { simple.get_or_insert(wants[use].parent, []).push(use) }
+  }
+
+  simple.values()
 }
