@@ -52,9 +52,9 @@ pub fn Agenda.new(query: [u32], shape: read Layout, ranked: read Ranking) -> Age
   }
 
   for at, part in shape.parts {
-    outlooks.push(Outlook {
-      choices: if is_loose[part.parent] { any_number } else { ranked.alike[at] },
-    })
+    // A blank item is only here to be guessed, which is among the few factors of its product.
+    is_many = is_loose[part.parent] and not flat.is_blank(part.head)
+    outlooks.push(Outlook { choices: if is_many { any_number } else { ranked.alike[at] } })
   }
 
   for at, part in reverse shape.parts {
@@ -86,9 +86,9 @@ pub fn Agenda.next(edit self) -> u32? {
 
   var best = @open.size - 1
   for at, operand in reverse @open {
-    if @ranked.has_repeated(operand) and @outlooks[operand].key() < @outlooks[@open[best]].key() {
-      best = at
-    }
+    outlook = @outlooks[operand]
+    if outlook.doubt > 0 and not @ranked.has_repeated(operand) { continue }
+    if outlook.key() < @outlooks[@open[best]].key() { best = at }
   }
 
   @open.remove(best)

@@ -219,26 +219,44 @@ inline fn Matcher.next_choice(self, within: Layout, parent: u32, start: u32) -> 
   none
 }
 
-// Tries each free factor, and then each free term that has several factors.
+// Tries each free factor, and then each free term that has several factors. Twins go in order, as
+// they do in `choose`.
 fn Matcher.guess(edit self, within: Layout, factor: u32, term: u32, is_retry: Bool) -> Bool {
   (product, sum) = (@found[@plan.wants[factor].parent], @found[@plan.wants[term].parent])
-  var start = if is_retry { within.after(@found[factor]) } else { product + 1 }
-  if not is_retry or within.parts[@found[factor]].parent == product {
-    if @next_choice(within, product, start) is some(part) {
-      @found[factor] = part
-      return true
+  twins = @plan.wants[factor].twins
+  previous = if is_retry { factor } else { twins.previous }
+  var part =
+    @next_value(within, product, sum, previous.map(other => @found[other])) else return false
+  while not @is_next(within, part) {
+    part = @next_value(within, product, sum, part) else return false
+  }
+
+  @found[factor] = part
+  for _ in 0..twins.later {
+    part = @next_value(within, product, sum, part) else return false
+  }
+
+  true
+}
+
+// Returns the next of those after `last`, whether or not it repeats an earlier one.
+fn Matcher.next_value(self, within: Layout, product: u32, sum: u32, last: u32?) -> u32? {
+  var part = if last is some(other) { within.after(other) } else { product + 1 }
+  if last.map(other => within.parts[other].parent) != sum {
+    while part < within.after(product) {
+      if @owners[part] == free { return part }
+      part = within.after(part)
     }
 
-    start = sum + 1
+    part = sum + 1
   }
 
-  while @next_choice(within, sum, start) is some(part) {
-    @found[factor] = part
-    if within.parts[part].head == layout.product { return true }
-    start = within.after(part)
+  while part < within.after(sum) {
+    if @owners[part] == free and within.parts[part].head == layout.product { return part }
+    part = within.after(part)
   }
 
-  false
+  none
 }
 
 fn Matcher.take_value(edit self, within: Layout, at: u32) -> Bool {

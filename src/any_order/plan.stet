@@ -67,6 +67,7 @@ pub fn Plan.new(pattern: read Pattern) -> Plan {
   tokens = flat.of_query(pattern)
   var shape = Layout.new(), wants = List<Want>(), blanks = List<(u32, Text)>(), seen = Set<u32>()
   shape.load(tokens) catch _ { panic("a query is one whole expression") }
+  var needs_no_guess = Set<u32>()
   ranked = Ranking.new(tokens)
   for at, part in shape.parts {
     Part { head, parent, is_second, arity, size, marks, .. } = part
@@ -82,15 +83,21 @@ pub fn Plan.new(pattern: read Pattern) -> Plan {
     })
 
     if not flat.is_blank(head) { continue }
-    if has_items(wants[parent].head) { wants[parent].has_blank_item = true }
+    if has_items(wants[parent].head) {
+      wants[parent].has_blank_item = true
+    } else {
+      needs_no_guess.add(head)
+    }
+
     if seen.add(head) and pattern.query[flat.number_of_blank(head)] is :blank(name) {
       blanks.push((u32(at), name))
     }
   }
 
-  var planner = Planner { wants, agenda: Agenda.new(tokens, shape, ranked) }
+  var planner = Planner { wants, agenda: Agenda.new(tokens, shape, ranked), needs_no_guess }
   planner.add_steps(shape, ranked)
-  open = planner.add_guesses()
+  var open = planner.waiting.values()
+  open.sort_by(uses => uses.min() else 0)
   last = tie_of(planner.wants, open)
   simple = untied(planner.wants, open, last)
   planner.ties.push(last)
@@ -109,6 +116,7 @@ pub fn Plan.new(pattern: read Pattern) -> Plan {
 type Planner {
   wants: List<Want>,
   agenda: Agenda,
+  needs_no_guess: Set<u32>,  // the blanks that some step is sure to give a value
   steps: List<Step> = [],
   ties: List<Tie> = [],
   sources: Map<u32, u32> = Map(),        // for each name that has a value by now
@@ -141,8 +149,13 @@ fn Planner.add_steps(edit self, shape: Layout, ranked: Ranking) {
       for twin in twins { @wants[twin].twins.previous = at }
     }
 
-    @steps.push(:choose(at))
-    @note_placed(@wants[at].parent, 1)
+    if flat.is_blank(@wants[at].head) and has_items(@wants[@wants[at].parent].head) {
+      @steps.push(:guess(at, @waiting_use(at, layout.sum) else panic("it's why it's guessed")))
+    } else {
+      @steps.push(:choose(at))
+      @note_placed(@wants[at].parent, 1)
+    }
+
     @enter(shape, ranked, at, edit forced)
   }
 }
@@ -233,25 +246,23 @@ fn Planner.add_item(edit self, at: u32) {
   } else {
     @waiting.get_or_insert(name, []).push(at)
     @agenda.narrow(at)
+    @offer_guess(at)
   }
 }
 
-// Returns the uses of each blank that still has no value.
-fn Planner.add_guesses(edit self) -> List<List<u32>> {
-  var waiting = @waiting.values(), open = List<List<u32>>()
-  waiting.sort_by(uses => uses.min() else 0)
-  for uses in waiting {
-    factor = uses.first_where(use => @wants[@wants[use].parent].head == layout.product)
-    term = uses.first_where(use => @wants[@wants[use].parent].head == layout.sum)
-    if (factor, term) is (some(one), some(other)) {
-      @steps.push(:guess(one, other))
-      @add_use(one)
-    } else {
-      open.push(uses)
-    }
-  }
+// A blank can be guessed once it has been seen as both a term and a factor.
+fn Planner.offer_guess(edit self, at: u32) {
+  name = @wants[at].head
+  if @needs_no_guess.has(name) or @waiting_use(at, layout.sum) is none { return }
+  factor = @waiting_use(at, layout.product) else return
+  @needs_no_guess.add(name)
+  @agenda.add([factor])
+}
 
-  open
+// Returns the first waiting use of the same blank that's an item of a sum, or of a product.
+fn Planner.waiting_use(self, at: u32, head: u32) -> u32? {
+  uses = try @waiting.get(@wants[at].head)
+  uses.first_where(use => @wants[@wants[use].parent].head == head)
 }
 
 // Takes the uses of each blank.
