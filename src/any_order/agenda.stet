@@ -9,13 +9,15 @@ import ./symmetry { Symmetry }
 // How little is known about a name that no step has come to. It's 0 for one that has a value.
 const full_doubt = 1024
 
-// In a sum that may be longer than the query's, there may be any number of choices.
+// The query's outermost sum may lie within one of any length. So its terms wait until the last one
+// that was begun has been finished, unless a name links them.
 const any_number = Int.max_value()
 
 // What the steps so far have settled about one of the query's parts.
 data Outlook {
   doubt: Int = 0,           // the sum over its uses of names
   choices: Int,             // an estimate of how many of the formula's operands it could lie over
+  has_spare: Bool,          // its parent has a blank item, so there may be a few more
   is_linked: Bool = false,  // a step has come to one of its names
 }
 
@@ -43,18 +45,22 @@ pub type Agenda {
 }
 
 pub fn Agenda.new(query: [u32], shape: read Layout, ranked: read Ranking) -> Agenda {
-  var outlooks = List<Outlook>(), names = Map<u32, Name>(), is_loose = List<Bool>()
+  var has_blank_item = List.filled(shape.parts.size, false)
   for at, part in shape.parts {
-    is_loose.push(at == 0 and has_items(part.head))
-    if flat.is_blank(part.head) and has_items(shape.parts[part.parent].head) {
-      is_loose[part.parent] = true
-    }
+    if shape.is_blank_item(u32(at)) { has_blank_item[part.parent] = true }
   }
 
+  var outlooks = List<Outlook>(), names = Map<u32, Name>()
   for at, part in shape.parts {
-    // A blank item is only here to be guessed, which is among the few factors of its product.
-    is_many = is_loose[part.parent] and not flat.is_blank(part.head)
-    outlooks.push(Outlook { choices: if is_many { any_number } else { ranked.alike[at] } })
+    is_outermost = part.parent == 0 and has_items(shape.parts[0].head)
+    outlooks.push(Outlook {
+      choices: if is_outermost and not flat.is_blank(part.head) {
+        any_number
+      } else {
+        ranked.alike[at]
+      },
+      has_spare: has_blank_item[part.parent],
+    })
   }
 
   for at, part in reverse shape.parts {

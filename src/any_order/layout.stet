@@ -164,6 +164,11 @@ pub inline fn Layout.operand(self, part: u32, is_second: Bool) -> u32 {
   if @parts[part + 1].is_second == is_second { part + 1 } else { @after(part + 1) }
 }
 
+// Whether a query's part is a blank that may stand for several terms or factors.
+pub fn Layout.is_blank_item(self, part: u32) -> Bool {
+  flat.is_blank(@parts[part].head) and has_items(@parts[@parts[part].parent].head)
+}
+
 // Works out the classes and the repeats. Most formulas are ruled out without them.
 pub fn Layout.classify(edit self) {
   @classes.grow_to(@parts.size, 0)

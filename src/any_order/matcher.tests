@@ -105,6 +105,14 @@ test "products that share a blank are checked against each other as they're plac
   expect fit_of(chain.join(" + "), links[1..].join(" + ") + " + y z") is none
 }
 
+test "a product is finished before the next is begun" {
+  terms = List.filled_by(25, n => "?a{n / 5} x{n % 5}")
+  query = List.filled_by(25, n => terms[7 * n % 25]).join(" + ")
+  formula = terms.join(" + ").replace("?", "")
+  expect fit_of(query, formula) == :all
+  expect fit_of(query, formula.replace("a4 x4", "a4 y")) is none
+}
+
 test "a query with more products than there are early ties still has them all checked" {
   query = List.filled_by(200, n => "?a sin({"-".repeat(n)}x)").join(" + ")
   formula = query.replace("?a", "y")

@@ -83,7 +83,7 @@ pub fn Plan.new(pattern: read Pattern) -> Plan {
     })
 
     if not flat.is_blank(head) { continue }
-    if has_items(wants[parent].head) {
+    if shape.is_blank_item(u32(at)) {
       wants[parent].has_blank_item = true
     } else {
       needs_no_guess.add(head)
@@ -149,7 +149,7 @@ fn Planner.add_steps(edit self, shape: Layout, ranked: Ranking) {
       for twin in twins { @wants[twin].twins.previous = at }
     }
 
-    if flat.is_blank(@wants[at].head) and has_items(@wants[@wants[at].parent].head) {
+    if shape.is_blank_item(at) {
       @steps.push(:guess(at, @waiting_use(at, layout.sum) else panic("it's why it's guessed")))
     } else {
       @steps.push(:choose(at))
@@ -168,8 +168,7 @@ fn Planner.enter(edit self, shape: Layout, ranked: Ranking, at: u32, edit forced
 
   var operands = List<u32>(), blanks = List<u32>()
   shape.each_operand(at, operand => {
-    is_blank_item = has_items(head) and flat.is_blank(@wants[operand].head)
-    if is_blank_item { blanks.push(operand) } else { operands.push(operand) }
+    if shape.is_blank_item(operand) { blanks.push(operand) } else { operands.push(operand) }
   })
 
   if not is_unordered(head) { return forced.append(operands.reversed()) }
