@@ -13,6 +13,9 @@ const full_doubt = 1024
 // that was begun has been finished, unless a name links them.
 const any_number = Int.max_value()
 
+// A use only counts for the parts this far above it, so that a deep query isn't slow to plan.
+const most_levels = 32
+
 // What the steps so far have settled about one of the query's parts.
 data Outlook {
   doubt: Int = 0,           // the sum over its uses of names
@@ -139,7 +142,8 @@ fn Agenda.lower_doubt(edit self, at: u32, lowered: fn(Int) -> Int) {
   name.doubt -= change
   for use in name.uses {
     var part = use
-    while not @is_placed[part] {
+    for _ in 0..most_levels {
+      if @is_placed[part] { break }
       edit outlook = @outlooks[part]
       outlook.doubt -= change
       outlook.is_linked = true
