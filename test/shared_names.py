@@ -2,7 +2,7 @@
 """Times the built program, $PROGRAM, with --any-order on formulas whose terms share their names.
 
 Each is a textbook formula or a near miss, with its terms in various orders. The queries have up to
-20 letters or blanks.
+30 letters or 20 blanks.
 """
 import itertools
 import os
@@ -86,6 +86,14 @@ for formula, count, _ in itertools.product(FORMULAS, [12, 20], range(4)):
         expect(NOTHING, formula(names, names), formula(renamed, missed))
         expect(NOTHING, formula(names, names), formula(missed, renamed))
     expect(NOTHING, formula(renamed, missed), formula(letters, letters))
+
+# A sum that has room for more terms offers its letters more choices than a product that hasn't.
+for form in ["({0})/({1})", "({1})/({0})"]:
+    letters = [f"x{n}" for n in range(30)]
+    extra = [f"y{n}" for n in range(10)]
+    query = form.format(added(letters + ["?r"]), times(letters))
+    expect(WHOLE, query, form.format(added(letters + extra), times(letters)))
+    expect(NOTHING, query, form.format(added(letters + extra), times(letters[1:] + ["z"])))
 
 
 def products(names, sizes):

@@ -25,12 +25,9 @@ data Outlook {
 }
 
 // The lowest goes first.
-fn Outlook.key(self) -> (Int, Int) {
-  if @doubt == 0 {
-    (0, 0)
-  } else {
-    (@choices, if @is_linked { @doubt } else { any_number })
-  }
+fn Outlook.key(self) -> (Int, Bool, Int) {
+  if @doubt == 0 { return (0, false, 0) }
+  if @is_linked { (@choices, false, @doubt) } else { (@choices, @has_spare, any_number) }
 }
 
 type Name { uses: List<u32> = [], doubt: Int = full_doubt }
