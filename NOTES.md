@@ -21,10 +21,11 @@
    mistakes.
 10. With `--any-order`, reordering or regrouping the terms of a sum or the factors of a product, or
     turning a relation round, in my query or in a formula, never changes which formulas are found,
-    how many matches each has, or which are whole.
+    how many matches each has, or which are whole. A chain of relations still groups to the left,
+    so `0 < x < 1` doesn't find `1 > x > 0`.
 11. With `--any-order`, every formula that's found without it is still found, and a whole match
     stays whole.
-12. However long a search takes, its answer is never cut short.
+12. Quick or slow, a search finds every match. Its answer is never cut short.
 13. Without `--limit`, `--newest-first` changes only the order. No match is lost, added or repeated.
 14. With `--limit N`, I get exactly the first N of what I'd get without the limit.
 15. When indexing succeeds, what it saved is an index that a search accepts.
