@@ -97,7 +97,7 @@ for form in ["({0})/({1})", "({1})/({0})"]:
 
 
 def products(names, sizes):
-    return [times(chosen) or "1" for size in sizes for chosen in itertools.combinations(names, size)]
+    return [times(some) or "1" for size in sizes for some in itertools.combinations(names, size)]
 
 
 def squared(names):

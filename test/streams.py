@@ -11,7 +11,8 @@ from pathlib import Path
 
 
 def index(journal, out, **streams):
-    return subprocess.run([os.environ["PROGRAM"], "index", journal, "-o", out], **streams).returncode
+    command = [os.environ["PROGRAM"], "index", journal, "-o", out]
+    return subprocess.run(command, **streams).returncode
 
 
 def index_of(name, text):
@@ -35,7 +36,8 @@ for out, way, mode, before, journal in itertools.product(
     if out in STREAMS and STREAMS[out] not in redirected:
         continue
     target.write_bytes(before)
-    command = f'"$PROGRAM" index {journal} -o {out} > other 2>&1 {way.replace("@", f"{mode} target")}'
+    redirections = way.replace("@", f"{mode} target")
+    command = f'"$PROGRAM" index {journal} -o {out} > other 2>&1 {redirections}'
     code = subprocess.run(command, shell=True).returncode
 
     case = (command, len(before), code)

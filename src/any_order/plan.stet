@@ -1,8 +1,9 @@
 // A query, made ready for a search in any order: the steps that lay each of its parts over one of a
 // formula's, and what's left to do after them.
 //
-// A blank that's an item of a sum or a product is never given items by trial. It takes those of its
-// value as soon as another use has fixed that, and otherwise gets what the steps leave over.
+// A blank that's an item of a sum or a product is never tried with each set of items. It takes
+// those of its value as soon as another use has fixed that, and otherwise gets what the steps leave
+// over.
 import ../node { first_term }
 import ../pattern { Pattern }
 import ./agenda { Agenda }
@@ -47,17 +48,16 @@ pub type Step =
 // puzzle that those make.
 pub data Tie { sums: List<u32>, uses: List<List<u32>>, puzzle: Puzzle }
 
-// The plan has a tie for each sum or product, and each has all those before it. So in a huge query
-// it stops at this many, and leaves the rest to the last tie.
+// Each early tie has the sums of all those before it. So in a huge query they stop after this many
+// sums, and leave the rest to the last tie.
 const most_early_ties = 128
 
 pub type Plan {
   pub readonly pattern: read Pattern,
   pub readonly wants: List<Want>,  // by part
   pub readonly steps: List<Step>,
-  pub readonly ties: List<Tie>,  // the last is for what all the steps leave over
-  // the blanks with no value, for each sum that's not in that
-  pub readonly simple: List<List<u32>>,
+  pub readonly ties: List<Tie>,          // the last is for what all the steps leave over
+  pub readonly simple: List<List<u32>>,  // for each sum outside that, its blanks with no value
   pub readonly tokens: List<u32>,
   pub readonly heads: u64,                 // the marks of those tokens
   pub readonly blanks: List<(u32, Text)>,  // each one's first use in the query, and its name
