@@ -759,6 +759,108 @@ test "an option that can't be the query is still an option" with scenarios {
   })
 }
 
+const mixed_volume = """
+  [Means]
+  (x + y + z)/(z x)
+  (p + q + r)/(p s)
+  (u + 1)/(u + 1) = 1
+  [Signs]
+  -k + 1
+  (g(t) + 1)/(g(t) + 1)
+  (v + 1)/(w + 1)
+  [Doubles]
+  x + 2(y + x) + y
+  m n + n*2m
+  x y + 2(x + y)
+
+  """
+
+fn with_mixed_volume(scene: fn()) {
+  with_tool(() => {
+    scenarios.write_file("j.txt", mixed_volume)
+    expect run_command("index j.txt -o j.idx")
+      == CommandResult { stdout: "3 articles, 9 formulas, 47 distinct subexpressions, 588 bytes\n" }
+    scene()
+  })
+}
+
+test "a blank that's used twice stands for one expression" with scenarios {
+  with_mixed_volume(() => {
+    expect run_command("search j.idx ?a/?a") == CommandResult {
+      stdout: """
+        Signs, formula 2: (g(t) + 1)/(g(t) + 1)
+          whole formula
+            ?a := g(t) + 1
+        Means, formula 3: (u + 1)/(u + 1) = 1
+          part: (u + 1)/(u + 1)
+            ?a := u + 1
+
+        """,
+      stderr: "2 matches: 1 whole, 1 inside larger formulas\n",
+    }
+  })
+}
+
+test "a limit after the index outranks one before it" with scenarios {
+  with_mixed_volume(() => {
+    expect run_command("search --limit 1 j.idx 't + 1' --limit 2") == CommandResult {
+      stdout: "Means, formula 3: (u + 1)/(u + 1) = 1\n  part: u + 1\n"
+        + "Signs, formula 3: (v + 1)/(w + 1)\n  part: v + 1\n",
+      stderr: "3 matches: 0 whole, 3 inside larger formulas (2 shown)\n",
+    }
+  })
+}
+
+test "a query that starts with -n sets no limit" with scenarios {
+  with_mixed_volume(() => {
+    expect run_command("search j.idx '-n + 1'") == CommandResult {
+      stdout: "Signs, formula 1: -k + 1\n  whole formula\n",
+      stderr: "1 match: 1 whole, 0 inside larger formulas\n",
+    }
+  })
+}
+
+test "--any-order tells a term that's used again from one that isn't" with scenarios {
+  with_mixed_volume(() => {
+    expect run_command("search j.idx '(a + b + c)/(a b)' --any-order") == CommandResult {
+      stdout: "Means, formula 1: (x + y + z)/(z*x)\n  whole formula\n",
+      stderr: "1 match: 1 whole, 0 inside larger formulas\n",
+    }
+  })
+}
+
+test "--any-order finds a blank that's both a term and a factor" with scenarios {
+  with_mixed_volume(() => {
+    expect run_command("search j.idx '?a + 2 ?a' --any-order") == CommandResult {
+      stdout: """
+        Doubles, formula 1: x + 2*(y + x) + y
+          whole formula
+            ?a := x + y
+        Doubles, formula 2: m*n + n*2*m
+          whole formula
+            ?a := m*n
+
+        """,
+      stderr: "2 matches: 2 whole, 0 inside larger formulas\n",
+    }
+  })
+}
+
+test "an index that's cut short after its magic is damaged, with both options too" with scenarios {
+  with_tool(() => {
+    scenarios.write_file("cut.idx", "SHAPES\n2cut")
+    expect run_command("search cut.idx x --any-order --newest-first")
+      == refusal("cut.idx is damaged, so build it again")
+  })
+}
+
+test "a journal isn't replaced by its own index" with scenarios {
+  with_mixed_volume(() => {
+    expect run_command("index j.txt -o j.txt") == refusal("--out is one of the journal files")
+    expect scenarios.read_file("j.txt") == mixed_volume
+  })
+}
+
 test "finding nothing exits with 1" with scenarios {
   with_tool(() => {
     nothing = CommandResult { exit_code: 1, stderr: "no matches\n" }
