@@ -4,13 +4,21 @@
 // A blank that's an item of a sum or a product is never tried with each set of items. It takes
 // those of its value as soon as another use has fixed that, and otherwise gets what the steps leave
 // over.
+//
+// The planner walks the query from the top down, and writes the steps. Three modules advise it, and
+// their advice changes how long a search takes, but never what matches:
+//
+//   survey.stet  has the facts about each part that hold from the start. The other two read it
+//   agenda.stet  picks the next operand to place, wherever there's a choice
+//   twins.stet   then says which others could change places with that one, with symmetry.stet's help
 import ../node { first_term }
 import ../pattern { Pattern }
 import ./agenda { Agenda }
 import ./flat
-import ./layout { Layout, Part, has_items, is_unordered }
+import ./layout { Part, is_unordered }
 import ./portions { Puzzle }
-import ./ranking { Ranking, Twins }
+import ./survey { Survey }
+import ./twins { TwinFinder, Twins }
 
 // What one of the query's parts asks for.
 pub data Want {
@@ -20,9 +28,9 @@ pub data Want {
   arity: u32,
   size: u32,
   marks: u64,
-  source: u32,                   // for a name, the use that the steps come to first
-  has_blank_item: Bool = false,  // so it may have more items than the query does
-  twins: Twins,
+  source: u32,              // for a name, the use that the steps come to first
+  has_blank_item: Bool,     // so it may have more items than the query does
+  twins: Twins = Twins {},  // if a step chooses or guesses what it lies over
 }
 
 // Whether it may lie over a part that has this head.
@@ -65,37 +73,9 @@ pub type Plan {
 
 pub fn Plan.new(pattern: read Pattern) -> Plan {
   tokens = flat.of_query(pattern)
-  var shape = Layout.new(), wants = List<Want>(), blanks = List<(u32, Text)>(), seen = Set<u32>()
-  shape.load(tokens) catch _ { panic("a query is one whole expression") }
-  var needs_no_guess = Set<u32>()
-  ranked = Ranking.new(tokens)
-  for at, part in shape.parts {
-    Part { head, parent, is_second, arity, size, marks, .. } = part
-    wants.push(Want {
-      head,
-      parent,
-      is_second,
-      arity,
-      size,
-      marks,
-      source: u32(at),
-      twins: ranked.twins[at],
-    })
-
-    if not flat.is_blank(head) { continue }
-    if shape.is_blank_item(u32(at)) {
-      wants[parent].has_blank_item = true
-    } else {
-      needs_no_guess.add(head)
-    }
-
-    if seen.add(head) and pattern.query[flat.number_of_blank(head)] is :blank(name) {
-      blanks.push((u32(at), name))
-    }
-  }
-
-  var planner = Planner { wants, agenda: Agenda.new(tokens, shape, ranked), needs_no_guess }
-  planner.add_steps(shape, ranked)
+  query = Survey.new(tokens)
+  var planner = Planner.new(query)
+  planner.add_steps()
   var open = planner.waiting.values()
   open.sort_by(uses => uses.min() else 0)
   last = tie_of(planner.wants, open)
@@ -109,13 +89,27 @@ pub fn Plan.new(pattern: read Pattern) -> Plan {
     simple,
     heads: layout.heads_in(tokens),
     tokens,
-    blanks,
+    blanks: blanks_of(pattern, query.shape.parts),
   }
 }
 
+fn blanks_of(pattern: Pattern, parts: [Part]) -> List<(u32, Text)> {
+  var blanks = List<(u32, Text)>(), seen = Set<u32>()
+  for at, part in parts {
+    if not flat.is_blank(part.head) or not seen.add(part.head) { continue }
+    if pattern.query[flat.number_of_blank(part.head)] is :blank(name) {
+      blanks.push((u32(at), name))
+    }
+  }
+
+  blanks
+}
+
 type Planner {
-  wants: List<Want>,
+  query: read Survey,
   agenda: Agenda,
+  twin_finder: TwinFinder,
+  wants: List<Want>,
   needs_no_guess: Set<u32>,  // the blanks that some step is sure to give a value
   steps: List<Step> = [],
   ties: List<Tie> = [],
@@ -132,40 +126,60 @@ type Planner {
 // How many of a part's items have no step yet.
 data Missing { blanks: Int, others: Int }
 
+fn Planner.new(query: read Survey) -> Planner {
+  var wants = List<Want>(), needs_no_guess = Set<u32>()
+  for at, part in query.shape.parts {
+    Part { head, parent, is_second, arity, size, marks, .. } = part
+    has_blank_item = query.has_blank_item[at]
+    wants.push(Want {
+      head,
+      parent,
+      is_second,
+      arity,
+      size,
+      marks,
+      source: u32(at),
+      has_blank_item,
+    })
+
+    if flat.is_blank(head) and not query.shape.is_blank_item(u32(at)) { needs_no_guess.add(head) }
+  }
+
+  (agenda, twin_finder) = (Agenda.new(query), TwinFinder.new(query))
+  Planner { query, agenda, twin_finder, wants, needs_no_guess }
+}
+
 // A step that leaves no choice comes as early as it can, since it may save some.
-fn Planner.add_steps(edit self, shape: Layout, ranked: Ranking) {
+fn Planner.add_steps(edit self) {
   var forced: List<u32> = [0]
   loop {
     if forced.pop() is some(at) {
       @steps.push(:place(at))
-      @enter(shape, ranked, at, edit forced)
+      @enter(at, edit forced)
       continue
     }
 
     at = @agenda.next() else return
     @add_early_tie()
-    if @agenda.twins_of(at) is some(twins) {
-      @wants[at].twins.later = twins.size
-      for twin in twins { @wants[twin].twins.previous = at }
-    }
-
-    if shape.is_blank_item(at) {
+    @wants[at].twins = @twin_finder.twins_of(at, @agenda)
+    if @query.shape.is_blank_item(at) {
       @steps.push(:guess(at, @waiting_use(at, layout.sum) else panic("it's why it's guessed")))
     } else {
       @steps.push(:choose(at))
       @note_placed(@wants[at].parent, 1)
     }
 
-    @enter(shape, ranked, at, edit forced)
+    @enter(at, edit forced)
   }
 }
 
 // Goes on from a part that has just been placed.
-fn Planner.enter(edit self, shape: Layout, ranked: Ranking, at: u32, edit forced: List<u32>) {
+fn Planner.enter(edit self, at: u32, edit forced: List<u32>) {
   @agenda.place(at)
   head = @wants[at].head
   if head >= first_term { @add_use(at) }
 
+  shape = @query.shape
   var operands = List<u32>(), blanks = List<u32>()
   shape.each_operand(at, operand => {
     if shape.is_blank_item(operand) { blanks.push(operand) } else { operands.push(operand) }
@@ -179,9 +193,10 @@ fn Planner.enter(edit self, shape: Layout, ranked: Ranking, at: u32, edit forced
   for blank in blanks { @add_item(blank) }
   @note_placed(at, 0)
 
-  ranked.sort(edit operands)
+  // Each set of copies is counted before any choice. The first is about to be chosen anyway.
+  @agenda.sort(edit operands)
   for operand in operands {
-    if operand != operands[0] and @wants[operand].twins.previous is none {
+    if operand != operands[0] and @query.copies[operand].previous is none {
       @steps.push(:count(operand))
     }
   }

@@ -1,32 +1,30 @@
-// Finds operands of a query that could change places if its names did too, such as the first two of
-// `(a + b + c)/(a b c)`. Any match then gives another, so only one of their orders has to be tried.
+// Checks, for twins.stet, whether two operands of a query could change places if its names did too,
+// as the first two of `(a + b + c)/(a b c)` could.
 //
 // Hashes propose a renaming, and an exact check decides. Missing one only makes a search slower.
 import ../node { first_term }
 import ../numbering { hash }
 import ./flat
 import ./layout { Layout, is_unordered }
-import ./ranking
+import ./survey { Survey }
 
 // After going over so many parts it stops looking, so that a huge query isn't slow to plan.
 const most_effort = 1 << 21
 
 pub type Symmetry {
-  tokens: List<u32>,      // the query's, with all the names that it uses once made the same
-  shape: Layout,          // of those
+  tokens: [u32],          // the query's, with all the names that it uses once made the same
+  shape: read Layout,     // of those
   leaves: Map<u32, u32>,  // each name's or constant's class
   effort: Int = 0,
 }
 
-pub fn Symmetry.new(query: [u32]) -> Symmetry {
-  tokens = ranking.without_own_names(query)
-  shape = ranking.classified(tokens)
+pub fn Symmetry.new(query: read Survey) -> Symmetry {
   var leaves = Map<u32, u32>()
-  for at, part in shape.parts {
-    if part.head >= first_term { leaves[part.head] = shape.classes[at] }
+  for at, part in query.blurred.parts {
+    if part.head >= first_term { leaves[part.head] = query.blurred.classes[at] }
   }
 
-  Symmetry { tokens, shape, leaves }
+  Symmetry { tokens: query.blurred_tokens, shape: query.blurred, leaves }
 }
 
 // It's true only if some renaming turns one operand into the other, and leaves every part that has
@@ -41,7 +39,7 @@ pub fn Symmetry.are_twins(edit self, one: u32, other: u32, is_placed: [Bool]) ->
   count = @shape.parts.size
   @effort += 4 * count
   renamed = @tokens.map(token => renaming.get(token) else token)
-  both = ranking.classified([layout.comma] + @tokens + renamed)
+  both = survey.classified([layout.comma] + @tokens + renamed)
   (before, after) = (both.classes[1..=count], both.classes[1 + count..])
   for at in 0..count {
     if is_placed[at] and before[at] != after[at] { return false }
@@ -52,7 +50,7 @@ pub fn Symmetry.are_twins(edit self, one: u32, other: u32, is_placed: [Bool]) ->
 
 // Repeated variables are one kind, and repeated blanks another. Nothing else can be renamed.
 fn Symmetry.kind_of(self, token: u32) -> u64 {
-  general = ranking.unnamed(@tokens, token)
+  general = survey.unnamed(@tokens, token)
   2 * u64(general) + u64(Int(token == general))
 }
 

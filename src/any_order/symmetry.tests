@@ -6,7 +6,8 @@ import ../pattern
 fn twins_of_first(query: Str) -> Text {
   symbols = parser.parse_query(query)
   compiled = pattern.compile(symbols, ["1", "2"]) else panic("those are the tests' constants")
-  var symmetry = Symmetry.new(flat.of_query(compiled)), terms = List<u32>(), twins = List<Text>()
+  surveyed = Survey.new(flat.of_query(compiled))
+  var symmetry = Symmetry.new(surveyed), terms = List<u32>(), twins = List<Text>()
   sum = symmetry.shape.parts.find_where(part => part.head == layout.sum) else panic("it has one")
   is_placed = List.filled_by(symmetry.shape.parts.size, at => at <= sum)
   symmetry.shape.each_operand(u32(sum), term => terms.push(term))
