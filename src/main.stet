@@ -9,22 +9,20 @@ import ./chunk
 import ./index { Built }
 import ./journal
 import ./notation { Symbol }
+import ./options { Options }
 import ./packed
 import ./parser
 import ./pattern
 import ./plain/index as plain_index
 import ./plain/report as plain_report
-import ./plain/search as plain_search
 import ./reading
-import ./recency { Direction }
 import ./report { Counts }
-import ./request
-import ./search { Order }
+import ./request { Flags, Request }
+import ./search
 import ./source { Source }
 
 const nothing_found: u8 = 1
 const failed: u8 = 2
-const no_limit: Size = 1 << 56
 const most_open_files = 128  // journals after these are read into memory
 const closed_pipe: u8 = 141  // what a shell reports for a program that SIGPIPE ends
 
@@ -36,8 +34,8 @@ claim never uses files except [files.read, save]
 
 // Finds a journal's formulas by their shape, whatever letters they use.
 type Command =
-  | index(journals: Journals, IndexOptions)                  // build an index of some journal files
-  | search(index: cli.File, query: cli.Rest, SearchOptions)  // find a shape, such as '?a^2 + x'
+  | index(journals: Journals, IndexOptions)          // build an index of some journal files
+  | search(index: cli.File, query: cli.Rest, Flags)  // find a shape, such as '?a^2 + x'
 
 type Journals = List<cli.File> where it.size > 0
 
@@ -45,35 +43,16 @@ data IndexOptions {
   out: cli.File,  // where to save the index
 }
 
-// Those that come before the index. request.stet reads the rest.
-data SearchOptions {
-  limit: Size?,        // show only the first N matches
-  any_order: Bool,     // find sums, products and relations in any order
-  newest_first: Bool,  // show later articles first, with whole formulas still before parts
-}
-
 Command is cli.Cli
 IndexOptions is cli.Cli { out as "-o --out INDEX" }
-
-SearchOptions is cli.Cli {
-  limit as "-n --limit N", any_order as "--any-order", newest_first as "--newest-first"
-}
 
 fn main() -> u8 {
   command = cli.read<Command>("shapes") catch e { return cli.report(e) }
   match command {
     :index(journals, options) => run_index(journals, options.out.path(), options.out.text())
-    :search(file, rest, options) => {
-      asked = request.parse(rest.texts()) catch e { return cli.report(e) }
-      order: Order = if asked.any_order or options.any_order { :any_order } else { :as_written }
-      direction: Direction = if asked.newest_first or options.newest_first {
-        :newest_first
-      } else {
-        :oldest_first
-      }
-
-      limit = asked.limit else options.limit else no_limit
-      search_index(file, asked.query.text(), limit, order, direction)
+    :search(file, rest, flags) => {
+      asked = request.read(flags, rest.texts()) catch e { return cli.report(e) }
+      search_index(file, asked)
     }
   }
 }
@@ -266,12 +245,12 @@ fn save(built: Built, out: Path) -> u8 {
 // Tells a failure to write the matches from a failure to read the index.
 data LostOutput { error: io.Error }
 
-fn search_index(file: cli.File, query: Str, limit: Size, order: Order, direction: Direction) -> u8 {
-  symbols = parser.parse_query(query) catch e {
+fn search_index(file: cli.File, asked: Request) -> u8 {
+  symbols = parser.parse_query(asked.query) catch e {
     return complain("column {e.column} of the query: {e.message}")
   }
 
-  counts = print_matches(file.path(), symbols, limit, order, direction) catch e {
+  counts = print_matches(file.path(), symbols, asked.options) catch e {
     return match e {
       plain_index.NotAnIndex(_) =>
         complain("{file.text()} isn't an index that this version can read")
@@ -282,54 +261,41 @@ fn search_index(file: cli.File, query: Str, limit: Size, order: Order, direction
   }
 
   // The summary goes to standard error, so that standard output has only matches.
-  io.print_error(report.summary(counts, limit))
+  io.print_error(report.summary(counts, asked.options.limit))
   if counts == Counts {} { nothing_found } else { 0 }
 }
 
-fn print_matches(
-  path: Path,
-  symbols: [Symbol],
-  limit: Size,
-  order: Order,
-  direction: Direction,
-) -> Counts {
+fn print_matches(path: Path, symbols: [Symbol], options: Options) -> Counts {
   var file = source.open(path)
   if file.starts_with(index.magic) {
     if file.size() <= source.usual_largest_held { cores.at_most(1) }
-    return search.run(file, symbols, limit, text => print(text), order: order, direction: direction)
+    return search.run(file, symbols, options, text => print(text))
   }
 
   if not file.starts_with(plain_index.magic) { fail plain_index.NotAnIndex {} }
   file.hold(path)
-  print_plain_matches(file.held_bytes(), symbols, limit, order, direction)
+  print_plain_matches(file.held_bytes(), symbols, options)
 }
 
 fn print(text: [u8]) {
   io.write_stdout(text) catch error { fail LostOutput { error } }
 }
 
-fn print_plain_matches(
-  saved: [u8],
-  symbols: [Symbol],
-  limit: Size,
-  order: Order,
-  direction: Direction,
-) -> Counts {
+fn print_plain_matches(saved: [u8], symbols: [Symbol], options: Options) -> Counts {
   opened = plain_index.open(saved)
   query = pattern.compile(symbols, opened.names) else return Counts {}
-  if order is :any_order {
-    return plain_any_order.run(opened, query, limit, text => print(text), direction: direction)
+  if options.order is :any_order {
+    return plain_any_order.run(opened, query, options, text => print(text))
   }
 
-  found = plain_search.find(opened, query, direction)
-  io.with_stdout(
-    add => plain_report.write(opened, query, found.first_items(limit), add)
-  ) catch io.Error(error) {
+  var counts = Counts {}
+  io.with_stdout(add => {
+    counts = plain_report.run(opened, query, options, add)
+  }) catch io.Error(error) {
     fail LostOutput { error }
   }
 
-  wholes = found.count(use => use.is_whole())
-  Counts { wholes, parts: found.size - wholes }
+  counts
 }
 
 fn report_lost_output(error: io.Error, message: Str) -> u8 {

@@ -4,6 +4,8 @@ import crc
 import file_details
 import system { FakeDisk }
 import server/scenarios { CommandResult, check_all_or_nothing, check_concurrent, run_command }
+import ./options { Order }
+import ./recency { Direction }
 
 const first_volume = """
   # Volume 1
@@ -893,13 +895,8 @@ test "a large file that isn't an index is refused by its first bytes"
   start = each("", "[Title]\nx\n", "SHAPES\n3")
   io.save("other", "{start}{" ".repeat(2 * source.usual_largest_held)}")
   symbols = parser.parse_query("x")
-  expect print_matches(
-    "other",
-    symbols,
-    no_limit,
-    each(Order.all),
-    :oldest_first,
-  ) fails plain_index.NotAnIndex {}
+  options = Options { order: each(Order.all) }
+  expect print_matches("other", symbols, options) fails plain_index.NotAnIndex {}
   expect Fs.read never called
 }
 
@@ -983,23 +980,22 @@ test "a changed plain index with a correct checksum never panics or hangs" {
   expect journal.add_to(edit builder, "{first_volume}\n{second_volume}").is_empty()
   saved = builder.finish()
   symbols = parser.parse_query(each("?a", "?a + ?a", "?f(x)^2 + ?g(x)^2", "x^2 + y^2"))
-  (order, direction) = (each(Order.all), each(Direction.all))
+  options = Options { order: each(Order.all), direction: each(Direction.all) }
   for at in 0..saved.size - 4 {
     for byte in [u8(0), 1, 2, 32, 0x7f, 0xff, saved[at] +% 1, saved[at] -% 1] {
       var file = copy saved[..saved.size - 4]
       file[at] = byte
       file.put_le32(crc.crc32c(0, file))
-      search_quietly(file, symbols, order, direction) catch _ {}
+      search_quietly(file, symbols, options) catch _ {}
     }
   }
 }
 
-fn search_quietly(file: [u8], symbols: [Symbol], order: Order, direction: Direction) {
+fn search_quietly(file: [u8], symbols: [Symbol], options: Options) {
   opened = plain_index.open(file)
   query = pattern.compile(symbols, opened.names) else return
-  match order {
-    :as_written =>
-      plain_report.write(opened, query, plain_search.find(opened, query, direction), _ => {})
-    :any_order => _ = plain_any_order.run(opened, query, no_limit, _ => {}, direction: direction)
+  _ = match options.order {
+    :as_written => plain_report.run(opened, query, options, _ => {})
+    :any_order => plain_any_order.run(opened, query, options, _ => {})
   }
 }

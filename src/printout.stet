@@ -1,13 +1,13 @@
 // Writes a search's batches, as far as its limit.
 import ./candidates { Scope }
-import ./report { Batch }
+import ./report { Batch, Counts }
 
 // Short texts are gathered, to save calls of the system.
 const smallest_write = 1 << 15
 
 pub type Printout {
-  pub readonly room: Size,                  // for how many more matches
-  pub readonly counts: [Size; 2] = [0, 0],  // by scope
+  pub readonly room: Size,  // for how many more matches
+  pub readonly counts: Counts = Counts {},
   waiting: List<u8> = [],
   pub readonly scope: ProofOnly<Scope> = proof_only(:wholes),  // that of the last batch
   written: ProofOnly<List<u8>> = proof_only([]),
@@ -29,12 +29,13 @@ pub fn Printout.add<E>(edit self, batch: Batch, write: fn([u8]) fails E) {
   claim if succeeds { @text() == (old self).text() + batch.text_of_first(count) }
 
   // Its matches are counted in its own scope, even past the limit.
-  claim every at, total in @counts {
-    total == (old @counts)[at] + if at == Int(batch.scope) { batch.count } else { 0 }
+  claim every scope in [Scope.wholes, :parts] {
+    @counts.of(scope)
+      == (old @counts).of(scope) + if scope == batch.scope { batch.count } else { 0 }
   }
 
   @scope = proof_only(batch.scope)
-  @counts[Int(batch.scope)] += batch.count
+  @counts.add(batch.scope, batch.count)
   shown = min(batch.ends.size, @room)
   @room -= shown
   text = batch.text_of_first(shown)

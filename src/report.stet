@@ -244,6 +244,20 @@ fn load(edit into: Formula, bytes: [u8], context: Context) {
 
 pub data Counts { wholes: Size = 0, parts: Size = 0 }
 
+pub fn Counts.of(self, scope: Scope) -> Size {
+  match scope {
+    :wholes => @wholes
+    :parts => @parts
+  }
+}
+
+pub fn Counts.add(edit self, scope: Scope, count: Size) {
+  match scope {
+    :wholes => @wholes += count
+    :parts => @parts += count
+  }
+}
+
 pub fn summary(counts: Counts, limit: Size) -> Text {
   total = counts.wholes + counts.parts
   if total == 0 { return "no matches" }

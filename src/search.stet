@@ -12,11 +12,12 @@ import ./any_order/report as any_order
 import ./candidates { Candidates, Offer, Scope }
 import ./index { Contents, Page }
 import ./notation { Symbol }
+import ./options { Options }
 import ./packed { Damaged }
 import ./pattern { Pattern }
 import ./printout { Printout }
 import ./query { Query }
-import ./recency { Direction, Stretch }
+import ./recency { Stretch }
 import ./report { Batch, Context, Counts, Cursor }
 import ./source { Source }
 import ./store { Formulas, Position, Terms }
@@ -28,18 +29,14 @@ pub data Budgets {
   common_terms: Size = 1 << 15,  // how many are worked out ahead, if there are as many candidates
 }
 
-pub type Order = as_written | any_order
-
-// Passes `write` the text of the first `limit` matches, and returns how many there are in all. The
-// file has to start with the index's magic.
+// Passes `write` the text of the matches within the limit, and returns how many there are in all.
+// The file has to start with the index's magic.
 pub fn run<E: Copy>(
   file: Source,
   symbols: [Symbol],
-  limit: Size,
+  options: Options,
   write: concurrent fn([u8]) fails E,
   budgets: Budgets = Budgets {},
-  order: Order = :as_written,
-  direction: Direction = :oldest_first,
 ) -> Counts {
   contents = open(file)
   compiled = pattern.compile(symbols, contents.names.constants) else {
@@ -47,50 +44,51 @@ pub fn run<E: Copy>(
     return Counts {}
   }
 
-  if order is :any_order {
-    return run_in_any_order(file, contents, compiled, limit, write, budgets, direction)
+  job = Search { file, contents, options, budgets }
+  match options.order {
+    :as_written => job.run_as_written(compiled, write)
+    :any_order => job.run_in_any_order(compiled, write)
   }
+}
 
+type Search { file: read Source, contents: read Contents, options: Options, budgets: Budgets }
+
+fn Search.run_as_written<E: Copy>(
+  self,
+  compiled: Pattern,
+  write: concurrent fn([u8]) fails E,
+) -> Counts {
   shape = Query.new(compiled)
 
   // The tree can cut its candidates down to the oldest few, but not to the newest.
-  tree_limit = if direction is :oldest_first { limit } else { contents.formula_count }
-  (wanted, term_pages) = read_tree(file, contents, shape, tree_limit)
-  common_terms = min(wanted.sum(scoped => scoped.count()), budgets.common_terms)
-  context =
-    Context.new(contents, Terms { pages: term_pages, bits: contents.bits }, shape, common_terms)
-  method = Method.as_written(Proposed { wanted, context })
-  job = Search { file, contents, method, limit, budgets, direction }
-  seen = job.show(job.first_batches(), write)
-
-  // If the key settles it then the tree has counted the matches, and not all were looked at.
-  [wholes, parts] = if shape.is_settled_by_key() {
-    [wanted[0].parts, wanted[1].parts]
-  } else {
-    seen
+  tree_limit = match @options.direction {
+    :oldest_first => @options.limit
+    :newest_first => @contents.formula_count
   }
 
-  Counts { wholes, parts }
+  (wanted, pages) = read_tree(@file, @contents, shape, tree_limit)
+  common_terms = min(wanted.sum(scoped => scoped.count()), @budgets.common_terms)
+  context = Context.new(@contents, Terms { pages, bits: @contents.bits }, shape, common_terms)
+  method = Method.as_written(Proposed { wanted, context })
+  seen = @show(method, @first_batches(method), write)
+  if not shape.is_settled_by_key() { return seen }
+
+  // The tree has counted the matches, and not all were looked at.
+  Counts { wholes: wanted[Int(Scope.wholes)].parts, parts: wanted[Int(Scope.parts)].parts }
 }
 
-fn run_in_any_order<E: Copy>(
-  file: Source,
-  contents: Contents,
+fn Search.run_in_any_order<E: Copy>(
+  self,
   compiled: Pattern,
-  limit: Size,
   write: concurrent fn([u8]) fails E,
-  budgets: Budgets,
-  direction: Direction,
 ) -> Counts {
-  check_each(file, contents.tree)
-  term_pages = cores.map(contents.terms, page => read(file, page))
-  terms = Terms { pages: term_pages, bits: contents.bits }
+  check_each(@file, @contents.tree)
+  pages = cores.map(@contents.terms, page => read(@file, page))
   steps = Plan.new(compiled)
-  alphabet = Alphabet.new(contents.names)
-  context = any_order.Context { plan: steps, font: alphabet.font(budgets.common_terms) }
-  job = Search { file, contents, method: :any_order(terms, context), limit, budgets, direction }
-  [wholes, parts] = job.show(job.first_batches(), write)
-  Counts { wholes, parts }
+  alphabet = Alphabet.new(@contents.names)
+  context = any_order.Context { plan: steps, font: alphabet.font(@budgets.common_terms) }
+  method = Method.any_order(Terms { pages, bits: @contents.bits }, context)
+  @show(method, @first_batches(method), write)
 }
 
 fn open(file: Source) -> Contents {
@@ -168,20 +166,11 @@ fn read_tree(
   (wanted, term_pages)
 }
 
-type Search {
-  file: read Source,
-  contents: read Contents,
-  method: Method,
-  limit: Size,
-  budgets: Budgets,
-  direction: Direction,
-}
-
 // How the matches among a page's formulas are found.
 type Method = as_written(Proposed) | any_order(Terms, read any_order.Context)
 
 type Proposed { wanted: [Candidates], context: read Context }
-  where wanted.size == 2 and wanted[0].scope is :wholes and wanted[1].scope is :parts
+  where wanted.size == 2 and Scope.all.all(scope => wanted[Int(scope)].scope == scope)
 
 // Lists those of a page's formulas that may have a match, in the journal's order.
 fn Method.positions_in(self, page: Page, scope: Scope) -> List<Position> {
@@ -244,10 +233,10 @@ fn Method.scan(
 // The formulas to go through in a page, for one scope.
 type Route { positions: List<Position>, stretches: List<Stretch> = [] }
 
-fn Search.route(self, page: Page, bytes: [u8], scope: Scope) -> Route {
-  var positions = @method.positions_in(page, scope)
+fn Search.route(self, method: Method, page: Page, bytes: [u8], scope: Scope) -> Route {
+  var positions = method.positions_in(page, scope)
   if positions.is_empty() { return Route { positions } }
-  match @direction {
+  match @options.direction {
     :oldest_first => Route {
       stretches: [Stretch { start: 0, end: positions.size, rank: 0 }],
       positions,
@@ -267,7 +256,7 @@ type Opening { page: Page, stretch: Stretch, batch: Batch }
 
 // Checks each page of formulas, and returns the stretches that have matches, in the order that
 // they're shown.
-fn Search.first_batches(self) -> List<Opening> {
+fn Search.first_batches(self, method: Method) -> List<Opening> {
   claim if succeeds { has_wholes_first(result) }
 
   by_job = cores.map(@contents.formulas.chunks(pages_per_job).list(), pages => {
@@ -276,11 +265,17 @@ fn Search.first_batches(self) -> List<Opening> {
       @file,
       pages,
       (page, bytes) => for scope in Scope.all {
-        route = @route(page, bytes, scope)
+        route = @route(method, page, bytes, scope)
         for stretch in route.stretches {
           positions = route.positions[stretch.start..stretch.end]
-          batch =
-            @method.scan(bytes, positions, scope, Cursor { formula: 0 }, @limit, @budgets.first)
+          batch = method.scan(
+            bytes,
+            positions,
+            scope,
+            Cursor { formula: 0 },
+            @options.limit,
+            @budgets.first,
+          )
           if batch.count > 0 { openings.push(Opening { page, stretch, batch }) }
         }
       },
@@ -319,22 +314,25 @@ fn in_order(take openings: List<Opening>) -> List<Opening> {
 // Writes each stretch's first batch and the rest of its matches. Returns how many each scope has.
 fn Search.show<E: Copy>(
   self,
+  method: Method,
   take openings: List<Opening>,
   write: concurrent fn([u8]) fails E,
-) -> [Size; 2] {
+) -> Counts {
   proved require has_wholes_first(openings)
 
-  var showing = Showing { openings, printout: Printout.new(@limit) }
+  var showing = Showing { openings, printout: Printout.new(@options.limit) }
   rests = showing.openings.map(opening => rest_of(opening.page, opening.stretch, opening.batch))
   if rests.all(rest => rest.start is none) {
-    for rest in rests { showing.add_stretch(self, Batch.new(rest.scope), write) }
+    for rest in rests {
+      showing.add_stretch(self, method, Batch.new(rest.scope), write)
+    }
   } else {
     showing = cores.fold(
       rests,
       :in_order,
       showing,
-      rest => @next_batch(rest, @limit),
-      (edit so_far, take second) => so_far.add_stretch(self, second, write),
+      rest => @next_batch(method, rest, @options.limit),
+      (edit so_far, take second) => so_far.add_stretch(self, method, second, write),
     )
   }
 
@@ -351,7 +349,13 @@ type Showing { openings: List<Opening>, done: Size = 0, printout: Printout }
   }
 
 // Writes all of the next stretch's matches, given its second batch.
-fn Showing.add_stretch<E>(edit self, job: Search, take second: Batch, write: fn([u8]) fails E) {
+fn Showing.add_stretch<E>(
+  edit self,
+  job: Search,
+  method: Method,
+  take second: Batch,
+  write: fn([u8]) fails E,
+) {
   require @openings.get(@done)?.batch.scope == second.scope
 
   @done += 1
@@ -361,7 +365,7 @@ fn Showing.add_stretch<E>(edit self, job: Search, take second: Batch, write: fn(
   loop {
     @printout.add(batch, write)
     if batch.rest is none { return }
-    batch = job.next_batch(rest_of(page, stretch, batch), @printout.room)
+    batch = job.next_batch(method, rest_of(page, stretch, batch), @printout.room)
   }
 }
 
@@ -372,12 +376,12 @@ fn rest_of(page: Page, stretch: Stretch, batch: Batch) -> Rest {
   Rest { page, stretch, scope: batch.scope, start: batch.rest }
 }
 
-fn Search.next_batch(self, rest: Rest, limit: Size) -> Batch {
+fn Search.next_batch(self, method: Method, rest: Rest, limit: Size) -> Batch {
   claim if succeeds { result.scope == rest.scope }
 
   start = rest.start else return Batch.new(rest.scope)
   bytes = read(@file, rest.page)
-  route = @route(rest.page, bytes, rest.scope)
+  route = @route(method, rest.page, bytes, rest.scope)
   positions = route.positions[rest.stretch.start..rest.stretch.end]
-  @method.scan(bytes, positions, rest.scope, start, limit, @budgets.later)
+  method.scan(bytes, positions, rest.scope, start, limit, @budgets.later)
 }

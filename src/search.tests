@@ -10,10 +10,11 @@ import ./fixtures
 import ./index { Sizes }
 import ./journal
 import ./model { Edit, Sketch, Spelling, Tree }
+import ./options { Order, no_limit }
 import ./parser
 import ./plain/index as plain_index
 import ./plain/report as plain_report
-import ./plain/search as plain_search
+import ./recency { Direction }
 
 with Fs, Disk, FileInfo, FileControl = FakeDisk.new()
 
@@ -25,20 +26,17 @@ fn Written.add(edit self, text: [u8]) { @bytes.extend(text) }
 
 fn Written.text(self) -> Text { @bytes.utf8_lossy() }
 
-const no_limit: Size = 1 << 40
+const in_any_order = Options { order: :any_order }
 
 fn answer(
   file: [u8],
   text: Str,
-  limit: Size = no_limit,
+  options: Options = Options {},
   budgets: Budgets = Budgets {},
-  order: Order = :as_written,
-  direction: Direction = :oldest_first,
 ) -> (Text, Counts) {
   symbols = parser.parse_query(text)
   with Screen = Written {} {
-    counts =
-      run(:held(copy file), symbols, limit, bytes => Screen.add(bytes), budgets, order, direction)
+    counts = run(:held(copy file), symbols, options, bytes => Screen.add(bytes), budgets)
     (Screen.text(), counts)
   }
 }
@@ -49,20 +47,25 @@ fn plain_file(text: Str) -> List<u8> {
   builder.finish()
 }
 
+// The same from an index in the first format. In any order, each job has three formulas.
 fn plain_answer(
   file: [u8],
   text: Str,
-  limit: Size = no_limit,
-  direction: Direction = :oldest_first,
+  options: Options = Options {},
+  budgets: Budgets = Budgets {},
 ) -> (Text, Counts) {
   opened = plain_index.open(file)
   symbols = parser.parse_query(text)
   compiled = pattern.compile(symbols, opened.names) else return ("", Counts {})
-  found = plain_search.find(opened, compiled, direction)
-  var out = List<u8>()
-  plain_report.write(opened, compiled, found.first_items(limit), bytes => out.extend(bytes))
-  wholes = found.count(use => use.is_whole())
-  (out.utf8_lossy(), Counts { wholes, parts: found.size - wholes })
+  with Screen = Written {} {
+    counts = match options.order {
+      :as_written => plain_report.run(opened, compiled, options, bytes => Screen.add(bytes))
+      :any_order =>
+        plain_any_order.run(opened, compiled, options, bytes => Screen.add(bytes), budgets, 3)
+    }
+
+    (Screen.text(), counts)
+  }
 }
 
 const tiny_sizes = Sizes { bucket: 2, common_terms: 23, page_postings: 3, page_formulas: 2 }
@@ -95,7 +98,9 @@ test "a search writes what the plain one does, however the work is cut up" (
   budgets = if is_cut_small { Budgets { first: 0, later: 40, common_terms: 2 } } else { Budgets {} }
   for part in case.query().parts().first_items(3) {
     for limit in [no_limit, Int(case.way % 5)] {
-      expect answer(file, part.text(), limit, budgets) == plain_answer(plain, part.text(), limit)
+      options = Options { limit }
+      expect answer(file, part.text(), options, budgets)
+        == plain_answer(plain, part.text(), options)
     }
   }
 }
@@ -105,14 +110,14 @@ test "whole formulas come first, when long and short batches are mixed" {
   text = "[Short]\n-x\ny\n[{"Long".repeat(9000)}]\nx + y\nx\n[Last]\nz\nz!"
   budgets = each(Budgets {}, Budgets { first: 1 << 20 })
   limit = each(no_limit, 2, 5)
-  (written, counts) = answer(file_of(text, is_cut_small: true), "t", limit, budgets)
+  (written, counts) = answer(file_of(text, is_cut_small: true), "t", Options { limit }, budgets)
   expected: List<Str> = [
     "  whole formula", "  whole formula", "  whole formula",
     "  part: x", "  part: x", "  part: y", "  part: z",
   ]
 
   expect written.lines().filter(line => line.starts_with(" ")) == expected.first_items(limit)
-  expect (written, counts) == plain_answer(plain_file(text), "t", limit)
+  expect (written, counts) == plain_answer(plain_file(text), "t", Options { limit })
 }
 
 const sample: [u8] = embed "../sample/journal.txt"
@@ -199,8 +204,9 @@ test "every small query, on every small formula" {
   set_time_limit(120s)
   text = journal_of(sums_of(["x", "y", "2"], 2))
   (file, plain) = (file_of(text), plain_file(text))
+  options = Options { limit: 3 }
   for small in sums_of(["x", "y", "?a", "?b"], 2) {
-    expect answer(file, small.text(), 3) == plain_answer(plain, small.text(), 3)
+    expect answer(file, small.text(), options) == plain_answer(plain, small.text(), options)
   }
 }
 
@@ -235,9 +241,9 @@ test "generated journals and queries" (is_cut_small: Bool) {
   (file, plain) = (file_of(text, is_cut_small), plain_file(text))
   for _ in 0..10 {
     asked = any_expression(Sim.below(4), ["x", "y", "?a", "?a", "?b", "?c"])
-    limit = sim.one_of([no_limit, 0, 1, 7])
+    options = Options { limit: sim.one_of([no_limit, 0, 1, 7]) }
     budgets = Budgets { first: sim.one_of([0, 100, 8192]), later: sim.one_of([0, 200]) }
-    expect answer(file, asked, limit, budgets) == plain_answer(plain, asked, limit)
+    expect answer(file, asked, options, budgets) == plain_answer(plain, asked, options)
   }
 }
 
@@ -248,32 +254,7 @@ fn any_unordered_case(size: Int = 6) -> (Tree, List<Tree>) {
 }
 
 fn unordered_answer(formulas: [Tree], asked: Tree) -> (Text, Counts) {
-  answer(file_of(journal_of(formulas)), asked.text(), order: :any_order)
-}
-
-// Each job has three formulas.
-fn plain_unordered_answer(
-  file: [u8],
-  text: Str,
-  limit: Size,
-  budgets: Budgets,
-  direction: Direction = :oldest_first,
-) -> (Text, Counts) {
-  opened = plain_index.open(file)
-  symbols = parser.parse_query(text)
-  compiled = pattern.compile(symbols, opened.names) else return ("", Counts {})
-  with Screen = Written {} {
-    counts = plain_any_order.run(
-      opened,
-      compiled,
-      limit,
-      bytes => Screen.add(bytes),
-      budgets,
-      3,
-      direction,
-    )
-    (Screen.text(), counts)
-  }
+  answer(file_of(journal_of(formulas)), asked.text(), in_any_order)
 }
 
 // Keeps the first few matches of an answer, and their headings.
@@ -304,8 +285,9 @@ test "a search in any order agrees with the model, on any index and however it's
   budgets = Budgets { first: 0, later: 40, common_terms: 2 }
   for limit in [no_limit, Sim.below(5)] {
     expected = (first_matches(text, limit), counts)
-    expect answer(file, asked.text(), limit, budgets, :any_order) == expected
-    expect plain_unordered_answer(plain, asked.text(), limit, budgets) == expected
+    options = Options { ..in_any_order, limit }
+    expect answer(file, asked.text(), options, budgets) == expected
+    expect plain_answer(plain, asked.text(), options, budgets) == expected
   }
 }
 
@@ -341,7 +323,7 @@ test "what's found as written is found in any order, and a whole match is the sa
   file = file_of(journal_of([longer, common, unordered.shuffled(common)]))
   for part in common.edited(edits).parts().first_items(4) {
     (text, counts) = answer(file, part.text())
-    more = answer(file, part.text(), order: :any_order).0
+    more = answer(file, part.text(), in_any_order).0
     for (formula, is_whole) in outline_of(text) {
       expect outline_of(more).any(one => one.0 == formula and (one.1 or not is_whole))
     }
@@ -415,31 +397,26 @@ test "newest first changes only the order, and a limit keeps the start of that" 
   file = fixtures.indexed(with_one_title(numbered), sim.one_of([3, 1000]), sizes).pieces.flatten()
   budgets = Budgets { first: sim.one_of([0, 100, 8192]), later: sim.one_of([0, 200]) }
   for order in Order.all {
-    (text, counts) = answer(file_of(numbered), asked, order: order)
+    (text, counts) = answer(file_of(numbered), asked, Options { order })
     reordered = with_one_title(with_newest_first(text))
     for limit in [no_limit, Sim.below(3), Sim.below(counts.wholes + counts.parts + 2)] {
       expected = (first_matches(reordered, limit), counts)
-      expect answer(file, asked, limit, budgets, order, :newest_first) == expected
-      expect expected == match order {
-        :as_written => plain_answer(plain, asked, limit, :newest_first)
-        :any_order => plain_unordered_answer(plain, asked, limit, budgets, :newest_first)
-      }
+      options = Options { limit, order, direction: :newest_first }
+      expect answer(file, asked, options, budgets) == expected
+      expect plain_answer(plain, asked, options, budgets) == expected
     }
   }
 }
 
+fn each_options() -> Options {
+  Options { order: each(Order.all), direction: each(Direction.all) }
+}
+
 // Returns whether it's refused, with nothing written.
-fn is_refused(file: [u8], text: Str, order: Order, direction: Direction) -> Bool {
+fn is_refused(file: [u8], text: Str, options: Options) -> Bool {
   symbols = parser.parse_query(text)
   with Screen = Written {} {
-    _ = run(
-      :held(copy file),
-      symbols,
-      no_limit,
-      bytes => Screen.add(bytes),
-      order: order,
-      direction: direction,
-    ) catch e {
+    _ = run(:held(copy file), symbols, options, bytes => Screen.add(bytes)) catch e {
       return e is Damaged(_) and Screen.text().is_empty()
     }
   }
@@ -450,16 +427,15 @@ fn is_refused(file: [u8], text: Str, order: Order, direction: Direction) -> Bool
 // A change to the magic is caught before a search starts.
 test "an index that's cut short, extended or has any bit flipped is refused, whatever the query" {
   set_time_limit(120s)
-  (text, order) = (each("?a", "x/y", "tan(x)"), each(Order.all))
-  direction = each(Direction.all)
+  (text, options) = (each("?a", "x/y", "tan(x)"), each_options())
   var file = file_of("[Squares]\nx^2 + x^2\n[Roots]\ny\nx^2", is_cut_small: true)
-  expect not is_refused(file, text, order, direction)
-  expect is_refused(file + [0], text, order, direction)
+  expect not is_refused(file, text, options)
+  expect is_refused(file + [0], text, options)
   for at in index.magic.size..file.size {
-    expect is_refused(file[..at], text, order, direction)
+    expect is_refused(file[..at], text, options)
     for bit in 0..8 {
       file[at] ^= u8(1) << bit
-      expect is_refused(file, text, order, direction)
+      expect is_refused(file, text, options)
       file[at] ^= u8(1) << bit
     }
   }
@@ -467,19 +443,14 @@ test "an index that's cut short, extended or has any bit flipped is refused, wha
 
 test "an index that's cut short after it's opened is refused" {
   saved = file_of("[Squares]\nx^2 + x^2\n[Roots]\ny\nx^2", is_cut_small: true)
-  (symbols, order) = (parser.parse_query(each("?a", "tan(x)")), each(Order.all))
+  symbols = parser.parse_query(each("?a", "tan(x)"))
+  options = Options { order: each(Order.all) }
   io.save("saved", saved)
   file = source.open("saved", largest_held: 0)
-  expect run(file, symbols, no_limit, _ => {}, order: order) succeeds
+  expect run(file, symbols, options, _ => {}) succeeds
   for size in reverse 0..saved.size {
     io.open_to_write("saved").resize(size)
-    expect run(
-      file,
-      symbols,
-      no_limit,
-      _ => panic("nothing may be shown"),
-      order: order,
-    ) fails Damaged {}
+    expect run(file, symbols, options, _ => panic("nothing may be shown")) fails Damaged {}
   }
 }
 
@@ -497,17 +468,12 @@ test "a page that changes between two readings is refused" {
   context = Context.new(contents, Terms { pages, bits: contents.bits }, shape, 0)
   budgets = Budgets { first: 0, later: 0 }
   method = Method.as_written(Proposed { wanted, context })
-  job = Search {
-    file: before,
-    contents,
-    method,
-    limit: no_limit,
-    budgets,
-    direction: each(Direction.all),
-  }
+  options = Options { direction: each(Direction.all) }
+  job = Search { file: before, contents, options, budgets }
+  expect job.show(method, job.first_batches(method), _ => {}) == Counts { parts: 3 }
 
-  expect job.show(job.first_batches(), _ => {}) == [0, 3]
-  expect Search { ..job, file: after }.show(job.first_batches(), _ => {}) fails Damaged {}
+  later = Search { ..job, file: after }
+  expect later.show(method, job.first_batches(method), _ => {}) fails Damaged {}
 }
 
 // Gives a changed file the checksums that it should have, if its contents are still `listed`.
@@ -538,13 +504,13 @@ test "a changed index with correct checksums never panics or hangs" {
     file_of("[One]\nsin(t)^2 + f(t, 2)^2 = -1\nx^2 + y^2\n[Two]\nd! = (x^2 + y^2) + (x^2 + y^2)")
   listed = fixtures.contents_of(saved)
   text = each("?a", "?a + ?a", "?f(x)^2 + ?g(x, ?b)^2", "x^2 + y^2")
-  (order, direction) = (each(Order.all), each(Direction.all))
+  options = each_options()
   for at in index.prefix_size..saved.size {
     for byte in [u8(0), 1, 2, 32, 0x7f, 0xff, saved[at] +% 1, saved[at] -% 1] {
       var file = copy saved
       file[at] = byte
       forge(edit file, listed)
-      expect is_refused(file, text, order, direction) succeeds
+      expect is_refused(file, text, options) succeeds
     }
   }
 }
@@ -557,6 +523,6 @@ test "a title can't send commands to the terminal" {
     var forged = copy file
     forged[at] = byte
     forge(edit forged, listed)
-    expect is_refused(forged, "x", each(Order.all), each(Direction.all)) != is_safe
+    expect is_refused(forged, "x", each_options()) != is_safe
   }
 }

@@ -2,12 +2,13 @@
 // this tries every formula.
 import cores
 import ../candidates { Scope }
+import ../options { Options }
 import ../pattern { Pattern }
 import ../plain/index { Index }
 import ../plain/terms
 import ../printer { Names }
 import ../printout { Printout }
-import ../recency { Direction }
+import ../recency
 import ../report as as_written { Batch, Counts, Cursor }
 import ../search { Budgets }
 import ../store { Article }
@@ -15,29 +16,28 @@ import ./flat { Alphabet }
 import ./plan { Plan }
 import ./report { Context }
 
-// Passes `write` the text of the first `limit` matches, and returns how many there are in all.
+// Passes `write` the text of the matches within the limit, and returns how many there are in all.
 pub fn run<E: Copy>(
   source: Index,
   compiled: Pattern,
-  limit: Size,
+  options: Options,
   write: concurrent fn([u8]) fails E,
   budgets: Budgets = Budgets {},
   job_formulas: Size = store.usual_page_formulas,
-  direction: Direction = :oldest_first,
 ) -> Counts {
   steps = Plan.new(compiled)
   alphabet = Alphabet.new(Names { variables: source.names, constants: source.names })
   context = Context { plan: steps, font: alphabet.font(budgets.common_terms) }
   var offsets = source.formula_offsets()
-  if direction is :newest_first {
+  if options.direction is :newest_first {
     articles = offsets.map(offset => Int(source.formula(offset).article))
     recency.put_newest_first(edit offsets, articles)
   }
 
   jobs = offsets.chunks(job_formulas).list()
   job = Search { source, context, most_bytes: budgets.later }
-  wholes = job.show(jobs, :wholes, limit, write)
-  Counts { wholes, parts: job.show(jobs, :parts, max(limit - wholes, 0), write) }
+  wholes = job.show(jobs, :wholes, options.limit, write)
+  Counts { wholes, parts: job.show(jobs, :parts, max(options.limit - wholes, 0), write) }
 }
 
 type Search { source: read Index, context: read Context, most_bytes: Size }
@@ -65,7 +65,7 @@ fn Search.show<E: Copy>(
 
   var printout = take showing.printout
   printout.flush(write)
-  printout.counts[Int(scope)]
+  printout.counts.of(scope)
 }
 
 // Writes all of a job's matches, given its first batch.

@@ -3,12 +3,29 @@ import ./index { Index }
 import ../notation { Symbol }
 import ../packed { Damaged }
 import ./matcher { Matcher }
+import ../options { Options }
 import ../pattern { Pattern }
 import ./printer
+import ../report { Counts }
+import ./search
 import ./uses { Use }
 
+// Searches as written, whatever the options' order. Passes `add` the text of the matches within the
+// limit, and returns how many there are in all.
+pub fn run<E>(
+  source: Index,
+  query: Pattern,
+  options: Options,
+  add: fn([u8]) fails E | Damaged,
+) -> Counts {
+  found = search.find(source, query, options.direction)
+  write(source, query, found.first_items(options.limit), add)
+  wholes = found.count(use => use.is_whole())
+  Counts { wholes, parts: found.size - wholes }
+}
+
 // Passes `add` the text for each use in turn. The parts of one formula share a heading.
-pub fn write<E>(source: Index, query: Pattern, found: [Use], add: fn([u8]) fails E | Damaged) {
+fn write<E>(source: Index, query: Pattern, found: [Use], add: fn([u8]) fails E | Damaged) {
   var text = "", checker = Matcher.new()
   for at, use in found {
     text.clear()
