@@ -5,9 +5,11 @@ import file_details
 import io
 import system
 import ./any_order/plain as plain_any_order
+import ./batches { Counts }
 import ./chunk
 import ./index { Built }
 import ./journal
+import ./lines
 import ./notation { Symbol }
 import ./options { Options }
 import ./packed
@@ -16,7 +18,6 @@ import ./pattern
 import ./plain/index as plain_index
 import ./plain/report as plain_report
 import ./reading
-import ./report { Counts }
 import ./request { Flags, Request }
 import ./search
 import ./source { Source }
@@ -261,7 +262,7 @@ fn search_index(file: cli.File, asked: Request) -> u8 {
   }
 
   // The summary goes to standard error, so that standard output has only matches.
-  io.print_error(report.summary(counts, asked.options.limit))
+  io.print_error(lines.summary(counts, asked.options.limit))
   if counts == Counts {} { nothing_found } else { 0 }
 }
 

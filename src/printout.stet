@@ -1,6 +1,6 @@
 // Writes a search's batches, as far as its limit.
+import ./batches { Batch, Counts }
 import ./candidates { Scope }
-import ./report { Batch, Counts }
 
 // Short texts are gathered, to save calls of the system.
 const smallest_write = 1 << 15
@@ -24,7 +24,7 @@ pub fn Printout.add<E>(edit self, batch: Batch, write: fn([u8]) fails E) {
   claim @scope == batch.scope
 
   // The batch's text goes after all that came before it, and is cut only at the limit.
-  spec count = min(batch.ends.size, old @room)
+  spec count = min(batch.starts.size, old @room)
   claim @room == old @room - count
   claim if succeeds { @text() == (old self).text() + batch.text_of_first(count) }
 
@@ -36,7 +36,7 @@ pub fn Printout.add<E>(edit self, batch: Batch, write: fn([u8]) fails E) {
 
   @scope = proof_only(batch.scope)
   @counts.add(batch.scope, batch.count)
-  shown = min(batch.ends.size, @room)
+  shown = min(batch.starts.size, @room)
   @room -= shown
   text = batch.text_of_first(shown)
   if @waiting.size + text.size >= smallest_write { @flush(write) }

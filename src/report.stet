@@ -1,13 +1,15 @@
 // Finds the matches among one page's formulas, and writes them for a person to read.
+import ./batches { Batch, Cursor }
 import ./candidates { Scope }
 import ./formula { Formula, Guide, first_own }
 import ./index { Contents }
+import ./lines
 import ./node { Term, first_term }
 import ./packed { Damaged }
 import ./printer { Font, Output, Printer }
 import ./query { Matcher, Query }
 import ./shape { is_match }
-import ./store { Article, Formulas, Position, Terms }
+import ./store { Formulas, Position, Terms }
 
 // What all of a search's pages share.
 pub type Context { terms: Terms, query: read Query, font: Font, guide: Guide }
@@ -26,57 +28,6 @@ pub fn Context.new(
   font = Font.new(contents.names, terms, count)
   guide = query.guide(terms, count)
   Context { terms, query, font, guide }
-}
-
-// A formula's place among those to go through, and how many of its matches have been dealt with.
-pub data Cursor { formula: Size, matches: Size = 0 }
-
-// Some matches that follow each other. Those past the limit are only counted.
-pub type Batch {
-  pub readonly scope: Scope,
-  pub readonly count: Size = 0,
-  text: Output = Output.new(),
-  pub readonly ends: List<Size> = [],  // where each match's text ends
-  pub readonly rest: Cursor? = none,   // where to go on from, if the text was long enough to stop
-}
-
-pub fn Batch.new(scope: Scope) -> Batch { Batch { scope } }
-
-pub fn Batch.text_of_first(self, matches: Size) -> [u8] {
-  @text.bytes[..@ends.first_items(matches).last() else 0]
-}
-
-// Counts a match that a search in any order has found, and has `put` write it unless it's past the
-// limit. If the text is over `most_bytes`, it leaves the match for the next batch and returns
-// false.
-pub inline fn Batch.offer(
-  edit self,
-  cursor: Cursor,
-  limit: Size,
-  most_bytes: Size,
-  put: fn(edit Output) fails Damaged,
-) -> Bool {
-  // No match is dropped: it's counted, and written if it's within the limit, or else it's put off.
-  claim if succeeds {
-    if result {
-      @count == old @count + 1 and @ends.size == old @ends.size + Int(old @ends.size < limit)
-    } else {
-      @rest == cursor and @count == old @count and @ends == old @ends
-    }
-  }
-
-  if @ends.size < limit {
-    if @text.size > most_bytes {
-      @rest = cursor
-      return false
-    }
-
-    put(edit @text)
-    @ends.push(@text.size)
-  }
-
-  @count += 1
-  true
 }
 
 // Goes through some of a page's formulas in the order given, from the one at `start` until the text
@@ -113,23 +64,18 @@ pub fn scan(
     edit current = loaded[1 - turn]
     find(edit checker, context, scope, edit current, edit found)
     for at in (if number == start.formula { start.matches } else { 0 })..found.size {
-      if batch.ends.size == limit {
-        batch.count = Size.of(batch.count + found.size - at) else fail Damaged {}
-        break
+      match batch.offer(Cursor { formula: number, matches: at }, found.size, limit, most_bytes) {
+        :put_off => return batch
+        :counted => break
+        :shown => {}
       }
 
-      if batch.text.size > most_bytes {
-        batch.rest = Cursor { formula: number, matches: at }
-        return batch
-      }
-
-      // The parts of one formula share a heading.
       if at == 0 {
         article = formulas.article(positions[number])
-        put_heading(edit batch.text, edit writer, context.font, article, current.token_list())
+        lines.put_heading(edit batch.text, edit writer, context.font, article, current.token_list())
       }
 
-      batch.add(edit writer, edit checker, context, edit current, found[at])
+      put_match(edit batch, edit writer, edit checker, context, edit current, found[at])
     }
   }
 
@@ -171,8 +117,8 @@ inline fn find(
 }
 
 // Writes one match, and what its blanks stand for.
-inline fn Batch.add(
-  edit self,
+inline fn put_match(
+  edit batch: Batch,
   edit writer: Printer,
   edit checker: Matcher,
   context: Context,
@@ -180,47 +126,29 @@ inline fn Batch.add(
   term: Term,
 ) {
   // A batch of wholes has only whole formulas, and a batch of parts has none.
-  proved require scope_of(within, term) == @scope
+  proved require scope_of(within, term) == batch.scope
   proved require checker.is_for(context.query)
   claim checker.is_for(context.query) and within.is_same_as(old within)
   claim never panics
   claim terminates
 
-  if @scope is :wholes {
-    @text.add("  whole formula")
+  edit out = batch.text
+  if batch.scope is :wholes {
+    lines.put_whole(edit out)
   } else {
-    @text.add("  part: ")
-    put_term(edit @text, edit writer, context, within, term)
+    lines.begin_part(edit out)
+    put_term(edit out, edit writer, context, within, term)
   }
 
   if not context.query.blanks.is_empty() {
     if not checker.matches(context.query, edit within, term) { fail Damaged {} }
     for (position, label) in context.query.blanks {
-      @text.add("\n    ?")
-      @text.add(label)
-      @text.add(" := ")
-      put_term(edit @text, edit writer, context, within, u32(checker.found[position]))
+      lines.begin_blank(edit out, label)
+      put_term(edit out, edit writer, context, within, u32(checker.found[position]))
     }
   }
 
-  @text.add("\n")
-  @count = Size.of(@count + 1) else fail Damaged {}
-  @ends.push(@text.size)
-}
-
-pub inline fn put_heading(
-  edit out: Output,
-  edit writer: Printer,
-  font: Font,
-  article: Article,
-  whole: [u32],
-) {
-  out.add(article.title)
-  out.add(", formula ")
-  out.add_number(article.number)
-  out.add(": ")
-  writer.write(edit out, font, whole)
-  out.add("\n")
+  lines.end_match(edit out)
 }
 
 inline fn put_term(
@@ -240,28 +168,4 @@ inline fn put_term(
 
 fn load(edit into: Formula, bytes: [u8], context: Context) {
   into.load(bytes, context.guide, token => context.font.prefetch(token))
-}
-
-pub data Counts { wholes: Size = 0, parts: Size = 0 }
-
-pub fn Counts.of(self, scope: Scope) -> Size {
-  match scope {
-    :wholes => @wholes
-    :parts => @parts
-  }
-}
-
-pub fn Counts.add(edit self, scope: Scope, count: Size) {
-  match scope {
-    :wholes => @wholes += count
-    :parts => @parts += count
-  }
-}
-
-pub fn summary(counts: Counts, limit: Size) -> Text {
-  total = counts.wholes + counts.parts
-  if total == 0 { return "no matches" }
-  line = "{total.with_noun("match", "matches")}: {counts.wholes.with_commas()} whole, "
-    + "{counts.parts.with_commas()} inside larger formulas"
-  if limit < total { "{line} ({limit.with_commas()} shown)" } else { line }
 }

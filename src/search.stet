@@ -9,6 +9,7 @@ import cores
 import ./any_order/flat { Alphabet }
 import ./any_order/plan { Plan }
 import ./any_order/report as any_order
+import ./batches { Batch, Counts, Cursor }
 import ./candidates { Candidates, Offer, Scope }
 import ./index { Contents, Page }
 import ./notation { Symbol }
@@ -18,7 +19,7 @@ import ./pattern { Pattern }
 import ./printout { Printout }
 import ./query { Query }
 import ./recency { Stretch }
-import ./report { Batch, Context, Counts, Cursor }
+import ./report { Context }
 import ./source { Source }
 import ./store { Formulas, Position, Terms }
 

@@ -1,6 +1,7 @@
 // Searches an index in the first format in any order. Its tree follows the author's order too, so
 // this tries every formula.
 import cores
+import ../batches { Batch, Counts, Cursor }
 import ../candidates { Scope }
 import ../options { Options }
 import ../pattern { Pattern }
@@ -9,7 +10,6 @@ import ../plain/terms
 import ../printer { Names }
 import ../printout { Printout }
 import ../recency
-import ../report as as_written { Batch, Counts, Cursor }
 import ../search { Budgets }
 import ../store { Article }
 import ./flat { Alphabet }

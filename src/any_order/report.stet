@@ -1,8 +1,9 @@
 // Finds the matches in any order among some formulas, and writes them for a person to read.
+import ../batches { Batch, Cursor }
 import ../candidates { Scope }
+import ../lines
 import ../packed { Damaged }
 import ../printer { Font, Output, Printer }
-import ../report as as_written { Batch, Cursor }
 import ../store { Article }
 import ./flat
 import ./layout { Layout }
@@ -37,27 +38,18 @@ pub inline fn scan(
     load(number, edit finder.tokens)
     finder.find(context.plan, scope, edit found)
     for at in (if number == start.formula { start.matches } else { 0 })..found.size {
-      has_room = batch.offer(
-        Cursor { formula: number, matches: at },
-        limit,
-        most_bytes,
-        (edit out) => {
-          // The parts of one formula share a heading.
-          if at == 0 {
-            as_written.put_heading(
-              edit out,
-              edit finder.writer,
-              context.font,
-              article_of(number),
-              finder.tokens,
-            )
-          }
+      match batch.offer(Cursor { formula: number, matches: at }, found.size, limit, most_bytes) {
+        :put_off => return batch
+        :counted => break
+        :shown => {}
+      }
 
-          finder.put_match(edit out, context, found[at])
-        },
-      )
+      if at == 0 {
+        article = article_of(number)
+        lines.put_heading(edit batch.text, edit finder.writer, context.font, article, finder.tokens)
+      }
 
-      if not has_room { return batch }
+      finder.put_match(edit batch.text, context, found[at])
     }
   }
 
@@ -112,15 +104,15 @@ fn Finder.put_match(edit self, edit out: Output, context: Context, one: Match) {
   @shown.clear()
   add_part(edit @shown, @tokens, @within, one.part)
   if one.scope() is :wholes {
-    out.add("  whole formula")
+    lines.put_whole(edit out)
   } else {
-    out.add("  part: ")
+    lines.begin_part(edit out)
     @writer.write(edit out, context.font, @shown)
   }
 
   if one.fit is :all and (plan.blanks.is_empty() or fits_as_written(plan, @shown, edit @values)) {
     for (use, label) in plan.blanks {
-      put_label(edit out, label)
+      lines.begin_blank(edit out, label)
       start = @values[flat.number_of_blank(plan.wants[use].head)]
       @writer.write(edit out, context.font, @shown[start..])
     }
@@ -128,29 +120,23 @@ fn Finder.put_match(edit self, edit out: Output, context: Context, one: Match) {
     @put_gathered(edit out, context, one)
   }
 
-  out.add("\n")
+  lines.end_match(edit out)
 }
 
 fn Finder.put_gathered(edit self, edit out: Output, context: Context, one: Match) {
   if @checker.try_part(@within, one.part) != one.fit { panic("it matched before") }
   @checker.deal(@within)
   if one.fit is :partial {
-    out.add("\n    using: ")
+    lines.begin_using(edit out)
     @checker.list_used(@within, edit @items)
     @put_items(edit out, context.font)
   }
 
   for (use, label) in context.plan.blanks {
-    put_label(edit out, label)
+    lines.begin_blank(edit out, label)
     @checker.list_under(@within, use, edit @items)
     @put_items(edit out, context.font)
   }
-}
-
-inline fn put_label(edit out: Output, label: Str) {
-  out.add("\n    ?")
-  out.add(label)
-  out.add(" := ")
 }
 
 // Writes the sum or the product of `items`, or the only one. A later negative term is subtracted.

@@ -1,4 +1,5 @@
 // Writes a search's results for a person to read.
+import ../batches { Counts }
 import ./index { Index }
 import ../notation { Symbol }
 import ../packed { Damaged }
@@ -6,7 +7,6 @@ import ./matcher { Matcher }
 import ../options { Options }
 import ../pattern { Pattern }
 import ./printer
-import ../report { Counts }
 import ./search
 import ./uses { Use }
 
