@@ -18,6 +18,9 @@ pub type Batch {
 
 pub fn Batch.new(scope: Scope) -> Batch { Batch { scope } }
 
+// An empty batch that leaves all of its formulas for the next.
+pub fn Batch.unstarted(scope: Scope) -> Batch { Batch { scope, rest: Cursor { formula: 0 } } }
+
 pub fn Batch.text_of_first(self, matches: Size) -> [u8] {
   @text.bytes[..@starts.get(matches) else @text.size]
 }

@@ -44,7 +44,7 @@ pub data Sizes {
 pub data Built { totals: Totals, pieces: List<List<u8>> }
 
 // A chunk, and what's made from it.
-type Job {
+type ChunkJob {
   tokens: List<u32>,
   first_formula: Size,
   articles: List<Article>,
@@ -57,9 +57,9 @@ type Job {
 pub fn build(take gathered: dictionary.Builder, sizes: Sizes = Sizes {}) -> Built {
   var (terms, chunks) = gathered.finish(sizes.bucket)
   var token_lists = List.filled_by(chunks.size, at => chunks[at].tokens.take())
-  var jobs = List<Job>(), formula_count = 0
+  var jobs = List<ChunkJob>(), formula_count = 0
   for at, articles in articles_of(chunks) {
-    jobs.push(Job { tokens: token_lists[at].take(), first_formula: formula_count, articles })
+    jobs.push(ChunkJob { tokens: token_lists[at].take(), first_formula: formula_count, articles })
     formula_count += chunks[at].formula_count
   }
 

@@ -16,10 +16,10 @@ import ./notation { Symbol }
 import ./options { Options }
 import ./packed { Damaged }
 import ./pattern { Pattern }
-import ./printout { Printout }
 import ./query { Query }
 import ./recency { Stretch }
 import ./report { Context }
+import ./showing { Job, has_wholes_first }
 import ./source { Source }
 import ./store { Formulas, Position, Terms }
 
@@ -45,10 +45,10 @@ pub fn run<E: Copy>(
     return Counts {}
   }
 
-  job = Search { file, contents, options, budgets }
+  searching = Search { file, contents, options, budgets }
   match options.order {
-    :as_written => job.run_as_written(compiled, write)
-    :any_order => job.run_in_any_order(compiled, write)
+    :as_written => searching.run_as_written(compiled, write)
+    :any_order => searching.run_in_any_order(compiled, write)
   }
 }
 
@@ -106,7 +106,7 @@ fn read(file: Source, page: Page) -> List<u8> {
 
 // A core takes this many pages at a time, and reads them all into one buffer that stays in its
 // cache.
-const pages_per_job = 8
+const pages_per_turn = 8
 
 inline fn read_each<E>(file: Source, pages: [Page], visit: fn(Page, [u8]) fails E) {
   var buffer = List.filled((pages.map(page => page.size).max() else 0).round_up(1 << 17), u8(0))
@@ -118,7 +118,7 @@ inline fn read_each<E>(file: Source, pages: [Page], visit: fn(Page, [u8]) fails 
 }
 
 fn check_each(file: Source, pages: [Page]) {
-  _ = cores.map(pages.chunks(pages_per_job).list(), job => read_each(file, job, (_, _) => {}))
+  _ = cores.map(pages.chunks(pages_per_turn).list(), turn => read_each(file, turn, (_, _) => {}))
 }
 
 // What some pages of the tree offer, for each filter in turn, or else some pages of terms.
@@ -133,10 +133,10 @@ fn read_tree(
 ) -> ([Candidates; 2], List<List<u8>>) {
   filters = [shape.filter()] + shape.part_filters()
   needed = if shape.is_settled_by_key() { limit } else { contents.formula_count }
-  jobs = contents.terms.chunks(2).map(pages => (pages, false))
-    + contents.tree.chunks(pages_per_job).map(pages => (pages, true))
+  turns = contents.terms.chunks(2).map(pages => (pages, false))
+    + contents.tree.chunks(pages_per_turn).map(pages => (pages, true))
   var (offered, term_pages) = cores.fold(
-    jobs,
+    turns,
     :in_order,
     (filters.map(_ => [Candidates.new(:wholes), Candidates.new(:parts)]), List<List<u8>>()),
     ((pages, is_tree)) => {
@@ -252,16 +252,15 @@ fn Search.route(self, method: Method, page: Page, bytes: [u8], scope: Scope) -> 
   }
 }
 
-// A stretch's first batch.
-type Opening { page: Page, stretch: Stretch, batch: Batch }
+type PageStretch { page: Page, stretch: Stretch }
 
 // Checks each page of formulas, and returns the stretches that have matches, in the order that
 // they're shown.
-fn Search.first_batches(self, method: Method) -> List<Opening> {
+fn Search.first_batches(self, method: Method) -> List<Job<PageStretch>> {
   claim if succeeds { has_wholes_first(result) }
 
-  by_job = cores.map(@contents.formulas.chunks(pages_per_job).list(), pages => {
-    var openings = List<Opening>()
+  by_turn = cores.map(@contents.formulas.chunks(pages_per_turn).list(), pages => {
+    var jobs = List<Job<PageStretch>>()
     read_each(
       @file,
       pages,
@@ -277,112 +276,72 @@ fn Search.first_batches(self, method: Method) -> List<Opening> {
             @options.limit,
             @budgets.first,
           )
-          if batch.count > 0 { openings.push(Opening { page, stretch, batch }) }
+          if batch.count > 0 {
+            jobs.push(Job { formulas: PageStretch { page, stretch }, first: batch })
+          }
         }
       },
     )
 
-    openings
+    jobs
   })
 
-  var openings = List<Opening>()
-  for some_openings in take by_job { openings.append(some_openings) }
-  in_order(openings)
-}
-
-spec fn has_wholes_first(openings: [Opening]) -> Bool {
-  every i in 0..openings.size {
-    every j in i..openings.size {
-      if openings[j].batch.scope is :wholes { openings[i].batch.scope is :wholes }
-    }
-  }
+  var jobs = List<Job<PageStretch>>()
+  for some_jobs in take by_turn { jobs.append(some_jobs) }
+  in_order(jobs)
 }
 
 // Puts whole formulas first, then goes by rank, and otherwise keeps the pages' order.
-fn in_order(take openings: List<Opening>) -> List<Opening> {
-  claim is_permutation(result, old openings)
+fn in_order(take jobs: List<Job<PageStretch>>) -> List<Job<PageStretch>> {
+  claim is_permutation(result, old jobs)
   claim has_wholes_first(result)
   claim every at in 1..result.size {
-    if result[at - 1].batch.scope == result[at].batch.scope {
-      result[at - 1].stretch.rank <= result[at].stretch.rank
+    if result[at - 1].first.scope == result[at].first.scope {
+      result[at - 1].formulas.stretch.rank <= result[at].formulas.stretch.rank
     }
   }
 
-  openings.sort_by(opening => (opening.batch.scope is :parts, opening.stretch.rank))
-  openings
+  jobs.sort_by(job => (job.first.scope is :parts, job.formulas.stretch.rank))
+  jobs
 }
 
-// Writes each stretch's first batch and the rest of its matches. Returns how many each scope has.
+// Writes each stretch's first batch and the rest of its matches.
 fn Search.show<E: Copy>(
   self,
   method: Method,
-  take openings: List<Opening>,
+  take jobs: List<Job<PageStretch>>,
   write: concurrent fn([u8]) fails E,
 ) -> Counts {
-  proved require has_wholes_first(openings)
+  proved require has_wholes_first(jobs)
 
-  var showing = Showing { openings, printout: Printout.new(@options.limit) }
-  rests = showing.openings.map(opening => rest_of(opening.page, opening.stretch, opening.batch))
-  if rests.all(rest => rest.start is none) {
-    for rest in rests {
-      showing.add_stretch(self, method, Batch.new(rest.scope), write)
-    }
-  } else {
-    showing = cores.fold(
-      rests,
-      :in_order,
-      showing,
-      rest => @next_batch(method, rest, @options.limit),
-      (edit so_far, take second) => so_far.add_stretch(self, method, second, write),
-    )
-  }
-
-  var printout = take showing.printout
-  printout.flush(write)
-  printout.counts
+  showing.show(
+    jobs,
+    @options.limit,
+    (formulas, scope, start, limit) => @later_batch(method, formulas, scope, start, limit),
+    write,
+  )
 }
 
-// The stretches to show, and how many of them have been.
-type Showing { openings: List<Opening>, done: Size = 0, printout: Printout }
-  claim has_wholes_first(@openings)
-  claim if @printout.scope is :parts {
-    every at in @done..@openings.size { @openings[at].batch.scope is :parts }
-  }
-
-// Writes all of the next stretch's matches, given its second batch.
-fn Showing.add_stretch<E>(
-  edit self,
-  job: Search,
+// Reads the stretch's page again.
+fn Search.later_batch(
+  self,
   method: Method,
-  take second: Batch,
-  write: fn([u8]) fails E,
-) {
-  require @openings.get(@done)?.batch.scope == second.scope
+  formulas: PageStretch,
+  scope: Scope,
+  start: Cursor,
+  limit: Size,
+) -> Batch {
+  claim if succeeds { result.scope == scope }
 
-  @done += 1
-  (page, stretch) = (@openings[@done - 1].page, @openings[@done - 1].stretch)
-  @printout.add(@openings[@done - 1].batch, write)
-  var batch = second
-  loop {
-    @printout.add(batch, write)
-    if batch.rest is none { return }
-    batch = job.next_batch(method, rest_of(page, stretch, batch), @printout.room)
-  }
-}
-
-// What a batch left of its stretch.
-type Rest { page: Page, stretch: Stretch, scope: Scope, start: Cursor? }
-
-fn rest_of(page: Page, stretch: Stretch, batch: Batch) -> Rest {
-  Rest { page, stretch, scope: batch.scope, start: batch.rest }
-}
-
-fn Search.next_batch(self, method: Method, rest: Rest, limit: Size) -> Batch {
-  claim if succeeds { result.scope == rest.scope }
-
-  start = rest.start else return Batch.new(rest.scope)
-  bytes = read(@file, rest.page)
-  route = @route(method, rest.page, bytes, rest.scope)
-  positions = route.positions[rest.stretch.start..rest.stretch.end]
-  method.scan(bytes, positions, rest.scope, start, limit, @budgets.later)
+  PageStretch { page, stretch } = formulas
+  bytes = read(@file, page)
+  route = @route(method, page, bytes, scope)
+  method.scan(
+    bytes,
+    route.positions[stretch.start..stretch.end],
+    scope,
+    start,
+    limit,
+    @budgets.later,
+  )
 }

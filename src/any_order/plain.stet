@@ -1,6 +1,5 @@
 // Searches an index in the first format in any order. Its tree follows the author's order too, so
 // this tries every formula.
-import cores
 import ../batches { Batch, Counts, Cursor }
 import ../candidates { Scope }
 import ../options { Options }
@@ -8,9 +7,9 @@ import ../pattern { Pattern }
 import ../plain/index { Index }
 import ../plain/terms
 import ../printer { Names }
-import ../printout { Printout }
 import ../recency
 import ../search { Budgets }
+import ../showing { Job }
 import ../store { Article }
 import ./flat { Alphabet }
 import ./plan { Plan }
@@ -34,62 +33,45 @@ pub fn run<E: Copy>(
     recency.put_newest_first(edit offsets, articles)
   }
 
-  jobs = offsets.chunks(job_formulas).list()
-  job = Search { source, context, most_bytes: budgets.later }
-  wholes = job.show(jobs, :wholes, options.limit, write)
-  Counts { wholes, parts: job.show(jobs, :parts, max(options.limit - wholes, 0), write) }
+  // The whole formulas go first, so that no part is put into text if they use up the limit.
+  searching = Search { source, context, offsets, job_formulas, most_bytes: budgets.later }
+  wholes = searching.show(:wholes, options.limit, write)
+  Counts { wholes, parts: searching.show(:parts, max(options.limit - wholes, 0), write) }
 }
 
-type Search { source: read Index, context: read Context, most_bytes: Size }
+type Search {
+  source: read Index,
+  context: read Context,
+  offsets: [Size],  // of all the formulas, in the order that they're shown
+  job_formulas: Size,
+  most_bytes: Size,
+}
 
-// One scope's matches, and how many jobs have been shown.
-type Showing { scope: Scope, printout: Printout, done: Size = 0 }
-  claim @printout.scope is :wholes or @scope is :parts
-
-// Writes the first `limit` matches in one scope, and returns how many it has. Each job is the
-// offsets of some formulas.
+// Writes the first `limit` matches in one scope, and returns how many it has.
 fn Search.show<E: Copy>(
   self,
-  jobs: [[Size]],
   scope: Scope,
   limit: Size,
   write: concurrent fn([u8]) fails E,
 ) -> Size {
-  showing = cores.fold(
+  jobs = List.filled_by(@offsets.size.ceil_div(@job_formulas), number => {
+    Job { formulas: number * @job_formulas, first: Batch.unstarted(scope) }
+  })
+
+  counts = showing.show(
     jobs,
-    :in_order,
-    Showing { scope, printout: Printout.new(limit) },
-    offsets => @scan(offsets, scope, Cursor { formula: 0 }, limit),
-    (edit so_far, take first) => so_far.add_job(self, jobs[so_far.done], first, write),
+    limit,
+    (first, within, start, room) => @scan(first, within, start, room),
+    write,
   )
-
-  var printout = take showing.printout
-  printout.flush(write)
-  printout.counts.of(scope)
+  counts.of(scope)
 }
 
-// Writes all of a job's matches, given its first batch.
-fn Showing.add_job<E>(
-  edit self,
-  job: Search,
-  offsets: [Size],
-  take first: Batch,
-  write: fn([u8]) fails E,
-) {
-  require first.scope == @scope
-
-  @done += 1
-  var batch = first
-  loop {
-    @printout.add(batch, write)
-    start = batch.rest else return
-    batch = job.scan(offsets, @scope, start, @printout.room)
-  }
-}
-
-fn Search.scan(self, offsets: [Size], scope: Scope, start: Cursor, limit: Size) -> Batch {
+// Goes through the job whose formulas begin at `first`.
+fn Search.scan(self, first: Size, scope: Scope, start: Cursor, limit: Size) -> Batch {
   claim if succeeds { result.scope == scope }
 
+  offsets = @offsets[first..].first_items(@job_formulas)
   report.scan(
     @context,
     scope,
