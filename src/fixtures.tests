@@ -1,6 +1,7 @@
 // Builds the parts of an index, for the tests of the steps that come after them.
 import ./chunk { Chunk }
 import ./dictionary { Builder, Dictionary }
+import ./formats { Built }
 import ./index
 import ./sharing
 import ./store
@@ -36,7 +37,7 @@ pub fn indexed(
   journal: Str,
   chunk_lines: Size = 1000,
   sizes: index.Sizes = index.Sizes {},
-) -> index.Built {
+) -> Built {
   var builder = Builder.new()
   for at, lines in journal.lines().chunks(chunk_lines).list() {
     var reader = chunk.Parser.new()

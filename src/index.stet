@@ -15,9 +15,9 @@ import parallel
 import ./chunk { Chunk, Refused }
 import ./dictionary { Dictionary }
 import ./filing { Run }
+import ./formats { Built, Totals, read_texts }
 import ./node { Term, first_term }
 import ./packed { Damaged, Reader }
-import ./plain/index as plain { Totals }
 import ./postings { FormulaCount }
 import ./printer { Names }
 import ./sharing
@@ -39,9 +39,6 @@ pub data Sizes {
   page_postings: Size = tree.usual_page_postings,
   page_formulas: Size = store.usual_page_formulas,
 }
-
-// The file is these pieces, one after another.
-pub data Built { totals: Totals, pieces: List<List<u8>> }
 
 // A chunk, and what's made from it.
 type ChunkJob {
@@ -191,10 +188,7 @@ pub fn contents(prefix: [u8], list: [u8], file_size: Size) -> Contents {
   var reader = Reader { rest: list }
   bits = store.Bits.of(reader.size()) else fail Damaged {}
   small_end = read_u32(edit reader)
-  names = Names {
-    variables: plain.read_texts(reader.block()),
-    constants: plain.read_texts(reader.block()),
-  }
+  names = Names { variables: read_texts(reader.block()), constants: read_texts(reader.block()) }
 
   at = Size.of(prefix_size + list.size) else fail Damaged {}
   var last = Page { at, size: 0, checksum: 0, first_formula: 0, end_formula: 0 }

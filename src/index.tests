@@ -1,6 +1,7 @@
 import ./fixtures
 import ./journal
 import ./model { Sketch }
+import ./plain/index as plain
 
 const sample = "[Squares]\nx^2 + x^2\n[Nothing]\n[Roots]\nf(x, y, 2)\n# Again\nx^2"
 

@@ -1,8 +1,9 @@
 // Reads a journal file, in which a line such as "[Title]" starts an article, and each line after it
 // is a formula. Blank lines are skipped, and so are those that start with "#".
-import ./plain/index
+import ./formats { is_printable }
 import ./notation { Symbol }
 import ./parser
+import ./plain/index
 
 pub const byte_order_mark = "\u{feff}"
 
@@ -74,7 +75,7 @@ pub fn heading_mistake(heading: Str) -> Str? {
 
   title = heading.strip_suffix("]") else return "expected \"]\" at the end of the title"
   if title.is_blank() { return "the title is empty" }
-  if not index.is_printable(title.trim()) { return "the title has a control character" }
+  if not is_printable(title.trim()) { return "the title has a control character" }
   none
 }
 

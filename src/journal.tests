@@ -1,3 +1,5 @@
+import ./formats { Totals }
+
 fn mistakes_in(file: [u8]) -> List<Text> {
   var builder = index.Builder.new()
   add_to(edit builder, file).map(mistake => "{mistake.line}:{mistake.column}: {mistake.message}")
@@ -7,7 +9,7 @@ test "headings, formulas, comments and blank lines" {
   var builder = index.Builder.new()
   file = "\u{feff}# Volume 1\r\n[ On [0, 1] ]\r\n\r\n  x + 1\r\n  # y\n[Empty]\n[Last]\nx"
   expect add_to(edit builder, file).is_empty()
-  expect builder.totals() == index.Totals { articles: 3, formulas: 2, terms: 3 }
+  expect builder.totals() == Totals { articles: 3, formulas: 2, terms: 3 }
   saved = builder.finish()
   expect index.open(saved).formula(0).title == "On [0, 1]"
 }

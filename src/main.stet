@@ -7,7 +7,8 @@ import system
 import ./any_order/plain as plain_any_order
 import ./batches { Counts }
 import ./chunk
-import ./index { Built }
+import ./formats { Built, NotAnIndex }
+import ./index
 import ./journal
 import ./lines
 import ./notation { Symbol }
@@ -67,7 +68,7 @@ fn run_index(journals: [cli.File], out: Path, name: Str) -> u8 {
 
   build_index(journals, out) catch e {
     complain(match e {
-      plain_index.NotAnIndex(_) => "{name} isn't an index, so it wasn't replaced"
+      NotAnIndex(_) => "{name} isn't an index, so it wasn't replaced"
       Appended(:would_be) => "{name} leads to a file that isn't empty, so no index was added to it"
       Appended(:was) => "{name} got more than the index, so it's damaged"
       io.Error(reason) => reason.unquoted()
@@ -181,9 +182,7 @@ fn check_replaceable(path: Path) {
   if stat.kind is not :file or stat.size == 0 { return }
 
   start = io.open(path).read_exact(0, index.magic.size)
-  if start != index.magic.bytes and start != plain_index.magic.bytes {
-    fail plain_index.NotAnIndex {}
-  }
+  if start != index.magic.bytes and start != plain_index.magic.bytes { fail NotAnIndex {} }
 }
 
 // A look at this path found no ordinary file, an empty one, or one that begins as an index does.
@@ -208,7 +207,7 @@ fn save(built: Built, out: Path) -> u8 {
   // The file may have appeared or changed while the index was being built.
   check_replaceable(out)
 
-  size = built.pieces.sum(piece => piece.size)
+  size = built.size()
   var is_stdout = false, is_stderr = false
   io.save_with(
     out,
@@ -253,8 +252,7 @@ fn search_index(file: cli.File, asked: Request) -> u8 {
 
   counts = print_matches(file.path(), symbols, asked.options) catch e {
     return match e {
-      plain_index.NotAnIndex(_) =>
-        complain("{file.text()} isn't an index that this version can read")
+      NotAnIndex(_) => complain("{file.text()} isn't an index that this version can read")
       packed.Damaged(_) => complain("{file.text()} is damaged, so build it again")
       LostOutput(lost) => report_lost_output(lost.error, "the output is incomplete")
       io.Error(reason) => complain(reason.unquoted())
@@ -273,7 +271,7 @@ fn print_matches(path: Path, symbols: [Symbol], options: Options) -> Counts {
     return search.run(file, symbols, options, text => print(text))
   }
 
-  if not file.starts_with(plain_index.magic) { fail plain_index.NotAnIndex {} }
+  if not file.starts_with(plain_index.magic) { fail NotAnIndex {} }
   file.hold(path)
   print_plain_matches(file.held_bytes(), symbols, options)
 }

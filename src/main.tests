@@ -896,7 +896,7 @@ test "a large file that isn't an index is refused by its first bytes"
   io.save("other", "{start}{" ".repeat(2 * source.usual_largest_held)}")
   symbols = parser.parse_query("x")
   options = Options { order: each(Order.all) }
-  expect print_matches("other", symbols, options) fails plain_index.NotAnIndex {}
+  expect print_matches("other", symbols, options) fails NotAnIndex {}
   expect Fs.read never called
 }
 

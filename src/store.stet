@@ -11,9 +11,9 @@
 //   formulas  a margin, and then a block for each (tokens.stet)
 import parallel
 import ./chunk { boundary }
+import ./formats { is_printable }
 import ./node { Node, Term, head_bits, term_bits }
 import ./packed { Damaged, Reader }
-import ./plain/index { is_printable }
 import ./tokens
 
 const term_page_bits = 14

@@ -10,6 +10,7 @@
 // The tree has an item for each term: the term's offset, and then a block of its uses (uses.stet).
 import crc
 import ../codes
+import ../formats { NotAnIndex, Totals, read_texts }
 import ../notation { Symbol }
 import ../packed { Damaged, Reader }
 import ./terms { Term }
@@ -20,12 +21,8 @@ import ./uses { Use }
 pub const magic = "SHAPES\n1"
 const checksum_size = 4
 
-pub data NotAnIndex {}
-
 // `article` is a position among the journal's articles.
 pub data Formula { article: Size, title: Str, number: Size, term: Term }
-
-pub data Totals { articles: Size, formulas: Size, terms: Size }
 
 pub type Builder {
   encoder: codes.Encoder,
@@ -119,29 +116,6 @@ pub fn open(file: [u8]) -> Index {
 
   if not sections.is_done() { fail Damaged {} }
   index
-}
-
-const printable_ascii = ascii_set_where(byte => byte is ' '..='~')
-
-// Names and titles end up on a terminal, so they may not have control characters.
-pub fn is_printable(text: Str) -> Bool {
-  if text.bytes.skip(0, printable_ascii) == text.size { return true }
-  for character in text.chars {
-    if character.is_unsafe_to_print() { return false }
-  }
-
-  true
-}
-
-pub fn read_texts(section: [u8]) -> List<Text> {
-  var texts = List<Text>(), reader = Reader { rest: section }
-  while not reader.is_done() {
-    text = reader.block().utf8() else fail Damaged {}
-    if not is_printable(text) { fail Damaged {} }
-    texts.push(text)
-  }
-
-  texts
 }
 
 pub fn Index.formula(self, offset: Size) -> Formula {
