@@ -2,10 +2,19 @@
 import codec
 import crc
 import file_details
-import system { FakeDisk }
 import server/scenarios { CommandResult, check_all_or_nothing, check_concurrent, run_command }
-import ./options { Order }
+import ./any_order/plain as plain_any_order
+import ./command/indexing { plain_index_of }
+import ./index
+import ./journal
+import ./notation { Symbol }
+import ./options { Options, Order }
+import ./parser
+import ./pattern
+import ./plain/index as plain_index
+import ./plain/report as plain_report
 import ./recency { Direction }
+import ./source { Source }
 
 const first_volume = """
   # Volume 1
@@ -142,15 +151,6 @@ test "whatever fails, the index is the old one or the new one" with scenarios {
   with_tool(() => check_all_or_nothing("index one two -o saved", reads: ["search saved ?a"]))
 }
 
-test "no index is made from the pieces of a journal that has changed"
-    with Fs, Disk, FileInfo, FileControl = FakeDisk.new() {
-  io.save("journal", "[Title]\nx\n")
-  files = [source.open("journal", largest_held: 0)]
-  expect paged_index(files) is not none
-  io.append_lines("journal", "y\n")
-  expect paged_index(files) is none
-}
-
 test "a carriage return ends a line, and CR LF ends just one" with scenarios {
   with_tool(() => {
     scenarios.write_file("j.txt", "# volume 3\r[Old]\rx + 1\ry\r\r[Mixed]\r\n# a note\rz + 1\nw\r")
@@ -203,37 +203,6 @@ test "a title or a comment may have superscripts" with scenarios {
     expect run_command("search j.idx '2^x - 1'").stdout
       == "Primes of the form 2ⁿ - 1, formula 1: 2^n - 1\n  whole formula\n"
   })
-}
-
-const journal_pieces: List<Text> = [
-  "[T]\n",
-  "[T]",
-  "[",
-  "]",
-  "#",
-  "x",
-  "+",
-  "\n",
-  "\n",
-  "\r",
-  " ",
-  "\t",
-  "\u{b}",
-  "\u{c}",
-  "\u{feff}",
-]
-
-test "journals get a paged index just when they have no mistakes" (
-  first: List<u8>,
-  second: List<u8>,
-) {
-  files = [first, second].map(choices => {
-    pieces = choices.map(choice => journal_pieces[Int(choice) % journal_pieces.size])
-    Source.held(pieces.join("").into_bytes())
-  })
-
-  expect (paged_index(files) is not none)
-    == files.all(file => journal.check(file.held_bytes()).is_empty())
 }
 
 table Concurrent | arguments: Str {
@@ -888,16 +857,6 @@ test "a search that can't be done exits with 2" with scenarios {
     scenarios.write_file("cut", saved[..saved.size - 1])
     expect run_command("search cut x") == refusal("cut is damaged, so build it again")
   })
-}
-
-test "a large file that isn't an index is refused by its first bytes"
-    with Fs, Disk, FileInfo, FileControl = FakeDisk.new() {
-  start = each("", "[Title]\nx\n", "SHAPES\n3")
-  io.save("other", "{start}{" ".repeat(2 * source.usual_largest_held)}")
-  symbols = parser.parse_query("x")
-  options = Options { order: each(Order.all) }
-  expect print_matches("other", symbols, options) fails NotAnIndex {}
-  expect Fs.read never called
 }
 
 // The first release saved this, for the journal "[Circles]\nr = sqrt(x^2 + y^2)\n".

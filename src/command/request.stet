@@ -1,7 +1,7 @@
 // Reads a search's query and options from its command line.
 import cli
-import ./options { Options, no_limit }
-import ./parser
+import ../options { Options, no_limit }
+import ../parser
 
 // These may come before the index's name, or after it.
 pub data Flags {
