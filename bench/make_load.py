@@ -1,7 +1,9 @@
-"""Writes the load that TICKET.md describes: python3 bench/make_load.py FOLDER [ARTICLES]
+"""Writes a journal and some queries to time: python3 bench/make_load.py FOLDER [ARTICLES]
 
-FOLDER/journal has 40 formulas for each article, and each line of FOLDER/queries has a kind, a query
-and perhaps a limit, with tabs between them. Both are the same every time.
+FOLDER/journal has 25,000 articles unless ARTICLES is given, each with 40 formulas. FOLDER/queries
+has 300 lines, each with a kind, a query and perhaps a limit, with tabs between them. A tenth are
+common shapes, a tenth are broad ones with a limit of 20, and the rest are selective. Both files are
+the same every time.
 """
 import random
 import sys

@@ -27,7 +27,7 @@ data IndexOptions {
 Command is cli.Cli
 IndexOptions is cli.Cli { out as "-o --out INDEX" }
 
-fn main() -> u8 {
+pub fn main() -> u8 {
   command = cli.read<Command>("shapes") catch e { return cli.report(e) }
   match command {
     :index(journals, options) => indexing.run(journals, options.out.path(), options.out.text())

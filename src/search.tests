@@ -348,8 +348,8 @@ test "renaming variables changes only those letters of what's found in any order
   expect texts[0] == texts[1]
 }
 
-// The ticket's order for an answer whose titles are the articles' places in the journal. Whole
-// formulas still come first.
+// Puts the newest article first, in an answer whose titles are the articles' places in the journal.
+// Whole formulas still come first.
 fn with_newest_first(text: Str) -> Text {
   var entries = List<(Int, Text)>()
   for line in text.lines() {

@@ -1,4 +1,4 @@
-// The ticket's rules for a search in any order, on plain trees. It tries every way that a query
+// README.md's rules for a search in any order, on plain trees. It tries every way that a query
 // could fit, and calls the program's own code only to leave out needless brackets.
 import sim
 import ../model { Tree }
