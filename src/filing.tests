@@ -1,7 +1,6 @@
 import ./fixtures
 import ./formula { Formula, Guide }
 import ./model { Sketch }
-import ./store
 
 fn runs_of(text: Str, common_terms: Size = most_common_terms) -> List<Run> {
   (terms, chunks) = fixtures.built([copy text])
@@ -57,8 +56,7 @@ test "each part is filed under the key of the term that a search reads" (sketch:
   text =
     each(sketch.tree().text(), "f({sketch.tree().text()}, {constants}, {sketch.tree().text()})")
   saved = fixtures.stored(text)
-  var within =
-    Formula.new(store.Terms { pages: saved.pages, bits: store.bits_for(saved.terms.nodes) })
+  var within = Formula.new(saved.terms())
   within.load(saved.bytes, Guide { marks: [0] }, _ => {})
 
   var keys = Map<Term, Key>(), stack: List<Term> = [within.term_at(0)]

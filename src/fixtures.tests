@@ -3,8 +3,9 @@ import ./chunk { Chunk }
 import ./dictionary { Builder, Dictionary }
 import ./formats { Built }
 import ./index
+import ./printer { Names }
 import ./sharing
-import ./store
+import ./store { Terms }
 
 // Makes a chunk of each text.
 pub fn built(
@@ -22,14 +23,22 @@ pub fn built(
 }
 
 // One formula, in the pages that an index would have.
-pub data Stored { terms: Dictionary, pages: List<List<u8>>, bytes: List<u8> }
+pub data Stored { dictionary: Dictionary, pages: List<List<u8>>, bytes: List<u8> }
 
 pub fn stored(formula: Str) -> Stored {
   (terms, chunks) = built([copy formula])
   article = store.Article { formula: 0, number: 1, title: "Title" }
   page = store.formula_pages(chunks[0].tokens, [article]).remove(0)
   var formulas = store.Formulas.new(page.bytes)
-  Stored { pages: store.term_pages(terms.nodes), terms, bytes: copy formulas.bytes(0) }
+  Stored { pages: store.term_pages(terms.nodes), dictionary: terms, bytes: copy formulas.bytes(0) }
+}
+
+pub fn Stored.terms(self) -> Terms {
+  Terms { pages: @pages, bits: store.bits_for(@dictionary.nodes) }
+}
+
+pub fn Stored.names(self) -> Names {
+  Names { variables: @dictionary.variables, constants: @dictionary.constants }
 }
 
 // Builds an index of a journal file, with a chunk for each few lines.

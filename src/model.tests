@@ -154,6 +154,30 @@ pub fn Tree.renamed(self, way: u8) -> Tree {
   Tree { head, operands: @operands.map(operand => operand.renamed(way)) }
 }
 
+// A journal in which one expression appears inside a formula, renamed, and as a formula by itself.
+pub data Case { common: Sketch, others: List<Sketch>, edits: List<Edit>, way: u8 }
+
+pub fn Case.formulas(self) -> List<Tree> {
+  common = @common.tree()
+  renamed = common.renamed(@way)
+  pair = Tree { head: "+", operands: [renamed, common] }
+  [pair] + @others.map(other => other.tree()) + [common, renamed]
+}
+
+pub fn Case.query(self) -> Tree { @common.tree().edited(@edits) }
+
+// Lists every tree of `+` that's no deeper than `depth`.
+pub fn sums_of(leaves: [Str], depth: Int) -> List<Tree> {
+  var trees = leaves.map(leaf => Tree { head: leaf })
+  if depth == 0 { return trees }
+  operands = sums_of(leaves, depth - 1)
+  for left in operands {
+    for right in operands { trees.push(Tree { head: "+", operands: [left, right] }) }
+  }
+
+  trees
+}
+
 const greek_alphabet = "alpha beta gamma delta epsilon zeta eta theta iota kappa lambda mu "
   + "nu xi omicron pi rho sigma tau upsilon phi chi psi omega"
 

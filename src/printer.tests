@@ -5,9 +5,8 @@ import ./parser
 
 fn reprinted(text: Str) -> Text {
   stored = fixtures.stored(text)
-  names = Names { variables: stored.terms.variables, constants: stored.terms.constants }
-  terms = Terms { pages: stored.pages, bits: store.bits_for(stored.terms.nodes) }
-  count = min(Int(first_term) + each(0, 2, 1000), stored.terms.small_end)
+  (names, terms) = (stored.names(), stored.terms())
+  count = min(Int(first_term) + each(0, 2, 1000), stored.dictionary.small_end)
   font = Font.new(names, terms, count)
   var current = formula.Formula.new(terms), out = Output.new(), writer = Printer.new()
   current.load(stored.bytes, formula.Guide { marks: [0] }, _ => {})

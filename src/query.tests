@@ -9,10 +9,10 @@ data Verdict { matches: Bool, passes_filter: Bool, is_settled_by_key: Bool, part
 fn verdict(text: Str, written: Str) -> Verdict? {
   stored = fixtures.stored(written)
   symbols = parser.parse_query(text)
-  compiled = try pattern.compile(symbols, stored.terms.constants)
+  compiled = try pattern.compile(symbols, stored.dictionary.constants)
   query = Query.new(compiled)
-  terms = Terms { pages: stored.pages, bits: store.bits_for(stored.terms.nodes) }
-  count = min(Int(first_term) + each(0, 2, 1000), stored.terms.small_end)
+  terms = stored.terms()
+  count = min(Int(first_term) + each(0, 2, 1000), stored.dictionary.small_end)
   guide = query.guide(terms, count)
   var current = Formula.new(terms)
   var checker = Matcher.new(query), parts = List<Term>(), passes_filter = false
@@ -21,7 +21,8 @@ fn verdict(text: Str, written: Str) -> Verdict? {
   checker.find_parts(query, guide, edit current, edit parts)
 
   (_, chunks) = fixtures.built([copy written])
-  page = tree.pack(filing.file(filing.Start.new(stored.terms), chunks[0].tokens, 0), 1).flatten()
+  page =
+    tree.pack(filing.file(filing.Start.new(stored.dictionary), chunks[0].tokens, 0), 1).flatten()
   var walk = tree.Walk.new(page, query.filter())
   while walk.next() is some(leaf) { passes_filter = passes_filter or leaf.is_whole }
   Verdict {
@@ -63,7 +64,7 @@ test "a deep query is also looked up by its parts" {
   stored = fixtures.stored("1 + 2")
   counts = ["(?a + 1)/(?a - 1)", "-(-(-?a))", "?a = ?b*(?c + 1)^2"].map(text => {
     symbols = parser.parse_query(text)
-    compiled = pattern.compile(symbols, stored.terms.constants) else panic("it has 1 and 2")
+    compiled = pattern.compile(symbols, stored.dictionary.constants) else panic("it has 1 and 2")
     Query.new(compiled).part_filters().size
   })
 

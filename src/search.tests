@@ -9,7 +9,7 @@ import ./any_order/plain as plain_any_order
 import ./fixtures
 import ./index { Sizes }
 import ./journal
-import ./model { Edit, Sketch, Spelling, Tree }
+import ./model { Case, Edit, Spelling, Tree, sums_of }
 import ./options { Order, no_limit }
 import ./parser
 import ./plain/index as plain_index
@@ -76,18 +76,6 @@ fn file_of(text: Str, is_cut_small: Bool = false) -> List<u8> {
 }
 
 fn journal_of(formulas: [Tree]) -> Text { "[Title]\n{formulas.map(one => one.text()).join("\n")}" }
-
-// A journal in which one expression appears inside a formula, renamed, and as a formula by itself.
-data Case { common: Sketch, others: List<Sketch>, edits: List<Edit>, way: u8 }
-
-fn Case.formulas(self) -> List<Tree> {
-  common = @common.tree()
-  renamed = common.renamed(@way)
-  pair = Tree { head: "+", operands: [renamed, common] }
-  [pair] + @others.first_items(6).map(other => other.tree()) + [common, renamed]
-}
-
-fn Case.query(self) -> Tree { @common.tree().edited(@edits) }
 
 test "a search writes what the plain one does, however the work is cut up" (
   case: Case,
@@ -186,17 +174,6 @@ test "two variables never stand in for one, however many there are" {
       expect answer(file_of("[Title]\n{written}"), asked).1.wholes == wholes[at]
     }
   }
-}
-
-fn sums_of(leaves: [Str], depth: Int) -> List<Tree> {
-  var trees = leaves.map(leaf => Tree { head: leaf })
-  if depth == 0 { return trees }
-  operands = sums_of(leaves, depth - 1)
-  for left in operands {
-    for right in operands { trees.push(Tree { head: "+", operands: [left, right] }) }
-  }
-
-  trees
 }
 
 // The key settles all of these, so their counts come from the tree alone.

@@ -1,28 +1,15 @@
 #!/usr/bin/env python3
 """Runs the built program, $PROGRAM, with --any-order on long sums, deep formulas and many pages."""
-import os
 import random
-import subprocess
+
+import tool
+from tool import index
 
 rng = random.Random(1)
 
 
-def run(*arguments, **variables):
-    # None of these takes more than a second or so, and most would take years if they went wrong.
-    done = subprocess.run([os.environ["PROGRAM"], *arguments], capture_output=True, text=True,
-                          timeout=120, env={**os.environ, **variables})
-    assert done.returncode in (0, 1), done.stderr
-    return done
-
-
-def index(formulas):
-    with open("journal", "w") as file:
-        file.writelines(f"{line}\n" for line in ["[Title]", *formulas])
-    run("index", "journal", "-o", "saved")
-
-
-def search(query, *options, **variables):
-    return run("search", "saved", query, "--any-order", *options, **variables)
+def search(query, *flags, **options):
+    return tool.search(query, "--any-order", *flags, codes=(0, 1), **options)
 
 
 def expect_lines(formula, query, *lines):
@@ -125,9 +112,9 @@ index(text(tree, False) for tree in trees)
 expected = {}
 for query in queries:
     done = search(text(query, False))
-    assert done.stdout == search(text(query, False), STET_CORES="1").stdout, query
+    assert done.stdout == search(text(query, False), cores=1).stdout, query
     expected[query] = outline(done)
-    as_written = outline(run("search", "saved", text(query, False)))
+    as_written = outline(tool.search(text(query, False), codes=(0, 1)))
     wholes = [match for match in expected[query] if match[1]]
     assert {match[0] for match in as_written} < {match[0] for match in expected[query]}, query
     assert {match for match in as_written if match[1]} <= set(wholes), query

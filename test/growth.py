@@ -4,20 +4,18 @@
 Each check compares the processor time of two runs, so it doesn't depend on the machine's speed.
 """
 import os
-import subprocess
+
+import tool
 
 
-def seconds(*arguments):
+def seconds(command, *arguments):
     before = os.times()
-    command = [os.environ["PROGRAM"], *arguments]
-    subprocess.run(command, capture_output=True, check=True, env={**os.environ, "STET_CORES": "1"})
+    command(*arguments, cores=1)
     return os.times().children_user - before.children_user
 
 
 def index(lines):
-    with open("journal", "w") as file:
-        file.writelines(f"{line}\n" for line in ["[Title]", *lines])
-    return seconds("index", "journal", "-o", "saved")
+    return seconds(tool.index, lines)
 
 
 def expect_alike(what, usual, odd):
@@ -36,7 +34,7 @@ for before, after in [("", "+x"), ("x^", ""), ("", "!"), ("f(", ")")]:
 def search_sum(term, journal_size, query_size):
     index(["+".join(term.format(n).lstrip("?") for n in range(journal_size))])
     query = "+".join(["?rest", *(term.format(n) for n in range(query_size))])
-    return seconds("search", "saved", query, "--limit", "0")
+    return seconds(tool.search, query, "--limit", "0")
 
 
 # Both searches line up 4 million terms, so the longer query should cost no more.

@@ -7,9 +7,9 @@ several chunks, buckets and pages, and more small terms than are worked out ahea
 An expression is a name, or a tuple of an operator and its operands.
 """
 import functools
-import os
 import random
-import subprocess
+
+import tool
 
 rng = random.Random(1)
 LEVELS = {"+": 1, "*": 2, "!": 3, "call": 3}
@@ -98,28 +98,27 @@ def search(journal, query):
     return wholes, inside
 
 
-def run(*arguments):
-    command = [os.environ["PROGRAM"], *arguments]
-    return subprocess.run(command, capture_output=True, text=True, check=True)
+earlier = []
+formulas = [any_expression(rng.randint(1, 10), earlier) for _ in range(FORMULAS)]
+journal = []
+for n, formula in enumerate(formulas):
+    article, number = divmod(n, PER_ARTICLE)
+    distinct = list(dict.fromkeys(parts(formula)))
+    journal.append((f"Article {article}, formula {number + 1}", distinct))
 
-
-journal, earlier = [], []
-with open("journal", "w") as file:
-    for n in range(FORMULAS):
-        article, number = divmod(n, PER_ARTICLE)
-        formula = any_expression(rng.randint(1, 10), earlier)
-        file.write(f"[Article {article}]\n" * (number == 0) + text(formula) + "\n")
-        distinct = list(dict.fromkeys(parts(formula)))
-        journal.append((f"Article {article}, formula {number + 1}", distinct))
+starts = range(0, FORMULAS, PER_ARTICLE)
+totals = tool.index_articles(
+    (f"Article {article}", map(text, formulas[start:start + PER_ARTICLE]))
+    for article, start in enumerate(starts)
+).stdout
 
 # The program counts what it stored, so this would be higher if anything were stored twice.
 everything = {part for _, distinct in journal for part in distinct}
-totals = run("index", "journal", "-o", "saved").stdout
 assert f" {len(everything):,} distinct subexpressions" in totals, (len(everything), totals)
 assert sum(all(isinstance(one, str) for one in part) for part in everything) > 70_000
 
 # Each article's formulas keep their order.
-articles = [journal[start:start + PER_ARTICLE] for start in range(0, FORMULAS, PER_ARTICLE)]
+articles = [journal[start:start + PER_ARTICLE] for start in starts]
 newest_first = [formula for article in reversed(articles) for formula in article]
 
 for query in [
@@ -144,6 +143,6 @@ for query in [
     ]:
         for limit in [None, 3, len(wholes) + len(inside) // 2]:
             arguments = [text(query), *options, *(["--limit", str(limit)] if limit else [])]
-            found = run("search", "saved", *arguments)
+            found = tool.search(*arguments)
             assert counts in found.stderr, (arguments, counts, found.stderr)
             assert found.stdout == "".join(matches[:limit]), arguments

@@ -5,10 +5,10 @@ Each is a textbook formula or a near miss, with its terms in various orders. The
 30 letters or 20 blanks.
 """
 import itertools
-import os
 import random
 import resource
-import subprocess
+
+import tool
 
 rng = random.Random(1)
 WHOLE, INSIDE, NOTHING = "1 whole, 0 inside", "0 whole, 1 inside", "no matches"
@@ -19,12 +19,9 @@ def one_second():
 
 
 def expect(summary, query, formula):
-    with open("journal", "w") as file:
-        file.write(f"[Title]\n{formula}\n")
-    program = os.environ["PROGRAM"]
-    subprocess.run([program, "index", "journal", "-o", "saved"], capture_output=True, check=True)
-    done = subprocess.run([program, "search", "saved", query, "--any-order"], capture_output=True,
-                          text=True, preexec_fn=one_second)
+    tool.index([formula])
+    done = tool.attempt("search", "saved", query, "--any-order", capture_output=True, text=True,
+                        preexec_fn=one_second)
     assert done.returncode >= 0, f"over a second for {query} in {formula}"
     assert summary in done.stderr, (query, formula, done.stderr)
 

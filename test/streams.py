@@ -9,20 +9,21 @@ import socket
 import subprocess
 from pathlib import Path
 
+import tool
+
 
 def index(journal, out, **streams):
-    command = [os.environ["PROGRAM"], "index", journal, "-o", out]
-    return subprocess.run(command, **streams).returncode
+    return tool.attempt("index", journal, "-o", out, **streams).returncode
 
 
-def index_of(name, text):
-    Path(name).write_text(text)
-    assert index(name, f"{name}.idx", capture_output=True) == 0
+def index_of(name, title, formula):
+    tool.write_journal(name, [(title, [formula])])
+    tool.run("index", name, "-o", f"{name}.idx")
     return Path(f"{name}.idx").read_bytes()
 
 
-old, new = index_of("longer", "[Old]\nr = sqrt(x^2 + y^2)\n"), index_of("right", "[New]\nx\n")
-Path("wrong").write_text("[New]\nx +\n")
+old, new = index_of("longer", "Old", "r = sqrt(x^2 + y^2)"), index_of("right", "New", "x")
+tool.write_journal("wrong", [("New", ["x +"])])
 target, other = Path("target"), Path("other")
 os.symlink("target", "link")
 STREAMS = {"/dev/stdout": 1, "/dev/fd/1": 1, "/dev/stderr": 2, "/dev/fd/3": 3}

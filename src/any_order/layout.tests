@@ -1,19 +1,11 @@
 import sim
-import ../codes
-import ../parser
+import ./fixtures { formula_tokens }
 import ./flat
 import ./model
 
-fn tokens_of(text: Str) -> List<u32> {
-  symbols = parser.parse_formula(text)
-  var encoder = codes.Encoder.new(), expression = List<u32>()
-  flat.from_codes(edit expression, symbols.map(symbol => encoder.encode(symbol)))
-  expression
-}
-
 fn laid_out(text: Str) -> Layout {
   var layout = Layout.new()
-  layout.load(tokens_of(text))
+  layout.load(formula_tokens(text))
   layout.classify()
   layout
 }
@@ -68,7 +60,7 @@ test "the heads in some tokens are those of their parts" (_seed: u64) {
   text = model.any_tree(1 + Sim.below(8), model.formula_leaves).text()
   var expected: u64 = 0
   for part in laid_out(text).parts { expected |= mark_of(part.head) }
-  expect heads_in(tokens_of(text)) == expected
+  expect heads_in(formula_tokens(text)) == expected
 }
 
 test "each item is linked to the last one before it that's the same" {

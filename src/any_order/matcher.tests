@@ -1,18 +1,17 @@
 import sim
-import ../codes
 import ../model as trees { Tree }
 import ../parser
 import ../pattern
+import ./fixtures { spelled_out }
 import ./model
 
 // Tries a query on each of a formula's parts in turn.
 fn fits(query: Str, formula: Str) -> List<Fit?> {
-  (asked, symbols) = (parser.parse_query(query), parser.parse_formula(formula))
-  var encoder = codes.Encoder.new(), expression = List<u32>(), within = Layout.new()
-  flat.from_codes(edit expression, symbols.map(symbol => encoder.encode(symbol)))
-  within.load(expression)
+  (asked, spelled) = (parser.parse_query(query), spelled_out([copy formula]))
+  var within = Layout.new()
+  within.load(spelled.formulas[0])
 
-  compiled = pattern.compile(asked, encoder.names() + ["1", "2", "x", "sin"])
+  compiled = pattern.compile(asked, spelled.names.constants + ["1", "2", "x", "sin"])
     else panic("those are all of the tests' constants")
   steps = Plan.new(compiled)
   var checker = Matcher.new(steps), found = List<Fit?>()

@@ -1,23 +1,17 @@
 import sim
-import ../codes
 import ../parser
 import ../pattern
-import ../printer { Names }
+import ./fixtures { spelled_out }
 import ./model
 
 // Returns what's written below each formula's heading, in both scopes.
 fn written(query: Str, formulas: [Text]) -> Text {
-  var encoder = codes.Encoder.new(), encoded = List<List<Size>>(), text = ""
-  for formula in formulas {
-    symbols = parser.parse_formula(formula)
-    encoded.push(symbols.map(symbol => encoder.encode(symbol)))
-  }
-
-  asked = parser.parse_query(query)
-  compiled = pattern.compile(asked, encoder.names()) else return ""
+  (asked, spelled) = (parser.parse_query(query), spelled_out(formulas))
+  compiled = pattern.compile(asked, spelled.names.constants) else return ""
   steps = Plan.new(compiled)
-  alphabet = flat.Alphabet.new(Names { variables: encoder.names(), constants: encoder.names() })
+  alphabet = flat.Alphabet.new(spelled.names)
   context = Context { plan: steps, font: alphabet.font(4) }
+  var text = ""
   for scope in Scope.all {
     batch = scan(
       context,
@@ -26,8 +20,8 @@ fn written(query: Str, formulas: [Text]) -> Text {
       formulas.size,
       1 << 40,
       1 << 40,
-      number => flat.of_code(encoded[number][0]),
-      (number, edit out) => flat.from_codes(edit out, encoded[number]),
+      number => spelled.formulas[number][0],
+      (number, edit out) => { out = spelled.formulas[number] },
       number => Article { formula: number, number: number + 1, title: "Title" },
     )
 

@@ -1,12 +1,9 @@
-import ../parser
-import ../pattern
+import ./fixtures { query_tokens }
 
 // Lists which later terms of the query's first sum are twins of its first, counting from 1. The sum
 // has been placed, and so has all that comes before it.
 fn twins_of_first(query: Str) -> Text {
-  symbols = parser.parse_query(query)
-  compiled = pattern.compile(symbols, ["1", "2"]) else panic("those are the tests' constants")
-  surveyed = Survey.new(flat.of_query(compiled))
+  surveyed = Survey.new(query_tokens(query))
   var symmetry = Symmetry.new(surveyed), terms = List<u32>(), twins = List<Text>()
   sum = symmetry.shape.parts.find_where(part => part.head == layout.sum) else panic("it has one")
   is_placed = List.filled_by(symmetry.shape.parts.size, at => at <= sum)

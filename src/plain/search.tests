@@ -1,4 +1,4 @@
-import ../model { Edit, Sketch, Tree }
+import ../model { Case, Tree, sums_of }
 import ../notation { Symbol }
 import ../parser
 import ./printer
@@ -30,18 +30,6 @@ fn found(file: [u8], query: Str) -> List<(Int, Text)> {
 
 fn tidy(part: Tree) -> Text { printed(parser.parse_formula(part.text())) }
 
-// A journal in which one expression appears inside a formula, renamed, and as a formula by itself.
-data Case { common: Sketch, others: List<Sketch>, edits: List<Edit>, way: u8 }
-
-fn Case.formulas(self) -> List<Tree> {
-  common = @common.tree()
-  renamed = common.renamed(@way)
-  pair = Tree { head: "+", operands: [renamed, common] }
-  [pair] + @others.map(other => other.tree()) + [common, renamed]
-}
-
-fn Case.query(self) -> Tree { @common.tree().edited(@edits) }
-
 test "a search agrees with the model, wherever keys are cut" (case: Case, key_length: KeyLength) {
   expected = model.search(case.formulas(), case.query()).map(((n, part)) => (n, tidy(part)))
   expect found(index_of(case.formulas(), key_length), case.query().text()) == expected
@@ -64,17 +52,6 @@ test "renaming a formula's variables only renames what's found in it" (case: Cas
     })
 
   expect found(index_of(renamed, tree.usual_key_length), case.query().text()) == expected
-}
-
-fn sums_of(leaves: [Str], depth: Int) -> List<Tree> {
-  var trees = leaves.map(leaf => Tree { head: leaf })
-  if depth == 0 { return trees }
-  operands = sums_of(leaves, depth - 1)
-  for left in operands {
-    for right in operands { trees.push(Tree { head: "+", operands: [left, right] }) }
-  }
-
-  trees
 }
 
 test "every small query, on every small formula" {
