@@ -10,7 +10,19 @@ pub const left_matches: u8 = 2   // or its first operand does
 pub const right_matches: u8 = 4  // or its second
 pub const is_rare: u8 = 8        // it's a term that nothing is known about
 pub const may_start: u8 = 16     // it's the operator that a match has
-pub const may_follow: u8 = 32    // it may be a match's first operand
+
+// It may be a match's first operand. `is_lead` shifts this bit onto `may_start`.
+pub const may_follow: u8 = may_start << 1
+
+// A term that has any of these is a lead, which means that it may have a match.
+const may_have_match = matches | left_matches | right_matches | is_rare
+
+// An operator is one if it may start a match, and the token after it may follow that. This has no
+// branch, since the answer can't be predicted.
+inline fn is_lead(marks: u8, next_marks: u8) -> Bool {
+  own = marks & (may_have_match | may_start)
+  own & (may_have_match | (next_marks >> 1)) != 0
+}
 
 // The marks for each operator and common term, and then one for all the rest.
 pub data Guide { marks: List<u8> } where marks.size > 0
@@ -110,16 +122,16 @@ pub inline fn Formula.load(edit self, bytes: [u8], guide: Guide, prefetch: fn(u3
     prefetch(token)
     @tokens[size] = token
 
-    // Whether the last token is a lead can't be predicted, so it's listed, and then kept or not.
+    // To save a branch, the last token is always listed, and then kept only if it's a lead.
     marks = guide.marks_of(token)
     @leads[count] = size -% 1
-    count += Int(last_marks & ((may_start - 1) | (marks >> 1)) & (2 * may_start - 1) != 0)
+    count += Int(is_lead(last_marks, marks))
     size += 1
     last_marks = marks
   })
 
   @leads[count] = size - 1
-  @lead_count = count + Int(last_marks & (may_start - 1) != 0)
+  @lead_count = count + Int(last_marks & may_have_match != 0)
   @size = size
 }
 

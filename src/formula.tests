@@ -20,3 +20,13 @@ test "a load that fails leaves nothing of the formula before it" {
   expect current.load([0, 0, 0, 0, 21, 255, 255, 255, 255, 255], guide, _ => {}) fails Damaged {}
   expect current.token_list().is_empty() and current.lead_list().is_empty()
 }
+
+test "a token is a lead if it may have a match, or may start one that the next may follow" {
+  for marks in u8(0)..64 {
+    for next in u8(0)..64 {
+      has_match = [matches, left_matches, right_matches, is_rare].any(bit => marks & bit != 0)
+      starts_match = marks & may_start != 0 and next & may_follow != 0
+      expect is_lead(marks, next) == (has_match or starts_match)
+    }
+  }
+}

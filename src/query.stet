@@ -79,18 +79,18 @@ pub type Query {
 
 // The pattern was compiled for the dictionary's constants.
 pub fn Query.new(pattern: read Pattern) -> Query {
-  var plan = Plan {}, blanks = List<(Size, Str)>()
+  var draft = Draft {}, blanks = List<(Size, Str)>()
   for at, symbol in pattern.query {
     // The places so far ask just what the symbols so far do.
-    invariant plan.demands() == shape.demands(pattern, at)
-    invariant plan.positions() == shape.still_to_come(pattern.query, at)
-    invariant plan.slots.size == at and are_slots_for(pattern.query, plan.slots, plan.routes)
+    invariant draft.demands() == shape.demands(pattern, at)
+    invariant draft.positions() == shape.still_to_come(pattern.query, at)
+    invariant draft.slots.size == at and are_slots_for(pattern.query, draft.slots, draft.routes)
 
-    plan.add(symbol, pattern.steps[at])
+    draft.add(symbol, pattern.steps[at])
     if symbol is :blank(name) and pattern.steps[at] == :blank(at) { blanks.push((at, name)) }
   }
 
-  Plan { places, slots, depth, routes, .. } = take plan
+  Draft { places, slots, depth, routes, .. } = take draft
   Query { pattern, blanks, places, slots, depth, routes }
 }
 
@@ -106,7 +106,7 @@ spec fn Hole.is_in(self, routes: [Route]) -> Bool {
 }
 
 // The places for a query's first few symbols.
-type Plan {
+type Draft {
   places: List<Place> = [],
   slots: List<Size> = [],
   // with the next one last
@@ -117,11 +117,11 @@ type Plan {
   claim are_routes_for(@places, @routes)
   claim every hole in @holes { hole.is_in(@routes) }
 
-spec fn Plan.positions(self) -> [Position] { @holes.map(hole => hole.position()) }
+spec fn Draft.positions(self) -> [Position] { @holes.map(hole => hole.position()) }
 
-spec fn Plan.demands(self) -> [Demand] { @places.map(place => place.demand()) }
+spec fn Draft.demands(self) -> [Demand] { @places.map(place => place.demand()) }
 
-fn Plan.add(edit self, symbol: Symbol, step: Step) {
+fn Draft.add(edit self, symbol: Symbol, step: Step) {
   spec before = (old self).positions()
   claim before.last() is some(next)
     and @positions() == before[..before.size - 1] + shape.operands(symbol, next.route)
@@ -154,7 +154,7 @@ fn Plan.add(edit self, symbol: Symbol, step: Step) {
 }
 
 // Each comma takes one argument off the end of the list.
-fn Plan.add_arguments(edit self, list: Hole, count: Size) {
+fn Draft.add_arguments(edit self, list: Hole, count: Size) {
   proved require list.is_in(@routes)
   spec positions = (old self).positions() + shape.arguments(list.route, count)
   spec demands = (old self).demands() + shape.commas(list.route, count)
@@ -177,7 +177,7 @@ fn Plan.add_arguments(edit self, list: Hole, count: Size) {
 }
 
 // Returns the holes for the place's operands.
-fn Plan.add_place(edit self, hole: Hole, heads: u64, constant: Term? = none) -> (Hole, Hole) {
+fn Draft.add_place(edit self, hole: Hole, heads: u64, constant: Term? = none) -> (Hole, Hole) {
   proved require hole.is_in(@routes) and not has(heads, node.nothing)
   proved require if constant is some(number) { heads == only(node.head_of_constant(number)) }
   claim @demands()

@@ -9,7 +9,7 @@ import ./packed { Damaged }
 import ./printer { Font, Output, Printer }
 import ./query { Matcher, Query }
 import ./shape { is_match }
-import ./store { Formulas, Position, Terms }
+import ./store { Formulas, PagePosition, Terms }
 
 // What all of a search's pages share.
 pub type Context { terms: Terms, query: read Query, font: Font, guide: Guide }
@@ -35,7 +35,7 @@ pub fn Context.new(
 pub fn scan(
   context: Context,
   bytes: [u8],
-  positions: [Position],
+  positions: [PagePosition],
   scope: Scope,
   start: Cursor,
   limit: Size,

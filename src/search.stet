@@ -21,7 +21,7 @@ import ./recency { Stretch }
 import ./report { Context }
 import ./showing { Job, has_wholes_first }
 import ./source { Source }
-import ./store { Formulas, Position, Terms }
+import ./store { Formulas, PagePosition, Terms }
 
 // How the work is cut up, which changes no answer. Tests make these small.
 pub data Budgets {
@@ -174,14 +174,14 @@ type Proposed { wanted: [Candidates], context: read Context }
   where wanted.size == 2 and Scope.all.all(scope => wanted[Int(scope)].scope == scope)
 
 // Lists those of a page's formulas that may have a match, in the journal's order.
-fn Method.positions_in(self, page: Page, scope: Scope) -> List<Position> {
+fn Method.positions_in(self, page: Page, scope: Scope) -> List<PagePosition> {
   require page.first_formula <= page.end_formula <= 1 << 30
   claim never panics
   claim terminates
 
   match self {
     :as_written(proposed) => {
-      var positions = List<Position>(), next = page.first_formula
+      var positions = List<PagePosition>(), next = page.first_formula
       while proposed.wanted[Int(scope)].first_in(next, page.end_formula) is some(formula) {
         positions.push(formula - page.first_formula)
         next = formula + 1
@@ -189,14 +189,15 @@ fn Method.positions_in(self, page: Page, scope: Scope) -> List<Position> {
 
       positions
     }
-    :any_order(_, _) => List.filled_by(page.end_formula - page.first_formula, at => Position(at))
+    :any_order(_, _) =>
+      List.filled_by(page.end_formula - page.first_formula, at => PagePosition(at))
   }
 }
 
 fn Method.scan(
   self,
   bytes: [u8],
-  positions: [Position],
+  positions: [PagePosition],
   scope: Scope,
   start: Cursor,
   limit: Size,
@@ -232,13 +233,13 @@ fn Method.scan(
 }
 
 // The formulas to go through in a page, for one scope.
-type Route { positions: List<Position>, stretches: List<Stretch> = [] }
+type Itinerary { positions: List<PagePosition>, stretches: List<Stretch> = [] }
 
-fn Search.route(self, method: Method, page: Page, bytes: [u8], scope: Scope) -> Route {
+fn Search.itinerary(self, method: Method, page: Page, bytes: [u8], scope: Scope) -> Itinerary {
   var positions = method.positions_in(page, scope)
-  if positions.is_empty() { return Route { positions } }
+  if positions.is_empty() { return Itinerary { positions } }
   match @options.direction {
-    :oldest_first => Route {
+    :oldest_first => Itinerary {
       stretches: [Stretch { start: 0, end: positions.size, rank: 0 }],
       positions,
     }
@@ -247,7 +248,7 @@ fn Search.route(self, method: Method, page: Page, bytes: [u8], scope: Scope) -> 
       var formulas = Formulas.new(bytes)
       articles = positions.map(position => page.first_formula + formulas.article_start(position))
       recency.put_newest_first(edit positions, articles)
-      Route { positions, stretches: recency.stretches(articles) }
+      Itinerary { positions, stretches: recency.stretches(articles) }
     }
   }
 }
@@ -265,9 +266,9 @@ fn Search.first_batches(self, method: Method) -> List<Job<PageStretch>> {
       @file,
       pages,
       (page, bytes) => for scope in Scope.all {
-        route = @route(method, page, bytes, scope)
-        for stretch in route.stretches {
-          positions = route.positions[stretch.start..stretch.end]
+        itinerary = @itinerary(method, page, bytes, scope)
+        for stretch in itinerary.stretches {
+          positions = itinerary.positions[stretch.start..stretch.end]
           batch = method.scan(
             bytes,
             positions,
@@ -335,10 +336,10 @@ fn Search.later_batch(
 
   PageStretch { page, stretch } = formulas
   bytes = read(@file, page)
-  route = @route(method, page, bytes, scope)
+  itinerary = @itinerary(method, page, bytes, scope)
   method.scan(
     bytes,
-    route.positions[stretch.start..stretch.end],
+    itinerary.positions[stretch.start..stretch.end],
     scope,
     start,
     limit,

@@ -150,7 +150,7 @@ fn packed_articles(articles: [Article], first: Size, count: Size) -> List<u8> {
 }
 
 // Where a formula is in its page.
-pub type Position = Int where 0 <= it < 1 << 30
+pub type PagePosition = Int where 0 <= it < 1 << 30
 
 // An article as a page lists it. Its title hasn't been checked.
 data Listing { formula: Size, number: Size, title: [u8] }
@@ -179,7 +179,7 @@ pub fn Formulas.new(page: [u8]) -> Formulas {
 }
 
 // Returns a formula's bytes, after a margin of those that come before it.
-pub inline fn Formulas.bytes(edit self, position: Position) -> [u8] {
+pub inline fn Formulas.bytes(edit self, position: PagePosition) -> [u8] {
   claim never panics
   claim terminates
 

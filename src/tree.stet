@@ -34,20 +34,25 @@ pub fn pack(
 ) -> List<List<u8>> {
   firsts = first_keys(runs, page_postings)
   parallel.filled_by(firsts.size, page => {
-    sources = sources_of(runs, firsts[page], firsts.get(page + 1) else u64.max_value())
+    entries = entries_between(runs, firsts[page], firsts.get(page + 1) else u64.max_value())
     var out = List<u8>()
-    put_row(edit out, runs, total, sources, 0)
+    put_row(edit out, runs, total, entries, 0)
     out.shrink_to_fit()
     out
   })
 }
+
+// Each run's keys are sorted, so samples that all began at 0 would favor the same few. Each run's
+// begins this much later than the last one's, wrapping round. Any number that has no factor in
+// common with the stride would do, but another would change an index's bytes.
+const sample_stagger = 37
 
 // Chooses where each page starts, from a sample of the keys in which each counts by its formulas.
 fn first_keys(runs: [Run], page_postings: Size) -> List<Key> {
   stride = max(page_postings / 64, 1)
   var sample = List<Key>()
   for number, run in runs {
-    for at in number * 37 % stride..run.formulas.size by stride {
+    for at in number * sample_stagger % stride..run.formulas.size by stride {
       sample.push(run.entries[run.entries.partition_point(entry => entry.end <= at)].key)
     }
   }
@@ -62,30 +67,29 @@ fn first_keys(runs: [Run], page_postings: Size) -> List<Key> {
   firsts
 }
 
-// An entry of a run.
-type Source { key: Key, run: u32, entry: u32 }
+// Where one of the runs has a key.
+type RunEntry { key: Key, run: u32, entry: u32 }
 
 // Returns the entries for a range of keys, by key and then in the journal's order.
-fn sources_of(runs: [Run], first: Key, end: Key) -> List<Source> {
-  var sources = List<Source>()
+fn entries_between(runs: [Run], first: Key, end: Key) -> List<RunEntry> {
+  var entries = List<RunEntry>()
   for number, run in runs {
     for at in run.entries.partition_point(entry => entry.key < first)..run.entries.size {
       if run.entries[at].key >= end { break }
-      sources.push(Source { key: run.entries[at].key, run: u32(number), entry: u32(at) })
+      entries.push(RunEntry { key: run.entries[at].key, run: u32(number), entry: u32(at) })
     }
   }
 
-  sources.sort_by_int(source => Int(source.key))
-  sources
+  entries.sort_by_int(one => Int(one.key))
+  entries
 }
 
 // Writes a node for each symbol that follows the first `depth` of some sorted keys.
-fn put_row(edit out: List<u8>, runs: [Run], total: FormulaCount, sources: [Source], depth: Size) {
-  var rest = sources
+fn put_row(edit out: List<u8>, runs: [Run], total: FormulaCount, entries: [RunEntry], depth: Size) {
+  var rest = entries
   while rest.first() is some(first) {
     symbol = key.symbol(first.key, depth)
-    below =
-      rest[..rest.find_where(source => key.symbol(source.key, depth) != symbol) else rest.size]
+    below = rest[..rest.find_where(one => key.symbol(one.key, depth) != symbol) else rest.size]
     shared = key.shared_length(first.key, below[below.size - 1].key)
     start = packed.begin_block(edit out)
     for place in depth..shared { out.push(key.symbol(first.key, place)) }
@@ -101,19 +105,19 @@ fn put_row(edit out: List<u8>, runs: [Run], total: FormulaCount, sources: [Sourc
   }
 }
 
-fn put_leaf(edit out: List<u8>, runs: [Run], total: FormulaCount, sources: [Source]) {
+fn put_leaf(edit out: List<u8>, runs: [Run], total: FormulaCount, entries: [RunEntry]) {
   var count = 0, parts = 0
-  for source in sources {
-    count += runs[source.run].formulas_of(source.entry).size
-    parts += runs[source.run].entries[source.entry].parts
+  for one in entries {
+    count += runs[one.run].formulas_of(one.entry).size
+    parts += runs[one.run].entries[one.entry].parts
   }
 
   packed.put_size(edit out, 2 * count + Int(parts > count))
   if parts > count { packed.put_size(edit out, parts - count) }
   postings.put(edit out, count, total, add => {
-    for source in sources {
-      run = runs[source.run]
-      for formula in run.formulas_of(source.entry) { add(run.first_formula + formula) }
+    for one in entries {
+      run = runs[one.run]
+      for formula in run.formulas_of(one.entry) { add(run.first_formula + formula) }
     }
   })
 }

@@ -66,10 +66,16 @@ pub fn heads_in(expression: [u32]) -> u64 {
   if written & mark_of(difference) != 0 { heads | mark_of(negation) } else { heads }
 }
 
+// An operand's marks are rotated by its parent's head and by its side, so that different paths tend
+// to end on different bits. The first factor is odd, so each operator gets its own rotation, and
+// the second is just far from 0 and 64. Paths that share a bit only make a search slower.
+const rotation_per_head = 11
+const rotation_for_second = 29
+
 // Returns the marks that an operand gives its parent.
 inline fn marks_within(outer: Part, inner: Part) -> u64 {
   side = Int(inner.is_second & (not is_unordered(outer.head)))
-  inner.marks.rotate_left((11 * outer.head + 29 * side) % 64)
+  inner.marks.rotate_left((rotation_per_head * outer.head + rotation_for_second * side) % 64)
 }
 
 // An operand whose tokens are still to come.
