@@ -51,5 +51,5 @@
 - With `-o /dev/stderr`, the totals go to standard output, unless that's the same file or pipe.
 - If a stream's file ends up with more than the index, as when another program writes to it too,
   `index` exits with 2.
-- If `-o` names a file that mustn't be replaced, that's said in place of any mistakes in the journal.
+- If `-o` names a file that mustn't be replaced, that's said in place of the journal's mistakes.
 - If `index` can't write its totals, it exits with 2, but the new index has been saved.
