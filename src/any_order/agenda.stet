@@ -100,10 +100,13 @@ pub fn Agenda.next(edit self) -> u32? {
 
   var best = @open.size - 1, lowest = @outlooks[latest].cost()
   for at, operand in reverse @open {
+    cost = @outlooks[operand].cost()
+    if cost >= lowest { continue }
+
     // One whose names are all its own would settle nothing by going early.
-    outlook = @outlooks[operand]
-    if outlook.doubt > 0 and not @query.names[operand].has_repeated { continue }
-    if outlook.cost() < lowest { (best, lowest) = (at, outlook.cost()) }
+    if @outlooks[operand].doubt == 0 or @query.names[operand].has_repeated {
+      (best, lowest) = (at, cost)
+    }
   }
 
   @open.remove(best)
@@ -117,10 +120,11 @@ pub fn Agenda.has_open_name(self, at: u32) -> Bool {
 // Passes `visit` each waiting operand of the same part that has the same marks and outlook.
 pub inline fn Agenda.each_look_alike(self, at: u32, visit: fn(u32)) {
   parts = @query.shape.parts
+  (parent, marks, outlook) = (parts[at].parent, parts[at].marks, @outlooks[at])
   for other in @open {
-    if parts[other].parent == parts[at].parent
-        and parts[other].marks == parts[at].marks
-        and @outlooks[other] == @outlooks[at] {
+    if parts[other].parent == parent
+        and parts[other].marks == marks
+        and @outlooks[other] == outlook {
       visit(other)
     }
   }
